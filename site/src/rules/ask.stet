@@ -1,0 +1,21 @@
+// What one household asks for of one product, in whole units such as kilograms or bottles.
+import json { Json }
+
+// The search for who can be served takes time in proportion to the amounts, so they have a limit.
+pub const max_amount = 999
+
+pub type Amount = Int where 0 <= it <= max_amount
+
+// A household that wants none, but has a `most`, is offering to help fill a case.
+pub data Ask { least: Amount, want: Amount, most: Amount } where least <= want <= most
+pub Ask is Json
+
+pub const no_ask = Ask { least: 0, want: 0, most: 0 }
+
+pub fn Ask.allows(self, share: Int) -> Bool { @least <= share <= @most }
+
+// The first rule of the club: everyone gets either nothing or an amount within their range.
+pub spec fn are_acceptable(asks: [Ask], shares: [Int]) -> Bool {
+  shares.size == asks.size
+    and every i in 0..asks.size { shares[i] == 0 or asks[i].least <= shares[i] <= asks[i].most }
+}
