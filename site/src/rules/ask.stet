@@ -19,3 +19,26 @@ pub spec fn are_acceptable(asks: [Ask], shares: [Int]) -> Bool {
   shares.size == asks.size
     and every i in 0..asks.size { shares[i] == 0 or asks[i].least <= shares[i] <= asks[i].most }
 }
+
+// How many of the first `count` households have a share that's within their range.
+pub spec fn satisfied(asks: [Ask], shares: [Int], count: Int) -> Int {
+  require 0 <= count <= asks.size and count <= shares.size
+  claim 0 <= result <= count
+
+  if count == 0 { return 0 }
+  last = count - 1
+  is_satisfied = asks[last].least <= shares[last] <= asks[last].most
+  satisfied(asks, shares, last) + (if is_satisfied { 1 } else { 0 })
+}
+
+// If everyone that `before` satisfies is satisfied by `after` too, the count doesn't fall.
+pub proof fn stays_satisfied(asks: [Ask], before: [Int], after: [Int], count: Int) {
+  require 0 <= count <= asks.size and count <= before.size and count <= after.size
+  require every i in 0..count {
+    if asks[i].least <= before[i] <= asks[i].most { asks[i].least <= after[i] <= asks[i].most }
+  }
+
+  claim satisfied(asks, before, count) <= satisfied(asks, after, count)
+
+  if count > 0 { stays_satisfied(asks, before, after, count - 1) }
+}

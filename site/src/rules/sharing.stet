@@ -1,24 +1,70 @@
 // Shares out a given number of units of one product.
-import ./ask { Ask, are_acceptable, no_ask }
-import ./reach { reach, trace_back, unreachable }
+import ./ask { Ask, are_acceptable, no_ask, satisfied, stays_satisfied }
+import ./reach { reach, table_misses_nothing, trace_back }
 import ./stretch { stretch }
 
 // `shares` is in the order of the asks that it was made from.
 pub data Sharing { shares: List<Int>, surplus: Int }
 
+// No acceptable way to share `units` hands out more, or hands out as much to more households.
+pub spec fn is_best(asks: [Ask], units: Int, shares: [Int]) -> Bool {
+  shares.size == asks.size and every other: List<Int> {
+    if are_acceptable(asks, other) and other.sum() <= units {
+      other.sum() < shares.sum()
+        or (other.sum() == shares.sum()
+          and satisfied(asks, other, asks.size) <= satisfied(asks, shares, asks.size))
+    }
+  }
+}
+
 pub fn share_out(asks: [Ask], units: Size) -> Sharing {
   claim are_acceptable(asks, result.shares)
   claim result.shares.sum() + result.surplus == units and result.surplus >= 0
 
-  included = if asks.sum(it => it.least) <= units { asks.list() } else { shortlist(asks, units) }
-  handed_out = min(units, included.sum(it => it.most))
-  Sharing { shares: stretch(included, handed_out), surplus: units - handed_out }
+  // If there's enough for everyone's least, nobody goes without, and only what's beyond everyone's
+  // most is surplus.
+  claim if asks.sum(it => it.least) <= units {
+    result.surplus == max(units - asks.sum(it => it.most), 0)
+      and every i, ask in asks { ask.allows(result.shares[i]) }
+  } else {
+    is_best(asks, units, result.shares)
+  }
+
+  if asks.sum(it => it.least) <= units {
+    handed_out = min(units, asks.sum(it => it.most))
+    return Sharing { shares: stretch(asks, handed_out), surplus: units - handed_out }
+  }
+
+  shares = even_out(asks, ration(asks, units))
+  Sharing { shares, surplus: units - shares.sum() }
 }
 
-// There isn't enough for everyone's least, so this blanks the asks of those who go without.
-fn shortlist(asks: [Ask], units: Size) -> List<Ask> {
+// Decides who goes without. The others' shares are within their ranges, but may be lopsided.
+fn ration(asks: [Ask], units: Size) -> List<Int> {
+  claim are_acceptable(asks, result) and result.sum() <= units
+  claim is_best(asks, units, result)
+
   rows = reach(asks, units)
-  total = rows[asks.size].find_last_where(it => it != unreachable) else panic("0 is always reached")
-  shares = trace_back(asks, rows, total)
-  List.filled_by(asks.size, i => if asks[i].allows(shares[i]) { asks[i] } else { no_ask })
+  total = rows[asks.size].find_last_where(it => it >= 0) else panic("0 is always reached")
+  prove every other: List<Int> {
+    if are_acceptable(asks, other) and other.sum() <= units {
+      other.sum() >= 0 and rows[asks.size][other.sum()] >= satisfied(asks, other, asks.size)
+    }
+  } by {
+    table_misses_nothing(asks, rows, units, other, asks.size)
+  }
+
+  trace_back(asks, rows, asks.size, total)
+}
+
+// Shares the same total among the same households, as close to what they want as it can.
+fn even_out(asks: [Ask], rough: [Int]) -> List<Int> {
+  proved require are_acceptable(asks, rough)
+  claim are_acceptable(asks, result) and result.sum() == rough.sum()
+  claim satisfied(asks, rough, asks.size) <= satisfied(asks, result, asks.size)
+
+  included = List.filled_by(asks.size, i => if asks[i].allows(rough[i]) { asks[i] } else { no_ask })
+  shares = stretch(included, rough.sum())
+  proof stays_satisfied(asks, rough, shares, asks.size)
+  shares
 }
