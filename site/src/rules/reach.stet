@@ -15,6 +15,15 @@ spec fn improves(row: [Int], ask: Ask, next: [Int]) -> Bool {
   }
 }
 
+// Nothing in `next` is made up. The household takes either nothing or a share that's in its range.
+spec fn follows(row: [Int], ask: Ask, next: [Int]) -> Bool {
+  next.size == row.size and every total in 0..row.size {
+    next[total] == row[total] or any from in 0..=total {
+      row[from] >= 0 and ask.least <= total - from <= ask.most and next[total] == row[from] + 1
+    }
+  }
+}
+
 pub spec fn is_table(asks: [Ask], rows: [List<Int>], max_total: Int) -> Bool {
   rows.size == asks.size + 1
     and (every row in rows { row.size == max_total + 1 })
@@ -22,6 +31,7 @@ pub spec fn is_table(asks: [Ask], rows: [List<Int>], max_total: Int) -> Bool {
       rows[0][total] == (if total == 0 { 0 } else { unreachable })
     })
     and (every i in 0..asks.size { improves(rows[i], asks[i], rows[i + 1]) })
+    and (every i in 0..asks.size { follows(rows[i], asks[i], rows[i + 1]) })
 }
 
 // Returns a row for the first 0 households, one for the first 1, and so on up to all of them.
@@ -37,6 +47,7 @@ pub fn reach(asks: [Ask], max_total: Size) -> List<List<Int>> {
 
 fn with_household(row: [Int], ask: Ask) -> List<Int> {
   claim improves(row, ask, result)
+  claim follows(row, ask, result)
 
   nearby = trailing_max(row, ask.most - ask.least)
   List.filled_by(row.size, total => {
@@ -50,12 +61,20 @@ fn with_household(row: [Int], ask: Ask) -> List<Int> {
 fn trailing_max(row: [Int], width: Size) -> List<Int> {
   claim result.size == row.size
   claim every at in 0..row.size {
+    any from in max(at - width, 0)..=at { result[at] == row[from] }
+  }
+
+  claim every at in 0..row.size {
     every from in max(at - width, 0)..=at { result[at] >= row[from] }
   }
 
   var best: List<Int> = row, covered = 0
   while covered < width {
     invariant best.size == row.size and 0 <= covered <= width
+    invariant every at in 0..row.size {
+      any from in max(at - covered, 0)..=at { best[at] == row[from] }
+    }
+
     invariant every at in 0..row.size {
       every from in max(at - covered, 0)..=at { best[at] >= row[from] }
     }
@@ -83,6 +102,44 @@ pub proof fn table_misses_nothing(
 
   if count > 0 {
     table_misses_nothing(asks, rows, max_total, shares, count - 1)
+  }
+}
+
+// Each total that the table says can be reached really can be.
+pub proof fn table_invents_nothing(
+  asks: [Ask],
+  rows: [List<Int>],
+  max_total: Int,
+  count: Int,
+  total: Int,
+) {
+  require is_table(asks, rows, max_total) and 0 <= count <= asks.size
+  require 0 <= total <= max_total and rows[count][total] >= 0
+  claim any shares: List<Int> {
+    are_acceptable(asks[..count], shares) and shares.sum() == total
+  }
+
+  if count == 0 {
+    prove are_acceptable(asks[..0], List<Int>()) and List<Int>().sum() == total
+    return
+  }
+
+  prove every from in 0..=total {
+    if rows[count - 1][from] >= 0 {
+      any shares: List<Int> {
+        are_acceptable(asks[..count - 1], shares) and shares.sum() == from
+      }
+    }
+  } by {
+    table_invents_nothing(asks, rows, max_total, count - 1, from)
+  }
+
+  prove every shares: List<Int> {
+    share = total - shares.sum()
+    if are_acceptable(asks[..count - 1], shares)
+        and (share == 0 or asks[count - 1].least <= share <= asks[count - 1].most) {
+      are_acceptable(asks[..count], shares + [share]) and (shares + [share]).sum() == total
+    }
   }
 }
 
