@@ -1,4 +1,6 @@
 import ./ask { Amount, Ask }
+import ./changes { Change, apply }
+import ./club { Club, Listing }
 
 pub type Small = Int where 0 <= it <= 6
 
@@ -32,3 +34,35 @@ pub fn largest_group(asks: [Ask], total: Int) -> Int? {
 }
 
 pub type Sketches = List<Sketch> where it.size <= 7
+
+// The ids in `small_club`.
+pub const ada = 1
+pub const ben = 2
+pub const cy = 3
+pub const rice = 4
+pub const oil = 5
+
+// One case of rice is shared 5, 3 and 2. One case of oil is shared 4 and 2, and Cy is left out.
+pub fn small_club(then: [Change] = []) -> Club {
+  setup: List<Change> = [
+    :add_household("Ada"),
+    :add_household("Ben"),
+    :add_household("Cy"),
+    :add_product(Listing { name: "Rice", unit: :kg, case_size: 10, case_price: 25.00 }),
+    :add_product(Listing { name: "Oil", unit: :bottle, case_size: 6, case_price: 50.00 }),
+    :set_freight(10.00),
+    :set_ask(ada, rice, between(3, 4, 6)),
+    :set_ask(ben, rice, between(2, 3, 4)),
+    :set_ask(cy, rice, exactly(2)),
+    :set_ask(ada, oil, exactly(4)),
+    :set_ask(ben, oil, between(2, 2, 3)),
+    :set_ask(cy, oil, exactly(3)),
+  ]
+
+  var made = Club {}
+  for change in setup + then {
+    apply(edit made, change) catch e { panic("{e.message}") }
+  }
+
+  made
+}

@@ -1,0 +1,167 @@
+// Every way in which the page can change a club.
+import unicode
+import ./ask { Ask }
+import ./club { Club, Color, Currency, Delivery, Household, Listing, Name, Order, Product, Units }
+import ./money { Price }
+
+pub type Change =
+  | rename_club(Name)
+  | set_currency(Currency)
+  | add_household(Name)
+  | rename_household(id: Int, name: Name)
+  | move_household(id: Int, before: Int?)
+  | remove_household(id: Int)
+  | add_product(Listing)
+  | edit_product(id: Int, listing: Listing)
+  | remove_product(id: Int)
+  | set_ask(household: Int, product: Int, ask: Ask)
+  | cover_gap(product: Int, is_covered: Bool)
+  | set_freight(Price)
+  | place_order
+  | reopen_order
+  | set_arrived(product: Int, units: Units)
+  | reprice(product: Int, case_price: Price)
+  | set_paper_total(Price?)
+  | set_packed(household: Int, product: Int, units: Int)
+  | start_next_order
+
+pub table Refusal | message: Str {
+  name_taken      | "That name is already in the list."
+  full            | "The club has as many households as this page can take."
+  gone            | "That has been removed."
+  placed          | "The order has been placed. Reopen it to change that."
+  not_placed      | "The order hasn't been placed yet."
+}
+
+pub fn apply(edit to: Club, change: Change) {
+  match change {
+    :rename_club(name) => to.name = name
+    :set_currency(currency) => to.currency = currency
+    :add_household(name) => add_household(edit to, name)
+    :rename_household(id, name) => {
+      check_household_name(to, name, id)
+      to.households[household_at(to, id)].name = name
+    }
+    :move_household(id, before) => move_household(edit to, id, before)
+    :remove_household(id) => _ = to.households.remove(household_at(to, id))
+    :add_product(listing) => add_product(edit to, listing)
+    :edit_product(id, listing) => {
+      check_listing(to, listing, id)
+      to.products[product_at(to, id)].listing = listing
+    }
+    :remove_product(id) => remove_product(edit to, id)
+    :set_ask(household, product, asked) => set_ask(edit to, household, product, asked)
+    :cover_gap(id, is_covered) => {
+      check_open(to)
+      to.products[product_at(to, id)].covers_gap = is_covered
+    }
+    :set_freight(freight) => {
+      if edit to.order is some(order) {
+        order.freight = freight
+      } else {
+        to.quoted_freight = freight
+      }
+    }
+    :place_order => {
+      check_open(to)
+      to.order = to.write_order()
+    }
+    :reopen_order => to.order = none
+    :set_arrived(id, units) => change_delivery(edit to, id, it => it.arrived = units)
+    :reprice(id, price) => change_delivery(edit to, id, it => it.case_price = price)
+    :set_paper_total(total) => {
+      if edit to.order is some(order) { order.paper_total = total } else { fail Refusal.not_placed }
+    }
+    :set_packed(household, id, units) =>
+      change_delivery(edit to, id, it => it.packed[household] = units)
+    :start_next_order => start_next_order(edit to)
+  }
+}
+
+fn household_at(current: Club, id: Int) -> Size {
+  current.households.find_where(it => it.id == id) else fail Refusal.gone
+}
+
+fn product_at(current: Club, id: Int) -> Size {
+  current.products.find_where(it => it.id == id) else fail Refusal.gone
+}
+
+fn check_open(current: Club) {
+  if current.order is not none { fail Refusal.placed }
+}
+
+fn is_same_name(a: Str, b: Str) -> Bool { unicode.name_key(a) == unicode.name_key(b) }
+
+fn check_household_name(current: Club, name: Str, id: Int) {
+  if current.households.any(it => it.id != id and is_same_name(it.name, name)) {
+    fail Refusal.name_taken
+  }
+}
+
+fn check_listing(current: Club, listing: Listing, id: Int) {
+  check_open(current)
+  if current.products.any(it => it.id != id and is_same_name(it.listing.name, listing.name)) {
+    fail Refusal.name_taken
+  }
+}
+
+fn add_household(edit to: Club, name: Name) {
+  if to.households.size >= club.max_households { fail Refusal.full }
+  check_household_name(to, name, to.next_id)
+  to.households.push(Household { id: to.next_id, name, color: least_used_color(to.households) })
+  to.next_id += 1
+}
+
+fn least_used_color(households: [Household]) -> Color {
+  colors = List.filled_by(club.color_count, color => color)
+  colors.min_by(color => households.count(it => it.color == color)) else panic("there are colors")
+}
+
+fn move_household(edit to: Club, id: Int, before: Int?) {
+  moved = to.households.remove(household_at(to, id))
+  place = to.households.find_where(it => it.id == before) else to.households.size
+  to.households.insert(place, moved)
+}
+
+fn add_product(edit to: Club, listing: Listing) {
+  check_listing(to, listing, to.next_id)
+  to.products.push(Product { id: to.next_id, listing })
+  to.next_id += 1
+}
+
+fn remove_product(edit to: Club, id: Int) {
+  check_open(to)
+  _ = to.products.remove(product_at(to, id))
+  for edit household in to.households { _ = household.asks.swap_remove(id) }
+}
+
+fn set_ask(edit to: Club, household_id: Int, product_id: Int, asked: Ask) {
+  _ = product_at(to, product_id)
+  to.households[household_at(to, household_id)].asks[product_id] = asked
+
+  // A household that was left out of the order comes back in by asking again.
+  if edit to.order is some(order) and edit order.deliveries.get(product_id) is some(delivery) {
+    delivery.left_out.retain(id => id != household_id)
+  }
+}
+
+fn change_delivery(edit to: Club, product_id: Int, change: fn(edit Delivery)) {
+  edit order = to.order else fail Refusal.not_placed
+  edit delivery = order.deliveries.get(product_id) else fail Refusal.gone
+  change(edit delivery)
+}
+
+// The catalog takes on the invoice's prices. The last household has been losing the ties, so it
+// goes first next time.
+fn start_next_order(edit to: Club) {
+  order = to.order.take() else fail Refusal.not_placed
+  for edit product in to.products {
+    product.covers_gap = false
+    if order.deliveries.get(product.id) is some(delivery) {
+      product.listing.case_price = delivery.case_price
+    }
+  }
+
+  for edit household in to.households { household.asks = Map() }
+  if to.households.pop() is some(last) { to.households.insert(0, last) }
+}

@@ -1,0 +1,70 @@
+import ./helpers { ada, ben, cy, exactly, oil, rice, small_club }
+
+const salt = Listing { name: "Salt", unit: :box, case_size: 4, case_price: 3.00 }
+
+fn names(of: Club) -> Text { of.households.map(it => it.name).join(" ") }
+
+fn delivery(of: Club, id: Int) -> Delivery {
+  of.order?.deliveries.get(id) else panic("not ordered")
+}
+
+test "a name can't be used twice, however it's spelled" {
+  var ours = small_club()
+  expect apply(edit ours, :add_household("ADA")) fails Refusal.name_taken
+  expect apply(edit ours, :rename_household(ben, "ada")) fails Refusal.name_taken
+  expect apply(edit ours, :add_product(Listing { ..salt, name: "rice" })) fails Refusal.name_taken
+  expect names(small_club(then: [:rename_household(ada, "ADA")])) == "ADA Ben Cy"
+}
+
+test "households can be moved and removed, and a newcomer gets a free color" {
+  expect names(small_club(then: [:move_household(cy, ben)])) == "Ada Cy Ben"
+  expect names(small_club(then: [:move_household(ada, none)])) == "Ben Cy Ada"
+  ours = small_club(then: [:remove_household(ben), :add_household("Di")])
+  expect ours.households.map(it => it.color) == [0, 2, 1]
+}
+
+test "the club has room for sixty households" {
+  var ours = Club {}
+  for i in 0..60 { apply(edit ours, :add_household("No. {i}")) }
+  expect apply(edit ours, :add_household("Late")) fails Refusal.full
+}
+
+test "placing the order records what each household was promised" {
+  ordered = delivery(small_club(then: [:place_order]), oil)
+  expect (ordered.cases, ordered.arrived, ordered.case_price) == (1, 6, 50.00)
+  expect ordered.promised.map((id, units) => (id, Int(units))) == [(ada, 4), (ben, 2)]
+  expect ordered.left_out == [cy]
+}
+
+test "a placed order can't be placed again, and its products can't change" {
+  var ours = small_club(then: [:place_order])
+  change = each<Change>(
+    :place_order,
+    :add_product(salt),
+    :edit_product(oil, salt),
+    :remove_product(oil),
+    :cover_gap(oil, true),
+  )
+  expect apply(edit ours, change) fails Refusal.placed
+}
+
+test "the next order has no asks, the invoice's prices, and the last household first" {
+  ours = small_club(then: [
+    :cover_gap(oil, true),
+    :place_order,
+    :reprice(rice, 27.00),
+    :start_next_order,
+  ])
+  expect ours.order is none and ours.households.all(it => it.asks.size == 0)
+  expect ours.products.map(it => "{it.listing.case_price} {it.covers_gap}")
+    == ["27.00 false", "50.00 false"]
+  expect names(ours) == "Cy Ada Ben"
+}
+
+test "a change that's refused changes nothing" (steps: List<Change>) {
+  var ours = small_club()
+  for step in steps {
+    before = copy ours
+    apply(edit ours, step) catch _ { expect ours == before }
+  }
+}

@@ -1,0 +1,105 @@
+// Everything that the club has entered. The shares and the bills are worked out from this, and are
+// never saved.
+import json { Json }
+import ./ask { Ask, no_ask }
+import ./cases { CaseSize, plan }
+import ./money { Price }
+
+pub const max_households = 60
+pub const color_count = 12
+pub const max_name_length = 60
+
+pub type Name = Text where not it.is_blank() and it.char_count() <= max_name_length
+pub type Color = Int where 0 <= it < color_count
+pub type Units = Int where 0 <= it <= 99_999, "Enter a whole number from 0 to 99,999."
+
+pub table Unit | one: Str | many: Str {
+  kg           | "kg"     | "kg"
+  lb           | "lb"     | "lb"
+  liter        | "liter"  | "liters"
+  bottle       | "bottle" | "bottles"
+  can          | "can"    | "cans"
+  jar          | "jar"    | "jars"
+  bag          | "bag"    | "bags"
+  box          | "box"    | "boxes"
+  pack         | "pack"   | "packs"
+  piece        | "piece"  | "pieces"
+}
+
+// These all have two decimal places.
+pub table Currency | code: Str {
+  usd              | "USD"
+  eur              | "EUR"
+  gbp              | "GBP"
+  cad              | "CAD"
+  aud              | "AUD"
+  nzd              | "NZD"
+  chf              | "CHF"
+  inr              | "INR"
+  mxn              | "MXN"
+  zar              | "ZAR"
+}
+
+// The keys of `asks` are products' ids.
+pub data Household { key id: Int, name: Name, color: Color, asks: Map<Int, Ask> = Map() }
+
+// A product as the wholesaler's catalog has it.
+pub data Listing { name: Name, unit: Unit, case_size: CaseSize, case_price: Price }
+
+// With `covers_gap`, the club buys the last case even if the households can't empty it.
+pub data Product { key id: Int, listing: Listing, covers_gap: Bool = false }
+
+// What was ordered of one product, and what came. The maps' keys are households' ids.
+pub data Delivery {
+  cases: Units,
+  promised: Map<Int, Units>,
+  // These households were told that they'd get none, so they may have bought it elsewhere.
+  left_out: List<Int>,
+  arrived: Units,
+  case_price: Price,
+  // How much has been ticked off on the sorting sheet. A tick lapses if the share changes.
+  packed: Map<Int, Int> = Map(),
+}
+
+// An order that has gone to the wholesaler. The keys of `deliveries` are products' ids.
+pub data Order { deliveries: Map<Int, Delivery>, freight: Price, paper_total: Price? = none }
+
+pub data Club {
+  name: Name = "Our buying club",
+  currency: Currency = :usd,
+  households: List<Household> = [],
+  products: List<Product> = [],
+  quoted_freight: Price = 0,
+  order: Order? = none,
+  next_id: Size = 1,
+}
+
+pub Club is Json
+
+pub fn Household.ask_for(self, product_id: Int) -> Ask { @asks.get(product_id) else no_ask }
+
+pub fn Club.asks_for(self, product_id: Int) -> List<Ask> {
+  @households.map(household => household.ask_for(product_id))
+}
+
+// Fixes the number of cases, and expects them all to arrive at the catalog's prices.
+pub fn Club.write_order(self) -> Order {
+  deliveries = Map.of(@products, product => (product.id, @expected_delivery(product)))
+  is_empty = deliveries.all((_, delivery) => delivery.cases == 0)
+  Order { deliveries, freight: if is_empty { 0 } else { @quoted_freight } }
+}
+
+fn Club.expected_delivery(self, product: Product) -> Delivery {
+  listing = product.listing
+  asks = @asks_for(product.id)
+  planned = plan(asks, listing.case_size, covers_gap: product.covers_gap)
+  var promised = Map<Int, Units>(), left_out = List<Int>()
+  for i, household in @households {
+    share = planned.sharing.shares[i]
+    if share > 0 { promised[household.id] = share }
+    if not asks[i].allows(share) { left_out.push(household.id) }
+  }
+
+  arrived = planned.cases * listing.case_size
+  Delivery { cases: planned.cases, promised, left_out, arrived, case_price: listing.case_price }
+}
