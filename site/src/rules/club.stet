@@ -82,6 +82,11 @@ pub fn Club.asks_for(self, product_id: Int) -> List<Ask> {
   @households.map(household => household.ask_for(product_id))
 }
 
+pub fn Order.delivery_of(self, product_id: Int) -> Delivery {
+  @deliveries.get(product_id)
+    else Delivery { cases: 0, promised: Map(), left_out: [], arrived: 0, case_price: 0 }
+}
+
 // Fixes the number of cases, and expects them all to arrive at the catalog's prices.
 pub fn Club.write_order(self) -> Order {
   deliveries = Map.of(@products, product => (product.id, @expected_delivery(product)))

@@ -1,0 +1,60 @@
+// Shares out what came of one product, and what it cost.
+import ./ask { no_ask }
+import ./cases { CaseSize }
+import ./club { Delivery, Household, Product }
+import ./money { Money, cents_in, is_in_proportion, split }
+import ./sharing { share_out }
+
+// `units` and `costs` have an entry for each household, and then one for the surplus.
+pub data Line {
+  product: Product,
+  delivery: Delivery,
+  cost: Money,
+  units: List<Int>,
+  costs: List<Money>,
+}
+
+pub fn Line.surplus(self) -> Int { @units[@units.size - 1] }
+
+// The wholesaler charges for the units that arrived, to the nearest cent, and half a cent goes up.
+pub spec fn invoiced_cents(delivery: Delivery, case_size: CaseSize) -> Int {
+  (2 * delivery.case_price.units * delivery.arrived + case_size) / (2 * case_size)
+}
+
+// Each household has nothing or an amount in its range, and every unit and cent is accounted for.
+pub spec fn is_sound(line: Line, households: [Household]) -> Bool {
+  line.units.size == households.size + 1
+    and line.costs.size == line.units.size
+    and (every h, household in households {
+      line.units[h] == 0 or household.ask_for(line.product.id).allows(line.units[h])
+    })
+    and (every units in line.units { units >= 0 })
+    and line.units.sum() == line.delivery.arrived
+    and line.cost.units == invoiced_cents(line.delivery, line.product.listing.case_size)
+    and cents_in(line.costs) == line.cost.units
+}
+
+// Everyone pays the same for a unit, to within a cent, and nobody pays for what they didn't get.
+pub spec fn is_priced_evenly(line: Line) -> Bool {
+  line.costs.size == line.units.size and every i, units in line.units {
+    if units == 0 {
+      line.costs[i] == 0
+    } else {
+      is_in_proportion(line.costs[i], line.cost, units, line.delivery.arrived)
+    }
+  }
+}
+
+pub fn share_line(households: [Household], product: Product, delivery: Delivery) -> Line {
+  claim identical(result.product, product) and identical(result.delivery, delivery)
+  claim is_sound(result, households)
+  claim is_priced_evenly(result)
+
+  asks =
+    households.map(it => if delivery.left_out.has(it.id) { no_ask } else { it.ask_for(product.id) })
+  shared = share_out(asks, delivery.arrived)
+  units = shared.shares + [shared.surplus]
+  cost = Money.units(delivery.case_price.units * delivery.arrived)
+    .div(product.listing.case_size, :half_up)
+  Line { product, delivery, cost, costs: split(cost, units), units }
+}

@@ -1,0 +1,69 @@
+// Turns a club's order into everyone's shares and bills. The page draws its figures from here.
+import ./club { Club, Order }
+import ./lines { Line, invoiced_cents, is_priced_evenly, is_sound, share_line }
+import ./money { Money, cents_in, split }
+
+pub data Bill { goods: Money, freight: Money, total: Money }
+
+// `lines` has an entry for each product. `bills` has one for each household, and then one for the
+// surplus, so a bill's items are at its own position in each line.
+pub data Settlement { lines: List<Line>, bills: List<Bill>, invoice: Bill }
+
+pub fn Settlement.surplus(self) -> Bill { @bills[@bills.size - 1] }
+
+pub fn Settlement.billed(self) -> Money { @bills[..@bills.size - 1].sum(it => it.total) }
+
+// Until the order is placed, this is an estimate, which supposes that it all arrives as quoted.
+pub fn settle_club(ours: Club) -> Settlement { settle(ours, ours.order else ours.write_order()) }
+
+pub fn settle(ours: Club, order: Order) -> Settlement {
+  claim result.lines.size == ours.products.size and result.bills.size == ours.households.size + 1
+  claim every p, product in ours.products {
+    identical(result.lines[p].product, product)
+      and identical(result.lines[p].delivery, order.delivery_of(product.id))
+  }
+
+  claim every line in result.lines { is_sound(line, ours.households) and is_priced_evenly(line) }
+
+  // The households' bills and the surplus come to the wholesaler's invoice, with its freight.
+  claim result.bills.sum(it => it.total.units) == result.invoice.total.units
+  claim result.invoice.total.units
+    == order.freight.units
+      + result.lines.sum(it => invoiced_cents(it.delivery, it.product.listing.case_size))
+
+  // A bill is its own items and its freight, and a household that gets nothing pays nothing.
+  claim every i, bill in result.bills {
+    bill.goods.units == cents_for(result.lines, i)
+      and bill.total.units == bill.goods.units + bill.freight.units
+  }
+
+  claim every h in 0..ours.households.size {
+    if every line in result.lines { line.units[h] == 0 } { result.bills[h].total == 0 }
+  }
+
+  shared = ours.products.map(it => share_line(ours.households, it, order.delivery_of(it.id)))
+  goods = add_up(shared, ours.households.size + 1)
+  freight = split(order.freight, goods.map(it => it.units))
+  bills = List.filled_by(goods.size, i => bill_of(goods[i], freight[i]))
+  Settlement { invoice: bill_of(shared.sum(it => it.cost), order.freight), lines: shared, bills }
+}
+
+fn bill_of(goods: Money, freight: Money) -> Bill { Bill { goods, freight, total: goods + freight } }
+
+spec fn cents_for(shared: [Line], position: Int) -> Int {
+  shared.sum(line => line.costs.get(position)?.units else 0)
+}
+
+// What each payer owes for the goods in all the lines.
+fn add_up(shared: [Line], payers: Size) -> List<Money> {
+  proved require every line in shared { line.costs.size == payers }
+  claim result.size == payers and cents_in(result) == shared.sum(line => cents_in(line.costs))
+  claim every i, owed in result { owed.units == cents_for(shared, i) }
+
+  var goods = List.filled(payers, Money.units(0))
+  for line in shared {
+    goods = List.filled_by(payers, i => goods[i] + line.costs[i])
+  }
+
+  goods
+}
