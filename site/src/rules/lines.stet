@@ -16,6 +16,11 @@ pub data Line {
 
 pub fn Line.surplus(self) -> Int { @units[@units.size - 1] }
 
+pub fn Line.ordered(self) -> Int { @delivery.cases * @product.listing.case_size }
+
+// This is negative if more came than was ordered.
+pub fn Line.missing(self) -> Int { @ordered() - @delivery.arrived }
+
 // The wholesaler charges for the units that arrived, to the nearest cent, and half a cent goes up.
 pub spec fn invoiced_cents(delivery: Delivery, case_size: CaseSize) -> Int {
   (2 * delivery.case_price.units * delivery.arrived + case_size) / (2 * case_size)

@@ -1,0 +1,16 @@
+import json
+import test_tabs { BrowserTab, css, open_tab }
+import ./rules/changes { Change }
+import ./rules/club { Club }
+import ./rules/helpers { small_club }
+
+pub fn open_club(ours: Club) -> BrowserTab {
+  tab = open_tab("/")
+  tab.store(:unsent, "club", json.encode(ours))
+  tab.reload()
+  tab
+}
+
+pub fn open_small_club(then: [Change] = []) -> BrowserTab { open_club(small_club(then: then)) }
+
+pub fn read(tab: BrowserTab, selector: Str) -> List<Text> { tab.texts(css(selector)) }

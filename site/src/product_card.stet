@@ -1,0 +1,55 @@
+// One product, with its cases and how they're coming along.
+import ./crates { Crates }
+import ./rules/lines { Line }
+import ./rules/status { going_without, status_of }
+import ./state
+import ./words { list_names, price, quantity, unit_price }
+
+pub view ProductCard(line: Line) {
+  live listing = line.product.listing
+  live without: List<Text> = going_without(state.club, line).map(it => it.name)
+
+  <article class="card product" aria-label={@listing.name}>
+    <header>
+      <h3>{@listing.name}</h3>
+      <StatusBadge line={line}/>
+      <p class="terms muted">
+        "{quantity(@listing.case_size, @listing.unit)} for {price(line.delivery.case_price)} · "
+        {unit_price(@listing, line.delivery.case_price)}
+      </p>
+    </header>
+    <Crates line={line}/>
+    <div class="outcome">
+      <p class="summary">{summary(line)}</p>
+      if not @without.is_empty() { <p class="without">"None for {list_names(@without)}."</p> }
+    </div>
+  </article>
+}
+
+pub view StatusBadge(line: Line) {
+  unit = line.product.listing.unit
+
+  match status_of(state.club, line) {
+    :unasked => <span class="badge">"No takers yet"</span>
+    :not_ordered => <span class="badge">"Not ordered"</span>
+    :full => <span class="badge success">
+      {line.delivery.cases.with_noun("full case", "full cases")}
+    </span>
+    :needs_taker(units) => <span class="badge warning">"{quantity(units, unit)} to go"</span>
+    :has_surplus(units) => <span class="badge warning">"{quantity(units, unit)} surplus"</span>
+    :short(units) => <span class="badge danger">"{quantity(units, unit)} short"</span>
+  }
+}
+
+fn summary(line: Line) -> Text {
+  unit = line.product.listing.unit
+  asks = state.club.asks_for(line.product.id)
+  var moved = 0
+  for h, asked in asks {
+    if line.units[h] > 0 { moved += line.units[h] - asked.want }
+  }
+
+  counts = "{quantity(asks.sum(it => it.want), unit)} wanted, {line.delivery.arrived.with_commas()} to share."
+  if moved == 0 { return counts }
+  "{counts} {if moved > 0 { "Stretched" } else { "Trimmed" }} by {moved.abs().with_commas()}."
+}

@@ -1,0 +1,43 @@
+import test_tabs { css, open_tab }
+import ./driver { open_small_club, read }
+import ./rules/helpers { ada, between, oil, rice }
+
+with test_tabs
+
+test "a first visit shows the example's cases" {
+  tab = open_tab("/")
+  expect read(tab, ".product .badge") == [
+    "2 full cases", "2 bottles to go", "3 full cases", "2 full cases", "1 full case", "1 jar to go",
+  ]
+  expect read(tab, ".summary")[2] == "33 kg wanted, 30 to share. Trimmed by 3."
+}
+
+test "a card says what a product costs, how it's shared and who goes without" {
+  tab = open_small_club()
+  expect read(tab, ".terms")
+    == ["10 kg for $25.00 · $2.50 per kg", "6 bottles for $50.00 · $8.33 per bottle"]
+  expect read(tab, ".summary")
+    == ["9 kg wanted, 10 to share. Stretched by 1.", "9 bottles wanted, 6 to share."]
+  expect read(tab, ".without") == ["None for Cy."]
+}
+
+test "each unit is drawn for its household, and the next case shows its gap" {
+  tab = open_small_club()
+  expect read(tab, "[aria-label=Rice] .cell").join(" ") == "Ad Ad Ad Ad Ad Be Be Be Cy Cy"
+  expect read(tab, "[aria-label=Oil] .cell.share").join(" ") == "Ad Ad Ad Ad Be Be"
+  expect read(tab, ".pending .offered").join(" ") == "Be Cy Cy Cy"
+  expect tab.count(css(".pending .open")) == 2 and tab.count(css(".crate")) == 3
+}
+
+test "surplus and missing units are drawn too" {
+  tab = open_small_club(then: [:place_order, :set_arrived(oil, 5)])
+  expect tab.attribute(css("[aria-label=Oil] .crates"), "aria-label")
+    == "Ada: 4 bottles; Surplus: 1 bottle; Missing: 1 bottle"
+  expect tab.count(css(".cell.surplus")) == 1 and tab.count(css(".cell.missing")) == 1
+}
+
+test "a large order is drawn as one bar" {
+  tab = open_small_club(then: [:set_ask(ada, rice, between(900, 905, 910))])
+  expect read(tab, ".bar .cell") == ["Ad", "Be", "Cy"]
+  expect read(tab, "[aria-label=Rice] .badge") == ["91 full cases"]
+}

@@ -1,0 +1,34 @@
+// How each product's cases are coming along.
+import ./cases { gap }
+import ./club { Club, Household }
+import ./lines { Line }
+
+pub type Status =
+  | unasked
+  | full
+  | needs_taker(units: Int)
+  | has_surplus(units: Int)
+  | short(units: Int)
+  | not_ordered
+
+pub fn status_of(ours: Club, line: Line) -> Status {
+  if line.surplus() > 0 { return :has_surplus(line.surplus()) }
+  if ours.order is not none {
+    if line.missing() > 0 { return :short(line.missing()) }
+    return if line.delivery.arrived == 0 { :not_ordered } else { :full }
+  }
+
+  needed = gap(ours.asks_for(line.product.id), line.product.listing.case_size)
+  if needed > 0 { return :needs_taker(needed) }
+  if line.delivery.cases == 0 { :unasked } else { :full }
+}
+
+// The households that wanted some, and get none.
+pub fn going_without(ours: Club, line: Line) -> List<Household> {
+  var found = List<Household>()
+  for h, household in ours.households {
+    if line.units[h] == 0 and household.ask_for(line.product.id).want > 0 { found.push(household) }
+  }
+
+  found
+}

@@ -1,0 +1,42 @@
+// How amounts and names are written.
+import locale
+import ./rules/club { Listing, Unit }
+import ./rules/money { Money }
+import ./state
+
+pub fn price(amount: Money) -> Text { locale.money(amount, state.club.currency.code) }
+
+pub fn quantity(units: Int, unit: Unit) -> Text {
+  "{units.with_commas()} {if units == 1 { unit.one } else { unit.many }}"
+}
+
+pub fn unit_price(listing: Listing, case_price: Money) -> Text {
+  "{price(case_price.div(listing.case_size, :half_up))} per {listing.unit.one}"
+}
+
+pub fn list_names(names: [Text]) -> Text {
+  if names.size < 2 { return names.join("") }
+  "{names[..names.size - 1].join(", ")} and {names[names.size - 1]}"
+}
+
+// Two letters that stand for a household in the picture of a case.
+pub fn initials(name: Str) -> Text {
+  parts = (name.strip_prefix("The ") else name).words().list()
+  match parts {
+    [] => first_letters(name, 2)
+    [only] => first_letters(only, 2)
+    else => first_letters(parts[0], 1) + first_letters(parts[parts.size - 1], 1)
+  }
+}
+
+fn first_letters(word: Str, count: Int) -> Text {
+  var letters = ""
+  for letter in word.chars {
+    if letters.char_count() < count { letters.push_char(letter) }
+  }
+
+  letters
+}
+
+expect ["Özil", "The Chens", "Ada and Ben", "X"].map(it => initials(it)) == ["Öz", "Ch", "AB", "X"]
+expect list_names(["Ada", "Ben", "Cy"]) == "Ada, Ben and Cy" and list_names(["Ada"]) == "Ada"
