@@ -19,6 +19,7 @@ p { margin: 0; }
 h1, h2, h3 { font-family: var(--font-heading); }
 
 .bounds { box-sizing: border-box; max-width: 76rem; margin-inline: auto; padding-inline: clamp(0.9rem, 3vw, 1.5rem); }
+.screen { display: grid; grid-template-columns: minmax(0, 1fr); gap: 1.1rem; padding-block: 1.4rem 3rem; }
 .cards { display: grid; grid-template-columns: repeat(auto-fill, minmax(min(21rem, 100%), 1fr)); gap: 1rem; }
 
 /* The households' colors. Neighbors in the list are far apart in hue. */

@@ -1,19 +1,14 @@
 // A buying club's combined order, from the households' asks to their bills.
+import widgets/toasts
 import widgets/tooltips
 import ./fill_screen { FillScreen }
-import ./state
+import ./masthead { Masthead }
 
 view Page() {
   <div>
-    <header class="masthead">
-      <div class="bounds">
-        <hgroup>
-          <p>"Fill the Case Together"</p>
-          <h1>{state.club.name}</h1>
-        </hgroup>
-      </div>
-    </header>
-    <main class="bounds"><FillScreen/></main>
+    <Masthead/>
+    <main class="bounds screen"><FillScreen/></main>
+    <toasts.ToastList/>
     <tooltips.Tooltips/>
   </div>
 }

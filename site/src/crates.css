@@ -40,6 +40,7 @@
 .open::after { content: "?"; }
 .missing { color: var(--loss); font-size: 18px; }
 .missing::after { content: "×"; }
+.faded { opacity: 0.3; }
 .idle .open { border: 1px dashed var(--carton-edge); color: transparent; }
 
 .bar { display: flex; width: 100%; gap: 1px; }

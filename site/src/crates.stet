@@ -9,7 +9,8 @@ import ./words { initials, quantity }
 const max_drawn_units = 120
 const max_drawn_cases = 12
 
-pub view Crates(line: Line) {
+// With a `spotlight` on one household, the others' units fade.
+pub view Crates(line: Line, spotlight: Size? = none) {
   live listing = line.product.listing
   live runs = runs_of(state.club, line)
   live total = @runs.sum(it => it.units)
@@ -35,7 +36,7 @@ pub view Crates(line: Line) {
     if @shown.sum(it => it.units) > min(max_drawn_units, max_drawn_cases * @listing.case_size) {
       <div class="crate bar">
         for i, run in @shown key i {
-          <Cell filler={run.filler} style.flex-grow="{run.units}"/>
+          <Cell filler={run.filler} spotlight={spotlight} style.flex-grow="{run.units}"/>
         }
       </div>
     } else {
@@ -45,17 +46,26 @@ pub view Crates(line: Line) {
           class.pending={contents.any(it => it is :open | :offered(_))}
           style.grid-template-columns="repeat({columns_for(@listing.case_size)}, auto)"
         >
-          for place, filler in contents key place { <Cell filler={filler}/> }
+          for place, filler in contents key place { <Cell filler={filler} spotlight={spotlight}/> }
         </div>
       }
     }
   </div>
 }
 
-view Cell(filler: Filler, ...span) {
+view Cell(filler: Filler, spotlight: Size?, ...span) {
   live household = household_of(filler)
+  live is_faded = spotlight is some(h)
+    and @household is not none
+    and filler != :share(h)
+    and filler != :offered(h)
 
-  <span class="cell {filler.name} color-{@household?.color else 0}" data-tip={owner(filler)} ...>
+  <span
+    class="cell {filler.name} color-{@household?.color else 0}"
+    class.faded={@is_faded}
+    data-tip={owner(filler)}
+    ...
+  >
     {initials(@household?.name else "")}
   </span>
 }

@@ -14,3 +14,13 @@ pub fn open_club(ours: Club) -> BrowserTab {
 pub fn open_small_club(then: [Change] = []) -> BrowserTab { open_club(small_club(then: then)) }
 
 pub fn read(tab: BrowserTab, selector: Str) -> List<Text> { tab.texts(css(selector)) }
+
+pub fn enter(tab: BrowserTab, field: Str, text: Str) {
+  tab.type(field, text)
+  tab.press("enter")
+}
+
+// Who gets what of a product, as its picture has it.
+pub fn pictured(tab: BrowserTab, product: Str) -> Text? {
+  tab.attribute(css("[aria-label='{product}'] .crates"), "aria-label")
+}

@@ -1,9 +1,42 @@
 // The first step, where the households say what they'd take and watch the cases fill.
+import ./parts { HouseholdName, ScreenHeader }
 import ./product_card { ProductCard }
 import ./state
+import ./words { price }
 
 pub view FillScreen() {
+  <ScreenHeader
+    title="Who's ordering?"
+    about="Pick a household, and say how much it wants and the least and most it would take. Shares are stretched or trimmed within those limits to make whole cases."
+  ></ScreenHeader>
+  <HouseholdPicker/>
   <div class="cards">
     for line in state.settled.lines key line.product.id { <ProductCard line={line}/> }
+  </div>
+  if state.chosen is some(position) { <RunningTotal position={position}/> }
+}
+
+view HouseholdPicker() {
+  <div class="picker" role="group" aria-label="Households">
+    for h, household in state.club.households key household.id {
+      <button
+        class="color-{household.color}"
+        aria-pressed={state.chosen == h}
+        on.click={state.choose(if state.chosen == h { none } else { household.id })}
+      >
+        <HouseholdName household={household}/>
+      </button>
+    }
+  </div>
+}
+
+// This stays in view, so that nobody scrolls down and fills in a neighbor's boxes by mistake.
+view RunningTotal(position: Size) {
+  household = state.club.households.get(position) else return
+
+  <div class="running-total">
+    <HouseholdName household={household}/>
+    <p><strong>{price(state.settled.bills[position].total)}</strong>" with freight"</p>
+    <button class="small" on.click={state.choose(none)}>"Done"</button>
   </div>
 }

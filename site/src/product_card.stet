@@ -1,4 +1,5 @@
 // One product, with its cases and how they're coming along.
+import ./ask_fields { AskFields }
 import ./crates { Crates }
 import ./rules/lines { Line }
 import ./rules/status { going_without, status_of }
@@ -18,11 +19,14 @@ pub view ProductCard(line: Line) {
         {unit_price(@listing, line.delivery.case_price)}
       </p>
     </header>
-    <Crates line={line}/>
+    <Crates line={line} spotlight={state.chosen}/>
     <div class="outcome">
       <p class="summary">{summary(line)}</p>
       if not @without.is_empty() { <p class="without">"None for {list_names(@without)}."</p> }
     </div>
+    if state.chosen is some(h) and state.club.households.get(h) is some(household) {
+      <AskFields key={household.id} household={household} position={h} line={line}/>
+    }
   </article>
 }
 

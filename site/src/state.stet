@@ -1,9 +1,53 @@
 // The club, which is saved in the browser, and what follows from it.
 import storage
+import extra/undo { History }
+import widgets/toasts
 import ./example { example_club }
+import ./rules/changes { Change, Refusal, apply }
+import ./rules/club { Club }
 import ./rules/settlement { settle_club }
 
-live store = storage.slot("club", example_club(), area: :unsent)
+var history = History<Club>.new(max_steps: 200)
+
+// Undoing past another tab's change would erase it.
+live store =
+  storage.slot("club", example_club(), area: :unsent, on.outside_change: @history.clear())
+
+// The household whose amounts are being entered.
+var chosen_id: Int? = none
 
 pub live club = @store.value
 pub live settled = settle_club(@club)
+pub live chosen = @club.households.find_where(it => it.id == @chosen_id)
+pub live can_undo = @history.can_undo()
+pub live can_redo = @history.can_redo()
+
+pub fn choose(household_id: Int?) { @chosen_id = household_id }
+
+// Returns the reason if the change is refused, for a form to show.
+pub fn attempt(change: Change) -> Refusal? {
+  before = @store.change(saved => {
+    unchanged = copy saved
+    apply(edit saved, change)
+    unchanged
+  }) catch refusal {
+    return refusal
+  }
+
+  if before != @club { @history.record(before) }
+  none
+}
+
+pub fn make(change: Change) {
+  if attempt(change) is some(refusal) { toasts.show(refusal.message, kind: :error) }
+}
+
+pub fn undo_change() {
+  var restored = copy @club
+  if @history.undo(edit restored) { @store.set(restored) }
+}
+
+pub fn redo_change() {
+  var restored = copy @club
+  if @history.redo(edit restored) { @store.set(restored) }
+}

@@ -8,4 +8,9 @@
   text-transform: uppercase;
 }
 
-main { padding-block: 1.5rem 4rem; }
+.top { display: flex; align-items: center; gap: 0.25rem; padding-bottom: 0.9rem; }
+hgroup { flex: 1; min-width: 0; }
+
+.tool { border: none; background: none; box-shadow: none; color: inherit; }
+.tool:hover:enabled { background: #fff2; }
+.tool:focus-visible { outline-color: #fdf8ec; }

@@ -1,0 +1,66 @@
+import test_tabs { css, open_tab }
+import ./driver { enter, open_small_club, pictured, read }
+
+with test_tabs
+
+test "a household's new amounts change the cases, and are there after a reload" {
+  tab = open_small_club()
+  tab.click("Cy")
+  expect read(tab, ".result") == ["Cy gets 2 kg for $5.00.", "Cy gets none, as things stand."]
+  expect read(tab, ".running-total p") == ["$5.67 with freight"]
+  expect read(tab, ".share:not(.faded)") == ["Cy", "Cy"]
+
+  enter(tab, "Wants: Rice", "9")
+  enter(tab, "At most: Rice", "10")
+  expect read(tab, ".result")[0] == "Cy gets 10 kg for $25.00."
+  tab.reload()
+  expect pictured(tab, "Rice") == "Ada: 6 kg; Ben: 4 kg; Cy: 10 kg"
+}
+
+test "a range that makes no sense isn't saved until it's mended" {
+  tab = open_small_club()
+  tab.click("Ada")
+  enter(tab, "Wants: Rice", "15")
+  expect tab.is_visible("Not saved. The most can't be less than you want.")
+  expect tab.is_disabled("Undo")
+  enter(tab, "At most: Rice", "15")
+  expect pictured(tab, "Rice") == "Ada: 15 kg; Ben: 3 kg; Cy: 2 kg"
+}
+
+test "what's typed goes to its own household when another is picked" {
+  tab = open_small_club()
+  tab.click("Cy")
+  tab.type("Wants: Rice", "3")
+  tab.click("Ada")
+  expect tab.value("Wants: Rice") == "4"
+  expect pictured(tab, "Rice") == "Ada: 4 kg; Ben: 3 kg; Cy: 3 kg"
+  tab.click("Done")
+  expect tab.count(css(".ask")) == 0
+}
+
+test "clearing an ask can be undone and redone" {
+  tab = open_small_club()
+  tab.click("Cy")
+  tab.click("Clear Rice")
+  expect pictured(tab, "Rice") == "Ada: 6 kg; Ben: 4 kg"
+  tab.click("Undo")
+  expect tab.value("Wants: Rice") == "2" and tab.is_disabled("Undo")
+  tab.click("Redo")
+  expect tab.value("Wants: Rice") == ""
+}
+
+test "two tabs keep each other's changes, and neither can undo the other's" {
+  first = open_small_club()
+  second = open_tab("/")
+  first.click("Cy")
+  second.click("Ben")
+  second.type("At most: Oil", "5")
+  enter(first, "Wants: Rice", "3")
+  second.press("enter")
+  for tab in [first, second] {
+    expect pictured(tab, "Rice") == "Ada: 4 kg; Ben: 3 kg; Cy: 3 kg"
+    expect pictured(tab, "Oil") == "Ada: 4 bottles; Ben: 5 bottles; Cy: 3 bottles"
+  }
+
+  expect first.is_disabled("Undo")
+}

@@ -1,0 +1,34 @@
+// The bar at the top of the page.
+import icons { Icon }
+import ./state
+
+pub view Masthead() {
+  <header class="masthead">
+    <div class="bounds">
+      <div class="top">
+        <hgroup>
+          <p>"Fill the Case Together"</p>
+          <h1>{state.club.name}</h1>
+        </hgroup>
+        <button
+          class="tool icon"
+          aria-label="Undo"
+          data-tip="Undo"
+          disabled={not state.can_undo}
+          on.click={state.undo_change()}
+        >
+          <Icon name={icons.undo_2}/>
+        </button>
+        <button
+          class="tool icon"
+          aria-label="Redo"
+          data-tip="Redo"
+          disabled={not state.can_redo}
+          on.click={state.redo_change()}
+        >
+          <Icon name={icons.redo_2}/>
+        </button>
+      </div>
+    </div>
+  </header>
+}

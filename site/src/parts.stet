@@ -1,0 +1,19 @@
+// Small views that several screens use.
+import ./rules/club { Household }
+import ./words { initials }
+
+// A household's name, after the mark that its units have in the cases.
+pub view HouseholdName(household: Household) {
+  <span class="household color-{household.color}">
+    <span class="mark" aria-hidden="true" data-initials={initials(household.name)}></span>
+    <span>{household.name}</span>
+  </span>
+}
+
+// `children` are the screen's buttons.
+pub view ScreenHeader(title: Str, about: Str, children: view()) {
+  <header>
+    <hgroup><h2>{title}</h2><p class="muted">{about}</p></hgroup>
+    <div class="row">children()</div>
+  </header>
+}

@@ -1,0 +1,48 @@
+// Reads the three boxes in which a household says what it would take.
+import ./ask { Amount, Ask, no_ask }
+
+pub data Entry { want: Text = "", least: Text = "", most: Text = "" }
+
+pub table Problem | message: Str {
+  not_an_amount   | "Use whole numbers from 0 to 999."
+  no_want         | "Say how much you want."
+  least_too_high  | "The least can't be more than you want."
+  most_too_low    | "The most can't be less than you want."
+}
+
+pub fn entry_for(asked: Ask) -> Entry {
+  if asked == no_ask { return Entry {} }
+  if asked.least == asked.most { return Entry { want: "{asked.want}" } }
+  Entry { want: "{asked.want}", least: "{asked.least}", most: "{asked.most}" }
+}
+
+// A limit that's left blank is the amount that's wanted, so nobody is moved without saying so.
+pub fn Entry.to_ask(self) -> Ask {
+  if @want.is_blank() {
+    if @least.is_blank() and @most.is_blank() { return no_ask }
+    fail Problem.no_want
+  }
+
+  want = read_amount(@want)
+  least = if @least.is_blank() { want } else { read_amount(@least) }
+  most = if @most.is_blank() { want } else { read_amount(@most) }
+  if least > want { fail Problem.least_too_high }
+  if most < want { fail Problem.most_too_low }
+
+  // Anyone may end up with none. A least of 0 would hide that a household is waiting for some.
+  Ask { least: if want > 0 { max(least, 1) } else { 0 }, want, most }
+}
+
+pub fn Entry.problem(self) -> Problem? {
+  _ = @to_ask() catch problem { return problem }
+  none
+}
+
+pub fn Entry.says(self, asked: Ask) -> Bool {
+  (@to_ask() == asked) catch _ { false }
+}
+
+fn read_amount(text: Str) -> Amount {
+  number = text.trim().to_int() else fail Problem.not_an_amount
+  Amount.of(number) else fail Problem.not_an_amount
+}
