@@ -11,6 +11,9 @@
   --carton-edge: light-dark(#b8955c, #86693c);
   --attention: light-dark(#a34a08, #f5ad63);
   --loss: light-dark(#a8231a, #ff9c92);
+  --note: light-dark(#efe6d2, #2a261e);
+  --note-waiting: light-dark(#fde6bd, #3d2a10);
+  --note-settled: light-dark(#dcedd9, #1b3324);
   --on-household: #1f1a12;
 }
 
@@ -35,3 +38,18 @@ h1, h2, h3 { font-family: var(--font-heading); }
 .color-9 { --household: #b2d355; }
 .color-10 { --household: #dc88dd; }
 .color-11 { --household: #a5b8bf; }
+
+.notice {
+  display: flex;
+  flex-wrap: wrap;
+  align-items: center;
+  gap: 0.25rem 0.6rem;
+  box-sizing: border-box;
+  min-height: 3rem;
+  padding: 0.4rem 0.9rem;
+  border-radius: 10px;
+  background: var(--note);
+}
+.notice p { flex: 1 1 14rem; overflow-wrap: anywhere; }
+.notice.waiting { background: var(--note-waiting); }
+.notice.settled { background: var(--note-settled); }

@@ -2,6 +2,7 @@
 import ./parts { HouseholdName, ScreenHeader }
 import ./product_card { ProductCard }
 import ./state
+import ./takers { TakerNotice }
 import ./words { price }
 
 pub view FillScreen() {
@@ -10,6 +11,7 @@ pub view FillScreen() {
     about="Pick a household, and say how much it wants and the least and most it would take. Shares are stretched or trimmed within those limits to make whole cases."
   ></ScreenHeader>
   <HouseholdPicker/>
+  <TakerNotice/>
   <div class="cards">
     for line in state.settled.lines key line.product.id { <ProductCard line={line}/> }
   </div>

@@ -1,4 +1,6 @@
 // Small views that several screens use.
+import icons { Icon }
+import widgets/toasts
 import ./rules/club { Household }
 import ./words { initials }
 
@@ -16,4 +18,18 @@ pub view ScreenHeader(title: Str, about: Str, children: view()) {
     <hgroup><h2>{title}</h2><p class="muted">{about}</p></hgroup>
     <div class="row">children()</div>
   </header>
+}
+
+pub view CopyButton(text: Str, children: view(), ...button) {
+  <button on.click={copy_text(text)} ...><Icon name={icons.clipboard}/>children()</button>
+}
+
+action copy_text(text: Text) {
+  queue if running
+
+  if await Clipboard.write(text) {
+    toasts.show("Copied, and ready to paste.", kind: :success)
+  } else {
+    toasts.show("This browser wouldn't copy it.", kind: :error)
+  }
 }

@@ -6,3 +6,5 @@ h3 { font-size: 1.25rem; overflow-wrap: anywhere; }
 
 .outcome { margin-top: auto; font-size: 0.9rem; }
 .without { color: var(--attention); font-weight: 550; }
+
+footer { display: flex; flex-wrap: wrap; align-items: center; gap: 0.25rem; margin: 0; }

@@ -4,6 +4,7 @@ import ./crates { Crates }
 import ./rules/lines { Line }
 import ./rules/status { going_without, status_of }
 import ./state
+import ./takers { TakerMenu }
 import ./words { list_names, price, quantity, unit_price }
 
 pub view ProductCard(line: Line) {
@@ -24,6 +25,7 @@ pub view ProductCard(line: Line) {
       <p class="summary">{summary(line)}</p>
       if not @without.is_empty() { <p class="without">"None for {list_names(@without)}."</p> }
     </div>
+    <footer><TakerMenu line={line}/></footer>
     if state.chosen is some(h) and state.club.households.get(h) is some(household) {
       <AskFields key={household.id} household={household} position={h} line={line}/>
     }

@@ -1,6 +1,6 @@
 // Every way in which the page can change a club.
 import unicode
-import ./ask { Ask }
+import ./ask { Amount, Ask }
 import ./club { Club, Color, Currency, Delivery, Household, Listing, Name, Order, Product, Units }
 import ./money { Price }
 
@@ -15,7 +15,7 @@ pub type Change =
   | edit_product(id: Int, listing: Listing)
   | remove_product(id: Int)
   | set_ask(household: Int, product: Int, ask: Ask)
-  | cover_gap(product: Int, is_covered: Bool)
+  | allow_surplus(product: Int, units: Amount)
   | set_freight(Price)
   | place_order
   | reopen_order
@@ -51,9 +51,9 @@ pub fn apply(edit to: Club, change: Change) {
     }
     :remove_product(id) => remove_product(edit to, id)
     :set_ask(household, product, asked) => set_ask(edit to, household, product, asked)
-    :cover_gap(id, is_covered) => {
+    :allow_surplus(id, units) => {
       check_open(to)
-      to.products[product_at(to, id)].covers_gap = is_covered
+      to.products[product_at(to, id)].allowed_surplus = units
     }
     :set_freight(freight) => {
       if edit to.order is some(order) {
@@ -156,7 +156,7 @@ fn change_delivery(edit to: Club, product_id: Int, change: fn(edit Delivery)) {
 fn start_next_order(edit to: Club) {
   order = to.order.take() else fail Refusal.not_placed
   for edit product in to.products {
-    product.covers_gap = false
+    product.allowed_surplus = 0
     if order.deliveries.get(product.id) is some(delivery) {
       product.listing.case_price = delivery.case_price
     }

@@ -43,21 +43,21 @@ test "a placed order can't be placed again, and its products can't change" {
     :add_product(salt),
     :edit_product(oil, salt),
     :remove_product(oil),
-    :cover_gap(oil, true),
+    :allow_surplus(oil, 2),
   )
   expect apply(edit ours, change) fails Refusal.placed
 }
 
 test "the next order has no asks, the invoice's prices, and the last household first" {
   ours = small_club(then: [
-    :cover_gap(oil, true),
+    :allow_surplus(oil, 2),
     :place_order,
     :reprice(rice, 27.00),
     :start_next_order,
   ])
   expect ours.order is none and ours.households.all(it => it.asks.size == 0)
-  expect ours.products.map(it => "{it.listing.case_price} {it.covers_gap}")
-    == ["27.00 false", "50.00 false"]
+  expect ours.products.map(it => "{it.listing.case_price} {it.allowed_surplus}")
+    == ["27.00 0", "50.00 0"]
   expect names(ours) == "Cy Ada Ben"
 }
 

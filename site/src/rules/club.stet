@@ -1,8 +1,8 @@
 // Everything that the club has entered. The shares and the bills are worked out from this, and are
 // never saved.
 import json { Json }
-import ./ask { Ask, no_ask }
-import ./cases { CaseSize, plan }
+import ./ask { Amount, Ask, no_ask }
+import ./cases { CaseSize, gap, plan }
 import ./money { Price }
 
 pub const max_households = 60
@@ -46,8 +46,9 @@ pub data Household { key id: Int, name: Name, color: Color, asks: Map<Int, Ask> 
 // A product as the wholesaler's catalog has it.
 pub data Listing { name: Name, unit: Unit, case_size: CaseSize, case_price: Price }
 
-// With `covers_gap`, the club buys the last case even if the households can't empty it.
-pub data Product { key id: Int, listing: Listing, covers_gap: Bool = false }
+// The club buys a last case that the households can't empty, if no more than `allowed_surplus` is
+// left in it.
+pub data Product { key id: Int, listing: Listing, allowed_surplus: Amount = 0 }
 
 // What was ordered of one product, and what came. The maps' keys are households' ids.
 pub data Delivery {
@@ -97,7 +98,8 @@ pub fn Club.write_order(self) -> Order {
 fn Club.expected_delivery(self, product: Product) -> Delivery {
   listing = product.listing
   asks = @asks_for(product.id)
-  planned = plan(asks, listing.case_size, covers_gap: product.covers_gap)
+  covers_gap = gap(asks, listing.case_size) <= product.allowed_surplus
+  planned = plan(asks, listing.case_size, covers_gap: covers_gap)
   var promised = Map<Int, Units>(), left_out = List<Int>()
   for i, household in @households {
     share = planned.sharing.shares[i]

@@ -1,5 +1,5 @@
 import ./changes { Change }
-import ./helpers { Sketch, between, cy, exactly, oil, rice, small_club }
+import ./helpers { Sketch, Small, between, cy, exactly, oil, rice, small_club }
 import ./money { Price }
 
 fn after(steps: [Change]) -> Settlement { settle_club(small_club(then: steps)) }
@@ -53,10 +53,10 @@ test "the largest amounts don't overflow" {
 
 test "an order that arrives in full is shared as promised" (
   sketches: [Sketch; 3],
-  covers: Bool,
+  allowed: Small,
   freight: Price,
 ) {
-  var steps: List<Change> = [:cover_gap(oil, covers), :set_freight(freight)]
+  var steps: List<Change> = [:allow_surplus(oil, allowed), :set_freight(freight)]
   for i, sketch in sketches { steps.push(:set_ask(i + 1, oil, sketch.to_ask())) }
   steps.push(:place_order)
   line = after(steps).lines[1]

@@ -1,4 +1,5 @@
 // How each product's cases are coming along.
+import ./ask { Amount, Ask }
 import ./cases { gap }
 import ./club { Club, Household }
 import ./lines { Line }
@@ -31,4 +32,25 @@ pub fn going_without(ours: Club, line: Line) -> List<Household> {
   }
 
   found
+}
+
+// How many units are waiting for someone to take them.
+pub fn Status.untaken(self) -> Int {
+  match self {
+    :needs_taker(units) | :has_surplus(units) => units
+    else => 0
+  }
+}
+
+// What a household's ask becomes when it takes the untaken units, unless that's too large an
+// amount.
+pub fn after_taking(asked: Ask, share: Int, status: Status) -> Ask? {
+  units = try Amount.of(status.untaken())
+
+  // A household that has gone without is settling for what's left over.
+  if status is :has_surplus(_) and share == 0 and asked.want > 0 {
+    return Ask { least: units, want: units, most: units }
+  }
+
+  Ask { ..asked, most: try Amount.of(asked.most + units) }
 }
