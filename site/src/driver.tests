@@ -24,3 +24,12 @@ pub fn enter(tab: BrowserTab, field: Str, text: Str) {
 pub fn pictured(tab: BrowserTab, product: Str) -> Text? {
   tab.attribute(css("[aria-label='{product}'] .crates"), "aria-label")
 }
+
+// Each row of the table that's showing, with a bar between its cells.
+pub fn table_rows(tab: BrowserTab) -> List<Text> {
+  var rows = List<Text>()
+  cells = read(tab, "tbody th, tbody td")
+  for row in cells.chunks(tab.count(css("thead th"))) { rows.push(row.join(" | ")) }
+
+  rows
+}

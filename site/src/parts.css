@@ -1,4 +1,4 @@
-.household { display: inline-flex; align-items: center; gap: 0.45rem; overflow-wrap: anywhere; }
+.household { display: inline-flex; align-items: center; gap: 0.45rem; vertical-align: middle; overflow-wrap: anywhere; }
 
 .mark {
   display: grid;

@@ -1,8 +1,12 @@
 // Small views that several screens use.
 import icons { Icon }
+import extra/data_table
 import widgets/toasts
 import ./rules/club { Household }
 import ./words { initials }
+
+// The tables have totals under them and get printed, so they always draw all their rows.
+pub const one_page = data_table.Query { page_size: 1000 }
 
 // A household's name, after the mark that its units have in the cases.
 pub view HouseholdName(household: Household) {

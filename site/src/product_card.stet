@@ -3,11 +3,13 @@ import ./ask_fields { AskFields }
 import ./crates { Crates }
 import ./rules/lines { Line }
 import ./rules/status { going_without, status_of }
+import ./shares_dialog { SharesDialog }
 import ./state
 import ./takers { TakerMenu }
 import ./words { list_names, price, quantity, unit_price }
 
 pub view ProductCard(line: Line) {
+  var shows_shares = false
   live listing = line.product.listing
   live without: List<Text> = going_without(state.club, line).map(it => it.name)
 
@@ -22,10 +24,18 @@ pub view ProductCard(line: Line) {
     </header>
     <Crates line={line} spotlight={state.chosen}/>
     <div class="outcome">
-      <p class="summary">{summary(line)}</p>
       if not @without.is_empty() { <p class="without">"None for {list_names(@without)}."</p> }
+      <TakerMenu line={line}/>
     </div>
-    <footer><TakerMenu line={line}/></footer>
+    <footer>
+      <p class="summary">{summary(line)}</p>
+      <button class="link" aria-label="Shares of {@listing.name}" on.click={@shows_shares = true}>
+        "Shares"
+      </button>
+    </footer>
+    if @shows_shares {
+      <SharesDialog line={line} on.close={@shows_shares = false}/>
+    }
     if state.chosen is some(h) and state.club.households.get(h) is some(household) {
       <AskFields key={household.id} household={household} position={h} line={line}/>
     }
