@@ -19,10 +19,15 @@
 
 html, body { background: var(--paper); }
 p { margin: 0; }
+h3 { margin: 0; font-size: 1.25rem; overflow-wrap: anywhere; }
 h1, h2, h3 { font-family: var(--font-heading); }
 
 .bounds { box-sizing: border-box; max-width: 76rem; margin-inline: auto; padding-inline: clamp(0.9rem, 3vw, 1.5rem); }
 .screen { display: grid; grid-template-columns: minmax(0, 1fr); gap: 1.1rem; padding-block: 1.4rem 3rem; }
+.two-columns { display: grid; grid-template-columns: minmax(0, 1fr); align-items: start; gap: 1rem; }
+@media (min-width: 62rem) {
+  .two-columns { grid-template-columns: minmax(0, 1fr) 23rem; }
+}
 .cards { display: grid; grid-template-columns: repeat(auto-fill, minmax(min(21rem, 100%), 1fr)); gap: 1rem; }
 
 /* The households' colors. Neighbors in the list are far apart in hue. */

@@ -1,13 +1,25 @@
 // A buying club's combined order, from the households' asks to their bills.
+import widgets/dialog
+import widgets/tabs
 import widgets/toasts
 import widgets/tooltips
 import ./fill_screen { FillScreen }
 import ./masthead { Masthead }
+import ./setup_screen { SetupScreen }
+import ./steps
 
 view Page() {
   <div>
     <Masthead/>
-    <main class="bounds screen"><FillScreen/></main>
+    <main class="bounds">
+      <tabs.Panel id="steps" class="screen">
+        match steps.current {
+          :fill => <FillScreen/>
+          :setup => <SetupScreen/>
+        }
+      </tabs.Panel>
+    </main>
+    <dialog.ConfirmDialog/>
     <toasts.ToastList/>
     <tooltips.Tooltips/>
   </div>

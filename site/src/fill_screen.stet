@@ -1,7 +1,8 @@
 // The first step, where the households say what they'd take and watch the cases fill.
-import ./parts { HouseholdName, ScreenHeader }
+import ./parts { Blank, HouseholdName, ScreenHeader }
 import ./product_card { ProductCard }
 import ./state
+import ./steps
 import ./takers { TakerNotice }
 import ./words { price }
 
@@ -10,6 +11,11 @@ pub view FillScreen() {
     title="Who's ordering?"
     about="Pick a household, and say how much it wants and the least and most it would take. Shares are stretched or trimmed within those limits to make whole cases."
   ></ScreenHeader>
+  if state.club.households.is_empty() or state.club.products.is_empty() {
+    <Blank message="An order needs some households and some products.">
+      <button class="primary" on.click={steps.go_to(:setup)}>"Set up the club"</button>
+    </Blank>
+  }
   <HouseholdPicker/>
   <TakerNotice/>
   <div class="cards">

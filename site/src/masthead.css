@@ -14,3 +14,19 @@ hgroup { flex: 1; min-width: 0; }
 .tool { border: none; background: none; box-shadow: none; color: inherit; }
 .tool:hover:enabled { background: #fff2; }
 .tool:focus-visible { outline-color: #fdf8ec; }
+
+.masthead :global([role="tablist"]) { gap: 0; margin: 0; border: none; box-shadow: none; overflow-x: auto; }
+.masthead :global([role="tab"]) {
+  flex: none;
+  height: auto;
+  margin: 0;
+  padding: 0.6rem clamp(0.45rem, 1.6vw, 1.2rem);
+  border: none;
+  border-radius: 9px 9px 0 0;
+  box-shadow: none;
+  color: #fdf8ec;
+  font-size: clamp(0.82rem, 2.5vw, 1rem);
+}
+.masthead :global([role="tab"]:hover) { background: #fff2; }
+.masthead :global([role="tab"][aria-selected="true"]) { background: var(--paper); color: var(--foreground); }
+.masthead :global([role="tab"]:last-child) { margin-inline-start: auto; }

@@ -1,6 +1,8 @@
 // The bar at the top of the page.
 import icons { Icon }
+import widgets/tabs
 import ./state
+import ./steps { Step }
 
 pub view Masthead() {
   <header class="masthead">
@@ -29,6 +31,15 @@ pub view Masthead() {
           <Icon name={icons.redo_2}/>
         </button>
       </div>
+      <tabs.Tabs
+        id="steps"
+        aria-label="Steps"
+        items={Step.all}
+        selected={steps.current}
+        on.select={steps.go_to(value)}
+      >
+        view label(step) { {step.label} }
+      </tabs.Tabs>
     </div>
   </header>
 }

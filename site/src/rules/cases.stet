@@ -3,7 +3,7 @@ import ./ask { Ask, are_acceptable, max_amount }
 import ./reach { reach, table_invents_nothing }
 import ./sharing { Sharing, share_out }
 
-pub type CaseSize = Int where 1 <= it <= max_amount
+pub type CaseSize = Int where 1 <= it <= max_amount, "Enter a whole number from 1 to 999."
 
 // Whether this many units can be shared out in full, with everyone inside their range.
 spec fn suits_everyone(asks: [Ask], units: Int) -> Bool {

@@ -1,0 +1,144 @@
+// The wholesaler's products, and the form for one of them.
+import fields
+import icons { Icon }
+import extra/data_table { column }
+import widgets/dialog
+import ./parts { one_page }
+import ./rules/cases { CaseSize }
+import ./rules/changes { Change }
+import ./rules/club { Listing, Name, Product, Unit, max_name_length }
+import ./rules/money { Price }
+import ./state
+import ./words { price, quantity, unit_price }
+
+data CatalogRow { product: Product }
+CatalogRow is fields.Fields
+
+const columns = [
+  column("product.listing.name", "Product", cell_class: "wrap"),
+  column("product.listing.case_size", "A case holds"),
+  column("product.listing.case_price", "A case costs"),
+  data_table.actions_column("Edit"),
+]
+
+pub view Catalog() {
+  var query = one_page
+  var is_adding = false
+  var editing: Product? = none
+  live rows = state.club.products.map(product => CatalogRow { product })
+  live table =
+    data_table.table(@rows, row => "{row.product.id}", columns, @query, on.query: @query = value)
+  live is_placed = state.club.order is not none
+
+  <section class="card stack">
+    <h3>"Products"</h3>
+    if @is_placed {
+      <p class="muted">"The order has been placed. Reopen it to change these."</p>
+    }
+    <data_table.Table
+      table={@table}
+      label="Products"
+      empty="Add what your wholesaler sells by the case."
+    >
+      view cell(row, field) {
+        listing = row.product.listing
+        match field {
+          "product.listing.name" => "{listing.name}"
+          "product.listing.case_size" => "{quantity(listing.case_size, listing.unit)}"
+          "product.listing.case_price" => "{price(listing.case_price)}"
+          else => <button
+            class="ghost icon small"
+            aria-label="Edit {listing.name}"
+            disabled={@is_placed}
+            on.click={@editing = row.product}
+          >
+            <Icon name={icons.pencil}/>
+          </button>
+        }
+      }
+    </data_table.Table>
+    <div><button disabled={@is_placed} on.click={@is_adding = true}>"Add product"</button></div>
+    if @is_adding or @editing is not none {
+      <ProductForm
+        key={@editing?.id}
+        product={@editing}
+        on.close={(@is_adding, @editing) = (false, none)}
+      />
+    }
+  </section>
+}
+
+view ProductForm(product: Product?, on.close) {
+  var typed_name: Text = product?.listing.name else ""
+  var unit = product?.listing.unit else Unit.kg
+  var typed_size: CaseSize? = product?.listing.case_size
+  var typed_price: Price? = product?.listing.case_price
+  var problem: Text? = none
+  live draft = listing_of(@typed_name, @unit, @typed_size, @typed_price)
+
+  fn finish(change: Change) {
+    @problem = state.attempt(change).map(it => "{it.message}")
+    if @problem is none { on.close() }
+  }
+
+  fn submit() {
+    listing = @draft else {
+      @problem = "Fill in the name, the size of a case and its price."
+      return
+    }
+
+    finish(
+      if product is some(old_product) {
+        :edit_product(old_product.id, listing)
+      } else {
+        :add_product(listing)
+      }
+    )
+  }
+
+  // A stray click outside doesn't close this, so it can't lose a half-filled form.
+  <dialog.AlertDialog aria-label="Product" on.close={on.close()}>
+    <h2>
+      if product is none { "New product" } else { "Edit product" }
+    </h2>
+    <form on.submit={submit()}>
+      <label>"Name" <input autofocus maxlength={max_name_length} value={edit @typed_name}/></label>
+      <label>
+        "Shared out by the"
+        <select value={edit @unit}>
+          for choice in Unit.all { <option value={choice.name}>{choice.one}</option> }
+        </select>
+      </label>
+      <label>
+        "How many {@unit.many} in a case" <input inputmode="numeric" value={edit @typed_size}/>
+      </label>
+      <label>"Price of a case" <input inputmode="decimal" value={edit @typed_price}/></label>
+      if @draft is some(listing) {
+        <p class="muted">"That's {unit_price(listing, listing.case_price)}."</p>
+      }
+      if @problem is some(message) { <p class="danger" role="alert">{message}</p> }
+      <footer>
+        <button class="primary">"Save"</button>
+        <button type="button" on.click={on.close()}>"Cancel"</button>
+        if product is some(existing) {
+          <button
+            type="button"
+            class="ghost danger end"
+            on.click={finish(:remove_product(existing.id))}
+          >
+            "Remove product"
+          </button>
+        }
+      </footer>
+    </form>
+  </dialog.AlertDialog>
+}
+
+fn listing_of(name: Str, unit: Unit, case_size: CaseSize?, case_price: Price?) -> Listing? {
+  Listing {
+    name: try Name.of(name.trim()),
+    unit,
+    case_size: try case_size,
+    case_price: try case_price,
+  }
+}

@@ -1,0 +1,80 @@
+// The list of households, to add to, rename, reorder or remove from.
+import icons { Icon }
+import extra/sortable { Sortable }
+import widgets/dialog
+import ./parts { NameField }
+import ./rules/club { Household, Name, max_name_length }
+import ./state
+
+pub view Households() {
+  <section class="card stack">
+    <h3>"Households"</h3>
+    <p class="muted">
+      "When two have an equal claim to the last of something, the one that's higher here gets it."
+    </p>
+    <Sortable
+      items={state.club.households}
+      id={it => it.id}
+      name={it => it.name}
+      label="Households"
+      by_handle_only={true}
+      on.move={state.make(:move_household(value.id, value.before))}
+    >
+      view row(household) {
+        <div class="household-row color-{household.color}">
+          <NameField
+            aria-label="Name of {household.name}"
+            text={household.name}
+            on.rename={state.make(:rename_household(household.id, value))}
+          />
+          <button
+            class="ghost icon"
+            aria-label="Remove {household.name}"
+            on.click={await remove(household)}
+          >
+            <Icon name={icons.trash_2}/>
+          </button>
+        </div>
+      }
+    </Sortable>
+    <NewHousehold/>
+  </section>
+}
+
+fn remove(household: Household) {
+  detail = "Its asks go too, and everyone else's shares and bills are worked out again."
+  if await dialog.confirm(
+    "Remove {household.name}?",
+    detail,
+    accept: "Remove",
+    is_destructive: true,
+  ) {
+    state.make(:remove_household(household.id))
+  }
+}
+
+view NewHousehold() {
+  var typed = ""
+  var problem: Text? = none
+
+  fn submit() {
+    name = Name.of(@typed.trim()) else {
+      @problem = "Give the household a name."
+      return
+    }
+
+    @problem = state.attempt(:add_household(name)).map(it => "{it.message}")
+    if @problem is none { @typed = "" }
+  }
+
+  <form class="adder" on.submit={submit()}>
+    <input
+      aria-label="New household"
+      placeholder="New household"
+      maxlength={max_name_length}
+      value={edit @typed}
+    />
+    <button>"Add household"</button>
+  </form>
+  if @problem is some(message) { <p class="danger" role="alert">{message}</p> }
+}

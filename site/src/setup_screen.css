@@ -1,0 +1,1 @@
+.settings { display: grid; grid-template-columns: minmax(0, 1fr) 7rem; gap: 1rem; }

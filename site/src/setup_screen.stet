@@ -1,0 +1,31 @@
+// Who's in the club, and what it buys.
+import ./catalog { Catalog }
+import ./households { Households }
+import ./parts { NameField, ScreenHeader }
+import ./rules/club { Currency }
+import ./state
+
+pub view SetupScreen() {
+  <ScreenHeader
+    title="Your club"
+    about="List the households, and what the wholesaler sells by the case. Both carry over from one order to the next."
+  ></ScreenHeader>
+  <div class="two-columns">
+    <div class="stack">
+      <div class="card settings">
+        <label>
+          "Club name"
+          <NameField text={state.club.name} on.rename={state.make(:rename_club(value))}/>
+        </label>
+        <label>
+          "Currency"
+          <select value={state.club.currency} on.change={state.make(:set_currency(value))}>
+            for currency in Currency.all { <option value={currency.name}>{currency.code}</option> }
+          </select>
+        </label>
+      </div>
+      <Catalog/>
+    </div>
+    <Households/>
+  </div>
+}

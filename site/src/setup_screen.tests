@@ -1,0 +1,63 @@
+import test_tabs { css }
+import ./driver { enter, open_small_club, pictured, read, table_rows }
+
+with test_tabs
+
+test "households are added, renamed and removed" {
+  tab = open_small_club()
+  tab.click("Club")
+  tab.click("Add household")
+  expect tab.is_visible("Give the household a name.")
+  enter(tab, "New household", " ada")
+  expect tab.is_visible("That name is already in the list.")
+  enter(tab, "New household", "Di")
+  enter(tab, "Name of Ben", "Bo")
+  tab.click("Remove Cy")
+  tab.click("Remove")
+  tab.back()
+  expect read(tab, ".picker button") == ["Ada", "Bo", "Di"]
+  expect pictured(tab, "Rice") == "Ada: 6 kg; Bo: 4 kg"
+}
+
+test "a name that's blank or taken goes back to what it was" {
+  tab = open_small_club()
+  tab.click("Club")
+  enter(tab, "Name of Ben", each(" ", "Ada"))
+  expect tab.value("Name of Ben") == "Ben" and tab.count(css(".toast")) == 1
+}
+
+test "a product is added once its form is complete" {
+  tab = open_small_club()
+  tab.click("Club")
+  tab.click("Add product")
+  enter(tab, "Name", "Honey")
+  expect tab.is_visible("Fill in the name, the size of a case and its price.")
+  tab.type("Shared out by the", "jar")
+  tab.type("How many jars in a case", "8")
+  tab.type("Price of a case", "44")
+  expect tab.is_visible("That's $5.50 per jar.")
+  tab.click("Save")
+  expect table_rows(tab)[2] == "Honey | 8 jars | $44.00 | "
+  tab.click("Cases")
+  expect read(tab, "[aria-label=Honey] .badge") == ["No takers yet"]
+}
+
+test "a product is edited or removed, and Cancel changes nothing" {
+  tab = open_small_club()
+  tab.click("Club")
+  tab.click("Edit Rice")
+  tab.type("Price of a case", "99")
+  tab.click("Cancel")
+  tab.click("Edit Rice")
+  enter(tab, "How many kg in a case", "4")
+  tab.click("Edit Oil")
+  tab.click("Remove product")
+  tab.type("Currency", "EUR")
+  expect table_rows(tab) == ["Rice | 4 kg | €25.00 | "]
+}
+
+test "products are locked while the order is placed" {
+  tab = open_small_club(then: [:place_order])
+  tab.click("Club")
+  expect tab.is_disabled("Add product") and tab.is_disabled("Edit Rice")
+}
