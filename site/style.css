@@ -58,3 +58,11 @@ h1, h2, h3 { font-family: var(--font-heading); }
 .notice p { flex: 1 1 14rem; overflow-wrap: anywhere; }
 .notice.waiting { background: var(--note-waiting); }
 .notice.settled { background: var(--note-settled); }
+
+/* Labels on the left and amounts on the right, as on a receipt. */
+.figures { display: grid; grid-template-columns: minmax(0, 1fr); gap: 0.45rem; margin: 0; }
+.figures > div { display: flex; align-items: baseline; justify-content: space-between; gap: 1rem; }
+.figures dt { margin: 0; color: inherit; font: inherit; overflow-wrap: anywhere; }
+.figures dd { flex: none; margin: 0; font-variant-numeric: tabular-nums; }
+.figures input { width: 7rem; text-align: end; }
+.figures .total { padding-top: 0.5rem; border-top: 2px solid; font-size: 1.1rem; font-weight: 700; }

@@ -5,6 +5,7 @@ import widgets/toasts
 import widgets/tooltips
 import ./fill_screen { FillScreen }
 import ./masthead { Masthead }
+import ./order_screen { OrderScreen }
 import ./setup_screen { SetupScreen }
 import ./steps
 
@@ -15,6 +16,7 @@ view Page() {
       <tabs.Panel id="steps" class="screen">
         match steps.current {
           :fill => <FillScreen/>
+          :order => <OrderScreen/>
           :setup => <SetupScreen/>
         }
       </tabs.Panel>

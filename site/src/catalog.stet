@@ -28,11 +28,10 @@ pub view Catalog() {
   live rows = state.club.products.map(product => CatalogRow { product })
   live table =
     data_table.table(@rows, row => "{row.product.id}", columns, @query, on.query: @query = value)
-  live is_placed = state.club.order is not none
 
   <section class="card stack">
     <h3>"Products"</h3>
-    if @is_placed {
+    if state.is_placed {
       <p class="muted">"The order has been placed. Reopen it to change these."</p>
     }
     <data_table.Table
@@ -49,7 +48,7 @@ pub view Catalog() {
           else => <button
             class="ghost icon small"
             aria-label="Edit {listing.name}"
-            disabled={@is_placed}
+            disabled={state.is_placed}
             on.click={@editing = row.product}
           >
             <Icon name={icons.pencil}/>
@@ -57,7 +56,9 @@ pub view Catalog() {
         }
       }
     </data_table.Table>
-    <div><button disabled={@is_placed} on.click={@is_adding = true}>"Add product"</button></div>
+    <div>
+      <button disabled={state.is_placed} on.click={@is_adding = true}>"Add product"</button>
+    </div>
     if @is_adding or @editing is not none {
       <ProductForm
         key={@editing?.id}

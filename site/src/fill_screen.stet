@@ -1,4 +1,5 @@
 // The first step, where the households say what they'd take and watch the cases fill.
+import icons { Icon }
 import ./parts { Blank, HouseholdName, ScreenHeader }
 import ./product_card { ProductCard }
 import ./state
@@ -17,6 +18,14 @@ pub view FillScreen() {
     </Blank>
   }
   <HouseholdPicker/>
+  if state.is_placed {
+    <div class="notice">
+      <Icon name={icons.lock}/>
+      <p>
+        "The order has been placed, so the cases are fixed. Changing an amount only changes how they're shared."
+      </p>
+    </div>
+  }
   <TakerNotice/>
   <div class="cards">
     for line in state.settled.lines key line.product.id { <ProductCard line={line}/> }

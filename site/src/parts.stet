@@ -52,3 +52,8 @@ pub view NameField(text: Text, on.rename: Name, ...input) {
 pub view Blank(message: Str, children: view()) {
   <div class="empty"><Icon name={icons.package_open}/><p>{message}</p>children()</div>
 }
+
+// One row of a `<dl class="figures">`.
+pub view Figure(label: Str, children: view(), ...div) {
+  <div ...><dt>{label}</dt><dd>children()</dd></div>
+}

@@ -18,6 +18,8 @@ var chosen_id: Int? = none
 
 pub live club = @store.value
 pub live settled = settle_club(@club)
+pub live ordered_lines = @settled.lines.filter(line => line.delivery.cases > 0)
+pub live is_placed = @club.order is not none
 pub live chosen = @club.households.find_where(it => it.id == @chosen_id)
 pub live can_undo = @history.can_undo()
 pub live can_redo = @history.can_redo()

@@ -3,6 +3,7 @@ import router
 
 pub table Step | label: Str {
   fill         | "Cases"
+  order        | "Order"
   setup        | "Club"
 }
 

@@ -48,7 +48,7 @@ pub view TakerMenu(line: Line) {
         <menus.MenuItem on.click={state.make(:allow_surplus(line.product.id, units))}>
           "The club, as {price(cost)} of surplus"
         </menus.MenuItem>
-      } else if state.club.order is none {
+      } else if not state.is_placed {
         <menus.MenuItem on.click={state.make(:allow_surplus(line.product.id, 0))}>
           "Nobody, so order without surplus"
         </menus.MenuItem>

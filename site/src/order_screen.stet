@@ -1,0 +1,105 @@
+// What to send to the wholesaler. This stays as it was ordered, whatever is delivered.
+import fields
+import extra/data_table { column }
+import widgets/dialog
+import ./parts { CopyButton, Figure, ScreenHeader, one_page }
+import ./rules/club { Listing }
+import ./rules/money { Money }
+import ./state
+import ./takers { TakerNotice }
+import ./words { price, quantity }
+
+data OrderRow { id: Int, listing: Listing, cases: Int, cost: Money }
+OrderRow is fields.Fields
+
+const columns = [
+  column("listing.name", "Product", cell_class: "wrap"),
+  column("cases", "Cases to order"),
+  column("listing.case_size", "A case holds"),
+  column("listing.case_price", "A case costs"),
+  column("cost", "Amount"),
+]
+
+live rows = state.ordered_lines.map(line => {
+  listing = line.product.listing
+  cases = line.delivery.cases
+  OrderRow { id: line.product.id, listing, cases, cost: listing.case_price * cases }
+})
+
+pub view OrderScreen() {
+  var query = one_page
+  live table = data_table.table(@rows, row => "{row.id}", columns, @query, on.query: @query = value)
+
+  <ScreenHeader
+    title="The wholesaler's order"
+    about="Send this to the wholesaler, and then mark it as placed, which fixes the number of cases."
+  >
+    <CopyButton text={order_text()} disabled={@rows.is_empty()}>"Copy the order"</CopyButton>
+  </ScreenHeader>
+  if not state.is_placed { <TakerNotice/> }
+  <div class="two-columns">
+    <div class="card">
+      <data_table.Table table={@table} label="Cases to order" empty="No case is full yet.">
+        view cell(row, field) {
+          match field {
+            "cases" => <strong>"{row.cases}"</strong>
+            "listing.case_size" => "{quantity(row.listing.case_size, row.listing.unit)}"
+            "listing.case_price" => "{price(row.listing.case_price)}"
+            "cost" => "{price(row.cost)}"
+            else => "{row.listing.name}"
+          }
+        }
+      </data_table.Table>
+    </div>
+    if state.is_placed or not @rows.is_empty() { <Quote/> }
+  </div>
+}
+
+view Quote() {
+  goods = @rows.sum(row => row.cost)
+
+  <aside class="card stack">
+    <h3>"Expected cost"</h3>
+    <dl class="figures">
+      <Figure label={@rows.sum(row => row.cases).with_noun("case", "cases")}>{price(goods)}</Figure>
+      <Figure label="Quoted freight">
+        <input
+          inputmode="decimal"
+          aria-label="Quoted freight"
+          disabled={state.is_placed}
+          value={state.club.quoted_freight}
+          on.change={state.make(:set_freight(value))}
+        />
+      </Figure>
+      <Figure class="total" label="Total">{price(goods + state.club.quoted_freight)}</Figure>
+    </dl>
+    if state.is_placed {
+      <button on.click={await reopen()}>"Reopen the order"</button>
+    } else {
+      <PlaceButton/>
+    }
+  </aside>
+}
+
+pub view PlaceButton() {
+  <button class="primary" disabled={@rows.is_empty()} on.click={state.make(:place_order)}>
+    "Mark as placed"
+  </button>
+}
+
+fn reopen() {
+  detail = "The cases are worked out again, and anything entered about the delivery is cleared."
+  if await dialog.confirm("Reopen the order?", detail, accept: "Reopen") {
+    state.make(:reopen_order)
+  }
+}
+
+fn order_text() -> Text {
+  var text = "Order from {state.club.name}"
+  for row in @rows {
+    size = quantity(row.listing.case_size, row.listing.unit)
+    text.add("\n{row.listing.name}: {row.cases.with_noun("case", "cases")} of {size}")
+  }
+
+  text
+}

@@ -1,0 +1,37 @@
+import test_tabs
+import ./driver { enter, open_small_club, read, table_rows }
+import ./rules/helpers { oil, rice }
+
+with test_tabs
+
+test "the order lists its cases and what they cost, and can be copied" {
+  tab = open_small_club(then: [:allow_surplus(oil, 2)])
+  tab.click("Order")
+  expect table_rows(tab)
+    == ["Rice | 1 | 10 kg | $25.00 | $25.00", "Oil | 2 | 6 bottles | $50.00 | $100.00"]
+  enter(tab, "Quoted freight", "12.5")
+  expect read(tab, "dt")[0] == "3 cases" and read(tab, "dd") == ["$125.00", "", "$137.50"]
+  tab.click("Copy the order")
+  expect tab.copied()
+    == "Order from Our buying club\nRice: 1 case of 10 kg\nOil: 2 cases of 6 bottles"
+}
+
+test "the cases are fixed until the order is reopened" {
+  tab = open_small_club()
+  tab.click("Order")
+  tab.click("Mark as placed")
+  tab.click("Cases")
+  tab.click("Cy")
+  enter(tab, "Wants: Rice", "12")
+  tab.click("Order")
+  expect read(tab, "td strong") == ["1", "1"]
+  tab.click("Reopen the order")
+  tab.click("Reopen")
+  expect read(tab, "td strong") == ["2", "1"]
+}
+
+test "an empty order can't be placed" {
+  tab = open_small_club(then: [:remove_product(rice), :remove_product(oil)])
+  tab.click("Order")
+  expect tab.is_visible("No case is full yet.") and not tab.is_visible("Mark as placed")
+}
