@@ -3,6 +3,7 @@ import widgets/dialog
 import widgets/tabs
 import widgets/toasts
 import widgets/tooltips
+import ./delivery_screen { DeliveryScreen }
 import ./fill_screen { FillScreen }
 import ./masthead { Masthead }
 import ./order_screen { OrderScreen }
@@ -17,6 +18,7 @@ view Page() {
         match steps.current {
           :fill => <FillScreen/>
           :order => <OrderScreen/>
+          :delivery => <DeliveryScreen/>
           :setup => <SetupScreen/>
         }
       </tabs.Panel>

@@ -2,10 +2,11 @@
 import fields
 import extra/data_table { column }
 import widgets/dialog
-import ./parts { CopyButton, Figure, ScreenHeader, one_page }
+import ./parts { Blank, CopyButton, Figure, ScreenHeader, one_page }
 import ./rules/club { Listing }
 import ./rules/money { Money }
 import ./state
+import ./steps
 import ./takers { TakerNotice }
 import ./words { price, quantity }
 
@@ -74,6 +75,7 @@ view Quote() {
       <Figure class="total" label="Total">{price(goods + state.club.quoted_freight)}</Figure>
     </dl>
     if state.is_placed {
+      <button class="primary" on.click={steps.go_to(:delivery)}>"Check in the delivery"</button>
       <button on.click={await reopen()}>"Reopen the order"</button>
     } else {
       <PlaceButton/>
@@ -81,7 +83,11 @@ view Quote() {
   </aside>
 }
 
-pub view PlaceButton() {
+pub view NotPlacedYet() {
+  <Blank message="This comes once the order has gone to the wholesaler."><PlaceButton/></Blank>
+}
+
+view PlaceButton() {
   <button class="primary" disabled={@rows.is_empty()} on.click={state.make(:place_order)}>
     "Mark as placed"
   </button>

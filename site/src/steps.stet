@@ -4,6 +4,7 @@ import router
 pub table Step | label: Str {
   fill         | "Cases"
   order        | "Order"
+  delivery     | "Delivery"
   setup        | "Club"
 }
 

@@ -10,6 +10,10 @@ pub fn quantity(units: Int, unit: Unit) -> Text {
   "{units.with_commas()} {if units == 1 { unit.one } else { unit.many }}"
 }
 
+pub fn share(units: Int, unit: Unit) -> Text {
+  if units == 0 { "none" } else { quantity(units, unit) }
+}
+
 pub fn unit_price(listing: Listing, case_price: Money) -> Text {
   "{price(case_price.div(listing.case_size, :half_up))} per {listing.unit.one}"
 }

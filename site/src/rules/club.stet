@@ -83,6 +83,8 @@ pub fn Club.asks_for(self, product_id: Int) -> List<Ask> {
   @households.map(household => household.ask_for(product_id))
 }
 
+pub fn Delivery.promised_to(self, household_id: Int) -> Units { @promised.get(household_id) else 0 }
+
 pub fn Order.delivery_of(self, product_id: Int) -> Delivery {
   @deliveries.get(product_id)
     else Delivery { cases: 0, promised: Map(), left_out: [], arrived: 0, case_price: 0 }

@@ -1,0 +1,54 @@
+import test_tabs
+import ./driver { enter, open_small_club, pictured, read }
+
+with test_tabs
+
+test "a short or repriced delivery redoes the shares and the invoice" {
+  tab = open_small_club()
+  tab.click("Delivery")
+  tab.click("Mark as placed")
+  expect read(tab, ".changes li").is_empty()
+
+  enter(tab, "Arrived: Rice", "8")
+  enter(tab, "Arrived: Oil", "5")
+  enter(tab, "Price of a case: Oil", "60")
+  enter(tab, "Freight and fees", "14")
+  tab.reload()
+  expect read(tab, ".changes li") == ["Ada 5 → 3 kg", "Ben 2 → none"]
+  expect read(tab, ".badge") == ["2 kg short", "1 bottle surplus"]
+  expect read(tab, "small.changed") == ["10 kg ordered", "6 bottles ordered", "$50.00 quoted"]
+  expect read(tab, "dd") == ["$20.00", "$50.00", "", "$84.00", ""]
+}
+
+test "more than was ordered is shared up to everyone's most" {
+  tab = open_small_club(then: [:place_order])
+  tab.click("Delivery")
+  enter(tab, "Arrived: Rice", "15")
+  expect pictured(tab, "Rice") == "Ada: 6 kg; Ben: 4 kg; Cy: 2 kg; Surplus: 3 kg"
+}
+
+test "a count or a price that isn't one changes nothing" {
+  tab = open_small_club(then: [:place_order])
+  tab.click("Delivery")
+  for field in ["Arrived: Rice", "Price of a case: Rice"] {
+    shown = tab.value(field)
+    for mistake in ["", "-1", "some", "2.5555", "99999999999999999999"] {
+      tab.type(field, mistake)
+      tab.press("tab")
+      expect tab.value(field) == shown and tab.is_disabled("Undo")
+    }
+  }
+}
+
+test "the paper invoice is checked, and a difference can go into the fees" {
+  tab = open_small_club(then: [:place_order])
+  tab.click("Delivery")
+  enter(tab, "Total on the paper invoice", "70")
+  expect read(tab, ".waiting")[0].starts_with("The paper invoice is $15.00 less")
+  enter(tab, "Total on the paper invoice", "86.20")
+  expect read(tab, ".waiting")[0].starts_with("The paper invoice is $1.20 more")
+  tab.click("Make freight and fees $11.20")
+  expect tab.is_visible("That matches to the cent.") and read(tab, ".total dd") == ["$86.20"]
+  enter(tab, "Total on the paper invoice", "")
+  expect read(tab, ".notice").is_empty()
+}

@@ -1,0 +1,59 @@
+// The wholesaler's invoice as the page has it, and a check of that against the one on paper.
+import ./parts { Figure }
+import ./rules/club { Order }
+import ./rules/money { Money, Price }
+import ./state
+import ./words { price }
+
+// How much more the paper says than the page does.
+live discrepancy: Money? =
+  state.club.order?.paper_total.map(total => total - state.settled.invoice.total)
+
+pub view Invoice(order: Order) {
+  <aside class="card stack">
+    <h3>"The invoice"</h3>
+    <dl class="figures">
+      for line in state.ordered_lines key line.product.id {
+        <Figure label={line.product.listing.name}>{price(line.cost)}</Figure>
+      }
+      <Figure label="Freight and fees">
+        <input
+          inputmode="decimal"
+          aria-label="Freight and fees"
+          value={order.freight}
+          on.change={state.make(:set_freight(value))}
+        />
+      </Figure>
+      <Figure class="total" label="Total">{price(state.settled.invoice.total)}</Figure>
+      <Figure label="Total on the paper invoice">
+        <input
+          inputmode="decimal"
+          aria-label="Total on the paper invoice"
+          placeholder="To check"
+          value={order.paper_total}
+          on.change={state.make(:set_paper_total(value))}
+        />
+      </Figure>
+    </dl>
+    <DiscrepancyWarning/>
+    if @discrepancy is some(extra) {
+      if extra == 0 {
+        <div class="notice settled"><p role="status">"That matches to the cent."</p></div>
+      } else if Price.of(order.freight + extra) is some(freight) {
+        <button on.click={state.make(:set_freight(freight))}>
+          "Make freight and fees {price(freight)}"
+        </button>
+      }
+    }
+  </aside>
+}
+
+pub view DiscrepancyWarning() {
+  if @discrepancy is some(extra) and extra != 0 {
+    <div class="notice waiting">
+      <p role="alert">
+        "The paper invoice is {price(extra.abs())} {if extra > 0 { "more" } else { "less" }} than what's been entered. Check the counts and prices."
+      </p>
+    </div>
+  }
+}
