@@ -66,3 +66,16 @@ h1, h2, h3 { font-family: var(--font-heading); }
 .figures dd { flex: none; margin: 0; font-variant-numeric: tabular-nums; }
 .figures input { width: 7rem; text-align: end; }
 .figures .total { padding-top: 0.5rem; border-top: 2px solid; font-size: 1.1rem; font-weight: 700; }
+
+/* Small cards that are printed two abreast, to be cut apart. */
+.slips { display: grid; grid-template-columns: repeat(auto-fill, minmax(min(16.5rem, 100%), 1fr)); gap: 1rem; }
+
+@media print {
+  :root { --paper: white; }
+  .no-print { display: none; }
+  .bounds { max-width: none; padding-inline: 0; }
+  .screen { display: block; padding-block: 0; }
+  .screen > * + * { margin-top: 0.75rem; }
+  .slips { grid-template-columns: repeat(2, minmax(0, 1fr)); gap: 0.5rem; }
+  .slips > .card { border: 1px dashed #666; box-shadow: none; break-inside: avoid; }
+}

@@ -3,6 +3,7 @@ import widgets/dialog
 import widgets/tabs
 import widgets/toasts
 import widgets/tooltips
+import ./bills_screen { BillsScreen }
 import ./delivery_screen { DeliveryScreen }
 import ./fill_screen { FillScreen }
 import ./masthead { Masthead }
@@ -19,6 +20,7 @@ view Page() {
           :fill => <FillScreen/>
           :order => <OrderScreen/>
           :delivery => <DeliveryScreen/>
+          :bills => <BillsScreen/>
           :setup => <SetupScreen/>
         }
       </tabs.Panel>

@@ -30,3 +30,9 @@ hgroup { flex: 1; min-width: 0; }
 .masthead :global([role="tab"]:hover) { background: #fff2; }
 .masthead :global([role="tab"][aria-selected="true"]) { background: var(--paper); color: var(--foreground); }
 .masthead :global([role="tab"]:last-child) { margin-inline-start: auto; }
+
+@media print {
+  .masthead { padding: 0; background: none; color: black; }
+  .masthead :global([role="tablist"]), .masthead hgroup p, .tool { display: none; }
+  .top { padding: 0; }
+}

@@ -24,6 +24,12 @@ pub view ScreenHeader(title: Str, about: Str, children: view()) {
   </header>
 }
 
+pub view PrintButton(children: view()) {
+  <button class="primary no-print" on.click={Window.print()}>
+    <Icon name={icons.printer}/>children()
+  </button>
+}
+
 pub view CopyButton(text: Str, children: view(), ...button) {
   <button on.click={copy_text(text)} ...><Icon name={icons.clipboard}/>children()</button>
 }

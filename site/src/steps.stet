@@ -5,6 +5,7 @@ pub table Step | label: Str {
   fill         | "Cases"
   order        | "Order"
   delivery     | "Delivery"
+  bills        | "Bills"
   setup        | "Club"
 }
 

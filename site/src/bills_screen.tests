@@ -1,0 +1,59 @@
+import test_tabs
+import ./driver { open_small_club, read }
+import ./rules/changes { Change }
+import ./rules/helpers { oil, rice }
+
+with test_tabs
+
+const bad_day: List<Change> = [
+  :place_order,
+  :set_arrived(oil, 5),
+  :reprice(oil, 60.00),
+  :set_freight(15.00),
+]
+
+test "the bills are estimates until the order is placed" {
+  tab = open_small_club(then: [:add_household("Di")])
+  tab.click("Bills")
+  expect read(tab, "h2") == ["Estimated bills"] and read(tab, "h3") == ["Ada", "Ben", "Cy"]
+  expect read(tab, ".total dd") == ["$51.94", "$27.39", "$5.67"]
+  expect read(tab, ".balance dd") == ["$85.00", "$0.00", "$85.00"]
+}
+
+test "after a short, repriced delivery the bills and the surplus come to the invoice" {
+  tab = open_small_club(then: bad_day)
+  tab.click("Bills")
+  expect read(tab, ".balance dd") == ["$78.00", "$12.00", "$90.00"]
+  expect read(tab, "[aria-label=Ada] dt") == [
+    "Rice, 5 kg Wanted 4 kg.",
+    "Oil, 4 bottles A case was $60.00, not $50.00.",
+    "Share of freight",
+    "Total",
+  ]
+  expect read(tab, "[aria-label=Ada] dd") == ["$12.50", "$40.00", "$10.50", "$63.00"]
+  expect read(tab, "[aria-label=Surplus] dd") == ["$10.00", "$2.00", "$12.00"]
+
+  tab.click("Copy the bill for Ben")
+  expect tab.copied() == """
+    Our buying club: Ben
+    Rice, 3 kg: $7.50
+    Oil, none: $0.00
+    Share of freight: $1.50
+    Total: $9.00
+    """
+}
+
+test "freight on a delivery of nothing is listed under the surplus" {
+  tab = open_small_club(then: [:place_order, :set_arrived(oil, 0), :set_arrived(rice, 0)])
+  tab.click("Bills")
+  expect read(tab, ".total dd") == ["$0.00", "$0.00", "$0.00", "$10.00"]
+}
+
+test "a printout has the bills and any warning, but no controls" {
+  tab = open_small_club(then: [:place_order, :set_paper_total(some(90.00))])
+  tab.click("Bills")
+  expect tab.is_visible("Print the bills") and tab.is_visible("Delivery")
+  tab.set_printing(true)
+  expect not tab.is_visible("Print the bills") and not tab.is_visible("Delivery")
+  expect tab.is_visible("$51.94") and read(tab, ".waiting")[0].contains("$5.00 more")
+}
