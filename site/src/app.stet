@@ -9,6 +9,7 @@ import ./fill_screen { FillScreen }
 import ./masthead { Masthead }
 import ./order_screen { OrderScreen }
 import ./setup_screen { SetupScreen }
+import ./sorting_screen { SortingScreen }
 import ./steps
 
 view Page() {
@@ -21,6 +22,7 @@ view Page() {
           :order => <OrderScreen/>
           :delivery => <DeliveryScreen/>
           :bills => <BillsScreen/>
+          :sorting => <SortingScreen/>
           :setup => <SetupScreen/>
         }
       </tabs.Panel>

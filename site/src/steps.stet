@@ -6,6 +6,7 @@ pub table Step | label: Str {
   order        | "Order"
   delivery     | "Delivery"
   bills        | "Bills"
+  sorting      | "Sorting"
   setup        | "Club"
 }
 
