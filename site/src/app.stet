@@ -10,6 +10,7 @@ import ./masthead { Masthead }
 import ./order_screen { OrderScreen }
 import ./setup_screen { SetupScreen }
 import ./sorting_screen { SortingScreen }
+import ./state
 import ./steps
 
 view Page() {
@@ -17,6 +18,13 @@ view Page() {
     <Masthead/>
     <main class="bounds">
       <tabs.Panel id="steps" class="screen">
+        if state.is_unreadable {
+          <div class="notice waiting">
+            <p role="alert">
+              "The club that's saved in this browser can't be read, so this is the example. If you saved a copy, open it under Club."
+            </p>
+          </div>
+        }
         match steps.current {
           :fill => <FillScreen/>
           :order => <OrderScreen/>

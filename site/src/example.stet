@@ -13,7 +13,13 @@ const surnames: List<Name> = [
 type Wish = (Str, Amount, Amount, Amount)
 
 pub fn example_club() -> Club {
-  var ours = Club { name: "Maple Street Buying Club", quoted_freight: 45.00 }
+  var ours = Club {
+    name: "Maple Street Buying Club",
+    quoted_freight: 45.00,
+    is_example: true,
+    next_id: 1,
+  }
+
   for color, name in surnames {
     ours.households.push(Household { id: ours.next_id, name, color })
     ours.next_id += 1

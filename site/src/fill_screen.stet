@@ -5,13 +5,16 @@ import ./product_card { ProductCard }
 import ./state
 import ./steps
 import ./takers { TakerNotice }
+import ./whole_club { ExampleNotice, NextOrderButton }
 import ./words { price }
 
 pub view FillScreen() {
   <ScreenHeader
     title="Who's ordering?"
     about="Pick a household, and say how much it wants and the least and most it would take. Shares are stretched or trimmed within those limits to make whole cases."
-  ></ScreenHeader>
+  >
+    <ExampleNotice/>
+  </ScreenHeader>
   if state.club.households.is_empty() or state.club.products.is_empty() {
     <Blank message="An order needs some households and some products.">
       <button class="primary" on.click={steps.go_to(:setup)}>"Set up the club"</button>
@@ -24,6 +27,7 @@ pub view FillScreen() {
       <p>
         "The order has been placed, so the cases are fixed. Changing an amount only changes how they're shared."
       </p>
+      <NextOrderButton/>
     </div>
   }
   <TakerNotice/>

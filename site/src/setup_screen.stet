@@ -4,12 +4,15 @@ import ./households { Households }
 import ./parts { NameField, ScreenHeader }
 import ./rules/club { Currency }
 import ./state
+import ./whole_club { ClubButtons }
 
 pub view SetupScreen() {
   <ScreenHeader
     title="Your club"
     about="List the households, and what the wholesaler sells by the case. Both carry over from one order to the next."
-  ></ScreenHeader>
+  >
+    <ClubButtons/>
+  </ScreenHeader>
   <div class="two-columns">
     <div class="stack">
       <div class="card settings">

@@ -5,13 +5,19 @@ import widgets/toasts
 import ./example { example_club }
 import ./rules/changes { Change, Refusal, apply }
 import ./rules/club { Club }
+import ./rules/saving { read_club }
 import ./rules/settlement { settle_club }
 
 var history = History<Club>.new(max_steps: 200)
 
 // Undoing past another tab's change would erase it.
-live store =
-  storage.slot("club", example_club(), area: :unsent, on.outside_change: @history.clear())
+live store = storage.slot(
+  "club",
+  example_club(),
+  from_text: read_club,
+  area: :unsent,
+  on.outside_change: @history.clear(),
+)
 
 // The household whose amounts are being entered.
 var chosen_id: Int? = none
@@ -21,6 +27,7 @@ pub live settled = settle_club(@club)
 pub live ordered_lines = @settled.lines.filter(line => line.delivery.cases > 0)
 pub live is_placed = @club.order is not none
 pub live chosen = @club.households.find_where(it => it.id == @chosen_id)
+pub live is_unreadable = @store.is_unreadable
 pub live can_undo = @history.can_undo()
 pub live can_redo = @history.can_redo()
 

@@ -5,6 +5,7 @@ import ./club { Club, Color, Currency, Delivery, Household, Listing, Name, Order
 import ./money { Price }
 
 pub type Change =
+  | replace_club(Club)
   | rename_club(Name)
   | set_currency(Currency)
   | add_household(Name)
@@ -27,7 +28,7 @@ pub type Change =
 
 pub table Refusal | message: Str {
   name_taken      | "That name is already in the list."
-  full            | "The club has as many households as this page can take."
+  full            | "The club is as large as this page can take."
   gone            | "That has been removed."
   placed          | "The order has been placed. Reopen it to change that."
   not_placed      | "The order hasn't been placed yet."
@@ -35,7 +36,8 @@ pub table Refusal | message: Str {
 
 pub fn apply(edit to: Club, change: Change) {
   match change {
-    :rename_club(name) => to.name = name
+    :replace_club(next) => to = next
+    :rename_club(name) => (to.name, to.is_example) = (name, false)
     :set_currency(currency) => to.currency = currency
     :add_household(name) => add_household(edit to, name)
     :rename_household(id, name) => {
@@ -105,11 +107,16 @@ fn check_listing(current: Club, listing: Listing, id: Int) {
   }
 }
 
+fn new_id(edit to: Club) -> Size {
+  following = Size.of(Int(to.next_id) + 1) else fail Refusal.full
+  replace(edit to.next_id, following)
+}
+
 fn add_household(edit to: Club, name: Name) {
   if to.households.size >= club.max_households { fail Refusal.full }
   check_household_name(to, name, to.next_id)
-  to.households.push(Household { id: to.next_id, name, color: least_used_color(to.households) })
-  to.next_id += 1
+  id = new_id(edit to)
+  to.households.push(Household { id, name, color: least_used_color(to.households) })
 }
 
 fn least_used_color(households: [Household]) -> Color {
@@ -125,8 +132,8 @@ fn move_household(edit to: Club, id: Int, before: Int?) {
 
 fn add_product(edit to: Club, listing: Listing) {
   check_listing(to, listing, to.next_id)
-  to.products.push(Product { id: to.next_id, listing })
-  to.next_id += 1
+  id = new_id(edit to)
+  to.products.push(Product { id, listing })
 }
 
 fn remove_product(edit to: Club, id: Int) {

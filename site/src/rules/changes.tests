@@ -24,9 +24,14 @@ test "households can be moved and removed, and a newcomer gets a free color" {
 }
 
 test "the club has room for sixty households" {
-  var ours = Club {}
+  var ours = copy club.empty_club
   for i in 0..60 { apply(edit ours, :add_household("No. {i}")) }
   expect apply(edit ours, :add_household("Late")) fails Refusal.full
+}
+
+test "a hand-edited file that has used up its ids refuses more" {
+  var ours = Club { next_id: 1 << 56 }
+  expect apply(edit ours, :add_product(salt)) fails Refusal.full
 }
 
 test "placing the order records what each household was promised" {

@@ -72,10 +72,13 @@ pub data Club {
   products: List<Product> = [],
   quoted_freight: Price = 0,
   order: Order? = none,
-  next_id: Size = 1,
+  is_example: Bool = false,
+  next_id: Size,
 }
 
 pub Club is Json
+
+pub const empty_club = Club { next_id: 1 }
 
 pub fn Household.ask_for(self, product_id: Int) -> Ask { @asks.get(product_id) else no_ask }
 

@@ -1,6 +1,6 @@
 import ./ask { Amount, Ask }
 import ./changes { Change, apply }
-import ./club { Club, Listing }
+import ./club { Club, Listing, empty_club }
 
 pub type Small = Int where 0 <= it <= 6
 
@@ -59,7 +59,7 @@ pub fn small_club(then: [Change] = []) -> Club {
     :set_ask(cy, oil, exactly(3)),
   ]
 
-  var made = Club {}
+  var made = empty_club
   for change in setup + then {
     apply(edit made, change) catch e { panic("{e.message}") }
   }

@@ -38,7 +38,7 @@ test "if nothing arrives, no household pays the freight" {
 
 test "there's no freight while there's nothing to order" {
   expect after([:remove_product(rice), :remove_product(oil)]).invoice.total == 0
-  expect totals(settle_club(Club {})) == "0.00"
+  expect totals(settle_club(club.empty_club)) == "0.00"
 }
 
 test "the largest amounts don't overflow" {

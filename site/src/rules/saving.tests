@@ -1,0 +1,29 @@
+import ./changes { Change, apply }
+import ./helpers { small_club }
+import ./settlement { settle_club }
+
+test "any club that the page can make reads back, and can be settled" (steps: List<Change>) {
+  var ours = small_club()
+  for step in steps {
+    // The page only opens a club that `read_club` has accepted.
+    if step is :replace_club(next) and read_club(json.encode(next)) is none { continue }
+    apply(edit ours, step) catch _ { continue }
+    expect read_club(json.encode(ours)) == ours
+    settled = settle_club(ours)
+    expect settled.billed() + settled.surplus().total == settled.invoice.total
+  }
+}
+
+test "other files aren't taken for a club" {
+  expect read_club(each("", "rice,oil", `{}`, `{"name":"left-pad"}`)) is none
+}
+
+test "a damaged club is refused" {
+  (good, bad) = each(
+    (`"id":2`, `"id":1`),
+    (`"next_id":6`, `"next_id":5`),
+    (`"most":6`, `"most":1`),
+    (`"case_size":6`, `"case_size":0`),
+  )
+  expect read_club(json.encode(small_club()).replace(good, bad)) is none
+}

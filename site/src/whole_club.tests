@@ -1,0 +1,67 @@
+import test_tabs { css, open_tab }
+import ./driver { open_small_club, read }
+import ./rules/helpers { rice }
+
+with test_tabs
+
+test "a visitor leaves the example for an empty club, and each screen says what's missing" {
+  tab = open_tab("/")
+  tab.click("Start your own")
+  expect tab.is_visible("Add what your wholesaler sells by the case.")
+  tab.click("Cases")
+  expect tab.is_visible("An order needs some households and some products.")
+  expect not tab.is_visible("Start your own")
+  tab.click("Bills")
+  expect tab.is_visible("There's nothing to bill until a case is full.")
+  tab.click("Sorting")
+  expect tab.is_disabled("Mark as placed")
+}
+
+test "starting over asks first, and can be undone" {
+  tab = open_small_club()
+  tab.click("Club")
+  for (answer, name) in [("Cancel", "Our buying club"), ("Replace", "Maple Street Buying Club")] {
+    tab.click("Start over")
+    tab.click("With the example")
+    tab.click(answer)
+    expect read(tab, "h1") == [name]
+  }
+
+  tab.click("Undo")
+  expect read(tab, "h3") == ["Rice", "Oil"]
+}
+
+test "a saved copy opens in another browser" {
+  tab = open_small_club(then: [:place_order, :set_arrived(rice, 8)])
+  tab.click("Club")
+  tab.click("Save a copy")
+  phone = open_tab("/?step=setup", browser: "phone")
+  phone.add_file("club.json", "application/json", tab.downloads()[0].body)
+  phone.type(css("input[type=file]"), "club.json")
+  expect read(phone, ".badge") == ["2 kg short", "1 full case"]
+}
+
+test "a file that isn't a club is turned away" {
+  tab = open_small_club()
+  tab.click("Club")
+  tab.add_file("other.json", "application/json", `{}`.bytes)
+  tab.type(css("input[type=file]"), "other.json")
+  expect tab.is_visible("That file isn't a club that this page saved.") and tab.is_disabled("Undo")
+}
+
+test "damaged storage is reported" {
+  tab = open_tab("/")
+  tab.store(:unsent, "club", "garbage")
+  tab.reload()
+  expect read(tab, ".waiting")[0].contains("can't be read")
+}
+
+test "the next order starts with no asks, at the last invoice's prices" {
+  tab = open_small_club(then: [:place_order, :reprice(rice, 30.00)])
+  tab.click("Ada")
+  tab.click("Start the next order")
+  tab.click("Start")
+  expect read(tab, ".badge") == ["No takers yet", "No takers yet"]
+    and tab.value("Wants: Rice") == ""
+  expect read(tab, ".terms")[0] == "10 kg for $30.00 · $3.00 per kg"
+}
