@@ -1,5 +1,5 @@
 .picker { display: flex; flex-wrap: wrap; gap: 0.35rem; }
-.picker button { height: auto; padding: 0.3rem 0.65rem 0.3rem 0.3rem; border-radius: 2rem; font-size: 0.85rem; white-space: normal; }
+.picker button { max-width: 100%; height: auto; padding: 0.3rem 0.65rem 0.3rem 0.3rem; border-radius: 2rem; font-size: 0.85rem; white-space: normal; }
 .picker [aria-pressed="true"] { border-color: var(--on-household); background: var(--household); color: var(--on-household); }
 
 .running-total {

@@ -17,8 +17,8 @@ const columns = [
   column("listing.name", "Product", cell_class: "wrap"),
   column("cases", "Cases to order"),
   column("listing.case_size", "A case holds"),
-  column("listing.case_price", "A case costs"),
-  column("cost", "Amount"),
+  column("listing.case_price", "A case costs", cell_class: "wide-only"),
+  column("cost", "Amount", cell_class: "card-top"),
 ]
 
 live rows = state.ordered_lines.map(line => {

@@ -1,0 +1,57 @@
+import test_tabs { css }
+import ./driver { open_club, open_small_club, read }
+import ./rules/ask { Amount }
+import ./rules/changes { apply }
+import ./rules/club { Club, Listing, empty_club }
+import ./rules/helpers { ada, between, oil }
+import ./steps { Step }
+
+with test_tabs
+
+// Sixty households each want `want` kg of every product, at $1 a kilogram, and half of it arrives.
+fn large_club(product_count: Int, want: Amount) -> Club {
+  var ours = empty_club
+  for h in 1..=60 { apply(edit ours, :add_household("No. {h}")) }
+  for id in 61..61 + product_count {
+    listing = Listing { name: "Item {id}", unit: :kg, case_size: 20, case_price: 20.00 }
+    apply(edit ours, :add_product(listing))
+    for h in 1..=60 {
+      apply(edit ours, :set_ask(h, id, between(want * 3 / 4, want, want)))
+    }
+  }
+
+  apply(edit ours, :place_order)
+  for id in 61..61 + product_count { apply(edit ours, :set_arrived(id, want * 30)) }
+  ours
+}
+
+test "a large club's short delivery is shared and billed" {
+  set_time_limit(120s)
+  (product_count, want, total) = each((1, 999, "$29,970.00"), (40, 10, "$12,000.00"))
+  tab = open_club(large_club(product_count, want))
+  tab.click("Bills")
+  expect read(tab, ".balance dd") == [total, "$0.00", total]
+}
+
+test "every screen fits a phone, even with long names" {
+  set_time_limit(120s)
+  long = Listing { name: "W".repeat(60), unit: :bottle, case_size: 97, case_price: 999_999.99 }
+  tab = open_small_club(then: [
+    :rename_household(ada, "M".repeat(60)),
+    :edit_product(oil, long),
+    :allow_surplus(oil, 99),
+    :place_order,
+  ])
+  tab.resize(360, 800)
+  for step in Step.all {
+    tab.click(step.label)
+    expect (step, tab.overflows_horizontally(css("html"))) == (step, false)
+  }
+}
+
+test "random clicking and typing never breaks the page" {
+  set_time_limit(240s)
+  tab = open_small_club(then: if each(true, false) { [:place_order] } else { [] })
+  tab.click(each("Cases", "Delivery", "Club"))
+  tab.run_random_steps(40)
+}
