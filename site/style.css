@@ -5,7 +5,7 @@
 :root {
   --font-size: 15px;
   --font-heading: "Iowan Old Style", Charter, "Bitstream Charter", Georgia, serif;
-  --paper: light-dark(#f8f3e8, #171613);
+  --paper: light-dark(#f8f3e8, #100f0d);
   --awning: light-dark(#24493a, #1b3329);
   --carton: light-dark(#e6cfa5, #55452c);
   --carton-edge: light-dark(#b8955c, #86693c);
@@ -17,6 +17,8 @@
   --on-household: #1f1a12;
 }
 
+/* A field that gets the focus is scrolled clear of the running total. */
+html { scroll-padding-bottom: 8rem; }
 html, body { background: var(--paper); }
 p { margin: 0; }
 h3 { margin: 0; font-size: 1.25rem; overflow-wrap: anywhere; }
@@ -27,7 +29,9 @@ h1, h2, h3 { font-family: var(--font-heading); }
 .two-columns { display: grid; grid-template-columns: minmax(0, 1fr); align-items: start; gap: 1rem; }
 @media (min-width: 62rem) {
   .two-columns { grid-template-columns: minmax(0, 1fr) 23rem; }
+  .two-columns > aside { position: sticky; top: 1rem; }
 }
+aside.card > button { width: 100%; }
 .cards { display: grid; grid-template-columns: repeat(auto-fill, minmax(min(21rem, 100%), 1fr)); gap: 1rem; }
 
 /* The households' colors. Neighbors in the list are far apart in hue. */
@@ -75,6 +79,7 @@ h1, h2, h3 { font-family: var(--font-heading); }
   .no-print { display: none; }
   .bounds { max-width: none; padding-inline: 0; }
   .screen { display: block; padding-block: 0; }
+  .screen > header { margin-bottom: 0.75rem; }
   .screen > * + * { margin-top: 0.75rem; }
   .slips { grid-template-columns: repeat(2, minmax(0, 1fr)); gap: 0.5rem; }
   .slips > .card { border: 1px dashed #666; box-shadow: none; break-inside: avoid; }

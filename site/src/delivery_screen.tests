@@ -23,6 +23,8 @@ test "a short or repriced delivery redoes the shares and the invoice" {
 test "more than was ordered is shared up to everyone's most" {
   tab = open_small_club(then: [:place_order])
   tab.click("Delivery")
+  enter(tab, "Arrived: Rice", "11")
+  expect read(tab, ".badge")[0] == "1 kg extra"
   enter(tab, "Arrived: Rice", "15")
   expect pictured(tab, "Rice") == "Ada: 6 kg; Ben: 4 kg; Cy: 2 kg; Surplus: 3 kg"
 }

@@ -16,3 +16,5 @@
   color: #fdf8ec;
 }
 .running-total button { border-radius: 2rem; }
+
+.legend { max-width: 46rem; font-size: 0.85rem; }

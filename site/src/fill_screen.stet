@@ -34,6 +34,11 @@ pub view FillScreen() {
   <div class="cards">
     for line in state.settled.lines key line.product.id { <ProductCard line={line}/> }
   </div>
+  if not state.club.products.is_empty() {
+    <p class="legend muted">
+      "Each tile is one unit, in the color of the household that gets it. A dashed case isn't being ordered yet, because even with everyone at their most, it has places that nobody will take. Striped tiles are surplus."
+    </p>
+  }
   if state.chosen is some(position) { <RunningTotal position={position}/> }
 }
 

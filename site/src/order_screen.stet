@@ -1,5 +1,6 @@
 // What to send to the wholesaler. This stays as it was ordered, whatever is delivered.
 import fields
+import icons { Icon }
 import extra/data_table { column }
 import widgets/dialog
 import ./parts { Blank, CopyButton, Figure, ScreenHeader, one_page }
@@ -37,7 +38,13 @@ pub view OrderScreen() {
   >
     <CopyButton text={order_text()} disabled={@rows.is_empty()}>"Copy the order"</CopyButton>
   </ScreenHeader>
-  if not state.is_placed { <TakerNotice/> }
+  if state.is_placed {
+    <div class="notice settled">
+      <Icon name={icons.lock}/><p role="status">"This order has been placed."</p>
+    </div>
+  } else {
+    <TakerNotice/>
+  }
   <div class="two-columns">
     <div class="card">
       <data_table.Table table={@table} label="Cases to order" empty="No case is full yet.">

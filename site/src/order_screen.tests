@@ -20,6 +20,7 @@ test "the cases are fixed until the order is reopened" {
   tab = open_small_club()
   tab.click("Order")
   tab.click("Mark as placed")
+  expect tab.is_visible("This order has been placed.")
   tab.click("Cases")
   tab.click("Cy")
   enter(tab, "Wants: Rice", "12")

@@ -53,6 +53,7 @@ pub view StatusBadge(line: Line) {
     </span>
     :needs_taker(units) => <span class="badge warning">"{quantity(units, unit)} to go"</span>
     :has_surplus(units) => <span class="badge warning">"{quantity(units, unit)} surplus"</span>
+    :over(units) => <span class="badge warning">"{quantity(units, unit)} extra"</span>
     :short(units) => <span class="badge danger">"{quantity(units, unit)} short"</span>
   }
 }

@@ -58,6 +58,7 @@ pub view TakerMenu(line: Line) {
           after_taking(household.ask_for(line.product.id), line.units[h], status) else continue
         <menus.MenuItem on.click={state.make(:set_ask(household.id, line.product.id, asked))}>
           <HouseholdName household={household}/>
+          if asked.most > units { <small class="muted end">" {asked.most} in all"</small> }
         </menus.MenuItem>
       }
     </menus.Menu>

@@ -11,7 +11,7 @@ test "one more taker fills the case, and everyone gets some" {
   expect tab.copied() == "Our buying club needs one more taker for Oil (2 bottles). Anyone?"
 
   tab.click("Who'll take 2 bottles?")
-  tab.click(role(:menuitem, "Ben"))
+  tab.click(role(:menuitem, "Ben 5 in all"))
   expect pictured(tab, "Oil") == "Ada: 4 bottles; Ben: 5 bottles; Cy: 3 bottles"
   expect tab.is_visible("Every unit has a taker.")
 }

@@ -10,12 +10,14 @@ pub type Status =
   | needs_taker(units: Int)
   | has_surplus(units: Int)
   | short(units: Int)
+  | over(units: Int)
   | not_ordered
 
 pub fn status_of(ours: Club, line: Line) -> Status {
   if line.surplus() > 0 { return :has_surplus(line.surplus()) }
   if ours.order is not none {
     if line.missing() > 0 { return :short(line.missing()) }
+    if line.missing() < 0 { return :over(-line.missing()) }
     return if line.delivery.arrived == 0 { :not_ordered } else { :full }
   }
 
