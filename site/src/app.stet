@@ -1,5 +1,6 @@
 // A buying club's combined order, from the households' asks to their bills.
 import widgets/dialog
+import widgets/shortcuts
 import widgets/tabs
 import widgets/toasts
 import widgets/tooltips
@@ -13,8 +14,25 @@ import ./sorting_screen { SortingScreen }
 import ./state
 import ./steps
 
+type Shortcut = undo | redo
+
+const commands = [
+  shortcuts.Command { id: Shortcut.undo, label: "Undo", keys: "mod+z" },
+  shortcuts.Command { id: Shortcut.redo, label: "Redo", keys: "mod+shift+z" },
+]
+
+var listener = shortcuts.Listener()
+
+fn hear(key: KeyEvent) {
+  shortcut = @listener.press(key, commands) else return
+  match shortcut {
+    :undo => state.undo_change()
+    :redo => state.redo_change()
+  }
+}
+
 view Page() {
-  <div>
+  <div on.keydown={hear(event)}>
     <Masthead/>
     <main class="bounds">
       <tabs.Panel id="steps" class="screen">

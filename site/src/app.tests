@@ -3,7 +3,7 @@ import ./driver { open_club, open_small_club, read }
 import ./rules/ask { Amount }
 import ./rules/changes { apply }
 import ./rules/club { Club, Listing, empty_club }
-import ./rules/helpers { ada, between, oil }
+import ./rules/helpers { ada, between, cy, exactly, oil }
 import ./steps { Step }
 
 with test_tabs
@@ -31,6 +31,19 @@ test "a large club's short delivery is shared and billed" {
   tab = open_club(large_club(product_count, want))
   tab.click("Bills")
   expect read(tab, ".balance dd") == [total, "$0.00", total]
+}
+
+test "a household that's moved up wins the ties, and the keys undo and redo that" {
+  tab = open_small_club(then: [:set_ask(cy, oil, exactly(4))])
+  tab.click("Club")
+  tab.press_in("Move Cy", "space")
+  for key in ["up", "up", "space"] { tab.press(key) }
+  tab.click("Cases")
+  expect read(tab, ".without") == ["None for Ada."]
+  tab.press("ctrl+z")
+  expect read(tab, ".without") == ["None for Cy."]
+  tab.press("ctrl+shift+z")
+  expect read(tab, ".without") == ["None for Ada."]
 }
 
 test "every screen fits a phone, even with long names" {
