@@ -11,7 +11,7 @@ spec fn suits_everyone(asks: [Ask], units: Int) -> Bool {
 }
 
 // The fewest cases that give everyone their least.
-pub fn cases_for_everyone(asks: [Ask], case_size: CaseSize) -> Size {
+fn cases_for_everyone(asks: [Ask], case_size: CaseSize) -> Size {
   claim (result - 1) * case_size < asks.sum(it => it.least) <= result * case_size
 
   asks.sum(it => it.least).ceil_div(case_size)

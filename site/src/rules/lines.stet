@@ -3,7 +3,7 @@ import ./ask { no_ask }
 import ./cases { CaseSize }
 import ./club { Delivery, Household, Product }
 import ./money { Money, cents_in, is_in_proportion, split }
-import ./sharing { share_out }
+import ./sharing { could_take_more, share_out }
 
 // `units` and `costs` have an entry for each household, and then one for the surplus.
 pub data Line {
@@ -31,12 +31,26 @@ pub spec fn is_sound(line: Line, households: [Household]) -> Bool {
   line.units.size == households.size + 1
     and line.costs.size == line.units.size
     and (every h, household in households {
-      line.units[h] == 0 or household.ask_for(line.product.id).allows(line.units[h])
+      line.units[h] == 0
+        or (household.asks.get(line.product.id) is some(asked)
+          and asked.least <= line.units[h] <= asked.most)
     })
     and (every units in line.units { units >= 0 })
     and line.units.sum() == line.delivery.arrived
     and line.cost.units == invoiced_cents(line.delivery, line.product.listing.case_size)
     and cents_in(line.costs) == line.cost.units
+}
+
+// Nothing is surplus while a household that's in the order could take some of it.
+pub spec fn wastes_nothing(line: Line, households: [Household]) -> Bool {
+  line.units.size == households.size + 1 and every h, household in households {
+    line.delivery.left_out.has(household.id)
+      or not could_take_more(
+        household.ask_for(line.product.id),
+        line.units[h],
+        line.units[households.size],
+      )
+  }
 }
 
 // Everyone pays the same for a unit, to within a cent, and nobody pays for what they didn't get.
@@ -53,6 +67,7 @@ pub spec fn is_priced_evenly(line: Line) -> Bool {
 pub fn share_line(households: [Household], product: Product, delivery: Delivery) -> Line {
   claim identical(result.product, product) and identical(result.delivery, delivery)
   claim is_sound(result, households)
+  claim wastes_nothing(result, households)
   claim is_priced_evenly(result)
 
   asks =

@@ -1,7 +1,7 @@
 // Turns a club's order into everyone's shares and bills. The page draws its figures from here.
 import ./club { Club, Order }
-import ./lines { Line, invoiced_cents, is_priced_evenly, is_sound, share_line }
-import ./money { Money, cents_in, split }
+import ./lines { Line, invoiced_cents, is_priced_evenly, is_sound, share_line, wastes_nothing }
+import ./money { Money, cents_in, is_in_proportion, split }
 
 pub data Bill { goods: Money, freight: Money, total: Money }
 
@@ -24,6 +24,7 @@ pub fn settle(ours: Club, order: Order) -> Settlement {
   }
 
   claim every line in result.lines { is_sound(line, ours.households) and is_priced_evenly(line) }
+  claim every line in result.lines { wastes_nothing(line, ours.households) }
 
   // The households' bills and the surplus come to the wholesaler's invoice, with its freight.
   claim result.bills.sum(it => it.total.units) == result.invoice.total.units
@@ -39,6 +40,14 @@ pub fn settle(ours: Club, order: Order) -> Settlement {
 
   claim every h in 0..ours.households.size {
     if every line in result.lines { line.units[h] == 0 } { result.bills[h].total == 0 }
+  }
+
+  // Freight follows the value of the goods, to within a cent.
+  claim result.invoice.goods.units == result.bills.sum(it => it.goods.units)
+  claim if result.invoice.goods > 0 {
+    every bill in result.bills {
+      is_in_proportion(bill.freight, order.freight, bill.goods.units, result.invoice.goods.units)
+    }
   }
 
   shared = ours.products.map(it => share_line(ours.households, it, order.delivery_of(it.id)))

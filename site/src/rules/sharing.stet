@@ -17,9 +17,14 @@ pub spec fn is_best(asks: [Ask], units: Int, shares: [Int]) -> Bool {
   }
 }
 
+pub spec fn could_take_more(ask: Ask, share: Int, spare: Int) -> Bool {
+  spare > 0 and share < ask.most and ask.least <= share + spare
+}
+
 pub fn share_out(asks: [Ask], units: Size) -> Sharing {
   claim are_acceptable(asks, result.shares)
   claim result.shares.sum() + result.surplus == units and result.surplus >= 0
+  claim every i, ask in asks { not could_take_more(ask, result.shares[i], result.surplus) }
 
   // If there's enough for everyone's least, nobody goes without, and only what's beyond everyone's
   // most is surplus.
@@ -36,7 +41,25 @@ pub fn share_out(asks: [Ask], units: Size) -> Sharing {
   }
 
   shares = even_out(asks, ration(asks, units))
+  prove every i in 0..asks.size {
+    not could_take_more(asks[i], shares[i], units - shares.sum())
+  } by {
+    best_wastes_nothing(asks, units, shares, i)
+  }
+
   Sharing { shares, surplus: units - shares.sum() }
+}
+
+// If a household could take more, giving it that would be a better sharing.
+proof fn best_wastes_nothing(asks: [Ask], units: Int, shares: [Int], i: Int) {
+  require are_acceptable(asks, shares) and is_best(asks, units, shares) and 0 <= i < asks.size
+  claim not could_take_more(asks[i], shares[i], units - shares.sum())
+
+  spare = units - shares.sum()
+  if could_take_more(asks[i], shares[i], spare) {
+    better = shares.with_item_at(i, min(asks[i].most, shares[i] + spare))
+    prove are_acceptable(asks, better) and shares.sum() < better.sum() <= units
+  }
 }
 
 // Decides who goes without. The others' shares are within their ranges, but may be lopsided.
