@@ -30,15 +30,3 @@ pub spec fn satisfied(asks: [Ask], shares: [Int], count: Int) -> Int {
   is_satisfied = asks[last].least <= shares[last] <= asks[last].most
   satisfied(asks, shares, last) + (if is_satisfied { 1 } else { 0 })
 }
-
-// If everyone that `before` satisfies is satisfied by `after` too, the count doesn't fall.
-pub proof fn stays_satisfied(asks: [Ask], before: [Int], after: [Int], count: Int) {
-  require 0 <= count <= asks.size and count <= before.size and count <= after.size
-  require every i in 0..count {
-    if asks[i].least <= before[i] <= asks[i].most { asks[i].least <= after[i] <= asks[i].most }
-  }
-
-  claim satisfied(asks, before, count) <= satisfied(asks, after, count)
-
-  if count > 0 { stays_satisfied(asks, before, after, count - 1) }
-}

@@ -1,10 +1,10 @@
 // Works out which totals a list of households can take exactly, and how many of them each total
 // can satisfy. Each takes nothing or an amount in its range, so this is a kind of knapsack problem.
-import ./ask { Ask, are_acceptable, satisfied, stays_satisfied }
+import ./ask { Ask, are_acceptable, satisfied }
 
 // A row has an entry for each total. That's the most households that can be within their ranges
 // when just that many units are handed out, or `unreachable`.
-pub const unreachable = -1
+const unreachable = -1
 
 // `next` is at least as good as anything that one more household could add to `row`.
 spec fn improves(row: [Int], ask: Ask, next: [Int]) -> Bool {
@@ -70,13 +70,11 @@ fn trailing_max(row: [Int], width: Size) -> List<Int> {
 
   var best: List<Int> = row, covered = 0
   while covered < width {
+    // Each entry of `best` is the largest of a window that reaches `covered` entries back.
     invariant best.size == row.size and 0 <= covered <= width
     invariant every at in 0..row.size {
-      any from in max(at - covered, 0)..=at { best[at] == row[from] }
-    }
-
-    invariant every at in 0..row.size {
-      every from in max(at - covered, 0)..=at { best[at] >= row[from] }
+      (any from in max(at - covered, 0)..=at { best[at] == row[from] })
+        and (every from in max(at - covered, 0)..=at { best[at] >= row[from] })
     }
 
     shift = min(covered + 1, width - covered)
@@ -119,11 +117,9 @@ pub proof fn table_invents_nothing(
     are_acceptable(asks[..count], shares) and shares.sum() == total
   }
 
-  if count == 0 {
-    prove are_acceptable(asks[..0], List<Int>()) and List<Int>().sum() == total
-    return
-  }
+  if count == 0 { return }
 
+  // The earlier households can reach their totals, and the last one's share can be added on.
   prove every from in 0..=total {
     if rows[count - 1][from] >= 0 {
       any shares: List<Int> {
@@ -156,9 +152,7 @@ pub fn trace_back(asks: [Ask], rows: [List<Int>], count: Size, total: Size) -> L
   if count == 0 { return [] }
   share = last_share(rows[count - 1], asks[count - 1], total, rows[count][total])
   var shares = trace_back(asks, rows, count - 1, total - share)
-  spec earlier = shares
   shares.push(share)
-  proof stays_satisfied(asks, earlier, shares, count - 1)
   shares
 }
 

@@ -1,5 +1,5 @@
 // Shares out a given number of units of one product.
-import ./ask { Ask, are_acceptable, no_ask, satisfied, stays_satisfied }
+import ./ask { Ask, are_acceptable, no_ask, satisfied }
 import ./reach { reach, table_misses_nothing, trace_back }
 import ./stretch { stretch }
 
@@ -87,7 +87,5 @@ fn even_out(asks: [Ask], rough: [Int]) -> List<Int> {
   claim satisfied(asks, rough, asks.size) <= satisfied(asks, result, asks.size)
 
   included = List.filled_by(asks.size, i => if asks[i].allows(rough[i]) { asks[i] } else { no_ask })
-  shares = stretch(included, rough.sum())
-  proof stays_satisfied(asks, rough, shares, asks.size)
-  shares
+  stretch(included, rough.sum())
 }
