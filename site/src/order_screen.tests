@@ -36,3 +36,15 @@ test "an empty order can't be placed" {
   tab.click("Order")
   expect tab.is_visible("No case is full yet.") and not tab.is_visible("Mark as placed")
 }
+
+test "the order stays as it was sent, whatever is delivered" {
+  tab = open_small_club(then: [
+    :place_order,
+    :set_arrived(rice, 8),
+    :reprice(rice, 40.00),
+    :set_freight(20.00),
+  ])
+  tab.click("Order")
+  expect table_rows(tab)[0] == "Rice | 1 | 10 kg | $25.00 | $25.00"
+  expect read(tab, ".total dd") == ["$85.00"]
+}

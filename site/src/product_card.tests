@@ -1,6 +1,6 @@
 import test_tabs { css, open_tab }
 import ./driver { open_small_club, read }
-import ./rules/helpers { ada, between, oil, rice }
+import ./rules/helpers { ada, ben, between, exactly, oil, rice }
 
 with test_tabs
 
@@ -40,4 +40,18 @@ test "a large order is drawn as one bar" {
   tab = open_small_club(then: [:set_ask(ada, rice, between(900, 905, 910))])
   expect read(tab, ".bar .cell") == ["Ad", "Be", "Cy"]
   expect read(tab, "[aria-label=Rice] .badge") == ["91 full cases"]
+}
+
+test "the parts of a bar are as wide as their shares" {
+  tab = open_small_club(then: [
+    :set_ask(ada, rice, exactly(300)),
+    :set_ask(ben, rice, between(98, 98, 99)),
+  ])
+  widths = tab.bounding_boxes(css(".bar .cell")).map(it => it.width)
+  expect (widths[0] / widths[1] - 300.0 / 98.0).abs() < 0.05
+}
+
+test "a card has the invoice's price once there is one" {
+  tab = open_small_club(then: [:place_order, :reprice(rice, 31.00)])
+  expect read(tab, ".terms")[0] == "10 kg for $31.00 · $3.10 per kg"
 }
