@@ -66,7 +66,7 @@ Giving everybody nothing would keep those, so these are **proved** as well.
 The proofs are about calculations that finish. That they always do, without an error, is **only
 tested**, and so are these:
 
-- that the right asks are passed to the planning, and that the plan becomes the order;
+- that the right asks and delivery are looked up for a product, and that the plan becomes the order;
 - that the cases leave out the fewest households, when no number suits everyone;
 - that shares move in proportion to what's wanted, and how ties are broken;
 - all that the page draws, copies, prints and saves, and how it reads what's typed.
