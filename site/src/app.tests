@@ -1,9 +1,9 @@
 import test_tabs { css }
-import ./driver { open_club, open_small_club, read }
-import ./rules/ask { Amount }
+import ./driver { open_club, open_small_club, pictured, read }
+import ./rules/ask { Amount, Ask }
 import ./rules/changes { apply }
-import ./rules/club { Club, Listing, empty_club }
-import ./rules/helpers { ada, between, cy, exactly, oil }
+import ./rules/club { Club, Listing, Name, empty_club }
+import ./rules/helpers { ada, between, cy, exactly, oil, oil_club }
 import ./steps { Step }
 
 with test_tabs
@@ -44,6 +44,28 @@ test "a household that's moved up wins the ties, and the keys undo and redo that
   expect read(tab, ".without") == ["None for Cy."]
   tab.press("ctrl+shift+z")
   expect read(tab, ".without") == ["None for Ada."]
+}
+
+// Four bottles can go to Ada and Cy, or to Ben and Cy.
+const tied: List<(Name, Ask)> = [("Ada", exactly(1)), ("Ben", exactly(2)), ("Cy", between(2, 2, 3))]
+
+test "every screen gives a short delivery's tie to the top household" {
+  tab = open_club(oil_club(tied, 5, arrived: 4))
+  expect pictured(tab, "Oil") == "Ada: 1 bottle; Cy: 3 bottles; Missing: 1 bottle"
+  tab.click("Delivery")
+  expect read(tab, ".changes li") == ["Ben 2 → none", "Cy 2 → 3 bottles"]
+  tab.click("Bills")
+  expect read(tab, ".total dd") == ["$12.00", "$0.00", "$36.00"]
+  tab.click("Sorting")
+  expect read(tab, "[aria-label=Oil] li") == ["Ada 1 bottle", "Cy 3 bottles"]
+  expect read(tab, ".remark") == ["None for Ben."]
+}
+
+test "a case that waits for a taker gives its tie to the top household" {
+  tab = open_club(oil_club(tied, 4))
+  expect read(tab, ".cell.share") == ["Ad", "Cy", "Cy", "Cy"]
+  expect read(tab, ".without") == ["None for Ben."]
+  expect read(tab, ".waiting p") == ["One more taker needed: Oil (2 bottles)."]
 }
 
 test "every screen fits a phone, even with long names" {

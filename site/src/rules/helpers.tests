@@ -1,6 +1,8 @@
 import ./ask { Amount, Ask }
+import ./cases { CaseSize }
 import ./changes { Change, apply }
-import ./club { Club, Listing, empty_club }
+import ./club { Club, Listing, Name, Units, empty_club }
+import ./money { Money }
 
 pub type Small = Int where 0 <= it <= 6
 
@@ -59,8 +61,35 @@ pub fn small_club(then: [Change] = []) -> Club {
     :set_ask(cy, oil, exactly(3)),
   ]
 
+  club_after(setup + then)
+}
+
+// A club that only buys oil, at 10.00 a bottle and 8.00 of freight. Its order is placed if it's told
+// how many bottles `arrived`.
+pub fn oil_club(list: [(Name, Ask)], case_size: CaseSize, arrived: Units? = none) -> Club {
+  case_price = Money.units(1000 * case_size)
+  var steps: List<Change> = [
+    :add_product(Listing { name: "Oil", unit: :bottle, case_size, case_price }),
+    :set_freight(8.00),
+  ]
+
+  oil_id = empty_club.next_id
+  for i, (name, asked) in list {
+    steps.push(:add_household(name))
+    steps.push(:set_ask(oil_id + 1 + i, oil_id, asked))
+  }
+
+  if arrived is some(units) {
+    steps.push(:place_order)
+    steps.push(:set_arrived(oil_id, units))
+  }
+
+  club_after(steps)
+}
+
+fn club_after(steps: [Change]) -> Club {
   var made = empty_club
-  for change in setup + then {
+  for change in steps {
     apply(edit made, change) catch e { panic("{e.message}") }
   }
 

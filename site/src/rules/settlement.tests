@@ -1,5 +1,5 @@
 import ./changes { Change }
-import ./helpers { Sketch, Small, between, cy, exactly, oil, rice, small_club }
+import ./helpers { Sketch, Small, between, cy, exactly, oil, oil_club, rice, small_club }
 import ./money { Price }
 
 fn after(steps: [Change]) -> Settlement { settle_club(small_club(then: steps)) }
@@ -63,4 +63,49 @@ test "an order that arrives in full is shared as promised" (
   for i in 0..3 {
     expect line.units[i] == (line.delivery.promised.get(i + 1) else 0)
   }
+}
+
+// The bottles and the bills of a club that orders one case of oil. Each ends with the surplus's.
+fn oil_outcome(ours: Club) -> Text {
+  settled = settle_club(ours)
+  expect settled.lines[0].delivery.cases == 1
+  "{settled.lines[0].units.map(it => "{it}").join(" ")} for {totals(settled)}"
+}
+
+test "of two sharings that are as good, the one that serves the top household wins" {
+  (one, two, flexible) = (exactly(1), exactly(2), between(2, 2, 3))
+  ada_first = oil_club([("Ada", one), ("Ben", two), ("Cy", flexible)], 5, arrived: 4)
+  expect oil_outcome(ada_first) == "1 0 3 0 for 12.00 0.00 36.00 0.00"
+  ben_first = oil_club([("Ben", two), ("Ada", one), ("Cy", flexible)], 5, arrived: 4)
+  expect oil_outcome(ben_first) == "2 0 2 0 for 24.00 0.00 24.00 0.00"
+}
+
+test "the list breaks ties before the order is placed too" {
+  ours = oil_club([("Ada", exactly(1)), ("Ben", exactly(2)), ("Cy", between(2, 2, 3))], 4)
+  expect oil_outcome(ours) == "1 0 3 0 for 12.00 0.00 36.00 0.00"
+}
+
+test "the first and the last households beat the two in the middle" {
+  ours = oil_club(
+    [("Ada", exactly(1)), ("Ben", exactly(2)), ("Cy", exactly(3)), ("Di", exactly(4))],
+    10,
+    arrived: 5,
+  )
+  expect oil_outcome(ours) == "1 0 0 4 0 for 11.60 0.00 0.00 46.40 0.00"
+}
+
+test "serving more households comes before the list" {
+  ours = oil_club([("Ada", exactly(4)), ("Ben", exactly(2)), ("Cy", exactly(2))], 8, arrived: 4)
+  expect oil_outcome(ours) == "0 2 2 0 for 0.00 24.00 24.00 0.00"
+}
+
+test "leaving less surplus comes before the list" {
+  ours = oil_club([("Ada", exactly(2)), ("Ben", exactly(2)), ("Cy", exactly(5))], 9, arrived: 5)
+  expect oil_outcome(ours) == "0 0 5 0 for 0.00 0.00 58.00 0.00"
+}
+
+test "an offer to help is used to serve the higher household" {
+  ours =
+    oil_club([("Ada", exactly(1)), ("Ben", exactly(2)), ("Cy", between(0, 0, 1))], 3, arrived: 2)
+  expect oil_outcome(ours) == "1 0 1 0 for 14.00 0.00 14.00 0.00"
 }
