@@ -1,7 +1,7 @@
 // Decides how many cases of one product to order, and what another taker would have to take.
 import ./ask { Ask, are_acceptable, max_amount }
 import ./reach { reach, table_invents_nothing }
-import ./sharing { Sharing, share_out }
+import ./sharing { Sharing, honors_list, share_out }
 
 pub type CaseSize = Int where 1 <= it <= max_amount, "Enter a whole number from 1 to 999."
 
@@ -40,6 +40,7 @@ pub fn plan(asks: [Ask], case_size: CaseSize, covers_gap: Bool = false) -> Plan 
   claim are_acceptable(asks, result.sharing.shares)
   claim result.sharing.shares.sum() + result.sharing.surplus == result.cases * case_size
   claim result.sharing.surplus == (if covers_gap { gap(asks, case_size) } else { 0 })
+  claim honors_list(asks, result.cases * case_size, result.sharing.shares)
 
   // Nobody goes without if there's any way to avoid it.
   claim if covers_gap or any cases: Int { suits_everyone(asks, cases * case_size) } {

@@ -18,6 +18,11 @@ pub fn Sketch.to_ask(self) -> Ask {
   between(@least, want, want + @above / 3)
 }
 
+// An ask as the page would take it, where only an offer to help has a least of 0.
+pub fn Sketch.to_entered_ask(self) -> Ask {
+  if @least == 0 { between(0, 0, @above / 2) } else { @to_ask() }
+}
+
 // A slow and obvious model. It tries every group of households, and returns how many are in the
 // largest that can take just `total` units between them.
 pub fn largest_group(asks: [Ask], total: Int) -> Int? {
@@ -33,6 +38,25 @@ pub fn largest_group(asks: [Ask], total: Int) -> Int? {
   }
 
   sizes.max()
+}
+
+// A slow and obvious model of who is served. It tries every group of the households that want some,
+// with the offers to help, and ranks them by the units handed out, then by size, then by the list.
+pub fn winning_group(asks: [Ask], units: Int) -> List<Bool> {
+  var best = (0, 0, List.filled(asks.size, false))
+  for members in 0..(1 << asks.size) {
+    group = List.filled_by(asks.size, i => asks[i].want > 0 and ((members >> i) & 1) == 1)
+    var least = 0, most = 0
+    for i, ask in asks {
+      if group[i] { least += ask.least }
+      if group[i] or ask.want == 0 { most += ask.most }
+    }
+
+    rank = (min(most, units), Int(group.count(it => it)), group)
+    if least <= units and rank > best { best = rank }
+  }
+
+  best.2
 }
 
 pub type Sketches = List<Sketch> where it.size <= 7
@@ -64,8 +88,8 @@ pub fn small_club(then: [Change] = []) -> Club {
   club_after(setup + then)
 }
 
-// A club that only buys oil, at 10.00 a bottle and 8.00 of freight. Its order is placed if it's told
-// how many bottles `arrived`.
+// A club that only buys oil, at 10.00 a bottle and 8.00 of freight. Its order is placed if it's
+// told how many bottles `arrived`.
 pub fn oil_club(list: [(Name, Ask)], case_size: CaseSize, arrived: Units? = none) -> Club {
   case_price = Money.units(1000 * case_size)
   var steps: List<Change> = [

@@ -3,7 +3,7 @@ import ./ask { no_ask }
 import ./cases { CaseSize }
 import ./club { Delivery, Household, Product }
 import ./money { Money, cents_in, is_in_proportion, split }
-import ./sharing { could_take_more, share_out }
+import ./sharing { could_take_more, honors_list, share_out }
 
 // `units` and `costs` have an entry for each household, and then one for the surplus.
 pub data Line {
@@ -53,6 +53,18 @@ pub spec fn wastes_nothing(line: Line, households: [Household]) -> Bool {
   }
 }
 
+// The list decides the ties among the households that are in the order.
+pub spec fn breaks_ties_by_list(line: Line, households: [Household]) -> Bool {
+  asks = households.map(it => if line.delivery.left_out.has(it.id) {
+    no_ask
+  } else {
+    it.ask_for(line.product.id)
+  })
+
+  line.units.size == households.size + 1
+    and honors_list(asks, line.delivery.arrived, line.units[..households.size])
+}
+
 // Everyone pays the same for a unit, to within a cent, and nobody pays for what they didn't get.
 pub spec fn is_priced_evenly(line: Line) -> Bool {
   line.costs.size == line.units.size and every i, units in line.units {
@@ -68,6 +80,7 @@ pub fn share_line(households: [Household], product: Product, delivery: Delivery)
   claim identical(result.product, product) and identical(result.delivery, delivery)
   claim is_sound(result, households)
   claim wastes_nothing(result, households)
+  claim breaks_ties_by_list(result, households)
   claim is_priced_evenly(result)
 
   asks =

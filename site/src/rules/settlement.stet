@@ -1,6 +1,8 @@
 // Turns a club's order into everyone's shares and bills. The page draws its figures from here.
 import ./club { Club, Order }
-import ./lines { Line, invoiced_cents, is_priced_evenly, is_sound, share_line, wastes_nothing }
+import ./lines {
+  Line, breaks_ties_by_list, invoiced_cents, is_priced_evenly, is_sound, share_line, wastes_nothing,
+}
 import ./money { Money, cents_in, is_in_proportion, split }
 
 pub data Bill { goods: Money, freight: Money, total: Money }
@@ -25,6 +27,7 @@ pub fn settle(ours: Club, order: Order) -> Settlement {
 
   claim every line in result.lines { is_sound(line, ours.households) and is_priced_evenly(line) }
   claim every line in result.lines { wastes_nothing(line, ours.households) }
+  claim every line in result.lines { breaks_ties_by_list(line, ours.households) }
 
   // The households' bills and the surplus come to the wholesaler's invoice, with its freight.
   claim result.bills.sum(it => it.total.units) == result.invoice.total.units

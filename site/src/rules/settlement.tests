@@ -1,5 +1,9 @@
+import ./ask { Ask, no_ask }
 import ./changes { Change }
-import ./helpers { Sketch, Small, between, cy, exactly, oil, oil_club, rice, small_club }
+import ./club { Name }
+import ./helpers {
+  Sketch, Sketches, Small, between, cy, exactly, oil, oil_club, rice, small_club, winning_group,
+}
 import ./money { Price }
 
 fn after(steps: [Change]) -> Settlement { settle_club(small_club(then: steps)) }
@@ -108,4 +112,32 @@ test "an offer to help is used to serve the higher household" {
   ours =
     oil_club([("Ada", exactly(1)), ("Ben", exactly(2)), ("Cy", between(0, 0, 1))], 3, arrived: 2)
   expect oil_outcome(ours) == "1 0 1 0 for 14.00 0.00 14.00 0.00"
+}
+
+test "the estimate and a short delivery both serve the group that should win" (
+  sketches: Sketches,
+  missing: Small,
+) {
+  asks = sketches.map(it => it.to_entered_ask())
+  var list = List<(Name, Ask)>()
+  for h, asked in asks { list.push(("No. {h}", asked)) }
+  for case_size in [1, 5, 12] {
+    estimate = settle_club(oil_club(list, case_size)).lines[0]
+    expect served_by(estimate, asks) == winning_group(asks, estimate.ordered())
+
+    // Those who wanted some and were promised none aren't in the order.
+    in_order = List.filled_by(asks.size, h => if estimate.units[h] < asks[h].least {
+      no_ask
+    } else {
+      asks[h]
+    })
+
+    arrived = max(estimate.ordered() - missing, 0)
+    delivered = settle_club(oil_club(list, case_size, arrived: arrived)).lines[0]
+    expect served_by(delivered, asks) == winning_group(in_order, arrived)
+  }
+}
+
+fn served_by(line: Line, asks: [Ask]) -> List<Bool> {
+  List.filled_by(asks.size, h => asks[h].want > 0 and line.units[h] > 0)
 }

@@ -17,6 +17,32 @@ pub spec fn is_best(asks: [Ask], units: Int, shares: [Int]) -> Bool {
   }
 }
 
+// No household goes without if it could be served with no more surplus, as many households served,
+// and everyone above it who is served still served. An offer to help is within its range in every
+// sharing, so it never tells two of them apart.
+pub spec fn honors_list(asks: [Ask], units: Int, shares: [Int]) -> Bool {
+  shares.size == asks.size and every other: List<Int> {
+    if are_acceptable(asks, other)
+        and shares.sum() <= other.sum() <= units
+        and satisfied(asks, other, asks.size) >= satisfied(asks, shares, asks.size) {
+      every h in 0..asks.size {
+        if asks[h].least <= other[h] and keeps_those_above(asks, shares, other, h) {
+          asks[h].least <= shares[h]
+        }
+      }
+    }
+  }
+}
+
+// Everyone above the household at `h` who has their least in `shares` has it in `other` too.
+spec fn keeps_those_above(asks: [Ask], shares: [Int], other: [Int], h: Int) -> Bool {
+  require 0 <= h <= asks.size and h <= shares.size and h <= other.size
+
+  every i in 0..h {
+    if asks[i].least <= shares[i] { asks[i].least <= other[i] }
+  }
+}
+
 pub spec fn could_take_more(ask: Ask, share: Int, spare: Int) -> Bool {
   spare > 0 and share < ask.most and ask.least <= share + spare
 }
@@ -25,6 +51,7 @@ pub fn share_out(asks: [Ask], units: Size) -> Sharing {
   claim are_acceptable(asks, result.shares)
   claim result.shares.sum() + result.surplus == units and result.surplus >= 0
   claim every i, ask in asks { not could_take_more(ask, result.shares[i], result.surplus) }
+  claim honors_list(asks, units, result.shares)
 
   // If there's enough for everyone's least, nobody goes without, and only what's beyond everyone's
   // most is surplus.

@@ -1,4 +1,4 @@
-import ./helpers { Sketches, between, exactly, largest_group }
+import ./helpers { Sketches, between, exactly, largest_group, winning_group }
 
 test "what nobody will take is surplus" {
   expect share_out([between(1, 2, 3), exactly(4)], 10) == Sharing { shares: [3, 4], surplus: 3 }
@@ -28,5 +28,20 @@ test "it does as well as trying every group" (sketches: Sketches) {
     expect sharing.surplus == units - best
     is_satisfied = List.filled_by(asks.size, i => asks[i].allows(sharing.shares[i]))
     expect largest_group(asks, best) == is_satisfied.count(it => it)
+  }
+}
+
+test "it serves the same households as trying every group" (sketches: Sketches) {
+  asks = sketches.map(it => it.to_entered_ask())
+  for units in 0..=asks.sum(it => it.most) + 1 {
+    shares = share_out(asks, units).shares
+    is_served = List.filled_by(asks.size, i => asks[i].want > 0 and shares[i] > 0)
+    expect (units, is_served) == (units, winning_group(asks, units))
+
+    // An offer to help is only used once those who are served are at their most.
+    for helper, offer in asks {
+      if offer.want > 0 or shares[helper] == 0 { continue }
+      for i, ask in asks { expect not is_served[i] or shares[i] == ask.most }
+    }
   }
 }
