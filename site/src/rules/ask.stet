@@ -20,13 +20,23 @@ pub spec fn are_acceptable(asks: [Ask], shares: [Int]) -> Bool {
     and every i in 0..asks.size { shares[i] == 0 or asks[i].least <= shares[i] <= asks[i].most }
 }
 
-// How many of the first `count` households have a share that's within their range.
-pub spec fn satisfied(asks: [Ask], shares: [Int], count: Int) -> Int {
-  require 0 <= count <= asks.size and count <= shares.size
-  claim 0 <= result <= count
+// How many households have a share that's within their range.
+pub spec fn satisfied(asks: [Ask], shares: [Int]) -> Int {
+  require shares.size == asks.size
+  claim 0 <= result <= asks.size
 
-  if count == 0 { return 0 }
-  last = count - 1
-  is_satisfied = asks[last].least <= shares[last] <= asks[last].most
-  satisfied(asks, shares, last) + (if is_satisfied { 1 } else { 0 })
+  if asks.size == 0 { return 0 }
+  is_satisfied = asks[0].least <= shares[0] <= asks[0].most
+  (if is_satisfied { 1 } else { 0 }) + satisfied(asks[1..], shares[1..])
+}
+
+// If `other` serves a household that `shares` doesn't, that's at the cost of one that's above it.
+pub spec fn passes_nobody_over(asks: [Ask], shares: [Int], other: [Int]) -> Bool {
+  require shares.size == asks.size and other.size == asks.size
+
+  every h in 0..asks.size {
+    if shares[h] < asks[h].least <= other[h] {
+      any above in 0..h { other[above] < asks[above].least <= shares[above] }
+    }
+  }
 }

@@ -84,7 +84,7 @@ fn serving_most(asks: [Ask], case_size: CaseSize) -> Size {
 
   most_cases = asks.sum(it => it.least) / case_size
   rows = reach(asks, most_cases * case_size)
-  served = rows[asks.size]
+  served = rows[0]
   var best = 0
   for cases in 1..=most_cases {
     invariant 0 <= best <= most_cases and served[best * case_size] >= 0
@@ -92,6 +92,6 @@ fn serving_most(asks: [Ask], case_size: CaseSize) -> Size {
     if served[cases * case_size] >= served[best * case_size] { best = cases }
   }
 
-  proof table_invents_nothing(asks, rows, most_cases * case_size, asks.size, best * case_size)
+  proof table_invents_nothing(asks, rows, most_cases * case_size, best * case_size)
   best
 }

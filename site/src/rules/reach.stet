@@ -1,6 +1,6 @@
 // Works out which totals a list of households can take exactly, and how many of them each total
 // can satisfy. Each takes nothing or an amount in its range, so this is a kind of knapsack problem.
-import ./ask { Ask, are_acceptable, satisfied }
+import ./ask { Ask, are_acceptable, passes_nobody_over, satisfied }
 
 // A row has an entry for each total. That's the most households that can be within their ranges
 // when just that many units are handed out, or `unreachable`.
@@ -28,19 +28,20 @@ pub spec fn is_table(asks: [Ask], rows: [List<Int>], max_total: Int) -> Bool {
   rows.size == asks.size + 1
     and (every row in rows { row.size == max_total + 1 })
     and (every total in 0..=max_total {
-      rows[0][total] == (if total == 0 { 0 } else { unreachable })
+      rows[asks.size][total] == (if total == 0 { 0 } else { unreachable })
     })
-    and (every i in 0..asks.size { improves(rows[i], asks[i], rows[i + 1]) })
-    and (every i in 0..asks.size { follows(rows[i], asks[i], rows[i + 1]) })
+    and (every i in 0..asks.size { improves(rows[i + 1], asks[i], rows[i]) })
+    and (every i in 0..asks.size { follows(rows[i + 1], asks[i], rows[i]) })
 }
 
-// Returns a row for the first 0 households, one for the first 1, and so on up to all of them.
+// Row `i` is for the households from `i` down, so the first is for all of them and the last for
+// none.
 pub fn reach(asks: [Ask], max_total: Size) -> List<List<Int>> {
   claim is_table(asks, result, max_total)
 
   var rows = List<List<Int>>()
   rows.push(List.filled_by(max_total + 1, total => if total == 0 { 0 } else { unreachable }))
-  for i, ask in asks { rows.push(with_household(rows[i], ask)) }
+  for ask in reverse asks { rows.insert(0, with_household(rows[0], ask)) }
 
   rows
 }
@@ -86,83 +87,87 @@ fn trailing_max(row: [Int], width: Size) -> List<Int> {
 }
 
 // No way of sharing is better than what the table says of its total.
-pub proof fn table_misses_nothing(
-  asks: [Ask],
-  rows: [List<Int>],
-  max_total: Int,
-  shares: [Int],
-  count: Int,
-) {
+pub proof fn table_misses_nothing(asks: [Ask], rows: [List<Int>], max_total: Int, shares: [Int]) {
   require is_table(asks, rows, max_total) and are_acceptable(asks, shares)
-  require 0 <= count <= asks.size and shares[..count].sum() <= max_total
-  claim shares[..count].sum() >= 0
-  claim rows[count][shares[..count].sum()] >= satisfied(asks, shares, count)
+  require shares.sum() <= max_total
+  claim shares.sum() >= 0
+  claim rows[0][shares.sum()] >= satisfied(asks, shares)
 
-  if count > 0 {
-    table_misses_nothing(asks, rows, max_total, shares, count - 1)
+  if asks.size > 0 {
+    table_misses_nothing(asks[1..], rows[1..], max_total, shares[1..])
   }
 }
 
 // Each total that the table says can be reached really can be.
-pub proof fn table_invents_nothing(
-  asks: [Ask],
-  rows: [List<Int>],
-  max_total: Int,
-  count: Int,
-  total: Int,
-) {
-  require is_table(asks, rows, max_total) and 0 <= count <= asks.size
-  require 0 <= total <= max_total and rows[count][total] >= 0
-  claim any shares: List<Int> {
-    are_acceptable(asks[..count], shares) and shares.sum() == total
-  }
+pub proof fn table_invents_nothing(asks: [Ask], rows: [List<Int>], max_total: Int, total: Int) {
+  require is_table(asks, rows, max_total) and 0 <= total <= max_total and rows[0][total] >= 0
+  claim any shares: List<Int> { are_acceptable(asks, shares) and shares.sum() == total }
 
-  if count == 0 { return }
+  if asks.size == 0 { return }
 
-  // The earlier households can reach their totals, and the last one's share can be added on.
+  // The lower households can reach their totals, and the top one's share can be added on.
   prove every from in 0..=total {
-    if rows[count - 1][from] >= 0 {
-      any shares: List<Int> {
-        are_acceptable(asks[..count - 1], shares) and shares.sum() == from
-      }
+    if rows[1][from] >= 0 {
+      any shares: List<Int> { are_acceptable(asks[1..], shares) and shares.sum() == from }
     }
   } by {
-    table_invents_nothing(asks, rows, max_total, count - 1, from)
+    table_invents_nothing(asks[1..], rows[1..], max_total, from)
   }
 
   prove every shares: List<Int> {
     share = total - shares.sum()
-    if are_acceptable(asks[..count - 1], shares)
-        and (share == 0 or asks[count - 1].least <= share <= asks[count - 1].most) {
-      are_acceptable(asks[..count], shares + [share]) and (shares + [share]).sum() == total
+    if are_acceptable(asks[1..], shares)
+        and (share == 0 or asks[0].least <= share <= asks[0].most) {
+      are_acceptable(asks, [share] + shares) and ([share] + shares).sum() == total
     }
   }
 }
 
-// Walks back through the rows to find shares for the first `count` households that come to `total`.
-// The last of them gets nothing whenever that satisfies as many, so ties go to the earlier ones.
-pub fn trace_back(asks: [Ask], rows: [List<Int>], count: Size, total: Size) -> List<Int> {
-  decreases count
-  proved require count <= asks.size and rows.size > 0 and is_table(asks, rows, rows[0].size - 1)
-  proved require total < rows[0].size and rows[count][total] >= 0
-  claim result.size == count and result.sum() == total
-  claim every i in 0..count { result[i] == 0 or asks[i].allows(result[i]) }
-  claim satisfied(asks, result, count) >= rows[count][total]
-
-  if count == 0 { return [] }
-  share = last_share(rows[count - 1], asks[count - 1], total, rows[count][total])
-  var shares = trace_back(asks, rows, count - 1, total - share)
-  shares.push(share)
-  shares
-}
-
-// What a household has to take for `goal` to be satisfied, given the `row` of those before it.
-fn last_share(row: [Int], ask: Ask, total: Size, goal: Int) -> Size {
-  if row[total] == goal { return 0 }
-  for share in ask.least..=min(ask.most, total) {
-    others = row[total - share]
-    if others >= 0 and others + 1 == goal { return share }
+// Finds shares that satisfy `goal` households, and come to between `low` and `high`. It goes down
+// the list, and serves each household if those below can still make up the rest. A share is only
+// fixed once theirs are, since fixing it sooner could shut out the next household.
+pub fn serve_in_order(asks: [Ask], rows: [List<Int>], low: Int, high: Int, goal: Int) -> List<Int> {
+  decreases asks.size
+  proved require rows.size > 0 and is_table(asks, rows, rows[0].size - 1)
+  proved require high < rows[0].size and can_satisfy(rows[0], low, high, goal)
+  claim are_acceptable(asks, result) and low <= result.sum() <= high
+  claim satisfied(asks, result) >= goal
+  claim every other: List<Int> {
+    if are_acceptable(asks, other)
+        and low <= other.sum() <= high
+        and satisfied(asks, other) >= goal {
+      passes_nobody_over(asks, result, other)
+    }
   }
 
-  panic("each entry comes from the row before")
+  ask = asks.first() else return []
+  (below, their_rows) = (asks[1..], rows[1..])
+  if not can_satisfy(rows[1], low - ask.most, high - ask.least, goal - 1) {
+    prove every other: List<Int> {
+      if are_acceptable(asks, other)
+          and low <= other.sum() <= high
+          and satisfied(asks, other) >= goal {
+        other[0] < ask.least
+      }
+    } by {
+      table_misses_nothing(below, their_rows, rows[0].size - 1, other[1..])
+    }
+
+    return [0] + serve_in_order(below, their_rows, low, high, goal)
+  }
+
+  rest = serve_in_order(below, their_rows, low - ask.most, high - ask.least, goal - 1)
+  [max(ask.least, low - rest.sum())] + rest
+}
+
+// Whether some total from `low` to `high` can be reached with at least `goal` households satisfied.
+fn can_satisfy(row: [Int], low: Int, high: Int, goal: Int) -> Bool {
+  require high < row.size
+  claim result == any total in max(low, 0)..=high { row[total] >= max(goal, 0) }
+
+  for total in max(low, 0)..=high {
+    if row[total] >= 0 and row[total] >= goal { return true }
+  }
+
+  false
 }

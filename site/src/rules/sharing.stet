@@ -1,6 +1,6 @@
 // Shares out a given number of units of one product.
-import ./ask { Ask, are_acceptable, no_ask, satisfied }
-import ./reach { reach, table_misses_nothing, trace_back }
+import ./ask { Ask, are_acceptable, no_ask, passes_nobody_over, satisfied }
+import ./reach { reach, serve_in_order, table_misses_nothing }
 import ./stretch { stretch }
 
 // `shares` is in the order of the asks that it was made from.
@@ -11,8 +11,7 @@ pub spec fn is_best(asks: [Ask], units: Int, shares: [Int]) -> Bool {
   shares.size == asks.size and every other: List<Int> {
     if are_acceptable(asks, other) and other.sum() <= units {
       other.sum() < shares.sum()
-        or (other.sum() == shares.sum()
-          and satisfied(asks, other, asks.size) <= satisfied(asks, shares, asks.size))
+        or (other.sum() == shares.sum() and satisfied(asks, other) <= satisfied(asks, shares))
     }
   }
 }
@@ -24,22 +23,9 @@ pub spec fn honors_list(asks: [Ask], units: Int, shares: [Int]) -> Bool {
   shares.size == asks.size and every other: List<Int> {
     if are_acceptable(asks, other)
         and shares.sum() <= other.sum() <= units
-        and satisfied(asks, other, asks.size) >= satisfied(asks, shares, asks.size) {
-      every h in 0..asks.size {
-        if asks[h].least <= other[h] and keeps_those_above(asks, shares, other, h) {
-          asks[h].least <= shares[h]
-        }
-      }
+        and satisfied(asks, other) >= satisfied(asks, shares) {
+      passes_nobody_over(asks, shares, other)
     }
-  }
-}
-
-// Everyone above the household at `h` who has their least in `shares` has it in `other` too.
-spec fn keeps_those_above(asks: [Ask], shares: [Int], other: [Int], h: Int) -> Bool {
-  require 0 <= h <= asks.size and h <= shares.size and h <= other.size
-
-  every i in 0..h {
-    if asks[i].least <= shares[i] { asks[i].least <= other[i] }
   }
 }
 
@@ -93,25 +79,27 @@ proof fn best_wastes_nothing(asks: [Ask], units: Int, shares: [Int], i: Int) {
 fn ration(asks: [Ask], units: Size) -> List<Int> {
   claim are_acceptable(asks, result) and result.sum() <= units
   claim is_best(asks, units, result)
+  claim honors_list(asks, units, result)
 
   rows = reach(asks, units)
-  total = rows[asks.size].find_last_where(it => it >= 0) else panic("0 is always reached")
+  total = rows[0].find_last_where(it => it >= 0) else panic("0 is always reached")
   prove every other: List<Int> {
     if are_acceptable(asks, other) and other.sum() <= units {
-      other.sum() >= 0 and rows[asks.size][other.sum()] >= satisfied(asks, other, asks.size)
+      other.sum() >= 0 and rows[0][other.sum()] >= satisfied(asks, other)
     }
   } by {
-    table_misses_nothing(asks, rows, units, other, asks.size)
+    table_misses_nothing(asks, rows, units, other)
   }
 
-  trace_back(asks, rows, asks.size, total)
+  serve_in_order(asks, rows, total, total, rows[0][total])
 }
 
 // Shares the same total among the same households, as close to what they want as it can.
 fn even_out(asks: [Ask], rough: [Int]) -> List<Int> {
   proved require are_acceptable(asks, rough)
   claim are_acceptable(asks, result) and result.sum() == rough.sum()
-  claim satisfied(asks, rough, asks.size) <= satisfied(asks, result, asks.size)
+  claim satisfied(asks, rough) <= satisfied(asks, result)
+  claim every i, ask in asks { ask.allows(result[i]) == ask.allows(rough[i]) }
 
   included = List.filled_by(asks.size, i => if asks[i].allows(rough[i]) { asks[i] } else { no_ask })
   stretch(included, rough.sum())
