@@ -1,5 +1,5 @@
 import ./changes { Change, apply }
-import ./helpers { small_club }
+import ./helpers { between, exactly, oil_club, small_club }
 import ./settlement { settle_club }
 
 test "any club that the page can make reads back, and can be settled" (steps: List<Change>) {
@@ -26,4 +26,10 @@ test "a damaged club is refused" {
     (`"case_size":6`, `"case_size":0`),
   )
   expect read_club(json.encode(small_club()).replace(good, bad)) is none
+}
+
+test "the top household doesn't go without because a file gives it a least of 0" {
+  edited = oil_club([("Ada", between(0, 2, 2)), ("Ben", exactly(2))], 4, arrived: 2)
+  opened = read_club(json.encode(edited)) else panic("refused")
+  expect settle_club(opened).lines[0].units == [2, 0, 0]
 }
