@@ -1,5 +1,6 @@
 import ./changes { Change, apply }
-import ./helpers { between, exactly, oil_club, small_club }
+import ./entry { entry_for }
+import ./helpers { Sketch, ben, between, exactly, oil, oil_club, small_club }
 import ./settlement { settle_club }
 
 test "any club that the page can make reads back, and can be settled" (steps: List<Change>) {
@@ -32,4 +33,10 @@ test "the top household doesn't go without because a file gives it a least of 0"
   edited = oil_club([("Ada", between(0, 2, 2)), ("Ben", exactly(2))], 4, arrived: 2)
   opened = read_club(json.encode(edited)) else panic("refused")
   expect settle_club(opened).lines[0].units == [2, 0, 0]
+}
+
+test "an ask in a file means what it would if it were typed" (sketch: Sketch) {
+  edited = small_club(then: [:set_ask(ben, oil, sketch.to_ask())])
+  typed = small_club(then: [:set_ask(ben, oil, entry_for(sketch.to_ask()).to_ask())])
+  expect read_club(json.encode(edited)) == typed
 }
