@@ -14,6 +14,14 @@ pub const no_ask = Ask { least: 0, want: 0, most: 0 }
 
 pub fn Ask.allows(self, share: Int) -> Bool { @least <= share <= @most }
 
+// Anyone may end up with none. A least of 0 would hide that a household is waiting for some, so
+// every ask that's typed or opened goes through this.
+pub fn Ask.normalized(self) -> Ask {
+  claim result.allows(0) == (@want == 0)
+
+  Ask { ..self, least: if @want > 0 { max(@least, 1) } else { 0 } }
+}
+
 // The first rule of the club: everyone gets either nothing or an amount within their range.
 pub spec fn are_acceptable(asks: [Ask], shares: [Int]) -> Bool {
   shares.size == asks.size

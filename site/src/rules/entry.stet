@@ -29,8 +29,7 @@ pub fn Entry.to_ask(self) -> Ask {
   if least > want { fail Problem.least_too_high }
   if most < want { fail Problem.most_too_low }
 
-  // Anyone may end up with none. A least of 0 would hide that a household is waiting for some.
-  Ask { least: if want > 0 { max(least, 1) } else { 0 }, want, most }
+  Ask { least, want, most }.normalized()
 }
 
 pub fn Entry.problem(self) -> Problem? {

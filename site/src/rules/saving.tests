@@ -6,9 +6,17 @@ import ./settlement { settle_club }
 test "any club that the page can make reads back, and can be settled" (steps: List<Change>) {
   var ours = small_club()
   for step in steps {
-    // The page only opens a club that `read_club` has accepted.
-    if step is :replace_club(next) and read_club(json.encode(next)) is none { continue }
-    apply(edit ours, step) catch _ { continue }
+    // The page only gets a club from `read_club`, and doesn't take an ask just as it's typed.
+    change: Change = match step {
+      :replace_club(next) => {
+        opened = read_club(json.encode(next)) else continue
+        :replace_club(opened)
+      }
+      :set_ask(household, product, asked) => :set_ask(household, product, entry_for(asked).to_ask())
+      else => step
+    }
+
+    apply(edit ours, change) catch _ { continue }
     expect read_club(json.encode(ours)) == ours
     settled = settle_club(ours)
     expect settled.billed() + settled.surplus().total == settled.invoice.total
