@@ -29,18 +29,29 @@ or Ctrl+Z, until the page is reloaded or another tab changes the club.
 There's no server. The club is kept in one browser, so one person enters everything or passes a
 device around. **Save a copy** writes a file that another browser can open.
 
-## Open questions
+## Open question
 
-The brief leaves these open. This is what the page does today.
+**Should a household that was left out of the order be considered again when the delivery is short?**
+Today it gets none unless it asks again, even from the top of the list, since it was told that it
+would get none. So after the order is placed, the rules below are among those who are in the order.
 
-- **Who pays for surplus?** The club does. It has its own bill, with a share of the freight.
-- **Who goes without when there isn't enough for everyone's least?** The page leaves as little
-  surplus as it can, and then serves as many households as it can. So one large ask that empties a
-  case beats two small ones that don't.
-- **Can an ask change after the order is placed?** Yes, so that surplus can find a taker. The cases
-  stay fixed, so a late ask can trim or displace a promised share. Delivery lists each one that moved.
-- **What does a short case cost?** The units that arrived, at the case's price, to the nearest cent.
-  Tax, or anything else on the invoice, goes in "Freight and fees". A discount goes in the prices.
+## Settled rules
+
+- **When there isn't enough for everyone's least,** who is served is decided in this order, both
+  before the order is placed and after the delivery.
+  1. The least surplus. So one large ask that empties a case beats two small ones that don't.
+  2. The most households served.
+  3. The list. Between two sharings that are still tied, go down the list to the first household that
+     one serves and the other doesn't. The sharing that serves it wins.
+
+  A household that only offers to help, wanting 0, counts in neither 2 nor 3. Its offer may be used in
+  any of the sharings, once those who are served are at their most. The list decides who shares the
+  cases, and not how many are ordered.
+- **The club pays for surplus.** It has its own bill, with a share of the freight.
+- **An ask can change after the order is placed,** so that surplus can find a taker. The cases stay
+  fixed, so a late ask can trim or displace a promised share. Delivery lists each one that moved.
+- **A short case is charged by the unit,** at the case's price, to the nearest cent. Tax, or anything
+  else on the invoice, goes in "Freight and fees". A discount goes in the prices.
 
 ## The rules, and what's proved
 
@@ -55,6 +66,8 @@ every screen gets its shares and bills.
 Giving everybody nothing would keep those, so these are **proved** as well.
 
 - Nothing is surplus while a household that's in the order could take some of it.
+- No household that's in the order goes without if it could be served from the same units with no more
+  surplus, as many households served, and everyone above it who is served still served.
 - A bill is its own items plus its freight, each within a cent of its exact share. Freight is shared
   by the value of the goods. A household that gets nothing pays nothing.
 - When units are shared among a list of asks, nobody goes without if there's enough for everyone's
@@ -68,17 +81,21 @@ tested**, and so are these:
 
 - that the right asks and delivery are looked up for a product, and that the plan becomes the order;
 - that the cases leave out the fewest households, when no number suits everyone;
-- that shares move in proportion to what's wanted, and how ties are broken;
+- that shares move in proportion to what's wanted, who is spared when that's a tie, and that an offer
+  to help is used last;
+- that a household that wants some always has a least of 1 or more, which matters because the proofs
+  count a household as served once it has its least;
 - all that the page draws, copies, prints and saves, and how it reads what's typed.
 
 ## Smaller rules
 
 - Of the numbers of cases that suit everyone, the page orders the nearest to what's wanted, or the
   smaller of two that are as near.
-- A blank least or most is the amount that's wanted. A least of 0 counts as 1, since anyone may get
-  nothing. Wanting 0 with a most is an offer to help, used once the others are at their most.
-- Ties over units favor the household that's higher in the list. The next order moves the last
-  household to the top, and takes on the last invoice's prices.
+- A blank least or most is the amount that's wanted. A least of 0 counts as 1, whether it's typed or
+  in a file, since anyone may get nothing. Wanting 0 with a most is an offer to help.
+- When either of two shares could be stretched or trimmed, the household that's higher in the list is
+  spared.
+- The next order moves the last household to the top, and takes on the last invoice's prices.
 - When the club agrees to cover some surplus, it never orders more surplus than that unasked.
 - A household that was left out of the order gets none of that delivery, unless it asks again.
 - If nothing of value arrives, the freight goes on the surplus's bill.
