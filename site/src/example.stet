@@ -1,5 +1,5 @@
 // The club that a first visit shows. Most of its cases are full, and two are waiting for a taker.
-import ./rules/ask { Amount, Ask }
+import ./rules/ask { Amount, StatedAsk }
 import ./rules/cases { CaseSize }
 import ./rules/club { Club, Household, Listing, Name, Product, Unit }
 import ./rules/money { Price }
@@ -60,6 +60,6 @@ fn wish(edit ours: Club, wishes: [Wish]) {
   product_id = ours.next_id - 1
   for (initial, least, want, most) in wishes {
     h = surnames.find_where(it => it.starts_with(initial)) else panic("no such household")
-    ours.households[h].asks[product_id] = Ask { least, want, most }
+    ours.households[h].asks[product_id] = StatedAsk { least, want, most }.to_ask()
   }
 }

@@ -6,20 +6,34 @@ pub const max_amount = 999
 
 pub type Amount = Int where 0 <= it <= max_amount
 
-// A household that wants none, but has a `most`, is offering to help fill a case.
-pub data Ask { least: Amount, want: Amount, most: Amount } where least <= want <= most
-pub Ask is Json
+// A household that wants none, but has a `most`, is offering to help fill a case. Any other has a
+// least of 1 or more, so that getting nothing never counts as being served.
+pub type Ask { pub readonly least: Amount, pub readonly want: Amount, pub readonly most: Amount }
+  claim @least <= @want <= @most
+  claim (@least == 0) == (@want == 0)
 
 pub const no_ask = Ask { least: 0, want: 0, most: 0 }
 
 pub fn Ask.allows(self, share: Int) -> Bool { @least <= share <= @most }
 
-// Anyone may end up with none. A least of 0 would hide that a household is waiting for some, so
-// every ask that's typed or opened goes through this.
-pub fn Ask.normalized(self) -> Ask {
-  claim result.allows(0) == (@want == 0)
+// An ask as it's typed, or as a file has it.
+pub data StatedAsk { least: Amount, want: Amount, most: Amount } where least <= want <= most
+pub StatedAsk is Json
 
-  Ask { ..self, least: if @want > 0 { max(@least, 1) } else { 0 } }
+// Anyone may end up with none, so a least of 0 means the same as a least of 1.
+pub fn StatedAsk.to_ask(self) -> Ask {
+  claim result.want == @want and result.most == @most
+  claim every share: Int {
+    if share > 0 { result.allows(share) == (@least <= share <= @most) }
+  }
+
+  Ask { least: if @want > 0 { max(@least, 1) } else { 0 }, want: @want, most: @most }
+}
+
+pub Ask is StandIn {
+  fn stand_in(self) -> StatedAsk { StatedAsk { least: @least, want: @want, most: @most } }
+
+  fn from_stand_in(take stated: StatedAsk) -> Ask? { stated.to_ask() }
 }
 
 // The first rule of the club: everyone gets either nothing or an amount within their range.

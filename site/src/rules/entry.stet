@@ -1,5 +1,5 @@
 // Reads the three boxes in which a household says what it would take.
-import ./ask { Amount, Ask, no_ask }
+import ./ask { Amount, Ask, StatedAsk, no_ask }
 
 pub data Entry { want: Text = "", least: Text = "", most: Text = "" }
 
@@ -29,7 +29,7 @@ pub fn Entry.to_ask(self) -> Ask {
   if least > want { fail Problem.least_too_high }
   if most < want { fail Problem.most_too_low }
 
-  Ask { least, want, most }.normalized()
+  StatedAsk { least, want, most }.to_ask()
 }
 
 pub fn Entry.problem(self) -> Problem? {

@@ -1,4 +1,4 @@
-import ./ask { Amount, Ask }
+import ./ask { Amount, Ask, StatedAsk }
 import ./cases { CaseSize }
 import ./changes { Change, apply }
 import ./club { Club, Listing, Name, Units, empty_club }
@@ -9,18 +9,17 @@ pub type Small = Int where 0 <= it <= 6
 // Generated asks are made from these, so that their ranges are narrow enough to clash.
 pub data Sketch { least: Small, below: Small, above: Small }
 
-pub fn between(least: Amount, want: Amount, most: Amount) -> Ask { Ask { least, want, most } }
+pub fn between(least: Amount, want: Amount, most: Amount) -> Ask {
+  StatedAsk { least, want, most }.to_ask()
+}
 
 pub fn exactly(amount: Amount) -> Ask { between(amount, amount, amount) }
 
+// A least of 0 makes this an offer to help, or no ask at all.
 pub fn Sketch.to_ask(self) -> Ask {
+  if @least == 0 { return between(0, 0, @above / 2) }
   want = @least + @below / 3
   between(@least, want, want + @above / 3)
-}
-
-// An ask as the page would take it, where only an offer to help has a least of 0.
-pub fn Sketch.to_entered_ask(self) -> Ask {
-  if @least == 0 { between(0, 0, @above / 2) } else { @to_ask() }
 }
 
 // A slow and obvious model. It tries every group of households, and returns how many are in the

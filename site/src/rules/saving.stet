@@ -3,11 +3,7 @@ import json
 import ./club { Club, max_households }
 
 pub fn read_club(text: Str) -> Club? {
-  var found = try json.try_decode<Club>(text)
-  for edit household in found.households {
-    for _, edit asked in household.asks { asked = asked.normalized() }
-  }
-
+  found = try json.try_decode<Club>(text)
   ids = found.households.map(it => it.id) + found.products.map(it => it.id)
   are_ids_sound = Set.of(ids).size == ids.size and ids.all(id => id < found.next_id)
   if are_ids_sound and found.households.size <= max_households { found } else { none }

@@ -1,18 +1,18 @@
+import ./ask { Ask }
 import ./changes { Change, apply }
-import ./entry { entry_for }
-import ./helpers { Sketch, ben, between, exactly, oil, oil_club, small_club }
+import ./entry { Entry }
+import ./helpers { between, exactly, oil_club, small_club }
 import ./settlement { settle_club }
 
 test "any club that the page can make reads back, and can be settled" (steps: List<Change>) {
   var ours = small_club()
   for step in steps {
-    // The page only gets a club from `read_club`, and doesn't take an ask just as it's typed.
+    // The page only gets a club from `read_club`.
     change: Change = match step {
       :replace_club(next) => {
         opened = read_club(json.encode(next)) else continue
         :replace_club(opened)
       }
-      :set_ask(household, product, asked) => :set_ask(household, product, entry_for(asked).to_ask())
       else => step
     }
 
@@ -21,6 +21,16 @@ test "any club that the page can make reads back, and can be settled" (steps: Li
     settled = settle_club(ours)
     expect settled.billed() + settled.surplus().total == settled.invoice.total
   }
+}
+
+// The page wrote this before asks were saved as `StatedAsk`s.
+const earlier_file = `{"name":"Our buying club","currency":"usd","households":[{"id":2,"name":"Ada","color":0,"asks":[[1,{"least":1,"want":2,"most":3}]]},{"id":3,"name":"Ben","color":1,"asks":[[1,{"least":2,"want":2,"most":2}]]},{"id":4,"name":"Cy","color":2,"asks":[[1,{"least":3,"want":3,"most":3}]]}],"products":[{"id":1,"listing":{"name":"Oil","unit":"bottle","case_size":4,"case_price":40.00},"allowed_surplus":0}],"quoted_freight":8.00,"order":{"deliveries":[[1,{"cases":2,"promised":[[2,3],[3,2],[4,3]],"left_out":[],"arrived":2,"case_price":40.00,"packed":[]}]],"freight":8.00},"is_example":false,"next_id":5}`
+
+test "a file from an earlier version means the same, and is written the same" {
+  ours =
+    oil_club([("Ada", between(1, 2, 3)), ("Ben", exactly(2)), ("Cy", exactly(3))], 4, arrived: 2)
+  expect read_club(earlier_file) == ours
+  expect json.encode(ours) == earlier_file
 }
 
 test "other files aren't taken for a club" {
@@ -37,14 +47,22 @@ test "a damaged club is refused" {
   expect read_club(json.encode(small_club()).replace(good, bad)) is none
 }
 
+// A file in which Ada, who is above Ben, has these amounts. Ben wants 2 bottles, and 2 arrived.
+fn edited_file(least: Int, want: Int, most: Int) -> Text {
+  saved = json.encode(oil_club([("Ada", between(1, 2, 3)), ("Ben", exactly(2))], 4, arrived: 2))
+  saved.replace(`"least":1,"want":2,"most":3`, "\"least\":{least},\"want\":{want},\"most\":{most}")
+}
+
 test "the top household doesn't go without because a file gives it a least of 0" {
-  edited = oil_club([("Ada", between(0, 2, 2)), ("Ben", exactly(2))], 4, arrived: 2)
-  opened = read_club(json.encode(edited)) else panic("refused")
+  opened = read_club(edited_file(0, 2, 2)) else panic("refused")
+  expect opened.households[0].asks.values() == [between(1, 2, 2)]
   expect settle_club(opened).lines[0].units == [2, 0, 0]
 }
 
-test "an ask in a file means what it would if it were typed" (sketch: Sketch) {
-  edited = small_club(then: [:set_ask(ben, oil, sketch.to_ask())])
-  typed = small_club(then: [:set_ask(ben, oil, entry_for(sketch.to_ask()).to_ask())])
-  expect read_club(json.encode(edited)) == typed
+test "an ask in a file means what it would if it were typed" {
+  (least, want, most) = (each(0..4), each(0..4), each(0..4))
+  entry = Entry { least: "{least}", want: "{want}", most: "{most}" }
+  typed: Ask? = some(entry.to_ask()) catch _ { none }
+  opened = read_club(edited_file(least, want, most))
+  expect opened.map(it => it.households[0].asks.values()[0]) == typed
 }

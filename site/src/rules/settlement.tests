@@ -118,7 +118,7 @@ test "the estimate and a short delivery both serve the group that should win" (
   sketches: Sketches,
   missing: Small,
 ) {
-  asks = sketches.map(it => it.to_entered_ask())
+  asks = sketches.map(it => it.to_ask())
   var list = List<(Name, Ask)>()
   for h, asked in asks { list.push(("No. {h}", asked)) }
   for case_size in [1, 5, 12] {

@@ -32,7 +32,7 @@ test "it does as well as trying every group" (sketches: Sketches) {
 }
 
 test "it serves the same households as trying every group" (sketches: Sketches) {
-  asks = sketches.map(it => it.to_entered_ask())
+  asks = sketches.map(it => it.to_ask())
   for units in 0..=asks.sum(it => it.most) + 1 {
     shares = share_out(asks, units).shares
     is_served = List.filled_by(asks.size, i => asks[i].want > 0 and shares[i] > 0)

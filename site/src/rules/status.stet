@@ -1,5 +1,5 @@
 // How each product's cases are coming along.
-import ./ask { Amount, Ask }
+import ./ask { Amount, Ask, StatedAsk }
 import ./cases { gap }
 import ./club { Club, Household }
 import ./lines { Line }
@@ -51,8 +51,9 @@ pub fn after_taking(asked: Ask, share: Int, status: Status) -> Ask? {
 
   // A household that has gone without is settling for what's left over.
   if status is :has_surplus(_) and share == 0 and asked.want > 0 {
-    return Ask { least: units, want: units, most: units }
+    return StatedAsk { least: units, want: units, most: units }.to_ask()
   }
 
-  Ask { ..asked, most: try Amount.of(asked.most + units) }
+  most = try Amount.of(asked.most + units)
+  StatedAsk { least: asked.least, want: asked.want, most }.to_ask()
 }
