@@ -1,7 +1,9 @@
 // Every way in which the page can change a club.
 import unicode
 import ./ask { Amount, Ask }
-import ./club { Club, Color, Currency, Delivery, Household, Listing, Name, Order, Product, Units }
+import ./club {
+  Club, Color, Currency, Delivery, Household, Listing, Name, Order, Product, Units, is_well_formed,
+}
 import ./money { Price }
 
 pub type Change =
@@ -35,6 +37,13 @@ pub table Refusal | message: Str {
 }
 
 pub fn apply(edit to: Club, change: Change) {
+  claim if fails { identical(to, old to) }
+  claim if change is :replace_club(next) {
+    succeeds and identical(to, next)
+  } else if is_well_formed(old to) {
+    is_well_formed(to)
+  }
+
   match change {
     :replace_club(next) => to = next
     :rename_club(name) => (to.name, to.is_example) = (name, false)

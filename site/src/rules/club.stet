@@ -80,6 +80,18 @@ pub Club is Json
 
 pub const empty_club = Club { next_id: 1 }
 
+// Asks and promises are looked up by id, so no id is given to two things, now or later.
+pub spec fn is_well_formed(ours: Club) -> Bool {
+  ours.households.size <= max_households
+    and ours.households.all_distinct(it => it.id)
+    and ours.products.all_distinct(it => it.id)
+    and (every household in ours.households { household.id < ours.next_id })
+    and (every product in ours.products { product.id < ours.next_id })
+    and (every household in ours.households {
+      every product in ours.products { household.id != product.id }
+    })
+}
+
 pub fn Household.ask_for(self, product_id: Int) -> Ask { @asks.get(product_id) else no_ask }
 
 pub fn Club.asks_for(self, product_id: Int) -> List<Ask> {

@@ -1,3 +1,4 @@
+import ../example { example_club }
 import ./ask { Ask }
 import ./changes { Change, apply }
 import ./entry { Entry }
@@ -25,6 +26,11 @@ test "any club that the page can make reads back, and can be settled" (steps: Li
 
 // The page wrote this before asks were saved as `StatedAsk`s.
 const earlier_file = `{"name":"Our buying club","currency":"usd","households":[{"id":2,"name":"Ada","color":0,"asks":[[1,{"least":1,"want":2,"most":3}]]},{"id":3,"name":"Ben","color":1,"asks":[[1,{"least":2,"want":2,"most":2}]]},{"id":4,"name":"Cy","color":2,"asks":[[1,{"least":3,"want":3,"most":3}]]}],"products":[{"id":1,"listing":{"name":"Oil","unit":"bottle","case_size":4,"case_price":40.00},"allowed_surplus":0}],"quoted_freight":8.00,"order":{"deliveries":[[1,{"cases":2,"promised":[[2,3],[3,2],[4,3]],"left_out":[],"arrived":2,"case_price":40.00,"packed":[]}]],"freight":8.00},"is_example":false,"next_id":5}`
+
+test "the clubs that the page starts from pass as a file would" {
+  ours = each(club.empty_club, example_club())
+  expect read_club(json.encode(ours)) == ours
+}
 
 test "a file from an earlier version means the same, and is written the same" {
   ours =
