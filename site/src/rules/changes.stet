@@ -1,6 +1,6 @@
 // Every way in which the page can change a club.
 import unicode
-import ./ask { Amount, Ask }
+import ./ask { Amount, Ask, no_ask }
 import ./club {
   Club, Color, Currency, Delivery, Household, Listing, Name, Order, Product, Units, is_well_formed,
 }
@@ -36,12 +36,108 @@ pub table Refusal | message: Str {
   not_placed      | "The order hasn't been placed yet."
 }
 
+// The cases and the promises stay fixed. The rest is as it was last entered, and a household that
+// was left out stays out until it asks again.
+spec fn is_only_corrected(placed: Order, order: Order, change: Change) -> Bool {
+  order.freight == (if change is :set_freight(freight) { freight } else { placed.freight })
+    and every product_id: Int {
+      (was, now) = (placed.delivery_of(product_id), order.delivery_of(product_id))
+      arrived = match change {
+        :set_arrived(id, units) if id == product_id => units
+        else => was.arrived
+      }
+
+      case_price = match change {
+        :reprice(id, price) if id == product_id => price
+        else => was.case_price
+      }
+
+      (now.cases, now.arrived, now.case_price) == (was.cases, arrived, case_price)
+        and identical(now.promised, was.promised)
+        and every household_id: Int {
+          asks_again =
+            change is :set_ask(asker, id, _) and (asker, id) == (household_id, product_id)
+          now.left_out.has(household_id) == (was.left_out.has(household_id) and not asks_again)
+        }
+    }
+}
+
+spec fn keeps_asks(was: Household, now: Household, change: Change) -> Bool {
+  every product_id: Int {
+    now.ask_for(product_id) == match change {
+      :set_ask(asker, id, asked) if (asker, id) == (was.id, product_id) => asked
+      :remove_product(id) if id == product_id => no_ask
+      :start_next_order => no_ask
+      else => was.ask_for(product_id)
+    }
+  }
+}
+
+spec fn changes_the_list(change: Change) -> Bool {
+  change is :add_household(_) | :move_household(_, _) | :remove_household(_)
+    or change is :start_next_order | :replace_club(_)
+}
+
 pub fn apply(edit to: Club, change: Change) {
   claim if fails { identical(to, old to) }
   claim if change is :replace_club(next) {
     succeeds and identical(to, next)
   } else if is_well_formed(old to) {
     is_well_formed(to)
+  }
+
+  // An open order can always be placed, and no other change to this club places it.
+  claim if (old to).order is none and change is not :replace_club(_) {
+    if change is :place_order {
+      succeeds and identical(to, Club { ..old to, order: (old to).write_order() })
+    } else {
+      to.order is none
+    }
+  }
+
+  // A placed order stays as it was sent, until it's reopened or the club moves on.
+  claim if succeeds and (old to).order is some(placed) {
+    change is :reopen_order | :start_next_order | :replace_club(_)
+      or (identical(to.products, (old to).products)
+        and to.order is some(order)
+        and is_only_corrected(placed, order, change))
+  }
+
+  // A household can always change its ask, and a delivery can always be corrected.
+  claim if change is :set_ask(household_id, product_id, _) {
+    succeeds
+      == ((old to).households.any(it => it.id == household_id)
+        and (old to).products.any(it => it.id == product_id))
+  }
+
+  claim if change is :set_arrived(id, _) | :reprice(id, _) {
+    succeeds == ((old to).order is some(placed) and placed.deliveries.has(id))
+  }
+
+  claim if change is :set_freight(_) { succeeds }
+
+  // Nobody's range is changed or lost by a change to something else.
+  claim if succeeds and is_well_formed(old to) and change is not :replace_club(_) {
+    every was in (old to).households {
+      change == :remove_household(was.id)
+        or any now in to.households { now.id == was.id and keeps_asks(was, now, change) }
+    }
+  }
+
+  // The list breaks ties, so nobody's place in it changes unless that's what was asked for.
+  claim if not changes_the_list(change) {
+    to.households.map(it => it.id) == (old to).households.map(it => it.id)
+  }
+
+  // The club covers no surplus that it hasn't agreed to.
+  claim if change is not :replace_club(_) {
+    every now in to.products {
+      now.allowed_surplus == 0
+        or change == :allow_surplus(now.id, now.allowed_surplus)
+        or any was in (old to).products {
+          (was.id, was.allowed_surplus) == (now.id, now.allowed_surplus)
+        }
+    }
   }
 
   match change {
