@@ -1,9 +1,10 @@
 // Shares out what came of one product, and what it cost.
-import ./ask { no_ask }
+import ./ask { Ask, no_ask }
 import ./cases { CaseSize }
 import ./club { Delivery, Household, Product }
 import ./money { Money, cents_in, is_in_proportion, split }
-import ./sharing { could_take_more, honors_list, share_out }
+import ./sharing { could_take_more, honors_list, is_best, share_out }
+import ./stretch { is_spread_evenly, uses_offers_last }
 
 // `units` and `costs` have an entry for each household, and then one for the surplus.
 pub data Line {
@@ -53,16 +54,48 @@ pub spec fn wastes_nothing(line: Line, households: [Household]) -> Bool {
   }
 }
 
-// The list decides the ties among the households that are in the order.
-pub spec fn breaks_ties_by_list(line: Line, households: [Household]) -> Bool {
-  asks = households.map(it => if line.delivery.left_out.has(it.id) {
+// The ranges of the households that are in the order. The others count as asking for none.
+spec fn asks_in_order(line: Line, households: [Household]) -> [Ask] {
+  households.map(it => if line.delivery.left_out.has(it.id) {
     no_ask
   } else {
     it.ask_for(line.product.id)
   })
+}
 
+// If enough arrived for everyone's least, nobody in the order goes without, and only what's beyond
+// everyone's most is surplus. A shortage leaves the least surplus, and then serves the most.
+pub spec fn serves_all_it_can(line: Line, households: [Household]) -> Bool {
+  asks = asks_in_order(line, households)
+  line.units.size == households.size + 1
+    and if asks.sum(it => it.least) <= line.delivery.arrived {
+      line.units[households.size] == max(line.delivery.arrived - asks.sum(it => it.most), 0)
+        and every h, ask in asks { ask.allows(line.units[h]) }
+    } else {
+      is_best(asks, line.delivery.arrived, line.units[..households.size])
+    }
+}
+
+// The list decides the ties among the households that are in the order.
+pub spec fn breaks_ties_by_list(line: Line, households: [Household]) -> Bool {
+  asks = asks_in_order(line, households)
   line.units.size == households.size + 1
     and honors_list(asks, line.delivery.arrived, line.units[..households.size])
+}
+
+// Shares move in proportion to what's wanted, and offers to help are used last.
+pub spec fn is_stretched_fairly(line: Line, households: [Household]) -> Bool {
+  asks = asks_in_order(line, households)
+  line.units.size == households.size + 1
+    and is_spread_evenly(asks, line.units[..households.size])
+    and uses_offers_last(asks, line.units[..households.size])
+}
+
+// A household that was told that it would get none isn't handed any.
+pub spec fn skips_the_left_out(line: Line, households: [Household]) -> Bool {
+  line.units.size == households.size + 1 and every h, household in households {
+    if line.delivery.left_out.has(household.id) { line.units[h] == 0 }
+  }
 }
 
 // Everyone pays the same for a unit, to within a cent, and nobody pays for what they didn't get.
@@ -80,7 +113,10 @@ pub fn share_line(households: [Household], product: Product, delivery: Delivery)
   claim identical(result.product, product) and identical(result.delivery, delivery)
   claim is_sound(result, households)
   claim wastes_nothing(result, households)
+  claim serves_all_it_can(result, households)
   claim breaks_ties_by_list(result, households)
+  claim is_stretched_fairly(result, households)
+  claim skips_the_left_out(result, households)
   claim is_priced_evenly(result)
 
   asks =

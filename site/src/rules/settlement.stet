@@ -1,7 +1,8 @@
 // Turns a club's order into everyone's shares and bills. The page draws its figures from here.
 import ./club { Club, Order }
 import ./lines {
-  Line, breaks_ties_by_list, invoiced_cents, is_priced_evenly, is_sound, share_line, wastes_nothing,
+  Line, breaks_ties_by_list, invoiced_cents, is_priced_evenly, is_sound, is_stretched_fairly,
+  serves_all_it_can, share_line, skips_the_left_out, wastes_nothing,
 }
 import ./money { Money, cents_in, is_in_proportion, split }
 
@@ -27,7 +28,10 @@ pub fn settle(ours: Club, order: Order) -> Settlement {
 
   claim every line in result.lines { is_sound(line, ours.households) and is_priced_evenly(line) }
   claim every line in result.lines { wastes_nothing(line, ours.households) }
+  claim every line in result.lines { serves_all_it_can(line, ours.households) }
   claim every line in result.lines { breaks_ties_by_list(line, ours.households) }
+  claim every line in result.lines { is_stretched_fairly(line, ours.households) }
+  claim every line in result.lines { skips_the_left_out(line, ours.households) }
 
   // The households' bills and the surplus come to the wholesaler's invoice, with its freight.
   claim result.bills.sum(it => it.total.units) == result.invoice.total.units

@@ -1,7 +1,7 @@
 // Shares out a given number of units of one product.
 import ./ask { Ask, are_acceptable, no_ask, passes_nobody_over, satisfied }
 import ./reach { reach, serve_in_order, table_misses_nothing }
-import ./stretch { stretch }
+import ./stretch { is_spread_evenly, stretch, uses_offers_last }
 
 // `shares` is in the order of the asks that it was made from.
 pub data Sharing { shares: List<Int>, surplus: Int }
@@ -38,6 +38,7 @@ pub fn share_out(asks: [Ask], units: Size) -> Sharing {
   claim result.shares.sum() + result.surplus == units and result.surplus >= 0
   claim every i, ask in asks { not could_take_more(ask, result.shares[i], result.surplus) }
   claim honors_list(asks, units, result.shares)
+  claim uses_offers_last(asks, result.shares) and is_spread_evenly(asks, result.shares)
 
   // If there's enough for everyone's least, nobody goes without, and only what's beyond everyone's
   // most is surplus.
@@ -100,6 +101,7 @@ fn even_out(asks: [Ask], rough: [Int]) -> List<Int> {
   claim are_acceptable(asks, result) and result.sum() == rough.sum()
   claim satisfied(asks, rough) <= satisfied(asks, result)
   claim every i, ask in asks { ask.allows(result[i]) == ask.allows(rough[i]) }
+  claim uses_offers_last(asks, result) and is_spread_evenly(asks, result)
 
   included = List.filled_by(asks.size, i => if asks[i].allows(rough[i]) { asks[i] } else { no_ask })
   stretch(included, rough.sum())
