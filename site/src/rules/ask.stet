@@ -46,6 +46,7 @@ pub spec fn are_acceptable(asks: [Ask], shares: [Int]) -> Bool {
 pub spec fn satisfied(asks: [Ask], shares: [Int]) -> Int {
   require shares.size == asks.size
   claim 0 <= result <= asks.size
+  claim (result == asks.size) == every h, ask in asks { ask.least <= shares[h] <= ask.most }
 
   if asks.size == 0 { return 0 }
   is_satisfied = asks[0].least <= shares[0] <= asks[0].most

@@ -98,27 +98,49 @@ pub proof fn table_misses_nothing(asks: [Ask], rows: [List<Int>], max_total: Int
   }
 }
 
-// Each total that the table says can be reached really can be.
+// Some way of sharing `total` units satisfies at least `goal` households.
+pub spec fn can_be_shared(asks: [Ask], total: Int, goal: Int) -> Bool {
+  any shares: List<Int> {
+    are_acceptable(asks, shares) and shares.sum() == total and satisfied(asks, shares) >= goal
+  }
+}
+
+// Each total that the table says can be reached really can be, with as many households satisfied.
 pub proof fn table_invents_nothing(asks: [Ask], rows: [List<Int>], max_total: Int, total: Int) {
   require is_table(asks, rows, max_total) and 0 <= total <= max_total and rows[0][total] >= 0
-  claim any shares: List<Int> { are_acceptable(asks, shares) and shares.sum() == total }
+  claim can_be_shared(asks, total, rows[0][total])
 
   if asks.size == 0 { return }
 
   // The lower households can reach their totals, and the top one's share can be added on.
+  if rows[0][total] == rows[1][total] {
+    table_invents_nothing(asks[1..], rows[1..], max_total, total)
+    add_top_share(asks, 0, total, rows[1][total])
+    return
+  }
+
   prove every from in 0..=total {
-    if rows[1][from] >= 0 {
-      any shares: List<Int> { are_acceptable(asks[1..], shares) and shares.sum() == from }
+    if rows[1][from] >= 0 and asks[0].allows(total - from) {
+      can_be_shared(asks, total, rows[1][from] + 1)
     }
   } by {
     table_invents_nothing(asks[1..], rows[1..], max_total, from)
+    add_top_share(asks, total - from, from, rows[1][from])
   }
+}
 
-  prove every shares: List<Int> {
-    share = total - shares.sum()
-    if are_acceptable(asks[1..], shares)
-        and (share == 0 or asks[0].least <= share <= asks[0].most) {
-      are_acceptable(asks, [share] + shares) and ([share] + shares).sum() == total
+proof fn add_top_share(asks: [Ask], share: Int, rest: Int, goal: Int) {
+  require asks.size > 0 and can_be_shared(asks[1..], rest, goal)
+  require share == 0 or asks[0].least <= share <= asks[0].most
+
+  spec gain = if asks[0].least <= share { 1 } else { 0 }
+  claim can_be_shared(asks, share + rest, goal + gain)
+
+  prove every below: List<Int> {
+    if are_acceptable(asks[1..], below) {
+      are_acceptable(asks, [share] + below)
+        and ([share] + below).sum() == share + below.sum()
+        and satisfied(asks, [share] + below) == gain + satisfied(asks[1..], below)
     }
   }
 }
