@@ -1,7 +1,8 @@
 // Decides how many cases of one product to order, and what another taker would have to take.
 import ./ask { Ask, are_acceptable, max_amount, satisfied }
 import ./reach { reach, table_invents_nothing, table_misses_nothing }
-import ./sharing { Sharing, honors_list, share_out }
+import ./sharing { Sharing, could_take_more, honors_list, share_out }
+import ./stretch { is_spread_evenly, uses_offers_last }
 
 pub type CaseSize = Int where 1 <= it <= max_amount, "Enter a whole number from 1 to 999."
 
@@ -67,6 +68,12 @@ pub fn plan(asks: [Ask], case_size: CaseSize, covers_gap: Bool = false) -> Plan 
   claim result.sharing.shares.sum() + result.sharing.surplus == result.cases * case_size
   claim result.sharing.surplus == (if covers_gap { gap(asks, case_size) } else { 0 })
   claim honors_list(asks, result.cases * case_size, result.sharing.shares)
+  claim every h, ask in asks {
+    not could_take_more(ask, result.sharing.shares[h], result.sharing.surplus)
+  }
+
+  claim uses_offers_last(asks, result.sharing.shares)
+    and is_spread_evenly(asks, result.sharing.shares)
   claim is_nearest_to_wanted(asks, case_size, result.cases)
   claim leaves_out_fewest(asks, case_size, result.cases, satisfied(asks, result.sharing.shares))
 

@@ -4,6 +4,7 @@ import json { Json }
 import ./ask { Amount, Ask, no_ask }
 import ./cases { CaseSize, gap, plan }
 import ./money { Price }
+import ./promises { asks_of, is_planned, promised_shares }
 
 pub const max_households = 60
 pub const color_count = 12
@@ -107,23 +108,61 @@ pub fn Order.delivery_of(self, product_id: Int) -> Delivery {
 
 // Fixes the number of cases, and expects them all to arrive at the catalog's prices.
 pub fn Club.write_order(self) -> Order {
+  claim if is_well_formed(self) {
+    every product in @products {
+      result.deliveries.get(product.id) is some(delivery)
+        and is_planned(delivery, @households, product)
+    }
+  }
+
+  // There's no freight while there's nothing to order.
+  claim if is_well_formed(self) {
+    if @products.any(it => result.delivery_of(it.id).cases > 0) {
+      result.freight == @quoted_freight
+    } else {
+      result.freight == 0
+    }
+  }
+
   deliveries = Map.of(@products, product => (product.id, @expected_delivery(product)))
   is_empty = deliveries.all((_, delivery) => delivery.cases == 0)
   Order { deliveries, freight: if is_empty { 0 } else { @quoted_freight } }
 }
 
 fn Club.expected_delivery(self, product: Product) -> Delivery {
+  claim if @households.all_distinct(it => it.id) { is_planned(result, @households, product) }
+
   listing = product.listing
   asks = @asks_for(product.id)
   covers_gap = gap(asks, listing.case_size) <= product.allowed_surplus
   planned = plan(asks, listing.case_size, covers_gap: covers_gap)
   var promised = Map<Int, Units>(), left_out = List<Int>()
   for i, household in @households {
+    invariant if @households.all_distinct(it => it.id) {
+      every h, other in @households {
+        (promised.get(other.id) else 0) == (if h < i { planned.sharing.shares[h] } else { 0 })
+          and left_out.has(other.id) == (h < i and not asks[h].allows(planned.sharing.shares[h]))
+      }
+    }
+
     share = planned.sharing.shares[i]
     if share > 0 { promised[household.id] = share }
     if not asks[i].allows(share) { left_out.push(household.id) }
   }
 
   arrived = planned.cases * listing.case_size
-  Delivery { cases: planned.cases, promised, left_out, arrived, case_price: listing.case_price }
+  delivery = Delivery {
+    cases: planned.cases,
+    promised,
+    left_out,
+    arrived,
+    case_price: listing.case_price,
+  }
+
+  prove identical(asks_of(@households, product.id), asks[..])
+  prove if @households.all_distinct(it => it.id) {
+    promised_shares(delivery, @households) == planned.sharing.shares
+  }
+
+  delivery
 }
