@@ -3,8 +3,9 @@ import ./ask { Ask, no_ask }
 import ./cases { CaseSize }
 import ./club { Delivery, Household, Product }
 import ./money { Money, cents_in, is_in_proportion, split }
+import ./promises { promised_shares, promises_fit }
 import ./sharing { could_take_more, honors_list, is_best, share_out }
-import ./stretch { is_spread_evenly, uses_offers_last }
+import ./stretch { even_spreads_agree, is_spread_evenly, uses_offers_last }
 
 // `units` and `costs` have an entry for each household, and then one for the surplus.
 pub data Line {
@@ -96,6 +97,36 @@ pub spec fn skips_the_left_out(line: Line, households: [Household]) -> Bool {
   line.units.size == households.size + 1 and every h, household in households {
     if line.delivery.left_out.has(household.id) { line.units[h] == 0 }
   }
+}
+
+pub spec fn is_as_promised(line: Line, households: [Household]) -> Bool {
+  promised = promised_shares(line.delivery, households)
+  line.units.size == households.size + 1
+    and (every h, share in promised { line.units[h] == share })
+    and line.units[households.size] == line.delivery.arrived - promised.sum()
+}
+
+// The shares are worked out afresh, without looking at the promises, and yet they come out the
+// same.
+pub proof fn fitting_promises_are_kept(line: Line, households: [Household]) {
+  require is_sound(line, households)
+  require serves_all_it_can(line, households) and is_stretched_fairly(line, households)
+  require promises_fit(line.delivery, households, line.product.id)
+  claim is_as_promised(line, households)
+
+  asks = asks_in_order(line, households)
+  promised = promised_shares(line.delivery, households)
+  shares = line.units[..households.size]
+  prove every h, ask in asks { ask.allows(promised[h]) }
+  prove asks.sum(it => it.least) <= promised.sum() <= asks.sum(it => it.most)
+  prove if promised.sum() < line.delivery.arrived {
+    every h, ask in asks { promised[h] == ask.most }
+  }
+
+  prove promised.sum() == min(line.delivery.arrived, asks.sum(it => it.most))
+  prove promised.sum() == shares.sum()
+  prove is_spread_evenly(asks, promised)
+  even_spreads_agree(asks, shares, promised)
 }
 
 // Everyone pays the same for a unit, to within a cent, and nobody pays for what they didn't get.

@@ -1,10 +1,12 @@
 // Turns a club's order into everyone's shares and bills. The page draws its figures from here.
-import ./club { Club, Order }
+import ./club { Club, Delivery, Order, is_well_formed }
 import ./lines {
-  Line, breaks_ties_by_list, invoiced_cents, is_priced_evenly, is_sound, is_stretched_fairly,
-  serves_all_it_can, share_line, skips_the_left_out, wastes_nothing,
+  Line, breaks_ties_by_list, fitting_promises_are_kept, invoiced_cents, is_as_promised,
+  is_priced_evenly, is_sound, is_stretched_fairly, serves_all_it_can, share_line,
+  skips_the_left_out, wastes_nothing,
 }
 import ./money { Money, cents_in, is_in_proportion, split }
+import ./promises { asks_of, is_planned, promised_shares, promises_fit }
 
 pub data Bill { goods: Money, freight: Money, total: Money }
 
@@ -17,7 +19,25 @@ pub fn Settlement.surplus(self) -> Bill { @bills[@bills.size - 1] }
 pub fn Settlement.billed(self) -> Money { @bills[..@bills.size - 1].sum(it => it.total) }
 
 // Until the order is placed, this is an estimate, which supposes that it all arrives as quoted.
-pub fn settle_club(ours: Club) -> Settlement { settle(ours, ours.order else ours.write_order()) }
+pub fn settle_club(ours: Club) -> Settlement {
+  // All that's claimed of `settle` holds of this too.
+  claim if ours.order is some(placed) {
+    identical(result, settle(ours, placed))
+  } else {
+    identical(result, settle(ours, ours.write_order()))
+  }
+
+  // The estimate shows just what placing the order would promise.
+  claim if ours.order is none and is_well_formed(ours) {
+    every line in result.lines {
+      is_planned(line.delivery, ours.households, line.product)
+        and is_as_promised(line, ours.households)
+        and line.units[ours.households.size] <= line.product.allowed_surplus
+    }
+  }
+
+  settle(ours, ours.order else ours.write_order())
+}
 
 pub fn settle(ours: Club, order: Order) -> Settlement {
   claim result.lines.size == ours.products.size and result.bills.size == ours.households.size + 1
@@ -32,6 +52,14 @@ pub fn settle(ours: Club, order: Order) -> Settlement {
   claim every line in result.lines { breaks_ties_by_list(line, ours.households) }
   claim every line in result.lines { is_stretched_fairly(line, ours.households) }
   claim every line in result.lines { skips_the_left_out(line, ours.households) }
+
+  claim every line in result.lines {
+    if promises_fit(line.delivery, ours.households, line.product.id) {
+      is_as_promised(line, ours.households)
+    }
+  } by {
+    fitting_promises_are_kept(line, ours.households)
+  }
 
   // The households' bills and the surplus come to the wholesaler's invoice, with its freight.
   claim result.bills.sum(it => it.total.units) == result.invoice.total.units
@@ -82,4 +110,28 @@ fn add_up(shared: [Line], payers: Size) -> List<Money> {
   }
 
   goods
+}
+
+// If a product arrives in full, and its asks and the list are as they were when the order was
+// placed, everyone gets what they were promised, whatever has happened to prices or other products.
+pub proof fn full_delivery_is_as_promised(then: Club, now: Club, order: Order, p: Int) {
+  require is_well_formed(then) and then.write_order() returns _ and 0 <= p < then.products.size
+  require identical(now.products, then.products) and settle(now, order) returns _
+
+  spec id = then.products[p].id
+  spec sent = then.write_order().delivery_of(id)
+  spec came = order.delivery_of(id)
+
+  require identical(came, Delivery { ..sent, case_price: came.case_price, packed: came.packed })
+  require now.households.size == then.households.size and every h, household in now.households {
+    household.id == then.households[h].id
+      and household.ask_for(id) == then.households[h].ask_for(id)
+  }
+
+  claim is_as_promised(settle(now, order).lines[p], now.households)
+
+  prove promises_fit(sent, then.households, id)
+  prove identical(asks_of(now.households, id), asks_of(then.households, id))
+  prove promised_shares(came, now.households) == promised_shares(sent, then.households)
+  prove promises_fit(came, now.households, id)
 }

@@ -40,6 +40,20 @@ spec fn moves_first(asks: [Ask], a: Int, a_units: Int, b: Int, b_units: Int) -> 
   a_part < b_part or (a_part == b_part and a > b)
 }
 
+// There's only one even way to spread a total, so the same total is always shared the same way.
+pub proof fn even_spreads_agree(asks: [Ask], one: [Int], other: [Int]) {
+  require is_spread_evenly(asks, one) and is_spread_evenly(asks, other) and one.sum() == other.sum()
+  require every h, ask in asks { ask.allows(one[h]) and ask.allows(other[h]) }
+  claim one == other
+
+  // Otherwise someone has more in one and someone else has less, and each should have moved first.
+  prove every a in 0..asks.size {
+    every b in 0..asks.size { not (one[a] > other[a] and one[b] < other[b]) }
+  } by {
+    cases one[a] > asks[a].want
+  }
+}
+
 // The shares start at what's wanted, and move one unit at a time.
 pub fn stretch(asks: [Ask], units: Int) -> List<Int> {
   require asks.sum(it => it.least) <= units <= asks.sum(it => it.most)
