@@ -1,5 +1,6 @@
 // Decides how many cases of one product to order, and what another taker would have to take.
 import ./ask { Ask, are_acceptable, max_amount, satisfied }
+import ./club { max_households }
 import ./reach { reach, table_invents_nothing, table_misses_nothing }
 import ./sharing { Sharing, could_take_more, honors_list, share_out }
 import ./stretch { is_spread_evenly, uses_offers_last }
@@ -38,7 +39,7 @@ pub spec fn leaves_out_fewest(asks: [Ask], case_size: CaseSize, cases: Int, serv
 }
 
 // The fewest cases that give everyone their least.
-fn cases_for_everyone(asks: [Ask], case_size: CaseSize) -> Size {
+fn cases_for_everyone(asks: [Ask], case_size: CaseSize) -> Int {
   claim (result - 1) * case_size < asks.sum(it => it.least) <= result * case_size
 
   asks.sum(it => it.least).ceil_div(case_size)
@@ -64,6 +65,8 @@ pub data Plan { cases: Size, sharing: Sharing }
 // Orders only what the households can take with nothing left over, unless the club `covers_gap` by
 // buying the last case anyway.
 pub fn plan(asks: [Ask], case_size: CaseSize, covers_gap: Bool = false) -> Plan {
+  require asks.size <= max_households
+  claim result.cases * case_size < asks.sum(it => it.most) + case_size
   claim are_acceptable(asks, result.sharing.shares)
   claim result.sharing.shares.sum() + result.sharing.surplus == result.cases * case_size
   claim result.sharing.surplus == (if covers_gap { gap(asks, case_size) } else { 0 })
@@ -95,7 +98,7 @@ pub fn plan(asks: [Ask], case_size: CaseSize, covers_gap: Bool = false) -> Plan 
 
 // Halfway between two numbers of cases, the club buys the smaller.
 fn nearest_to_wanted(asks: [Ask], case_size: CaseSize) -> Size {
-  proved require gap(asks, case_size) == 0
+  proved require asks.size <= max_households and gap(asks, case_size) == 0
   claim suits_everyone(asks, result * case_size)
   claim is_nearest_to_wanted(asks, case_size, result)
 
@@ -106,7 +109,7 @@ fn nearest_to_wanted(asks: [Ask], case_size: CaseSize) -> Size {
 // No number of cases suits everyone, so this finds the one that leaves out the fewest. They're all
 // below what's wanted, so on a tie the largest is the nearest.
 fn serving_most(asks: [Ask], case_size: CaseSize) -> Size {
-  proved require gap(asks, case_size) > 0
+  proved require asks.size <= max_households and gap(asks, case_size) > 0
   claim result * case_size < asks.sum(it => it.least)
   claim any shares: List<Int> {
     are_acceptable(asks, shares)

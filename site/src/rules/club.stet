@@ -108,6 +108,9 @@ pub fn Order.delivery_of(self, product_id: Int) -> Delivery {
 
 // Fixes the number of cases, and expects them all to arrive at the catalog's prices.
 pub fn Club.write_order(self) -> Order {
+  require @households.size <= max_households
+  claim never panics except ["deep recursion"]
+
   claim if is_well_formed(self) {
     every product in @products {
       result.deliveries.get(product.id) is some(delivery)
@@ -130,6 +133,7 @@ pub fn Club.write_order(self) -> Order {
 }
 
 fn Club.expected_delivery(self, product: Product) -> Delivery {
+  proved require @households.size <= max_households
   claim if @households.all_distinct(it => it.id) { is_planned(result, @households, product) }
 
   listing = product.listing

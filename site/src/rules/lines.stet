@@ -149,6 +149,7 @@ pub fn share_line(households: [Household], product: Product, delivery: Delivery)
   claim is_stretched_fairly(result, households)
   claim skips_the_left_out(result, households)
   claim is_priced_evenly(result)
+  claim never panics except ["deep recursion"]
 
   asks =
     households.map(it => if delivery.left_out.has(it.id) { no_ask } else { it.ask_for(product.id) })

@@ -1,6 +1,6 @@
 // Works out which totals a list of households can take exactly, and how many of them each total
 // can satisfy. Each takes nothing or an amount in its range, so this is a kind of knapsack problem.
-import ./ask { Ask, are_acceptable, passes_nobody_over, satisfied }
+import ./ask { Ask, are_acceptable, max_amount, passes_nobody_over, satisfied }
 
 // A row has an entry for each total. That's the most households that can be within their ranges
 // when just that many units are handed out, or `unreachable`.
@@ -41,12 +41,18 @@ pub fn reach(asks: [Ask], max_total: Size) -> List<List<Int>> {
 
   var rows = List<List<Int>>()
   rows.push(List.filled_by(max_total + 1, total => if total == 0 { 0 } else { unreachable }))
-  for ask in reverse asks { rows.insert(0, with_household(rows[0], ask)) }
+  for h, ask in reverse asks {
+    invariant is_table(asks[h..], rows, max_total)
+    invariant every served in rows[0] { served <= asks.size - h }
+
+    rows.insert(0, with_household(rows[0], ask))
+  }
 
   rows
 }
 
 fn with_household(row: [Int], ask: Ask) -> List<Int> {
+  proved require every served in row { served < Int.max_value() }
   claim improves(row, ask, result)
   claim follows(row, ask, result)
 
@@ -152,6 +158,9 @@ pub fn serve_in_order(asks: [Ask], rows: [List<Int>], low: Int, high: Int, goal:
   decreases asks.size
   proved require rows.size > 0 and is_table(asks, rows, rows[0].size - 1)
   proved require high < rows[0].size and can_satisfy(rows[0], low, high, goal)
+
+  // This leaves room to subtract each household's ask without overflowing.
+  proved require min(low, goal) >= (asks.size - Size.max_items()) * max_amount
   claim are_acceptable(asks, result) and low <= result.sum() <= high
   claim satisfied(asks, result) >= goal
   claim every other: List<Int> {

@@ -20,6 +20,8 @@ pub fn Settlement.billed(self) -> Money { @bills[..@bills.size - 1].sum(it => it
 
 // Until the order is placed, this is an estimate, which supposes that it all arrives as quoted.
 pub fn settle_club(ours: Club) -> Settlement {
+  claim terminates
+
   // All that's claimed of `settle` holds of this too.
   claim if ours.order is some(placed) {
     identical(result, settle(ours, placed))

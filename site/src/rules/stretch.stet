@@ -75,6 +75,7 @@ pub fn stretch(asks: [Ask], units: Int) -> List<Int> {
   var total = shares.sum()
   step = if total < units { 1 } else { -1 }
   while total != units {
+    decreases (units - total) * step
     invariant shares.size == asks.size and total == shares.sum()
     invariant (units - total) * step >= 0
     invariant every i, ask in asks { ask.allows(shares[i]) and (shares[i] - ask.want) * step >= 0 }
