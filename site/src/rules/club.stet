@@ -93,15 +93,33 @@ pub spec fn is_well_formed(ours: Club) -> Bool {
     })
 }
 
-pub fn Household.ask_for(self, product_id: Int) -> Ask { @asks.get(product_id) else no_ask }
+pub fn Household.ask_for(self, product_id: Int) -> Ask {
+  claim if @asks.get(product_id) is some(asked) { result == asked } else { result.most == 0 }
+
+  @asks.get(product_id) else no_ask
+}
 
 pub fn Club.asks_for(self, product_id: Int) -> List<Ask> {
   @households.map(household => household.ask_for(product_id))
 }
 
-pub fn Delivery.promised_to(self, household_id: Int) -> Units { @promised.get(household_id) else 0 }
+pub fn Delivery.promised_to(self, household_id: Int) -> Units {
+  claim if @promised.has(household_id) {
+    @promised.get(household_id) == result
+  } else {
+    result == 0
+  }
+
+  @promised.get(household_id) else 0
+}
 
 pub fn Order.delivery_of(self, product_id: Int) -> Delivery {
+  claim if @deliveries.get(product_id) is some(delivery) {
+    identical(result, delivery)
+  } else {
+    result.cases == 0 and result.arrived == 0
+  }
+
   @deliveries.get(product_id)
     else Delivery { cases: 0, promised: Map(), left_out: [], arrived: 0, case_price: 0 }
 }

@@ -18,6 +18,23 @@ pub fn entry_for(asked: Ask) -> Entry {
 
 // A limit that's left blank is the amount that's wanted, so nobody is moved without saying so.
 pub fn Entry.to_ask(self) -> Ask {
+  // The range that's saved is the one that was typed.
+  claim if succeeds and not @want.is_blank() {
+    @want.trim().to_int() == Int(result.want)
+      and (if @most.is_blank() {
+        result.most == result.want
+      } else {
+        @most.trim().to_int() == Int(result.most)
+      })
+      and if @least.is_blank() {
+        result.least == result.want
+      } else {
+        @least.trim().to_int() is some(least) and result.least == max(least, min(result.want, 1))
+      }
+  }
+
+  claim if succeeds and @want.is_blank() { result.most == 0 }
+
   if @want.is_blank() {
     if @least.is_blank() and @most.is_blank() { return no_ask }
     fail Problem.no_want

@@ -154,8 +154,14 @@ pub fn share_line(households: [Household], product: Product, delivery: Delivery)
   asks =
     households.map(it => if delivery.left_out.has(it.id) { no_ask } else { it.ask_for(product.id) })
   shared = share_out(asks, delivery.arrived)
+  spec shares = shared.shares
   units = shared.shares + [shared.surplus]
   cost = Money.units(delivery.case_price.units * delivery.arrived)
     .div(product.listing.case_size, :half_up)
-  Line { product, delivery, cost, costs: split(cost, units), units }
+  line = Line { product, delivery, cost, costs: split(cost, units), units }
+
+  // The claims are about the same asks and shares that `share_out` made its claims of.
+  prove identical(asks_in_order(line, households), asks[..])
+  prove identical(line.units[..households.size], shares[..])
+  line
 }

@@ -16,7 +16,11 @@ pub data Settlement { lines: List<Line>, bills: List<Bill>, invoice: Bill }
 
 pub fn Settlement.surplus(self) -> Bill { @bills[@bills.size - 1] }
 
-pub fn Settlement.billed(self) -> Money { @bills[..@bills.size - 1].sum(it => it.total) }
+pub fn Settlement.billed(self) -> Money {
+  claim result.units == @bills.sum(it => it.total.units) - @surplus().total.units
+
+  @bills[..@bills.size - 1].sum(it => it.total)
+}
 
 // Until the order is placed, this is an estimate, which supposes that it all arrives as quoted.
 pub fn settle_club(ours: Club) -> Settlement {
@@ -49,6 +53,10 @@ pub fn settle(ours: Club, order: Order) -> Settlement {
   }
 
   claim every line in result.lines { is_sound(line, ours.households) and is_priced_evenly(line) }
+  claim every line in result.lines {
+    line.surplus() == line.delivery.arrived - line.units[..ours.households.size].sum()
+  }
+
   claim every line in result.lines { wastes_nothing(line, ours.households) }
   claim every line in result.lines { serves_all_it_can(line, ours.households) }
   claim every line in result.lines { breaks_ties_by_list(line, ours.households) }
@@ -65,16 +73,22 @@ pub fn settle(ours: Club, order: Order) -> Settlement {
 
   // The households' bills and the surplus come to the wholesaler's invoice, with its freight.
   claim result.bills.sum(it => it.total.units) == result.invoice.total.units
+  claim if result.billed() returns billed {
+    billed.units + result.surplus().total.units == result.invoice.total.units
+  }
+
   claim result.invoice.total.units
     == order.freight.units
       + result.lines.sum(it => invoiced_cents(it.delivery, it.product.listing.case_size))
 
-  // A bill is its own items and its freight, and a household that gets nothing pays nothing.
+  // A bill is its own items and its freight, and is never a credit. A household that gets nothing
+  // pays nothing.
   claim every i, bill in result.bills {
     bill.goods.units == cents_for(result.lines, i)
       and bill.total.units == bill.goods.units + bill.freight.units
   }
 
+  claim every bill in result.bills { bill.goods >= 0 and bill.freight >= 0 }
   claim every h in 0..ours.households.size {
     if every line in result.lines { line.units[h] == 0 } { result.bills[h].total == 0 }
   }

@@ -14,6 +14,16 @@ pub type Status =
   | not_ordered
 
 pub fn status_of(ours: Club, line: Line) -> Status {
+  spec asks = ours.asks_for(line.product.id)
+  spec case_size = line.product.listing.case_size
+  claim (result is :has_surplus(_)) == (line.surplus() > 0)
+  claim if result is :has_surplus(units) { units == line.surplus() }
+
+  // Before the order is placed, a taker is asked for just when no number of cases suits everyone.
+  claim (result is :needs_taker(_))
+    == (ours.order is none and line.surplus() <= 0 and gap(asks, case_size) > 0)
+  claim if result is :needs_taker(units) { units == gap(asks, case_size) }
+
   if line.surplus() > 0 { return :has_surplus(line.surplus()) }
   if ours.order is not none {
     if line.missing() > 0 { return :short(line.missing()) }
@@ -28,6 +38,11 @@ pub fn status_of(ours: Club, line: Line) -> Status {
 
 // The households that wanted some, and get none.
 pub fn going_without(ours: Club, line: Line) -> List<Household> {
+  claim result
+    == range_list(0, ours.households.size)
+      .filter(h => line.units[h] == 0 and ours.households[h].ask_for(line.product.id).least > 0)
+      .map(h => ours.households[h])
+
   var found = List<Household>()
   for h, household in ours.households {
     if line.units[h] == 0 and household.ask_for(line.product.id).want > 0 { found.push(household) }
