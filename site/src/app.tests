@@ -1,9 +1,10 @@
-import test_tabs { css }
+import test_tabs { BrowserTab, css }
 import ./driver { open_club, open_small_club, pictured, read }
 import ./rules/ask { Amount, Ask }
-import ./rules/changes { apply }
+import ./rules/changes { Change, apply }
 import ./rules/club { Club, Listing, Name, empty_club }
-import ./rules/helpers { ada, between, cy, exactly, oil, oil_club }
+import ./rules/helpers { Sketch, Small, ada, between, cy, exactly, oil, oil_club, rice }
+import ./rules/money { Price }
 import ./steps { Step }
 
 with test_tabs
@@ -66,6 +67,64 @@ test "a case that waits for a taker gives its tie to the top household" {
   expect read(tab, ".cell.share") == ["Ad", "Cy", "Cy", "Cy"]
   expect read(tab, ".without") == ["None for Ben."]
   expect read(tab, ".waiting p") == ["One more taker needed: Oil (2 bottles)."]
+}
+
+// "$1,234.50" is 123450.
+fn cents(shown: Str) -> Int {
+  shown.replace("$", "").replace(",", "").replace(".", "").to_int() else panic("not a price")
+}
+
+// How many units of a product the sorting sheet has for a household, or as "Surplus".
+fn units_on_sheet(tab: BrowserTab, product: Str, name: Str) -> Int {
+  entries = read(tab, "[aria-label={product}] li").filter(it => it.starts_with("{name} "))
+  entries.sum(it => it.words().list()[1].to_int() else panic("not an amount"))
+}
+
+// No claim covers what's drawn, so this reads the three rules back from what would be printed.
+test "the printed sheet and bills keep the club's three rules" (
+  sketches: [Sketch; 3],
+  arrived: [Small; 2],
+  case_price: Price,
+  freight: Price,
+) {
+  set_time_limit(240s)
+  names = ["Ada", "Ben", "Cy", "Surplus"]
+  (kilograms, bottles) = (2 * arrived[0], 2 * arrived[1] + 1)
+  var changes = List<Change>()
+  for h, sketch in sketches { changes.push(:set_ask(h + 1, oil, sketch.to_ask())) }
+  changes += [
+    :place_order,
+    :set_arrived(rice, kilograms),
+    :set_arrived(oil, bottles),
+    :reprice(oil, case_price),
+    :set_freight(freight),
+  ]
+
+  tab = open_small_club(then: changes)
+  tab.click("Sorting")
+  expect names.sum(it => units_on_sheet(tab, "Rice", it)) == kilograms
+  shares = names.map(it => units_on_sheet(tab, "Oil", it))
+  expect shares.sum() == bottles
+  for h, sketch in sketches {
+    asked = sketch.to_ask()
+    expect shares[h] == 0 or asked.least <= shares[h] <= asked.most
+  }
+
+  tab.click("Bills")
+  var totals = List<Int>()
+  for h, name in names {
+    var figures = read(tab, "[aria-label={name}] dd").map(it => cents(it))
+    totals.push(figures.pop() else 0)
+    expect figures.sum() == totals[h]
+    if shares[h] > 0 {
+      expect read(tab, "[aria-label={name}] dt")
+        .any(it => it.starts_with("Oil, {shares[h]} bottle"))
+    }
+  }
+
+  invoice = 250 * kilograms + (case_price.units * bottles + 3) / 6 + freight.units
+  expect totals.sum() == invoice
+  expect read(tab, ".balance dd").map(it => cents(it)) == [invoice - totals[3], totals[3], invoice]
 }
 
 test "every screen fits a phone, even with long names" {

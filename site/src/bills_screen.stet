@@ -27,7 +27,7 @@ pub view BillsScreen() {
     </Figure>
   </dl>
   <DiscrepancyWarning/>
-  if state.ordered_lines.is_empty() {
+  if state.delivered_lines.is_empty() {
     <Blank message="There's nothing to bill until a case is full."></Blank>
   } else {
     <div class="slips">

@@ -17,7 +17,7 @@ pub view DeliveryScreen() {
   if state.club.order is some(order) {
     <div class="two-columns">
       <div class="cards">
-        for line in state.ordered_lines key line.product.id { <DeliveryCard line={line}/> }
+        for line in state.delivered_lines key line.product.id { <DeliveryCard line={line}/> }
       </div>
       <Invoice order={order}/>
     </div>

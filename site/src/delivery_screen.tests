@@ -1,5 +1,6 @@
 import test_tabs
-import ./driver { enter, open_small_club, pictured, read }
+import ./driver { enter, open_club, open_small_club, pictured, read }
+import ./rules/helpers { exactly, oil_club }
 
 with test_tabs
 
@@ -53,4 +54,18 @@ test "the paper invoice is checked, and a difference can go into the fees" {
   expect tab.is_visible("That matches to the cent.") and read(tab, ".total dd") == ["$86.20"]
   enter(tab, "Total on the paper invoice", "")
   expect read(tab, ".notice").is_empty()
+}
+
+test "units that arrived without being ordered are shown wherever they're billed" {
+  tab = open_club(oil_club([("Ada", exactly(2))], 6, arrived: 3))
+  tab.click("Order")
+  expect tab.is_visible("No case is full yet.")
+  tab.click("Sorting")
+  expect read(tab, "[aria-label=Oil] li") == ["Surplus 3 bottles"]
+  tab.click("Bills")
+  expect read(tab, "[aria-label=Surplus] dd") == ["$30.00", "$0.00", "$30.00"]
+  tab.click("Delivery")
+  expect read(tab, "dd") == ["$30.00", "", "$30.00", ""]
+  enter(tab, "Arrived: Oil", "0")
+  expect read(tab, ".total dd") == ["$0.00"]
 }

@@ -13,7 +13,7 @@ pub view Invoice(order: Order) {
   <aside class="card stack">
     <h3>"The invoice"</h3>
     <dl class="figures">
-      for line in state.ordered_lines key line.product.id {
+      for line in state.delivered_lines key line.product.id {
         <Figure label={line.product.listing.name}>{price(line.cost)}</Figure>
       }
       <Figure label="Freight and fees">

@@ -15,7 +15,7 @@ pub view SortingScreen() {
   </ScreenHeader>
   if state.is_placed {
     <div class="slips">
-      for line in state.ordered_lines key line.product.id { <Checklist line={line}/> }
+      for line in state.delivered_lines key line.product.id { <Checklist line={line}/> }
     </div>
   } else {
     <NotPlacedYet/>

@@ -25,6 +25,11 @@ var chosen_id: Int? = none
 pub live club = @store.value
 pub live settled = settle_club(@club)
 pub live ordered_lines = @settled.lines.filter(line => line.delivery.cases > 0)
+
+// A file can say that something arrived that wasn't ordered. It's billed, so it has to be shown.
+pub live delivered_lines =
+  @settled.lines.filter(line => line.delivery.cases > 0 or line.delivery.arrived > 0)
+
 pub live is_placed = @club.order is not none
 pub live chosen = @club.households.find_where(it => it.id == @chosen_id)
 pub live is_unreadable = @store.is_unreadable
