@@ -34,6 +34,7 @@ pub table Refusal | message: Str {
   gone            | "That has been removed."
   placed          | "The order has been placed. Reopen it to change that."
   not_placed      | "The order hasn't been placed yet."
+  damaged         | "That isn't a club that this page can use."
 }
 
 // The cases and the promises stay fixed. The rest is as it was last entered, and a household that
@@ -80,10 +81,9 @@ spec fn changes_the_list(change: Change) -> Bool {
 
 pub fn apply(edit to: Club, change: Change) {
   claim if fails { identical(to, old to) }
-  claim if change is :replace_club(next) {
+  claim if is_well_formed(old to) { is_well_formed(to) }
+  claim if change is :replace_club(next) and is_well_formed(next) {
     succeeds and identical(to, next)
-  } else if is_well_formed(old to) {
-    is_well_formed(to)
   }
 
   // An open order can always be placed, and no other change to this club places it.
@@ -141,7 +141,10 @@ pub fn apply(edit to: Club, change: Change) {
   }
 
   match change {
-    :replace_club(next) => to = next
+    :replace_club(next) => {
+      if next.is_damaged() { fail Refusal.damaged }
+      to = next
+    }
     :rename_club(name) => (to.name, to.is_example) = (name, false)
     :set_currency(currency) => to.currency = currency
     :add_household(name) => add_household(edit to, name)

@@ -29,6 +29,13 @@ test "the club has room for sixty households" {
   expect apply(edit ours, :add_household("Late")) fails Refusal.full
 }
 
+test "a club with too many households, or with an id that's used twice, can't replace this one" {
+  crowd = List.filled_by(61, id => Household { id, name: "No. {id}", color: 0 })
+  households: List<Household> = each(crowd, [crowd[0], crowd[0]])
+  var ours = small_club()
+  expect apply(edit ours, :replace_club(Club { households, next_id: 61 })) fails Refusal.damaged
+}
+
 test "a hand-edited file that has used up its ids refuses more" {
   var ours = Club { next_id: 1 << 56 }
   expect apply(edit ours, :add_product(salt)) fails Refusal.full

@@ -93,6 +93,13 @@ pub spec fn is_well_formed(ours: Club) -> Bool {
     })
 }
 
+pub fn Club.is_damaged(self) -> Bool {
+  claim result == not is_well_formed(self)
+
+  ids = @households.map(it => it.id) + @products.map(it => it.id)
+  Set.of(ids).size != ids.size or ids.any(id => id >= @next_id) or @households.size > max_households
+}
+
 pub fn Household.ask_for(self, product_id: Int) -> Ask {
   claim if @asks.get(product_id) is some(asked) { result == asked } else { result.most == 0 }
 

@@ -1,6 +1,6 @@
 // Reads a club from a file or from the browser's storage, either of which may have been damaged.
 import json
-import ./club { Club, is_well_formed, max_households }
+import ./club { Club, is_well_formed }
 
 pub fn read_club(text: Str) -> Club? {
   claim if result is some(opened) { is_well_formed(opened) }
@@ -9,7 +9,5 @@ pub fn read_club(text: Str) -> Club? {
   }
 
   found = try json.try_decode<Club>(text)
-  ids = found.households.map(it => it.id) + found.products.map(it => it.id)
-  are_ids_sound = Set.of(ids).size == ids.size and ids.all(id => id < found.next_id)
-  if are_ids_sound and found.households.size <= max_households { found } else { none }
+  if found.is_damaged() { none } else { found }
 }
