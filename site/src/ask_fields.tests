@@ -64,3 +64,10 @@ test "two tabs keep each other's changes, and neither can undo the other's" {
 
   expect first.is_disabled("Undo")
 }
+
+test "saving the same ask again leaves nothing to undo" {
+  tab = open_small_club()
+  tab.click("Cy")
+  enter(tab, "At most: Rice", "2")
+  expect tab.is_disabled("Undo")
+}

@@ -16,6 +16,7 @@ test "the bills are estimates until the order is placed" {
   tab = open_small_club(then: [:add_household("Di")])
   tab.click("Bills")
   expect read(tab, "h2") == ["Estimated bills"] and read(tab, "h3") == ["Ada", "Ben", "Cy"]
+  expect read(tab, "[aria-label=Ada] .total dt") == ["Estimated total"]
   expect read(tab, ".total dd") == ["$51.94", "$27.39", "$5.67"]
   expect read(tab, ".balance dd") == ["$85.00", "$0.00", "$85.00"]
 }
@@ -41,6 +42,12 @@ test "after a short, repriced delivery the bills and the surplus come to the inv
     Share of freight: $1.50
     Total: $9.00
     """
+}
+
+test "a bill notes a price that fell too" {
+  tab = open_small_club(then: [:place_order, :reprice(rice, 20.00)])
+  tab.click("Bills")
+  expect read(tab, "[aria-label=Cy] dt")[0] == "Rice, 2 kg A case was $20.00, not $25.00."
 }
 
 test "freight on a delivery of nothing is listed under the surplus" {

@@ -1,6 +1,6 @@
-import test_tabs
+import test_tabs { role }
 import ./driver { enter, open_club, open_small_club, pictured, read }
-import ./rules/helpers { exactly, oil_club }
+import ./rules/helpers { exactly, oil, oil_club }
 
 with test_tabs
 
@@ -54,6 +54,24 @@ test "the paper invoice is checked, and a difference can go into the fees" {
   expect tab.is_visible("That matches to the cent.") and read(tab, ".total dd") == ["$86.20"]
   enter(tab, "Total on the paper invoice", "")
   expect read(tab, ".notice").is_empty()
+}
+
+test "a paper invoice that's a cent off either way is noticed, and the fees can make that up" {
+  (paper, direction, freight) = each(("85.01", "more", "$10.01"), ("84.99", "less", "$9.99"))
+  tab = open_small_club(then: [:place_order])
+  tab.click("Delivery")
+  enter(tab, "Total on the paper invoice", paper)
+  expect read(tab, ".waiting")[0].starts_with("The paper invoice is $0.01 {direction}")
+  tab.click("Make freight and fees {freight}")
+  expect read(tab, ".total dd") == ["${paper}"]
+}
+
+test "a delivery's surplus can be taken where it's checked in" {
+  tab = open_small_club(then: [:place_order, :set_arrived(oil, 5)])
+  tab.click("Delivery")
+  tab.click("Who'll take 1 bottle?")
+  tab.click(role(:menuitem, "Ada 5 in all"))
+  expect pictured(tab, "Oil") == "Ada: 5 bottles; Missing: 1 bottle"
 }
 
 test "units that arrived without being ordered are shown wherever they're billed" {

@@ -46,5 +46,5 @@ test "the order stays as it was sent, whatever is delivered" {
   ])
   tab.click("Order")
   expect table_rows(tab)[0] == "Rice | 1 | 10 kg | $25.00 | $25.00"
-  expect read(tab, ".total dd") == ["$85.00"]
+  expect read(tab, ".total dd") == ["$85.00"] and tab.is_disabled("Quoted freight")
 }

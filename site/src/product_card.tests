@@ -55,3 +55,9 @@ test "a card has the invoice's price once there is one" {
   tab = open_small_club(then: [:place_order, :reprice(rice, 31.00)])
   expect read(tab, ".terms")[0] == "10 kg for $31.00 · $3.10 per kg"
 }
+
+test "a product that got no case says so once the order is placed" {
+  tab = open_small_club(then: [:set_ask(ada, rice, exactly(1)), :place_order])
+  expect read(tab, ".badge") == ["Not ordered", "1 full case"]
+  expect read(tab, "[aria-label=Rice] .without") == ["None for Ada, Ben and Cy."]
+}

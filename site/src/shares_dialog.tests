@@ -1,5 +1,6 @@
 import test_tabs { css }
 import ./driver { open_small_club, table_rows }
+import ./rules/helpers { between, cy, oil }
 
 with test_tabs
 
@@ -15,6 +16,12 @@ test "the shares are listed beside what was asked for" {
   expect table_rows(tab)[0].starts_with("Cy")
   tab.click("Close")
   expect tab.count(css("dialog")) == 0
+}
+
+test "an offer to help is listed with its most" {
+  tab = open_small_club(then: [:set_ask(cy, oil, between(0, 0, 3))])
+  tab.click("Shares of Oil")
+  expect table_rows(tab)[2] == "Cy | Up to 3, to help |  | None | $0.00"
 }
 
 test "Ada's bar runs from 3 to 6, with her line at 4 and her dot at 5" {

@@ -27,7 +27,9 @@ test "the club can buy the case anyway, and change its mind" {
 }
 
 test "the club doesn't order more surplus than it agreed to" {
-  tab = open_small_club(then: [:allow_surplus(oil, 2)])
+  tab = open_small_club()
+  tab.click("Who'll take 2 bottles?")
+  tab.click("The club, as $16.67 of surplus")
   tab.click("Ben")
   enter(tab, "At most: Oil", "2")
   expect tab.is_visible("3 bottles to go")
@@ -39,4 +41,9 @@ test "a household that missed out on a short delivery can settle for the surplus
   tab.click("Who'll take 1 bottle?")
   tab.click(role(:menuitem, "Ben"))
   expect pictured(tab, "Oil") == "Ada: 4 bottles; Ben: 1 bottle; Missing: 1 bottle"
+}
+
+test "nothing is said of takers while nobody has asked for anything" {
+  tab = open_small_club(then: [:place_order, :start_next_order])
+  expect read(tab, ".notice").is_empty()
 }

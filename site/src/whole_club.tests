@@ -1,6 +1,7 @@
+import json
 import test_tabs { css, open_tab }
-import ./driver { open_small_club, read }
-import ./rules/helpers { rice }
+import ./driver { enter, open_small_club, read }
+import ./rules/helpers { rice, small_club }
 
 with test_tabs
 
@@ -31,6 +32,15 @@ test "starting over asks first, and can be undone" {
   expect read(tab, "h3") == ["Rice", "Oil"]
 }
 
+test "an example that has been typed in isn't replaced without asking" {
+  tab = open_tab("/")
+  tab.click("Alvarez")
+  enter(tab, "Wants: Tahini", "1")
+  tab.click("Start your own")
+  tab.click("Cancel")
+  expect tab.value("Wants: Tahini") == "1"
+}
+
 test "a saved copy opens in another browser" {
   tab = open_small_club(then: [:place_order, :set_arrived(rice, 8)])
   tab.click("Club")
@@ -51,7 +61,8 @@ test "a file that isn't a club is turned away" {
 
 test "damaged storage is reported" {
   tab = open_tab("/")
-  tab.store(:unsent, "club", "garbage")
+  ids_repeat = json.encode(small_club()).replace(`"id":2`, `"id":1`)
+  tab.store(:unsent, "club", each<Text>("garbage", ids_repeat))
   tab.reload()
   expect read(tab, ".waiting")[0].contains("can't be read")
 }

@@ -65,11 +65,14 @@ test "the next order has no asks, the invoice's prices, and the last household f
     :allow_surplus(oil, 2),
     :place_order,
     :reprice(rice, 27.00),
+    :reprice(oil, 45.00),
+    :set_freight(19.00),
     :start_next_order,
   ])
   expect ours.order is none and ours.households.all(it => it.asks.size == 0)
   expect ours.products.map(it => "{it.listing.case_price} {it.allowed_surplus}")
-    == ["27.00 0", "50.00 0"]
+    == ["27.00 0", "45.00 0"]
+  expect ours.quoted_freight == 10.00
   expect names(ours) == "Cy Ada Ben"
 }
 

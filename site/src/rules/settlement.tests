@@ -1,5 +1,5 @@
 import ./ask { Ask, no_ask }
-import ./changes { Change }
+import ./changes { Change, apply }
 import ./club { Name }
 import ./helpers {
   Sketch, Sketches, Small, between, cy, exactly, oil, oil_club, rice, small_club, winning_group,
@@ -67,6 +67,30 @@ test "an order that arrives in full is shared as promised" (
   for i in 0..3 {
     expect line.units[i] == (line.delivery.promised.get(i + 1) else 0)
   }
+}
+
+test "asking again for the same amounts takes nothing from anyone's promise" (
+  sketches: Sketches,
+  case_size: Small,
+) {
+  var list = List<(Name, Ask)>()
+  for h, sketch in sketches { list.push(("No. {h}", sketch.to_ask())) }
+  var ours = oil_club(list, 2 * case_size + 1)
+  promised = settle_club(ours).lines[0].units
+  apply(edit ours, :place_order)
+  oil_id = ours.products[0].id
+  for household in reverse copy ours.households {
+    apply(edit ours, :set_ask(household.id, oil_id, household.ask_for(oil_id)))
+    expect settle_club(ours).lines[0].units == promised
+  }
+}
+
+test "a household that's moved up after the order is placed is spared in place of another" {
+  var ours = oil_club([("Ada", between(1, 2, 2)), ("Ben", between(1, 2, 2))], 3, arrived: 3)
+  expect settle_club(ours).lines[0].units == [2, 1, 0]
+  apply(edit ours, :move_household(ours.households[0].id, none))
+  expect ours.households.map(it => it.name) == ["Ben", "Ada"]
+  expect settle_club(ours).lines[0].units == [2, 1, 0]
 }
 
 // The bottles and the bills of a club that orders one case of oil. Each ends with the surplus's.

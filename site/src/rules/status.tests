@@ -1,5 +1,5 @@
 import ./changes { Change, apply }
-import ./helpers { Sketch, Small, oil, small_club }
+import ./helpers { Sketch, Small, between, exactly, oil, small_club }
 import ./settlement { settle_club }
 
 test "once anyone takes what's untaken, nothing is" (
@@ -25,4 +25,9 @@ test "once anyone takes what's untaken, nothing is" (
     // This is the amount that the menu of takers promises.
     expect after.units[h] == asked.most
   }
+}
+
+test "a household isn't offered more than an ask can hold" {
+  expect after_taking(exactly(997), 997, :needs_taker(2)) == between(997, 997, 999)
+  expect after_taking(exactly(998), 998, :needs_taker(2)) is none
 }
