@@ -119,8 +119,15 @@ pub fn apply(edit to: Club, change: Change) {
   // Nobody's range is changed or lost by a change to something else.
   claim if succeeds and is_well_formed(old to) and change is not :replace_club(_) {
     every was in (old to).households {
-      change == :remove_household(was.id)
-        or any now in to.households { now.id == was.id and keeps_asks(was, now, change) }
+      every now in to.households {
+        if now.id == was.id { keeps_asks(was, now, change) }
+      }
+    }
+  }
+
+  claim if change is not :replace_club(_) {
+    every was in (old to).households {
+      change == :remove_household(was.id) or to.households.any(it => it.id == was.id)
     }
   }
 
