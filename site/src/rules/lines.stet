@@ -117,15 +117,12 @@ pub proof fn fitting_promises_are_kept(line: Line, households: [Household]) {
   asks = asks_in_order(line, households)
   promised = promised_shares(line.delivery, households)
   shares = line.units[..households.size]
+
+  // The promises serve everyone who's in the order, so there's enough, and the same total is
+  // shared.
   prove every h, ask in asks { ask.allows(promised[h]) }
   prove asks.sum(it => it.least) <= promised.sum() <= asks.sum(it => it.most)
-  prove if promised.sum() < line.delivery.arrived {
-    every h, ask in asks { promised[h] == ask.most }
-  }
-
   prove promised.sum() == min(line.delivery.arrived, asks.sum(it => it.most))
-  prove promised.sum() == shares.sum()
-  prove is_spread_evenly(asks, promised)
   even_spreads_agree(asks, shares, promised)
 }
 

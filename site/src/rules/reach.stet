@@ -79,6 +79,8 @@ fn trailing_max(row: [Int], width: Size) -> List<Int> {
   while covered < width {
     // Each entry of `best` is the largest of a window that reaches `covered` entries back.
     invariant best.size == row.size and 0 <= covered <= width
+
+    // Each entry is one from that window, and none there is larger.
     invariant every at in 0..row.size {
       (any from in max(at - covered, 0)..=at { best[at] == row[from] })
         and (every from in max(at - covered, 0)..=at { best[at] >= row[from] })

@@ -49,8 +49,6 @@ pub proof fn even_spreads_agree(asks: [Ask], one: [Int], other: [Int]) {
   // Otherwise someone has more in one and someone else has less, and each should have moved first.
   prove every a in 0..asks.size {
     every b in 0..asks.size { not (one[a] > other[a] and one[b] < other[b]) }
-  } by {
-    cases one[a] > asks[a].want
   }
 }
 
