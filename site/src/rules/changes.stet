@@ -86,6 +86,13 @@ pub fn apply(edit to: Club, change: Change) {
     succeeds and identical(to, next)
   }
 
+  // A newcomer's id has never been used, so it can't inherit a removed household's promises.
+  claim if change is not :replace_club(_) {
+    to.next_id >= (old to).next_id and every now in to.households {
+      now.id >= (old to).next_id or (old to).households.any(it => it.id == now.id)
+    }
+  }
+
   // An open order can always be placed, and no other change to this club places it.
   claim if (old to).order is none and change is not :replace_club(_) {
     if change is :place_order {
