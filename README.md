@@ -55,37 +55,80 @@ would get none. So after the order is placed, the rules below are among those wh
 
 ## The rules, and what's proved
 
-The brief's three rules are **proved** of `settle`, in site/src/rules/settlement.stet, from which
-every screen gets its shares and bills.
+Every screen gets its shares and bills from `settle_club`, in site/src/rules/settlement.stet. The
+brief's three rules are **proved** of it, before the order is placed and after.
 
 - Every household gets either nothing or an amount within its stated range.
 - Each delivered unit is assigned to a household or listed as surplus.
 - The households' bills and the cost of the surplus come to the invoice, including freight, to the
   cent. That's the invoice as it was entered. The page warns if the paper's total differs.
 
-Giving everybody nothing would keep those, so these are **proved** as well.
+Giving everybody nothing would keep those, so all of the following are **proved** as well.
 
-- Nothing is surplus while a household that's in the order could take some of it.
-- No household that's in the order goes without if it could be served from the same units with no more
-  surplus, as many households served, and everyone above it who is served still served.
+**The order** (`write_order`, with its rules in promises.stet)
+
+- If some number of cases suits everyone, the nearest to what's wanted is ordered, and everyone is
+  served. Otherwise, unless the club covers the gap, no whole cases that the households could empty
+  leave out fewer of them, and any larger number of cases would leave out more.
+- Its surplus is never more than the club allowed. If that's enough to get everyone in, everyone is
+  in, with as little surplus as that takes. Otherwise there's none.
+- Those who are left out are just those who want some and are promised none. The list breaks ties
+  among all the households.
+- The estimate's shares are what placing the order promises.
+- If a product arrives in full, everyone gets what they were promised, as long as its asks, the list
+  and who is left out haven't changed.
+- The amount that one more taker is asked for is enough for whole cases to suit everyone, and no less
+  would be.
+
+**The shares,** among the households that are in the order. One that was left out gets none.
+
+- Nobody goes without if there's enough for everyone's least. Otherwise no other sharing leaves less
+  surplus, or leaves as little and serves more households.
+- No household goes without if it could be served from the same units with no more surplus, as many
+  households served, and everyone above it who is served still served.
+- Nothing is surplus while a household could take some of it.
+- No share is stretched or trimmed by a unit that another household that's served would feel less, in
+  proportion to what each wants. On a tie, the higher one is spared.
+- An offer to help is used only once all who are served are at their most.
+- A household that wants some has a least of 1 or more, so getting nothing never counts as served.
+
+**The bills**
+
 - A bill is its own items plus its freight, each within a cent of its exact share. Freight is shared
-  by the value of the goods. A household that gets nothing pays nothing.
-- When units are shared among a list of asks, nobody goes without if there's enough for everyone's
-  least. Otherwise no other sharing leaves less surplus, or leaves as little and serves more households.
-- When cases are planned for a list of asks, they leave no surplus unless the club covers it. If some
-  number of cases suits everyone, then everyone is served. The amount that one more taker is asked
-  for is enough to allow that, and no less would be.
+  by the value of the goods. A household that gets nothing pays nothing, and no bill is a credit.
 
-The proofs are about calculations that finish. That they always do, without an error, is **only
-tested**, and so are these:
+**Changes** (`apply`). Replacing the whole club, as by opening a file, is held only to the first two.
 
-- that the right asks and delivery are looked up for a product, and that the plan becomes the order;
-- that the cases leave out the fewest households, when no number suits everyone;
-- that shares move in proportion to what's wanted, who is spared when that's a tie, and that an offer
-  to help is used last;
-- that a household that wants some always has a least of 1 or more, which matters because the proofs
-  count a household as served once it has its least;
-- all that the page draws, copies, prints and saves, and how it reads what's typed.
+- A change that's refused changes nothing.
+- Ids stay distinct, and there are at most 60 households. A file that breaks that is refused.
+- A removed household's id is never given to another.
+- A placed order's cases, promises and products stay fixed until it's reopened or the next is started.
+  Its counts, prices and freight are as they were last entered, and can always be corrected. Who is
+  left out changes only when one of them asks again.
+- A household's range changes only when it asks, the product is removed or the next order is started.
+  An ask that's accepted from the three boxes has the numbers that were typed.
+- The list changes only when a household is added, moved or removed, or the next order is started.
+  The surplus that's allowed rises only when the club agrees to it.
+
+### Where the proofs stop
+
+- They're about calculations that finish without an error. It's proved that `settle_club` never runs
+  forever, and that writing the order and sharing out a product never fail while memory and stack last.
+  That adding up the bills never overflows is only tested, at the largest amounts.
+- The claims about the order, and those about a household's range, suppose that ids are distinct.
+  `apply` and opening a file are proved to see to that. That the empty club and the example start out
+  so, and that the page gets its club in no other way, is only tested.
+- Writing the order **checks at run time** that there are at most 60 households.
+
+These are **only tested**:
+
+- all that the page draws, copies, prints and saves. One test reads the three rules back from the
+  sorting sheet and the bills, for generated asks and deliveries;
+- that each control makes the change that it names, undo and redo, and two tabs at once;
+- that choosing a taker from the menu leaves nothing untaken;
+- that a full delivery keeps its promises when a household that was left out asks for the same again;
+- which typing is refused, names, editing products, ticks, where a moved household lands, and the
+  next order's prices and list.
 
 ## Smaller rules
 
@@ -95,7 +138,12 @@ tested**, and so are these:
   in a file, since anyone may get nothing. Wanting 0 with a most is an offer to help.
 - When either of two shares could be stretched or trimmed, the household that's higher in the list is
   spared.
-- The next order moves the last household to the top, and takes on the last invoice's prices.
+- Moving a household after the order is placed changes who is spared, so it can move a promised share.
+  Delivery lists each one that moved.
+- The next order moves the last household to the top, and takes on the last invoice's prices, but not
+  its freight.
+- If a file says that a product arrived though no case was ordered, it's billed and shown like any
+  other.
 - When the club agrees to cover some surplus, it never orders more surplus than that unasked.
 - A household that was left out of the order gets none of that delivery, unless it asks again.
 - If nothing of value arrives, the freight goes on the surplus's bill.
