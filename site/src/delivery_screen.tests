@@ -87,3 +87,11 @@ test "units that arrived without being ordered are shown wherever they're billed
   enter(tab, "Arrived: Oil", "0")
   expect read(tab, ".total dd") == ["$0.00"]
 }
+
+test "a count that's typed just before Back is kept" {
+  tab = open_small_club(then: [:place_order])
+  tab.click("Delivery")
+  tab.type("Arrived: Rice", "8")
+  tab.back()
+  expect read(tab, ".badge")[0] == "2 kg short"
+}
