@@ -56,6 +56,34 @@ test "a product is edited or removed, and Cancel changes nothing" {
   expect table_rows(tab) == ["Rice | 4 kg | €25.00 | "]
 }
 
+test "a half-filled product isn't left without asking, but an untouched one is" {
+  tab = open_small_club()
+  tab.click("Club")
+  tab.click(each("Add product", "Edit Rice"))
+  (box, text) = each(
+    ("Name", "Honey"),
+    ("Shared out by the", "jar"),
+    ("How many kg in a case", "8"),
+    ("Price of a case", "44"),
+  )
+  untouched = tab.value(box)
+  tab.type(box, text)
+  tab.back()
+  expect tab.value(box) == text
+  tab.type(box, untouched)
+  tab.back()
+  expect tab.is_visible("Who's ordering?")
+}
+
+test "a household's name that hasn't been added yet waits while another screen is open" {
+  tab = open_small_club()
+  tab.click("Club")
+  tab.type("New household", "Di")
+  tab.back()
+  tab.click("Club")
+  expect tab.value("New household") == "Di"
+}
+
 test "products are locked while the order is placed" {
   tab = open_small_club(then: [:place_order])
   tab.click("Club")
