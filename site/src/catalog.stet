@@ -1,6 +1,7 @@
 // The wholesaler's products, and the form for one of them.
 import fields
 import icons { Icon }
+import router
 import extra/data_table { column }
 import widgets/dialog
 import ./parts { one_page }
@@ -76,6 +77,14 @@ view ProductForm(product: Product?, on.close) {
   var typed_price: Price? = product?.listing.case_price
   var problem: Text? = none
   live draft = listing_of(@typed_name, @unit, @typed_size, @typed_price)
+  live typed = (@typed_name, @unit, @typed_size, @typed_price)
+  var untouched = @typed
+
+  task guard_typing {
+    run while @typed != @untouched
+
+    await router.ask_before_leaving("Leave without saving this product?")
+  }
 
   fn finish(change: Change) {
     @problem = state.attempt(change).map(it => "{it.message}")

@@ -53,18 +53,20 @@ fn remove(household: Household) {
   }
 }
 
+// This is outside its view, so that it's still there after a visit to another screen.
+var new_name = ""
+
 view NewHousehold() {
-  var typed = ""
   var problem: Text? = none
 
   fn submit() {
-    name = Name.of(@typed.trim()) else {
+    name = Name.of(@new_name.trim()) else {
       @problem = "Give the household a name."
       return
     }
 
     @problem = state.attempt(:add_household(name)).map(it => "{it.message}")
-    if @problem is none { @typed = "" }
+    if @problem is none { @new_name = "" }
   }
 
   <form class="adder" on.submit={submit()}>
@@ -72,7 +74,7 @@ view NewHousehold() {
       aria-label="New household"
       placeholder="New household"
       maxlength={max_name_length}
-      value={edit @typed}
+      value={edit @new_name}
     />
     <button>"Add household"</button>
   </form>

@@ -1,4 +1,5 @@
 // The page's screens, in the order in which a club goes through them.
+import browser
 import router
 
 pub table Step | label: Str {
@@ -11,8 +12,32 @@ pub table Step | label: Str {
 }
 
 // The step is in the address, so that Back and a reload work.
-pub live current = Step.from_name(router.query("step") else "") else Step.fill
+live addressed = Step.from_name(router.query("step") else "") else Step.fill
+
+// This follows the address once the box that has the focus has saved what's in it.
+pub var current = @addressed
 
 pub fn go_to(step: Step) {
-  if step != @current { router.push("?step={step.name}") }
+  if step != @addressed { router.push("?step={step.name}") }
+}
+
+task follow_address {
+  restart on @addressed
+
+  if @addressed == @current { return }
+  leave_box()
+  await next_draw()
+  @current = @addressed
+}
+
+task save_before_the_page_goes {
+  loop {
+    await Window.wait_for(["pagehide"])
+    leave_box()
+  }
+}
+
+// A box saves as it's left, but the browser doesn't leave it for Back, a reload or a closing tab.
+fn leave_box() {
+  if document.active_element?.as<HTMLInputElement>() is some(box) { box.blur() }
 }
