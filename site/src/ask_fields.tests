@@ -71,3 +71,11 @@ test "saving the same ask again leaves nothing to undo" {
   enter(tab, "At most: Rice", "2")
   expect tab.is_disabled("Undo")
 }
+
+test "a household is told if the next is picked while its amounts can't be saved" {
+  tab = open_small_club()
+  tab.click("Ada")
+  tab.type("Wants: Rice", "15")
+  tab.click("Ben")
+  expect tab.is_visible("Rice for Ada wasn't saved. The most can't be less than you want.")
+}
