@@ -1,5 +1,7 @@
-import test_tabs { css, open_tab }
+import test_tabs { css, open_tab, wait }
 import ./driver { enter, open_small_club, pictured, read }
+import ./rules/helpers { between, rice }
+import ./rules/saving { read_club }
 
 with test_tabs
 
@@ -78,4 +80,28 @@ test "a household is told if the next is picked while its amounts can't be saved
   tab.type("Wants: Rice", "15")
   tab.click("Ben")
   expect tab.is_visible("Rice for Ada wasn't saved. The most can't be less than you want.")
+}
+
+test "amounts that leave the screen are either saved, or named in a notice that stays" {
+  set_time_limit(120s)
+  (box, text, saved) = each(
+    ("Wants", "5", some(between(3, 5, 6))),
+    ("Wants", "", none),
+    ("At least", "5", none),
+    ("At most", "3", none),
+    ("At most", "6.5", none),
+  )
+  tab = open_small_club()
+  tab.click("Bills")
+  tab.click("Cases")
+  tab.click("Ada")
+  tab.type("{box}: Rice", text)
+  way_out = each("Ben", "Ada", "Done", "Order", "back")
+  if way_out == "back" { tab.back() } else { tab.click(way_out) }
+
+  wait(1m)
+  ours = read_club(tab.stored(:unsent, "club") else "") else panic("unreadable")
+  expect ours.households[0].ask_for(rice) == (saved else between(3, 4, 6))
+  expect read(tab, ".toast").map(it => it.starts_with("Rice for Ada wasn't saved."))
+    == (if saved is none { [true] } else { [] })
 }
