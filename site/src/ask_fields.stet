@@ -1,5 +1,6 @@
 // The boxes in which one household says how much of one product it would take.
 import icons { Icon }
+import widgets/toasts
 import ./rules/ask { no_ask }
 import ./rules/club { Household }
 import ./rules/entry { Entry, entry_for }
@@ -16,6 +17,17 @@ pub view AskFields(household: Household, position: Size, line: Line) {
     restart on @saved
 
     if not @typed.says(@saved) { @typed = entry_for(@saved) }
+  }
+
+  // The line that says "Not saved" goes with the boxes, so a notice takes its place.
+  task report_unsaved {
+    on_exit(() => {
+      problem = @typed.problem() else return
+      lost = "{line.product.listing.name} for {household.name}"
+      toasts.show("{lost} wasn't saved. {problem.message}", kind: :error, duration: 0s)
+    })
+
+    await until false
   }
 
   fn save() {
