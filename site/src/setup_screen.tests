@@ -1,4 +1,4 @@
-import test_tabs { css }
+import test_tabs { css, open_tab }
 import ./driver { enter, open_small_club, pictured, read, table_rows }
 
 with test_tabs
@@ -82,6 +82,18 @@ test "a household's name that hasn't been added yet waits while another screen i
   tab.back()
   tab.click("Club")
   expect tab.value("New household") == "Di"
+}
+
+test "a product's form that was left open doesn't put back a price that another tab changed" {
+  first = open_small_club()
+  first.click("Club")
+  first.click("Edit Oil")
+  second = open_tab("/?step=setup")
+  second.click("Edit Oil")
+  enter(second, "Price of a case", "60")
+  enter(first, "Name", "Olive oil")
+  expect table_rows(second)[1] == "Oil | 6 bottles | $60.00 | "
+  expect first.is_visible("That was changed in another tab. Cancel, and edit it again.")
 }
 
 test "products are locked while the order is placed" {
