@@ -3,7 +3,9 @@ import ./driver { open_club, open_small_club, pictured, read }
 import ./rules/ask { Amount, Ask }
 import ./rules/changes { Change, apply }
 import ./rules/club { Club, Listing, Name, empty_club }
-import ./rules/helpers { Sketch, Small, ada, between, cy, exactly, oil, oil_club, rice }
+import ./rules/helpers {
+  Sketch, Small, ada, between, cy, exactly, oil, oil_club, oil_listing, rice,
+}
 import ./rules/money { Price }
 import ./steps { Step }
 
@@ -132,7 +134,7 @@ test "every screen fits a phone, even with long names" {
   long = Listing { name: "W".repeat(60), unit: :bottle, case_size: 97, case_price: 999_999.99 }
   tab = open_small_club(then: [
     :rename_household(ada, "M".repeat(60)),
-    :edit_product(oil, long),
+    :edit_product(oil, oil_listing, long),
     :allow_surplus(oil, 99),
     :place_order,
   ])

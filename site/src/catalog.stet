@@ -99,7 +99,7 @@ view ProductForm(product: Product?, on.close) {
 
     finish(
       if product is some(old_product) {
-        :edit_product(old_product.id, listing)
+        :edit_product(old_product.id, old_product.listing, listing)
       } else {
         :add_product(listing)
       }

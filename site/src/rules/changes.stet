@@ -15,7 +15,7 @@ pub type Change =
   | move_household(id: Int, before: Int?)
   | remove_household(id: Int)
   | add_product(Listing)
-  | edit_product(id: Int, listing: Listing)
+  | edit_product(id: Int, seen: Listing, listing: Listing)
   | remove_product(id: Int)
   | set_ask(household: Int, product: Int, ask: Ask)
   | allow_surplus(product: Int, units: Amount)
@@ -71,6 +71,18 @@ spec fn keeps_asks(was: Household, now: Household, change: Change) -> Bool {
       :start_next_order => no_ask
       else => was.ask_for(product_id)
     }
+  }
+}
+
+// An edit only replaces the listing that its editor saw. Otherwise just the next order's price
+// moves.
+spec fn keeps_listing(was: Product, now: Product, change: Change) -> Bool {
+  match change {
+    :edit_product(id, seen, listing) if id == was.id =>
+      seen == was.listing and now.listing == listing
+    :start_next_order =>
+      Listing { ..now.listing, case_price: was.listing.case_price } == was.listing
+    else => now.listing == was.listing
   }
 }
 
@@ -138,6 +150,15 @@ pub fn apply(edit to: Club, change: Change) {
     }
   }
 
+  // Nobody's edit of a product is overwritten by someone who hasn't seen it.
+  claim if succeeds and is_well_formed(old to) and change is not :replace_club(_) {
+    every was in (old to).products {
+      every now in to.products {
+        if now.id == was.id { keeps_listing(was, now, change) }
+      }
+    }
+  }
+
   // The list breaks ties, so nobody's place in it changes unless that's what was asked for.
   claim if not changes_the_list(change) {
     to.households.map(it => it.id) == (old to).households.map(it => it.id)
@@ -169,7 +190,7 @@ pub fn apply(edit to: Club, change: Change) {
     :move_household(id, before) => move_household(edit to, id, before)
     :remove_household(id) => _ = to.households.remove(household_at(to, id))
     :add_product(listing) => add_product(edit to, listing)
-    :edit_product(id, listing) => {
+    :edit_product(id, _, listing) => {
       check_listing(to, listing, id)
       to.products[product_at(to, id)].listing = listing
     }

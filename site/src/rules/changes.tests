@@ -1,4 +1,4 @@
-import ./helpers { ada, ben, cy, exactly, oil, rice, small_club }
+import ./helpers { ada, ben, cy, exactly, oil, oil_listing, rice, small_club }
 
 const salt = Listing { name: "Salt", unit: :box, case_size: 4, case_price: 3.00 }
 
@@ -53,7 +53,7 @@ test "a placed order can't be placed again, and its products can't change" {
   change = each<Change>(
     :place_order,
     :add_product(salt),
-    :edit_product(oil, salt),
+    :edit_product(oil, oil_listing, salt),
     :remove_product(oil),
     :allow_surplus(oil, 2),
   )

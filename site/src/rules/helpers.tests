@@ -67,6 +67,8 @@ pub const cy = 3
 pub const rice = 4
 pub const oil = 5
 
+pub const oil_listing = Listing { name: "Oil", unit: :bottle, case_size: 6, case_price: 50.00 }
+
 // One case of rice is shared 5, 3 and 2. One case of oil is shared 4 and 2, and Cy is left out.
 pub fn small_club(then: [Change] = []) -> Club {
   setup: List<Change> = [
@@ -74,7 +76,7 @@ pub fn small_club(then: [Change] = []) -> Club {
     :add_household("Ben"),
     :add_household("Cy"),
     :add_product(Listing { name: "Rice", unit: :kg, case_size: 10, case_price: 25.00 }),
-    :add_product(Listing { name: "Oil", unit: :bottle, case_size: 6, case_price: 50.00 }),
+    :add_product(oil_listing),
     :set_freight(10.00),
     :set_ask(ada, rice, between(3, 4, 6)),
     :set_ask(ben, rice, between(2, 3, 4)),
