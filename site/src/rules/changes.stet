@@ -32,6 +32,7 @@ pub table Refusal | message: Str {
   name_taken      | "That name is already in the list."
   full            | "The club is as large as this page can take."
   gone            | "That has been removed."
+  outdated        | "That was changed in another tab. Cancel, and edit it again."
   placed          | "The order has been placed. Reopen it to change that."
   not_placed      | "The order hasn't been placed yet."
   damaged         | "That isn't a club that this page can use."
@@ -190,10 +191,7 @@ pub fn apply(edit to: Club, change: Change) {
     :move_household(id, before) => move_household(edit to, id, before)
     :remove_household(id) => _ = to.households.remove(household_at(to, id))
     :add_product(listing) => add_product(edit to, listing)
-    :edit_product(id, _, listing) => {
-      check_listing(to, listing, id)
-      to.products[product_at(to, id)].listing = listing
-    }
+    :edit_product(id, seen, listing) => edit_product(edit to, id, seen, listing)
     :remove_product(id) => remove_product(edit to, id)
     :set_ask(household, product, asked) => set_ask(edit to, household, product, asked)
     :allow_surplus(id, units) => {
@@ -277,6 +275,13 @@ fn add_product(edit to: Club, listing: Listing) {
   check_listing(to, listing, to.next_id)
   id = new_id(edit to)
   to.products.push(Product { id, listing })
+}
+
+fn edit_product(edit to: Club, id: Int, seen: Listing, listing: Listing) {
+  check_listing(to, listing, id)
+  at = product_at(to, id)
+  if to.products[at].listing != seen { fail Refusal.outdated }
+  to.products[at].listing = listing
 }
 
 fn remove_product(edit to: Club, id: Int) {
