@@ -53,6 +53,12 @@ test "a damaged club is refused" {
   expect read_club(json.encode(small_club()).replace(good, bad)) is none
 }
 
+test "a file can't hold an ask that the next product to be added would inherit" {
+  // Ada's 4 bottles of oil are moved to id 6, which is the next to be given out.
+  edited = json.encode(small_club()).replace(`[5,{"least":4`, `[6,{"least":4`)
+  expect read_club(edited) is none
+}
+
 // A file in which Ada, who is above Ben, has these amounts. Ben wants 2 bottles, and 2 arrived.
 fn edited_file(least: Int, want: Int, most: Int) -> Text {
   saved = json.encode(oil_club([("Ada", between(1, 2, 3)), ("Ben", exactly(2))], 4, arrived: 2))
