@@ -87,6 +87,16 @@ spec fn keeps_listing(was: Product, now: Product, change: Change) -> Bool {
   }
 }
 
+spec fn has_no_part(ours: Club, household: Household, product_id: Int) -> Bool {
+  household.ask_for(product_id) == no_ask
+    and if ours.order is some(order) {
+      delivery = order.delivery_of(product_id)
+      not delivery.promised.has(household.id)
+        and not delivery.left_out.has(household.id)
+        and not delivery.packed.has(household.id)
+    }
+}
+
 spec fn changes_the_list(change: Change) -> Bool {
   change is :add_household(_) | :move_household(_, _) | :remove_household(_)
     or change is :start_next_order | :replace_club(_)
@@ -103,6 +113,15 @@ pub fn apply(edit to: Club, change: Change) {
   claim if change is not :replace_club(_) {
     to.next_id >= (old to).next_id and every now in to.households {
       now.id >= (old to).next_id or (old to).households.any(it => it.id == now.id)
+    }
+  }
+
+  // Nobody is down for a product that has just been added, and a newcomer is down for nothing.
+  claim if is_well_formed(old to) and change is not :replace_club(_) {
+    every now in to.households {
+      every product in to.products {
+        if max(now.id, product.id) >= (old to).next_id { has_no_part(to, now, product.id) }
+      }
     }
   }
 

@@ -59,6 +59,12 @@ test "a file can't hold an ask that the next product to be added would inherit" 
   expect read_club(edited) is none
 }
 
+test "a file can't hold a delivery that no bill would show" {
+  var ours = small_club(then: [:place_order])
+  _ = ours.products.remove(each(0, 1))
+  expect read_club(json.encode(ours)) is none
+}
+
 // A file in which Ada, who is above Ben, has these amounts. Ben wants 2 bottles, and 2 arrived.
 fn edited_file(least: Int, want: Int, most: Int) -> Text {
   saved = json.encode(oil_club([("Ada", between(1, 2, 3)), ("Ben", exactly(2))], 4, arrived: 2))
