@@ -234,8 +234,10 @@ pub fn apply(edit to: Club, change: Change) {
     :set_paper_total(total) => {
       if edit to.order is some(order) { order.paper_total = total } else { fail Refusal.not_placed }
     }
-    :set_packed(household, id, units) =>
+    :set_packed(household, id, units) => {
+      _ = household_at(to, household)
       change_delivery(edit to, id, it => it.packed[household] = units)
+    }
     :start_next_order => start_next_order(edit to)
   }
 }

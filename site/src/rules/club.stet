@@ -91,13 +91,40 @@ pub spec fn is_well_formed(ours: Club) -> Bool {
     and (every household in ours.households {
       every product in ours.products { household.id != product.id }
     })
+    and (every household in ours.households {
+      every product_id, _ in household.asks { product_id < ours.next_id }
+    })
+    and if ours.order is some(order) { has_known_ids(order, ours.products, ours.next_id) }
+}
+
+// Each delivery is of a listed product, and is for households that are in the club or once were.
+pub spec fn has_known_ids(order: Order, products: [Product], next_id: Int) -> Bool {
+  every product_id, delivery in order.deliveries {
+    products.any(it => it.id == product_id) and every id: Int {
+      if delivery.promised.has(id) or delivery.left_out.has(id) or delivery.packed.has(id) {
+        id < next_id
+      }
+    }
+  }
 }
 
 pub fn Club.is_damaged(self) -> Bool {
   claim result == not is_well_formed(self)
 
   ids = @households.map(it => it.id) + @products.map(it => it.id)
-  Set.of(ids).size != ids.size or ids.any(id => id >= @next_id) or @households.size > max_households
+  if Set.of(ids).size != ids.size or @households.size > max_households { return true }
+  if ids.any(id => id >= @next_id) { return true }
+  if @households.any(it => it.asks.any((id, _) => id >= @next_id)) { return true }
+  order = @order else return false
+  order.deliveries.any((product_id, delivery) => {
+    not @products.any(it => it.id == product_id) or delivery.has_id_from(@next_id)
+  })
+}
+
+fn Delivery.has_id_from(self, first: Int) -> Bool {
+  @promised.any((id, _) => id >= first)
+    or @left_out.any(id => id >= first)
+    or @packed.any((id, _) => id >= first)
 }
 
 pub fn Household.ask_for(self, product_id: Int) -> Ask {
@@ -143,6 +170,8 @@ pub fn Club.write_order(self) -> Order {
     }
   }
 
+  claim if is_well_formed(self) { has_known_ids(result, @products, @next_id) }
+
   // There's no freight while there's nothing to order.
   claim if is_well_formed(self) {
     if @products.any(it => result.delivery_of(it.id).cases > 0) {
@@ -160,6 +189,9 @@ pub fn Club.write_order(self) -> Order {
 fn Club.expected_delivery(self, product: Product) -> Delivery {
   proved require @households.size <= max_households
   claim if @households.all_distinct(it => it.id) { is_planned(result, @households, product) }
+  claim result.packed.size == 0 and every id: Int {
+    if result.promised.has(id) or result.left_out.has(id) { @households.any(it => it.id == id) }
+  }
 
   listing = product.listing
   asks = @asks_for(product.id)
