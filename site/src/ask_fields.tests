@@ -1,6 +1,6 @@
 import test_tabs { css, open_tab, wait }
 import ./driver { enter, open_small_club, pictured, read }
-import ./rules/helpers { between, rice }
+import ./rules/helpers { between, oil, rice }
 import ./rules/saving { read_club }
 
 with test_tabs
@@ -104,4 +104,12 @@ test "amounts that leave the screen are either saved, or named in a notice that 
   expect ours.households[0].ask_for(rice) == (saved else between(3, 4, 6))
   expect read(tab, ".toast").map(it => it.starts_with("Rice for Ada wasn't saved."))
     == (if saved is none { [true] } else { [] })
+}
+
+test "a household that was left out can ask for the same again when there's some to spare" {
+  tab = open_small_club(then: [:place_order, :set_arrived(oil, 12)])
+  tab.click("Cy")
+  expect read(tab, ".result")[1].starts_with("Cy was left out of the order.")
+  tab.click("Ask again for Oil")
+  expect pictured(tab, "Oil") == "Ada: 4 bottles; Ben: 3 bottles; Cy: 3 bottles; Surplus: 2 bottles"
 }
