@@ -1,7 +1,11 @@
 import test_tabs { css, open_tab, wait }
-import ./driver { enter, open_small_club, pictured, read }
-import ./rules/helpers { between, oil, rice }
+import ./driver { enter, open_club, open_small_club, pictured, read }
+import ./rules/ask { Ask }
+import ./rules/changes { apply }
+import ./rules/club { Name }
+import ./rules/helpers { between, exactly, oil, oil_club, rice }
 import ./rules/saving { read_club }
+import ./rules/settlement { settle_club }
 
 with test_tabs
 
@@ -112,4 +116,24 @@ test "a household that was left out can ask for the same again when there's some
   expect read(tab, ".result")[1].starts_with("Cy was left out of the order.")
   tab.click("Ask again for Oil")
   expect pictured(tab, "Oil") == "Ada: 4 bottles; Ben: 3 bottles; Cy: 3 bottles; Surplus: 2 bottles"
+}
+
+// Ada is left out of this order. The other two only go without when it's short.
+test "whoever would gain by asking for the same again can do that, and gets what the rules give" {
+  set_time_limit(120s)
+  list: List<(Name, Ask)> = [("Ada", exactly(3)), ("Ben", exactly(4)), ("Cy", exactly(2))]
+  ours = oil_club(list, 6, arrived: each(0, 3, 5, 6, 12))
+  h = each(0..3)
+  (household, oil_id) = (ours.households[h], ours.products[0].id)
+  var asked_again = copy ours
+  apply(edit asked_again, :set_ask(household.id, oil_id, household.ask_for(oil_id)))
+  units = settle_club(asked_again).lines[0].units[h]
+
+  tab = open_club(ours)
+  tab.click(household.name)
+  if h > 0 { expect not tab.is_visible("Ask again for Oil") }
+  if units == settle_club(ours).lines[0].units[h] { return }
+  tab.click("Ask again for Oil")
+  expect read(tab, ".result strong") == ["{units} bottles"]
+  expect not tab.is_visible("Ask again for Oil")
 }
