@@ -41,6 +41,7 @@ pub view AskFields(household: Household, position: Size, line: Line) {
   }
 
   name = line.product.listing.name
+  can_ask_again = state.is_placed and line.delivery.arrived > 0
 
   <div class="ask color-{household.color}" role="group" aria-label="{name} for {household.name}">
     <AmountField label="Wants" product={name} text={edit @typed.want} hint="" on.save={save()}/>
@@ -78,6 +79,11 @@ pub view AskFields(household: Household, position: Size, line: Line) {
         " for {price(line.costs[position])}."
       } else if @saved == no_ask {
         <span class="muted">"{household.name} hasn't asked for any."</span>
+      } else if line.delivery.left_out.has(household.id) and can_ask_again {
+        "{household.name} was left out of the order. "
+        <button class="link" aria-label="Ask again for {name}" on.click={save()}>
+          "Ask again"
+        </button>
       } else {
         "{household.name} gets none, as things stand."
       }
