@@ -1,5 +1,7 @@
+import ./ask { Ask }
 import ./changes { Change, apply }
-import ./helpers { Sketch, Small, between, exactly, oil, small_club }
+import ./club { Name }
+import ./helpers { Sketch, Sketches, Small, between, exactly, oil, oil_club, small_club }
 import ./settlement { settle_club }
 
 test "once anyone takes what's untaken, nothing is" (
@@ -24,6 +26,28 @@ test "once anyone takes what's untaken, nothing is" (
 
     // This is the amount that the menu of takers promises.
     expect after.units[h] == asked.most
+  }
+}
+
+test "whoever takes a delivery's surplus gets all of it, and nobody else's share moves" (
+  sketches: Sketches,
+  case_size: Small,
+  arrived: Small,
+) {
+  var list = List<(Name, Ask)>()
+  for h, sketch in sketches { list.push(("No. {h}", sketch.to_ask())) }
+  placed = oil_club(list, 2 * case_size + 1, arrived: 3 * arrived + 1)
+  before = settle_club(placed).lines[0]
+  status = status_of(placed, before)
+  if status is not :has_surplus(_) { return }
+
+  for h, household in placed.households {
+    asked = after_taking(list[h].1, before.units[h], status) else panic("too large")
+    var ours = copy placed
+    apply(edit ours, :set_ask(household.id, before.product.id, asked))
+    var expected = copy before.units
+    (expected[h], expected[list.size]) = (before.units[h] + before.surplus(), 0)
+    expect settle_club(ours).lines[0].units == expected
   }
 }
 
