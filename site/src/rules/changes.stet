@@ -42,6 +42,8 @@ pub table Refusal | message: Str {
 // was left out stays out until it asks again.
 spec fn is_only_corrected(placed: Order, order: Order, change: Change) -> Bool {
   order.freight == (if change is :set_freight(freight) { freight } else { placed.freight })
+    and order.paper_total
+      == (if change is :set_paper_total(total) { total } else { placed.paper_total })
     and every product_id: Int {
       (was, now) = (placed.delivery_of(product_id), order.delivery_of(product_id))
       arrived = match change {
@@ -59,7 +61,14 @@ spec fn is_only_corrected(placed: Order, order: Order, change: Change) -> Bool {
         and every household_id: Int {
           asks_again =
             change is :set_ask(asker, id, _) and (asker, id) == (household_id, product_id)
+          packed = match change {
+            :set_packed(owner, id, units) if (owner, id) == (household_id, product_id) =>
+              some(units)
+            else => was.packed.get(household_id)
+          }
+
           now.left_out.has(household_id) == (was.left_out.has(household_id) and not asks_again)
+            and now.packed.get(household_id) == packed
         }
     }
 }
@@ -155,6 +164,14 @@ pub fn apply(edit to: Club, change: Change) {
 
   claim if change is :set_freight(_) { succeeds }
 
+  // The quoted freight is as it was last entered before the order was placed.
+  claim if change is not :replace_club(_) {
+    to.quoted_freight == match change {
+      :set_freight(quoted) if (old to).order is none => quoted
+      else => (old to).quoted_freight
+    }
+  }
+
   // Nobody's range is changed or lost by a change to something else.
   claim if succeeds and is_well_formed(old to) and change is not :replace_club(_) {
     every was in (old to).households {
@@ -167,6 +184,12 @@ pub fn apply(edit to: Club, change: Change) {
   claim if change is not :replace_club(_) {
     every was in (old to).households {
       change == :remove_household(was.id) or to.households.any(it => it.id == was.id)
+    }
+  }
+
+  claim if change is not :replace_club(_) {
+    every was in (old to).products {
+      change == :remove_product(was.id) or to.products.any(it => it.id == was.id)
     }
   }
 

@@ -101,6 +101,8 @@ pub fn settle(ours: Club, order: Order) -> Settlement {
     }
   }
 
+  claim if result.invoice.goods == 0 { result.surplus().freight == order.freight }
+
   shared = ours.products.map(it => share_line(ours.households, it, order.delivery_of(it.id)))
   goods = add_up(shared, ours.households.size + 1)
   freight = split(order.freight, goods.map(it => it.units))
