@@ -119,6 +119,11 @@ view ProductForm(product: Product?, on.close) {
           for choice in Unit.all { <option value={choice.name}>{choice.one}</option> }
         </select>
       </label>
+      if product is some(existing) and @unit != existing.listing.unit and is_asked_for(existing) {
+        <p class="danger" role="status">
+          "Households have asked for this in {existing.listing.unit.many}. Their numbers stay the same, and will mean {@unit.many}."
+        </p>
+      }
       <label>
         "How many {@unit.many} in a case" <input inputmode="numeric" value={edit @typed_size}/>
       </label>
@@ -142,6 +147,10 @@ view ProductForm(product: Product?, on.close) {
       </footer>
     </form>
   </dialog.AlertDialog>
+}
+
+fn is_asked_for(product: Product) -> Bool {
+  state.club.asks_for(product.id).any(it => it.most > 0)
 }
 
 fn listing_of(name: Str, unit: Unit, case_size: CaseSize?, case_price: Price?) -> Listing? {

@@ -12,6 +12,11 @@ pub view Households() {
     <p class="muted">
       "When two have an equal claim to the last of something, the one that's higher here gets it."
     </p>
+    if state.is_placed {
+      <p class="muted">
+        "The order has been placed, so moving a household can change the shares and the bills. Starting the next order moves the last one to the top."
+      </p>
+    }
     <Sortable
       items={state.club.households}
       id={it => it.id}

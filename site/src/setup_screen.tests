@@ -96,6 +96,24 @@ test "a product's form that was left open doesn't put back a price that another 
   expect first.is_visible("That was changed in another tab. Cancel, and edit it again.")
 }
 
+test "changing a product's unit warns of the asks that it would change, if there are any" {
+  has_asks = each(true, false)
+  tab = open_small_club(then: if has_asks { [] } else { [:place_order, :start_next_order] })
+  tab.click("Club")
+  tab.click("Edit Rice")
+  warning = "Households have asked for this in kg. Their numbers stay the same, and will mean lb."
+  expect read(tab, "form p.danger").is_empty()
+  tab.type("Shared out by the", "lb")
+  expect tab.is_visible(warning) == has_asks
+}
+
+test "the list warns that a move can change the bills, once the order is placed" {
+  is_placed = each(true, false)
+  tab = open_small_club(then: if is_placed { [:place_order] } else { [] })
+  tab.click("Club")
+  expect tab.has_text(css("main"), "moving a household can change the shares") == is_placed
+}
+
 test "products are locked while the order is placed" {
   tab = open_small_club(then: [:place_order])
   tab.click("Club")
