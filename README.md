@@ -29,11 +29,31 @@ or Ctrl+Z, until the page is reloaded or another tab changes the club.
 There's no server. The club is kept in one browser, so one person enters everything or passes a
 device around. **Save a copy** writes a file that another browser can open.
 
-## Open question
+## Open questions
 
-**Should a household that was left out of the order be considered again when the delivery is short?**
-Today it gets none unless it asks again, even from the top of the list, since it was told that it
-would get none. So after the order is placed, the rules below are among those who are in the order.
+The claims allow each of these, and each could hurt someone.
+
+1. **Should a household that was left out of the order be considered again when the delivery is
+   short?** Today it gets none unless it presses **Ask again** or changes its amounts, since it was
+   told that it would get none. Say Ada, Ben and Cy want exactly 3, 4 and 2 of a case of 6, and 3
+   arrive. Cy gets 2 and 1 is surplus, though Ada is at the top and could take all 3. That's an
+   exception to the rule for shortages below, which after the order is placed is among those who are
+   in the order.
+2. **Should the list be fixed when the order is placed?** Today a move changes who is spared, even in
+   a full delivery. If Ada and Ben each want 2 and would take 1, and share a case of 3, moving Ben up
+   swaps their shares and their bills. Club warns of that, and Delivery lists each share that moved.
+   Removing a household is allowed too, and passes its share and its cost to the others or the club.
+3. **Should editing a product ask everyone again?** Today the numbers stay, so if the unit is changed,
+   an ask for 4 kg becomes one for 4 lb, which the form warns of. The club's surplus is agreed in
+   units, so 2 bottles that were $16.67 are still covered if the price rises tenfold. The alternative
+   is to clear the asks or the agreement, even when the edit only mends a slip.
+4. **Should settling for the surplus last?** Today a household that went without, and takes what's
+   left from the menu, has its ask replaced by just that amount. So if Ben was promised 2 and settles
+   for 1, he still gets 1 when the missing bottle turns up or the order is reopened. The alternative
+   is to keep his first ask and go back to it.
+5. **Should the club share the freight when little arrives?** Today the goods that came bear all of
+   it. If only Ben's $5 of rice comes, he pays all $45 of the freight. If nothing comes, the club
+   does.
 
 ## Settled rules
 
@@ -95,16 +115,22 @@ Giving everybody nothing would keep those, so all of the following are **proved*
 **The bills**
 
 - A bill is its own items plus its freight, each within a cent of its exact share. Freight is shared
-  by the value of the goods. A household that gets nothing pays nothing, and no bill is a credit.
+  by the value of the goods. If nothing of value arrives, it goes on the surplus's bill. A household
+  that gets nothing pays nothing, and no bill is a credit.
 
 **Changes** (`apply`). Replacing the whole club, as by opening a file, is held only to the first two.
 
 - A change that's refused changes nothing.
-- Ids stay distinct, and there are at most 60 households. A file that breaks that is refused.
-- A removed household's id is never given to another.
+- Ids stay distinct, there are at most 60 households, each delivery is of a listed product, and no
+  ask, promise or tick uses an id that's yet to be given out. A file that breaks that is refused.
+- A removed household's id is never given to another. A new household or product starts with no ask,
+  promise or tick.
 - A placed order's cases, promises and products stay fixed until it's reopened or the next is started.
-  Its counts, prices and freight are as they were last entered, and can always be corrected. Who is
-  left out changes only when one of them asks again.
+  Its counts, prices, freight, paper total and ticks are as they were last entered, and the first
+  three can always be corrected. Who is left out changes only when one of them asks again.
+- A product stays until it's removed. Its name, case and price change only by an edit that was made
+  from them as they are, except that the next order may change the price. The quoted freight is as it
+  was last entered.
 - A household's range changes only when it asks, the product is removed or the next order is started.
   An ask that's accepted from the three boxes has the numbers that were typed.
 - The list changes only when a household is added, moved or removed, or the next order is started.
@@ -115,9 +141,9 @@ Giving everybody nothing would keep those, so all of the following are **proved*
 - They're about calculations that finish without an error. It's proved that `settle_club` never runs
   forever, and that writing the order and sharing out a product never fail while memory and stack last.
   That adding up the bills never overflows is only tested, at the largest amounts.
-- The claims about the order, and those about a household's range, suppose that ids are distinct.
-  `apply` and opening a file are proved to see to that. That the empty club and the example start out
-  so, and that the page gets its club in no other way, is only tested.
+- The claims about the order, and those about ranges and products, suppose that the rule for ids
+  holds. `apply` and opening a file are proved to see to that. That the empty club and the example
+  start out so, and that the page gets its club in no other way, is only tested.
 - Writing the order **checks at run time** that there are at most 60 households.
 
 These are **only tested**:
@@ -125,10 +151,12 @@ These are **only tested**:
 - all that the page draws, copies, prints and saves. One test reads the three rules back from the
   sorting sheet and the bills, for generated asks and deliveries;
 - that each control makes the change that it names, undo and redo, and two tabs at once;
-- that choosing a taker from the menu leaves nothing untaken;
+- that what's typed is kept or reported when its screen goes;
+- that choosing a taker from the menu leaves nothing untaken, and that taking a delivery's surplus
+  moves nobody else's share;
 - that a full delivery keeps its promises when a household that was left out asks for the same again;
-- which typing is refused, names, editing products, ticks, where a moved household lands, and the
-  next order's prices and list.
+- which typing is refused, names, that adding, editing or removing something goes through, where a
+  moved household lands, and the next order's prices and list.
 
 ## Smaller rules
 
@@ -138,15 +166,16 @@ These are **only tested**:
   in a file, since anyone may get nothing. Wanting 0 with a most is an offer to help.
 - When either of two shares could be stretched or trimmed, the household that's higher in the list is
   spared.
-- Moving a household after the order is placed changes who is spared, so it can move a promised share.
-  Delivery lists each one that moved.
 - The next order moves the last household to the top, and takes on the last invoice's prices, but not
   its freight.
 - If a file says that a product arrived though no case was ordered, it's billed and shown like any
   other.
 - When the club agrees to cover some surplus, it never orders more surplus than that unasked.
-- A household that was left out of the order gets none of that delivery, unless it asks again.
-- If nothing of value arrives, the freight goes on the surplus's bill.
+- A box saves at Enter or when it's left, even by Back, a reload or closing the tab. A household's
+  amounts that can't be saved are named in a notice when its boxes go. A half-filled product asks
+  before it's left. Text that's invalid is lost without a notice at a reload, or in a count or a price
+  at Back, and a reload also loses a household's name that hasn't been added.
+- An edit of a product is refused if another tab has changed that product since the form was opened.
 - Products can't be changed while the order is placed. Renaming the example makes it your own club.
 - Amounts and case sizes are whole numbers up to 999, a price is at most 1,000,000, and a club has up
   to 60 households. Colors repeat after twelve. With 60 households each asking for hundreds of units,
