@@ -149,9 +149,7 @@ view ProductForm(product: Product?, on.close) {
   </dialog.AlertDialog>
 }
 
-fn is_asked_for(product: Product) -> Bool {
-  state.club.asks_for(product.id).any(it => it.most > 0)
-}
+fn is_asked_for(product: Product) -> Bool { state.club.asks_for(product.id).any(it => it.most > 0) }
 
 fn listing_of(name: Str, unit: Unit, case_size: CaseSize?, case_price: Price?) -> Listing? {
   Listing {
