@@ -29,32 +29,6 @@ or Ctrl+Z, until the page is reloaded or another tab changes the club.
 There's no server. The club is kept in one browser, so one person enters everything or passes a
 device around. **Save a copy** writes a file that another browser can open.
 
-## Open questions
-
-The claims allow each of these, and each could hurt someone.
-
-1. **Should a household that was left out of the order be considered again when the delivery is
-   short?** Today it gets none unless it presses **Ask again** or changes its amounts, since it was
-   told that it would get none. Say Ada, Ben and Cy want exactly 3, 4 and 2 of a case of 6, and 3
-   arrive. Cy gets 2 and 1 is surplus, though Ada is at the top and could take all 3. That's an
-   exception to the rule for shortages below, which after the order is placed is among those who are
-   in the order.
-2. **Should the list be fixed when the order is placed?** Today a move changes who is spared, even in
-   a full delivery. If Ada and Ben each want 2 and would take 1, and share a case of 3, moving Ben up
-   swaps their shares and their bills. Club warns of that, and Delivery lists each share that moved.
-   Removing a household is allowed too, and passes its share and its cost to the others or the club.
-3. **Should editing a product ask everyone again?** Today the numbers stay, so if the unit is changed,
-   an ask for 4 kg becomes one for 4 lb, which the form warns of. The club's surplus is agreed in
-   units, so 2 bottles that were $16.67 are still covered if the price rises tenfold. The alternative
-   is to clear the asks or the agreement, even when the edit only mends a slip.
-4. **Should settling for the surplus last?** Today a household that went without, and takes what's
-   left from the menu, has its ask replaced by just that amount. So if Ben was promised 2 and settles
-   for 1, he still gets 1 when the missing bottle turns up or the order is reopened. The alternative
-   is to keep his first ask and go back to it.
-5. **Should the club share the freight when little arrives?** Today the goods that came bear all of
-   it. If only Ben's $5 of rice comes, he pays all $45 of the freight. If nothing comes, the club
-   does.
-
 ## Settled rules
 
 - **When there isn't enough for everyone's least,** who is served is decided in this order, both
@@ -72,6 +46,16 @@ The claims allow each of these, and each could hurt someone.
   fixed, so a late ask can trim or displace a promised share. Delivery lists each one that moved.
 - **A short case is charged by the unit,** at the case's price, to the nearest cent. Tax, or anything
   else on the invoice, goes in "Freight and fees". A discount goes in the prices.
+- **Those who were left out of the order stay out of a short delivery,** unless they press **Ask
+  again** or change their amounts. The rule on who goes without is among the households in the order.
+- **The list is fixed while the order is placed,** so that a move can't swap two bills that have been
+  handed out. Reopening the order allows moves again. Households can still be renamed, removed, and
+  added at the bottom. Removing one passes its share and its cost to the others or the club.
+- **Editing a product keeps its asks.** If the unit is changed, an ask for 4 kg becomes one for 4 lb,
+  which the form warns of. The club's surplus is agreed in units, whatever they come to cost.
+- **Settling for the surplus replaces the ask.** If more turns up, the household can ask for it.
+- **The goods that came bear all the freight and fees,** however few they are, since tax is entered
+  there too. If nothing comes, the club does.
 
 ## The rules, and what's proved
 
