@@ -14,36 +14,42 @@ pub view Households() {
     </p>
     if state.is_placed {
       <p class="muted">
-        "The order has been placed, so moving a household can change the shares and the bills. Starting the next order moves the last one to the top."
+        "The order has been placed, so nobody can be moved, since that could swap two bills. Reopen the order to move someone. Starting the next order moves the last one to the top."
       </p>
+      <ul class="fixed" aria-label="Households">
+        for household in state.club.households { <li><HouseholdRow household={household}/></li> }
+      </ul>
+    } else {
+      <Sortable
+        items={state.club.households}
+        id={it => it.id}
+        name={it => it.name}
+        label="Households"
+        by_handle_only={true}
+        on.move={state.make(:move_household(value.id, value.before))}
+      >
+        view row(household) { <HouseholdRow household={household}/> }
+      </Sortable>
     }
-    <Sortable
-      items={state.club.households}
-      id={it => it.id}
-      name={it => it.name}
-      label="Households"
-      by_handle_only={true}
-      on.move={state.make(:move_household(value.id, value.before))}
-    >
-      view row(household) {
-        <div class="household-row color-{household.color}">
-          <NameField
-            aria-label="Name of {household.name}"
-            text={household.name}
-            on.rename={state.make(:rename_household(household.id, value))}
-          />
-          <button
-            class="ghost icon"
-            aria-label="Remove {household.name}"
-            on.click={await remove(household)}
-          >
-            <Icon name={icons.trash_2}/>
-          </button>
-        </div>
-      }
-    </Sortable>
     <NewHousehold/>
   </section>
+}
+
+view HouseholdRow(household: Household) {
+  <div class="household-row color-{household.color}">
+    <NameField
+      aria-label="Name of {household.name}"
+      text={household.name}
+      on.rename={state.make(:rename_household(household.id, value))}
+    />
+    <button
+      class="ghost icon"
+      aria-label="Remove {household.name}"
+      on.click={await remove(household)}
+    >
+      <Icon name={icons.trash_2}/>
+    </button>
+  </div>
 }
 
 fn remove(household: Household) {

@@ -107,11 +107,12 @@ test "changing a product's unit warns of the asks that it would change, if there
   expect tab.is_visible(warning) == has_asks
 }
 
-test "the list warns that a move can change the bills, once the order is placed" {
+test "the list says why nobody can be moved, once the order is placed" {
   is_placed = each(true, false)
   tab = open_small_club(then: if is_placed { [:place_order] } else { [] })
   tab.click("Club")
-  expect tab.has_text(css("main"), "moving a household can change the shares") == is_placed
+  expect tab.has_text(css("main"), "nobody can be moved, since that could swap two bills")
+    == is_placed
 }
 
 test "products are locked while the order is placed" {

@@ -111,6 +111,19 @@ spec fn changes_the_list(change: Change) -> Bool {
     or change is :start_next_order | :replace_club(_)
 }
 
+// Of any two households that are in both lists, the same one is higher.
+spec fn swaps_nobody(was: [Household], now: [Household]) -> Bool {
+  every a, first in was {
+    every b, second in was {
+      every c, upper in now {
+        every d, lower in now {
+          if (upper.id, lower.id) == (first.id, second.id) { (a < b) == (c < d) }
+        }
+      }
+    }
+  }
+}
+
 pub fn apply(edit to: Club, change: Change) {
   claim if fails { identical(to, old to) }
   claim if is_well_formed(old to) { is_well_formed(to) }
@@ -205,6 +218,15 @@ pub fn apply(edit to: Club, change: Change) {
   // The list breaks ties, so nobody's place in it changes unless that's what was asked for.
   claim if not changes_the_list(change) {
     to.households.map(it => it.id) == (old to).households.map(it => it.id)
+  }
+
+  // While the order is placed, no two households change places, which could swap their bills.
+  claim if is_well_formed(old to) and to.order is not none and change is not :replace_club(_) {
+    swaps_nobody((old to).households, to.households)
+  }
+
+  claim if change is :move_household(id, _) {
+    succeeds == ((old to).order is none and (old to).households.any(it => it.id == id))
   }
 
   // The club covers no surplus that it hasn't agreed to.
@@ -310,6 +332,7 @@ fn least_used_color(households: [Household]) -> Color {
 }
 
 fn move_household(edit to: Club, id: Int, before: Int?) {
+  check_open(to)
   moved = to.households.remove(household_at(to, id))
   place = to.households.find_where(it => it.id == before) else to.households.size
   to.households.insert(place, moved)

@@ -48,7 +48,7 @@ test "placing the order records what each household was promised" {
   expect ordered.left_out == [cy]
 }
 
-test "a placed order can't be placed again, and its products can't change" {
+test "a placed order can't be placed again, and its products and list can't change" {
   var ours = small_club(then: [:place_order])
   change = each<Change>(
     :place_order,
@@ -56,6 +56,8 @@ test "a placed order can't be placed again, and its products can't change" {
     :edit_product(oil, oil_listing, salt),
     :remove_product(oil),
     :allow_surplus(oil, 2),
+    :move_household(ben, ada),
+    :move_household(ada, none),
   )
   expect apply(edit ours, change) fails Refusal.placed
 }

@@ -112,6 +112,21 @@ pub fn oil_club(list: [(Name, Ask)], case_size: CaseSize, arrived: Units? = none
   club_after(steps)
 }
 
+// Ada and Ben each want 2 bottles and would take 1. One case of 3 has been ordered, at 30.00 and 6.00
+// of freight, so Ada gets 2 for 24.00 and Ben gets 1 for 12.00.
+pub fn two_bills_club() -> Club {
+  oil_id = 3
+  club_after([
+    :add_household("Ada"),
+    :add_household("Ben"),
+    :add_product(Listing { name: "Oil", unit: :bottle, case_size: 3, case_price: 30.00 }),
+    :set_freight(6.00),
+    :set_ask(ada, oil_id, between(1, 2, 2)),
+    :set_ask(ben, oil_id, between(1, 2, 2)),
+    :place_order,
+  ])
+}
+
 fn club_after(steps: [Change]) -> Club {
   var made = empty_club
   for change in steps {
