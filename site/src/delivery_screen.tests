@@ -1,6 +1,6 @@
 import test_tabs { role }
-import ./driver { enter, open_club, open_small_club, pictured, read }
-import ./rules/helpers { exactly, oil, oil_club }
+import ./driver { enter, notices, open_club, open_small_club, pictured, read }
+import ./rules/helpers { exactly, oil, oil_club, two_bills_club }
 
 with test_tabs
 
@@ -94,4 +94,50 @@ test "a count that's typed just before Back is kept" {
   tab.type("Arrived: Rice", "8")
   tab.back()
   expect read(tab, ".badge")[0] == "2 kg short"
+}
+
+test "a price that's refused at Back, and a count that's refused at a reload, are named" {
+  tab = open_club(two_bills_club())
+  tab.click("Delivery")
+  tab.type("Price of a case: Oil", "33..00")
+  tab.back()
+  expect notices(tab).any(it => it.starts_with("Price of a case: Oil wasn't saved"))
+  tab.click("Delivery")
+  tab.type("Arrived: Oil", "2 bottles")
+  tab.reload()
+  expect notices(tab).any(it => it.starts_with("Arrived: Oil wasn't saved"))
+  expect read(tab, ".total dd") == ["$36.00"]
+}
+
+test "a count that's refused says what the box takes" {
+  tab = open_club(two_bills_club())
+  tab.click("Delivery")
+  enter(tab, "Arrived: Oil", each("-1", "2 bottles", "2.5", "100000", ""))
+  expect notices(tab).map(it => it.ends_with("It takes a whole number from 0 to 99,999.")) == [true]
+}
+
+test "a comma can be the decimal mark, and the currency's sign can come first or last" {
+  tab = open_club(two_bills_club())
+  tab.click("Delivery")
+  enter(tab, "Price of a case: Oil", "33,5")
+  enter(tab, "Freight and fees", "$7.50")
+  enter(tab, "Total on the paper invoice", "41,00 $")
+  expect read(tab, ".total dd") == ["$41.00"] and tab.is_visible("That matches to the cent.")
+  tab.click("Bills")
+  expect read(tab, ".total dd") == ["$27.33", "$13.67"]
+}
+
+test "a price that's unclear or in another currency is refused, with what the box takes" {
+  tab = open_club(two_bills_club())
+  tab.click("Delivery")
+  for mistake in ["1.250", "€33.50", "1,250,50"] {
+    enter(tab, "Price of a case: Oil", mistake)
+    expect read(tab, ".total dd") == ["$36.00"]
+    expect notices(tab) == [
+      "Price of a case: Oil wasn't saved as “{mistake}”. It takes an amount from 0 to 1,000,000 with up to two decimals, such as $33.50 or 33,50.",
+    ]
+  }
+
+  enter(tab, "Price of a case: Oil", "1,250")
+  expect read(tab, ".total dd") == ["$1,256.00"] and notices(tab).is_empty()
 }

@@ -33,3 +33,8 @@ pub fn table_rows(tab: BrowserTab) -> List<Text> {
 
   rows
 }
+
+// The notices that the page has left, without their buttons.
+pub fn notices(tab: BrowserTab) -> List<Text> {
+  read(tab, ".toast").map(it => (it.strip_suffix("OK") else it).trim())
+}
