@@ -65,6 +65,8 @@ test "a half-filled product isn't left without asking, but an untouched one is" 
     ("Shared out by the", "jar"),
     ("How many kg in a case", "8"),
     ("Price of a case", "44"),
+    ("How many kg in a case", "lots"),
+    ("Price of a case", "33..00"),
   )
   untouched = tab.value(box)
   tab.type(box, text)

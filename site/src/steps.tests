@@ -1,44 +1,109 @@
-import test_tabs { open_tab }
-import ./driver { enter, open_small_club }
+import json
+import test_tabs { BrowserTab, css, open_tab, wait }
+import ./driver { enter, notices, open_small_club }
+import ./rules/club { empty_club }
 
 with test_tabs
 
 type WayOut = another_screen | back | reload | close
 
-// Each kind of box that saves by itself, with its screen and something new to type in it.
-const boxes: List<(Step, Text, Text)> = [
-  (:fill, "Wants: Rice", "5"),
-  (:fill, "At least: Rice", "1"),
-  (:fill, "At most: Rice", "9"),
-  (:order, "Quoted freight", "14"),
-  (:delivery, "Arrived: Rice", "8"),
-  (:delivery, "Price of a case: Rice", "30"),
-  (:delivery, "Freight and fees", "14"),
-  (:delivery, "Total on the paper invoice", "90"),
-  (:setup, "Club name", "Elm Street"),
-  (:setup, "Name of Ben", "Bo"),
+// `text` is something new that the box saves by itself, and `mistake` is something that it doesn't.
+data Field { step: Step, label: Text, text: Text?, mistake: Text }
+
+// Each kind of box on the screens. A product's form, which asks first, has its own tests.
+const boxes = [
+  Field { step: :fill, label: "Wants: Rice", text: "5", mistake: "15" },
+  Field { step: :fill, label: "At least: Rice", text: "1", mistake: "one" },
+  Field { step: :fill, label: "At most: Rice", text: "9", mistake: "6.5" },
+  Field { step: :order, label: "Quoted freight", text: "14", mistake: "1.250" },
+  Field { step: :delivery, label: "Arrived: Rice", text: "8", mistake: "8 kg" },
+  Field { step: :delivery, label: "Price of a case: Rice", text: "30", mistake: "" },
+  Field { step: :delivery, label: "Freight and fees", text: "14", mistake: "-14" },
+  Field { step: :delivery, label: "Total on the paper invoice", text: "90", mistake: "€90" },
+  Field { step: :setup, label: "Club name", text: "Elm Street", mistake: " " },
+  Field { step: :setup, label: "Name of Ben", text: "Bo", mistake: "Ada" },
+  Field { step: :setup, label: "New household", text: none, mistake: "Di" },
 ]
 
-test "what's typed in a box is saved as Enter would save it, however the box is left" {
-  set_time_limit(120s)
-  (step, box, text) = boxes[each(0..boxes.size)]
+fn open_at(step: Step) -> BrowserTab {
   tab = open_small_club(then: if step == :delivery { [:place_order] } else { [] })
   tab.click("Ada")
   tab.click("Bills")
   tab.click(step.label)
+  tab
+}
+
+// Returns the tab that the person sees next.
+fn leave(tab: BrowserTab, way_out: WayOut) -> BrowserTab {
+  match way_out {
+    :another_screen => tab.click("Sorting")
+    :back => tab.back()
+    :reload => tab.reload()
+    :close => {
+      tab.close()
+      return open_tab("/")
+    }
+  }
+
+  tab
+}
+
+fn is_named(box: Field, tab: BrowserTab) -> Bool {
+  name = if box.step == :fill { "Rice for Ada" } else { box.label }
+  notices(tab).map(it => it.starts_with("{name} wasn't saved")) == [true]
+}
+
+test "these tests have every kind of box" {
+  step = Step.all[each(0..Step.all.size)]
+  repeats = ["Oil", "Name of Ada", "Name of Cy"].map(it => ":not([aria-label$='{it}'])").join("")
+  expect open_at(step).count(css("input:not([type=file]):not([type=checkbox]){repeats}, textarea"))
+    == boxes.count(it => it.step == step)
+}
+
+test "what's typed in a box is saved as Enter would save it, however the box is left" {
+  set_time_limit(120s)
+  box = boxes[each(0..boxes.size)]
+  text = box.text else return
+  tab = open_at(box.step)
   before = tab.stored(:unsent, "club")
-  enter(tab, box, text)
+  enter(tab, box.label, text)
   entered = tab.stored(:unsent, "club")
   tab.click("Undo")
   expect entered != before and tab.stored(:unsent, "club") == before
 
-  tab.type(box, text)
-  match each<WayOut>(:another_screen, :back, :reload, :close) {
-    :another_screen => tab.click("Sorting")
-    :back => tab.back()
-    :reload => tab.reload()
-    :close => tab.close()
-  }
+  tab.type(box.label, text)
+  next = leave(tab, each(:another_screen, :back, :reload, :close))
+  expect open_tab("/").stored(:unsent, "club") == entered and notices(next).is_empty()
+}
 
-  expect open_tab("/").stored(:unsent, "club") == entered
+test "a box that goes with text that wasn't saved is named in a notice, however it's left" {
+  set_time_limit(120s)
+  box = boxes[each(0..boxes.size)]
+  tab = open_at(box.step)
+  before = tab.stored(:unsent, "club")
+  tab.type(box.label, box.mistake)
+  next = leave(tab, each(:another_screen, :back, :reload, :close))
+  wait(1m)
+  expect is_named(box, next) and next.stored(:unsent, "club") == before
+}
+
+test "a box that another tab takes away in the middle of an entry is named in a notice" {
+  set_time_limit(120s)
+  box = boxes[each(0..boxes.size)]
+  if box.label is "Club name" | "New household" { return }
+  tab = open_at(box.step)
+  tab.type(box.label, box.text else box.mistake)
+  tab.store(:unsent, "club", json.encode(empty_club))
+  expect is_named(box, tab) and tab.stored(:unsent, "club") == json.encode(empty_club)
+}
+
+test "a notice stays through a reload, until it's dismissed" {
+  tab = open_at(boxes[0].step)
+  tab.type(boxes[0].label, boxes[0].mistake)
+  tab.back()
+  tab.reload()
+  expect is_named(boxes[0], tab)
+  tab.click(each("OK", "Dismiss"))
+  tab.reload()
+  expect notices(tab).is_empty()
 }
