@@ -135,7 +135,8 @@ These are **only tested**:
 - all that the page draws, copies, prints and saves. One test reads the three rules back from the
   sorting sheet and the bills, for generated asks and deliveries;
 - that each control makes the change that it names, undo and redo, and two tabs at once;
-- that what's typed is kept or reported when its screen goes;
+- that what's typed is kept or reported when its box goes, and that a count or a price is read as the
+  number that was typed;
 - that choosing a taker from the menu leaves nothing untaken, and that taking a delivery's surplus
   moves nobody else's share;
 - that a full delivery keeps its promises when a household that was left out asks for the same again;
@@ -155,10 +156,18 @@ These are **only tested**:
 - If a file says that a product arrived though no case was ordered, it's billed and shown like any
   other.
 - When the club agrees to cover some surplus, it never orders more surplus than that unasked.
-- A box saves at Enter or when it's left, even by Back, a reload or closing the tab. A household's
-  amounts that can't be saved are named in a notice when its boxes go. A half-filled product asks
-  before it's left. Text that's invalid is lost without a notice at a reload, or in a count or a price
-  at Back, and a reload also loses a household's name that hasn't been added.
+- A box saves at Enter or when it's left, even by Back, a reload or closing the tab. One that refuses
+  its text says what it takes. Text that goes unsaved, even through another tab's change, is named in
+  a notice. That stays until it's dismissed, through reloads and in every tab, and each box has only
+  its latest. A count or a price that's refused at Enter can be mended on the spot, which takes its
+  notice away.
+- A half-filled product asks before Back or a reload, and leaves a notice at Escape. A new household's
+  name leaves a notice when Club is left, and waits there until a reload.
+- A box for money takes the club's sign before or after the number: "$" for any dollar and the peso,
+  "R" for the rand, or a longer one that the page shows, such as "CA$". A comma is the decimal mark if
+  it's the only comma or point and one or two digits follow it. Other commas have to separate
+  thousands, as in 1,250 or 1,25,000. Anything else is refused, such as 1.250 or 1e3. That's so in
+  every browser language.
 - An edit of a product is refused if another tab has changed that product since the form was opened.
 - Products can't be changed while the order is placed. Renaming the example makes it your own club.
 - Amounts and case sizes are whole numbers up to 999, a price is at most 1,000,000, and a club has up

@@ -13,6 +13,7 @@ import ./setup_screen { SetupScreen }
 import ./sorting_screen { SortingScreen }
 import ./state
 import ./steps
+import ./unsaved
 
 type Shortcut = undo | redo
 
@@ -55,6 +56,7 @@ view Page() {
     </main>
     <dialog.ConfirmDialog/>
     <toasts.ToastList/>
+    <unsaved.Notices/>
     <tooltips.Tooltips/>
   </div>
 }

@@ -1,33 +1,38 @@
 // The boxes in which one household says how much of one product it would take.
 import icons { Icon }
-import widgets/toasts
 import ./rules/ask { no_ask }
 import ./rules/club { Household }
 import ./rules/entry { Entry, entry_for }
 import ./rules/lines { Line }
 import ./state
+import ./unsaved
 import ./words { price, quantity }
 
 pub view AskFields(household: Household, position: Size, line: Line) {
   live saved = household.ask_for(line.product.id)
   var typed = entry_for(@saved)
 
+  // The ask that the boxes had before anything was typed in them.
+  var followed = @saved
+  live box = "{line.product.listing.name} for {household.name}"
+  live notice: Text? = match @typed.problem() {
+    some(problem) => "{@box} wasn't saved. {problem.message}"
+    none => if @typed.says(@followed) { none } else { "{@box} wasn't saved." }
+  }
+
+  // The line that says "Not saved" goes with the boxes, so a notice takes its place.
+  live guard = unsaved.guard(@box, () => @notice)
+
   // The boxes follow an ask that's changed elsewhere, as by Undo.
   task follow_saved {
     restart on @saved
 
-    if not @typed.says(@saved) { @typed = entry_for(@saved) }
-  }
+    if not @typed.says(@saved) {
+      if @notice is some(text) { unsaved.report(@box, text) }
+      @typed = entry_for(@saved)
+    }
 
-  // The line that says "Not saved" goes with the boxes, so a notice takes its place.
-  task report_unsaved {
-    on_exit(() => {
-      problem = @typed.problem() else return
-      lost = "{line.product.listing.name} for {household.name}"
-      toasts.show("{lost} wasn't saved. {problem.message}", kind: :error, duration: 0s)
-    })
-
-    await until false
+    @followed = @saved
   }
 
   fn save() {

@@ -1,5 +1,5 @@
 import test_tabs { css, open_tab, wait }
-import ./driver { enter, open_club, open_small_club, pictured, read }
+import ./driver { enter, notices, open_club, open_small_club, pictured, read }
 import ./rules/ask { Ask }
 import ./rules/changes { apply }
 import ./rules/club { Name }
@@ -52,7 +52,7 @@ test "clearing an ask can be undone and redone" {
   tab.click("Undo")
   expect tab.value("Wants: Rice") == "2" and tab.is_disabled("Undo")
   tab.click("Redo")
-  expect tab.value("Wants: Rice") == ""
+  expect tab.value("Wants: Rice") == "" and notices(tab).is_empty()
 }
 
 test "two tabs keep each other's changes, and neither can undo the other's" {
@@ -69,6 +69,16 @@ test "two tabs keep each other's changes, and neither can undo the other's" {
   }
 
   expect first.is_disabled("Undo")
+}
+
+test "amounts that another tab's change replaces as they're typed are named in a notice" {
+  first = open_small_club()
+  second = open_tab("/")
+  for tab in [first, second] { tab.click("Cy") }
+
+  first.type("Wants: Rice", "4")
+  enter(second, "Wants: Rice", "3")
+  expect first.value("Wants: Rice") == "3" and notices(first) == ["Rice for Cy wasn't saved."]
 }
 
 test "saving the same ask again leaves nothing to undo" {

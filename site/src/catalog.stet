@@ -8,8 +8,9 @@ import ./parts { one_page }
 import ./rules/cases { CaseSize }
 import ./rules/changes { Change }
 import ./rules/club { Listing, Name, Product, Unit, max_name_length }
-import ./rules/money { Price }
+import ./rules/numbers { price_advice, read_count, read_price }
 import ./state
+import ./unsaved
 import ./words { price, quantity, unit_price }
 
 data CatalogRow { product: Product }
@@ -73,8 +74,8 @@ pub view Catalog() {
 view ProductForm(product: Product?, on.close) {
   var typed_name: Text = product?.listing.name else ""
   var unit = product?.listing.unit else Unit.kg
-  var typed_size: CaseSize? = product?.listing.case_size
-  var typed_price: Price? = product?.listing.case_price
+  var typed_size = product.map(it => "{it.listing.case_size}") else ""
+  var typed_price = product.map(it => "{it.listing.case_price}") else ""
   var problem: Text? = none
   live draft = listing_of(@typed_name, @unit, @typed_size, @typed_price)
   live typed = (@typed_name, @unit, @typed_size, @typed_price)
@@ -93,7 +94,8 @@ view ProductForm(product: Product?, on.close) {
 
   fn submit() {
     listing = @draft else {
-      @problem = "Fill in the name, the size of a case and its price."
+      @problem = mistake_in(@typed_size, @typed_price)
+        else "Fill in the name, the size of a case and its price."
       return
     }
 
@@ -106,8 +108,18 @@ view ProductForm(product: Product?, on.close) {
     )
   }
 
+  // Escape does this, and so does a phone's Back button, which can't be asked about.
+  fn abandon() {
+    if @typed != @untouched {
+      name = product.map(it => "Your edit of {it.listing.name}") else "The new product"
+      unsaved.report(name, "{name} wasn't saved.")
+    }
+
+    on.close()
+  }
+
   // A stray click outside doesn't close this, so it can't lose a half-filled form.
-  <dialog.AlertDialog aria-label="Product" on.close={on.close()}>
+  <dialog.AlertDialog aria-label="Product" on.close={abandon()}>
     <h2>
       if product is none { "New product" } else { "Edit product" }
     </h2>
@@ -151,11 +163,25 @@ view ProductForm(product: Product?, on.close) {
 
 fn is_asked_for(product: Product) -> Bool { state.club.asks_for(product.id).any(it => it.most > 0) }
 
-fn listing_of(name: Str, unit: Unit, case_size: CaseSize?, case_price: Price?) -> Listing? {
+fn listing_of(name: Str, unit: Unit, size: Str, case_price: Str) -> Listing? {
   Listing {
     name: try Name.of(name.trim()),
     unit,
-    case_size: try case_size,
-    case_price: try case_price,
+    case_size: try read_size(size),
+    case_price: try read_price(case_price, state.club.currency),
   }
+}
+
+fn read_size(typed: Str) -> CaseSize? { CaseSize.of(try read_count(typed)) }
+
+fn mistake_in(size: Str, case_price: Str) -> Text? {
+  if not size.is_blank() and read_size(size) is none {
+    return "Check the size of a case. It takes a whole number from 1 to 999."
+  }
+
+  if not case_price.is_blank() and read_price(case_price, state.club.currency) is none {
+    return "Check the price of a case. {price_advice(state.club.currency)}"
+  }
+
+  none
 }

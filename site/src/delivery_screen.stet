@@ -1,4 +1,5 @@
 // Where what really came is entered, along with the invoice's prices.
+import ./boxes { CountBox, PriceBox }
 import ./crates { Crates }
 import ./invoice { Invoice }
 import ./order_screen { NotPlacedYet }
@@ -34,11 +35,10 @@ view DeliveryCard(line: Line) {
     <div class="entries">
       <label>
         "Arrived, in {listing.unit.many}"
-        <input
-          inputmode="numeric"
-          aria-label="Arrived: {listing.name}"
-          value={line.delivery.arrived}
-          on.change={state.make(:set_arrived(line.product.id, value))}
+        <CountBox
+          label="Arrived: {listing.name}"
+          count={line.delivery.arrived}
+          change={units => :set_arrived(line.product.id, units)}
         />
         <small class.changed={line.missing() != 0}>
           "{quantity(line.ordered(), listing.unit)} ordered"
@@ -46,11 +46,10 @@ view DeliveryCard(line: Line) {
       </label>
       <label>
         "Price of a case"
-        <input
-          inputmode="decimal"
-          aria-label="Price of a case: {listing.name}"
-          value={line.delivery.case_price}
-          on.change={state.make(:reprice(line.product.id, value))}
+        <PriceBox
+          label="Price of a case: {listing.name}"
+          price={line.delivery.case_price}
+          change={case_price => :reprice(line.product.id, case_price)}
         />
         <small class.changed={line.delivery.case_price != listing.case_price}>
           "{price(listing.case_price)} quoted"

@@ -85,7 +85,7 @@ test "units that arrived without being ordered are shown wherever they're billed
   tab.click("Delivery")
   expect read(tab, "dd") == ["$30.00", "", "$30.00", ""]
   enter(tab, "Arrived: Oil", "0")
-  expect read(tab, ".total dd") == ["$0.00"]
+  expect read(tab, ".total dd") == ["$0.00"] and notices(tab).is_empty()
 }
 
 test "a count that's typed just before Back is kept" {
@@ -107,6 +107,15 @@ test "a price that's refused at Back, and a count that's refused at a reload, ar
   tab.reload()
   expect notices(tab).any(it => it.starts_with("Arrived: Oil wasn't saved"))
   expect read(tab, ".total dd") == ["$36.00"]
+}
+
+test "a refused count is reported even if the browser can store nothing more" {
+  tab = open_club(two_bills_club())
+  tab.click("Delivery")
+  tab.set_storage_full(true)
+  tab.type("Arrived: Oil", "2 bottles")
+  tab.back()
+  expect notices(tab).any(it => it.starts_with("Arrived: Oil wasn't saved"))
 }
 
 test "a count that's refused says what the box takes" {

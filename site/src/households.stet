@@ -2,9 +2,10 @@
 import icons { Icon }
 import extra/sortable { Sortable }
 import widgets/dialog
-import ./parts { NameField }
+import ./boxes { NameBox }
 import ./rules/club { Household, Name, max_name_length }
 import ./state
+import ./unsaved
 
 pub view Households() {
   <section class="card stack">
@@ -37,10 +38,10 @@ pub view Households() {
 
 view HouseholdRow(household: Household) {
   <div class="household-row color-{household.color}">
-    <NameField
-      aria-label="Name of {household.name}"
+    <NameBox
+      label="Name of {household.name}"
       text={household.name}
-      on.rename={state.make(:rename_household(household.id, value))}
+      change={it => :rename_household(household.id, it)}
     />
     <button
       class="ghost icon"
@@ -69,6 +70,9 @@ var new_name = ""
 
 view NewHousehold() {
   var problem: Text? = none
+  live notice = "{unsaved.notice_of("New household", @new_name)} Add it under Club."
+  live guard =
+    unsaved.guard("New household", () => if @new_name.is_blank() { none } else { @notice })
 
   fn submit() {
     name = Name.of(@new_name.trim()) else {

@@ -1,4 +1,5 @@
 // The wholesaler's invoice as the page has it, and a check of that against the one on paper.
+import ./boxes { PriceBox }
 import ./parts { Figure }
 import ./rules/club { Order }
 import ./rules/money { Money, Price }
@@ -17,21 +18,16 @@ pub view Invoice(order: Order) {
         <Figure label={line.product.listing.name}>{price(line.cost)}</Figure>
       }
       <Figure label="Freight and fees">
-        <input
-          inputmode="decimal"
-          aria-label="Freight and fees"
-          value={order.freight}
-          on.change={state.make(:set_freight(value))}
-        />
+        <PriceBox label="Freight and fees" price={order.freight} change={it => :set_freight(it)}/>
       </Figure>
       <Figure class="total" label="Total">{price(state.settled.invoice.total)}</Figure>
       <Figure label="Total on the paper invoice">
-        <input
-          inputmode="decimal"
-          aria-label="Total on the paper invoice"
+        <PriceBox
+          label="Total on the paper invoice"
           placeholder="To check"
-          value={order.paper_total}
-          on.change={state.make(:set_paper_total(value))}
+          price={order.paper_total}
+          change={it => :set_paper_total(it)}
+          if_blank={:set_paper_total(none)}
         />
       </Figure>
     </dl>

@@ -3,6 +3,7 @@ import fields
 import icons { Icon }
 import extra/data_table { column }
 import widgets/dialog
+import ./boxes { PriceBox }
 import ./parts { Blank, CopyButton, Figure, ScreenHeader, one_page }
 import ./rules/club { Listing }
 import ./rules/money { Money }
@@ -71,12 +72,13 @@ view Quote() {
     <dl class="figures">
       <Figure label={@rows.sum(row => row.cases).with_noun("case", "cases")}>{price(goods)}</Figure>
       <Figure label="Quoted freight">
-        <input
-          inputmode="decimal"
-          aria-label="Quoted freight"
+        // If another tab places the order, a quote that's half typed mustn't become the invoice's.
+        <PriceBox
+          key={state.is_placed}
+          label="Quoted freight"
           disabled={state.is_placed}
-          value={state.club.quoted_freight}
-          on.change={state.make(:set_freight(value))}
+          price={state.club.quoted_freight}
+          change={it => :set_freight(it)}
         />
       </Figure>
       <Figure class="total" label="Total">{price(goods + state.club.quoted_freight)}</Figure>

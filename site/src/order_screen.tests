@@ -1,5 +1,5 @@
-import test_tabs
-import ./driver { enter, open_small_club, read, table_rows }
+import test_tabs { open_tab }
+import ./driver { enter, notices, open_small_club, read, table_rows }
 import ./rules/helpers { oil, rice }
 
 with test_tabs
@@ -47,4 +47,14 @@ test "the order stays as it was sent, whatever is delivered" {
   tab.click("Order")
   expect table_rows(tab)[0] == "Rice | 1 | 10 kg | $25.00 | $25.00"
   expect read(tab, ".total dd") == ["$85.00"] and tab.is_disabled("Quoted freight")
+}
+
+test "a quote that's half typed when another tab places the order is reported, and isn't billed" {
+  first = open_small_club()
+  first.click("Order")
+  first.type("Quoted freight", "1")
+  open_tab("/?step=order").click("Mark as placed")
+  expect notices(first) == ["Quoted freight wasn't saved as “1”."]
+  first.click("Delivery")
+  expect first.value("Freight and fees") == "10.00"
 }

@@ -2,7 +2,7 @@
 import icons { Icon }
 import extra/data_table
 import widgets/toasts
-import ./rules/club { Household, Name, max_name_length }
+import ./rules/club { Household }
 import ./words { initials }
 
 // The tables have totals under them and get printed, so they always draw all their rows.
@@ -42,16 +42,6 @@ action copy_text(text: Text) {
   } else {
     toasts.show("This browser wouldn't copy it.", kind: :error)
   }
-}
-
-// A name that's refused goes back to what it was.
-pub view NameField(text: Text, on.rename: Name, ...input) {
-  fn rename(typed: Str) {
-    name = Name.of(typed.trim()) else return toasts.show("A name can't be blank.", kind: :error)
-    on.rename(name)
-  }
-
-  <input maxlength={max_name_length} value={text} on.change={rename(value)} .../>
 }
 
 // What a screen shows when it has nothing yet. `children` are the buttons that would change that.

@@ -1,7 +1,8 @@
 // Who's in the club, and what it buys.
+import ./boxes { NameBox }
 import ./catalog { Catalog }
 import ./households { Households }
-import ./parts { NameField, ScreenHeader }
+import ./parts { ScreenHeader }
 import ./rules/club { Currency }
 import ./state
 import ./whole_club { ClubButtons }
@@ -18,7 +19,7 @@ pub view SetupScreen() {
       <div class="card settings">
         <label>
           "Club name"
-          <NameField text={state.club.name} on.rename={state.make(:rename_club(value))}/>
+          <NameBox label="Club name" text={state.club.name} change={it => :rename_club(it)}/>
         </label>
         <label>
           "Currency"

@@ -1,5 +1,5 @@
 import test_tabs { css, open_tab }
-import ./driver { enter, open_small_club, pictured, read, table_rows }
+import ./driver { enter, notices, open_small_club, pictured, read, table_rows }
 
 with test_tabs
 
@@ -40,6 +40,31 @@ test "a product is added once its form is complete" {
   expect table_rows(tab)[2] == "Honey | 8 jars | $44.00 | "
   tab.click("Cases")
   expect read(tab, "[aria-label=Honey] .badge") == ["No takers yet"]
+}
+
+test "a product's form says what its boxes take, and takes a price as any other box does" {
+  tab = open_small_club(then: [:set_currency(:eur)])
+  tab.click("Club")
+  tab.click("Edit Rice")
+  enter(tab, "How many kg in a case", "2.5")
+  expect read(tab, "form p.danger")
+    == ["Check the size of a case. It takes a whole number from 1 to 999."]
+  tab.type("How many kg in a case", "10")
+  enter(tab, "Price of a case", "$33.50")
+  expect read(tab, "form p.danger")[0].ends_with("such as €33.50 or 33,50.")
+  enter(tab, "Price of a case", "33,5 €")
+  expect table_rows(tab)[0] == "Rice | 10 kg | €33.50 | "
+}
+
+test "a half-filled product that's closed without Save or Cancel leaves a notice" {
+  tab = open_small_club()
+  tab.click("Club")
+  for is_changed in [false, true] {
+    tab.click("Edit Rice")
+    if is_changed { tab.type("Price of a case", "99") }
+    tab.press("escape")
+    expect notices(tab) == (if is_changed { ["Your edit of Rice wasn't saved."] } else { [] })
+  }
 }
 
 test "a product is edited or removed, and Cancel changes nothing" {

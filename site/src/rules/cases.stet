@@ -5,7 +5,7 @@ import ./reach { reach, table_invents_nothing, table_misses_nothing }
 import ./sharing { Sharing, could_take_more, honors_list, share_out }
 import ./stretch { is_spread_evenly, uses_offers_last }
 
-pub type CaseSize = Int where 1 <= it <= max_amount, "Enter a whole number from 1 to 999."
+pub type CaseSize = Int where 1 <= it <= max_amount
 
 // Whether this many units can be shared out in full, with everyone inside their range.
 spec fn suits_everyone(asks: [Ask], units: Int) -> Bool {

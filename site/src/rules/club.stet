@@ -12,7 +12,7 @@ pub const max_name_length = 60
 
 pub type Name = Text where not it.is_blank() and it.char_count() <= max_name_length
 pub type Color = Int where 0 <= it < color_count
-pub type Units = Int where 0 <= it <= 99_999, "Enter a whole number from 0 to 99,999."
+pub type Units = Int where 0 <= it <= 99_999
 
 pub table Unit | one: Str | many: Str {
   kg           | "kg"     | "kg"

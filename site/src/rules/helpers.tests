@@ -112,8 +112,8 @@ pub fn oil_club(list: [(Name, Ask)], case_size: CaseSize, arrived: Units? = none
   club_after(steps)
 }
 
-// Ada and Ben each want 2 bottles and would take 1. One case of 3 has been ordered, at 30.00 and 6.00
-// of freight, so Ada gets 2 for 24.00 and Ben gets 1 for 12.00.
+// Ada and Ben each want 2 bottles and would take 1. One case of 3 has been ordered, at 30.00 and
+// 6.00 of freight, so Ada gets 2 for 24.00 and Ben gets 1 for 12.00.
 pub fn two_bills_club() -> Club {
   oil_id = 3
   club_after([

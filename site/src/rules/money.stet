@@ -2,7 +2,7 @@
 pub type Money = Decimal(2)
 
 // The limit keeps the largest possible invoice far from overflowing.
-pub type Price = Money where 0 <= it <= 1_000_000, "Enter an amount from 0 to 1,000,000."
+pub type Price = Money where 0 <= it <= 1_000_000
 
 pub spec fn cents_in(amounts: [Money]) -> Int { amounts.sum(it => it.units) }
 

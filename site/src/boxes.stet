@@ -1,0 +1,102 @@
+// Boxes that save at Enter or when they're left, and otherwise say why they didn't.
+import ./rules/changes { Change }
+import ./rules/club { Name, Units, max_name_length }
+import ./rules/money { Price }
+import ./rules/numbers { price_advice, read_count, read_price }
+import ./state
+import ./unsaved
+
+pub view CountBox(label: Text, count: Units, change: fn(Units) -> Change) {
+  <SavingBox
+    inputmode="numeric"
+    label={label}
+    saved="{count}"
+    read={text => change(try Units.of(try read_count(text)))}
+    advice="It takes a whole number from 0 to 99,999."
+  />
+}
+
+// A blank is refused unless there's a change for it.
+pub view PriceBox(
+  label: Text,
+  price: Price?,
+  change: fn(Price) -> Change,
+  if_blank: Change? = none,
+  ...input,
+) {
+  currency = state.club.currency
+
+  <SavingBox
+    inputmode="decimal"
+    label={label}
+    saved={price.map(it => "{it}") else ""}
+    read={text => if text.is_blank() { if_blank } else { change(try read_price(text, currency)) }}
+    advice={price_advice(currency)}
+    ...
+  />
+}
+
+pub view NameBox(label: Text, text: Text, change: fn(Name) -> Change) {
+  <SavingBox
+    maxlength={max_name_length}
+    label={label}
+    saved={text}
+    read={typed => change(try Name.of(typed.trim()))}
+    advice="It takes a name of 1 to {max_name_length} characters."
+    keeps_mistakes={false}
+  />
+}
+
+// Text that's refused at Enter stays to be mended, if the box `keeps_mistakes`. Once the box is
+// left, it shows what's saved.
+view SavingBox(
+  label: Text,
+  saved: Text,
+  read: fn(Str) -> Change?,
+  advice: Text,
+  keeps_mistakes: Bool = true,
+  ...input,
+) {
+  var typed: Text? = none
+  var is_refused = false
+  live guard = unsaved.guard(label, () => @typed.map(text => notice_for(text)))
+
+  fn notice_for(text: Str) -> Text {
+    notice = unsaved.notice_of(label, text)
+    if read(text) is none { "{notice} {advice}" } else { notice }
+  }
+
+  fn save() {
+    text = @typed else return
+    change = read(text) else return refuse(notice_for(text))
+    if state.attempt(change) is some(refusal) {
+      return refuse("{notice_for(text)} {refusal.message}")
+    }
+
+    if @is_refused { unsaved.dismiss(label) }
+    show_saved()
+  }
+
+  fn refuse(notice: Str) {
+    unsaved.report(label, notice)
+    if keeps_mistakes { @is_refused = true } else { show_saved() }
+  }
+
+  fn show_saved() { (@typed, @is_refused) = (none, false) }
+
+  fn leave() {
+    if @typed != saved { save() }
+    show_saved()
+  }
+
+  <input
+    autocomplete="off"
+    aria-label={label}
+    aria-invalid={@is_refused}
+    value={@typed else saved}
+    on.input={@typed = value}
+    on.change={save()}
+    on.blur={leave()}
+    ...
+  />
+}
