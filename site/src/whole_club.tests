@@ -67,6 +67,22 @@ test "damaged storage is reported" {
   expect read(tab, ".waiting")[0].contains("can't be read")
 }
 
+test "a club that can't be read is offered as a file until it's discarded" {
+  tab = open_tab("/?step=setup")
+  tab.store(:unsent, "club", "broken")
+  tab.reload()
+  expect read(tab, "h1") == ["Maple Street Buying Club"]
+  tab.click("Save it as a file")
+  enter(tab, "Club name", "Elm Street")
+  tab.reload()
+  tab.click("Save it as a file")
+  expect tab.downloads().map(it => it.body.utf8_lossy()) == ["broken", "broken"]
+  tab.click("Discard it")
+  tab.click("Discard")
+  tab.reload()
+  expect not tab.is_visible("Save it as a file") and read(tab, "h1") == ["Elm Street"]
+}
+
 test "the next order starts with no asks, at the last invoice's prices" {
   tab = open_small_club(then: [:place_order, :reprice(rice, 30.00)])
   tab.click("Ada")
