@@ -1,0 +1,98 @@
+import json
+import test_tabs { BrowserTab, css, open_tab }
+import ./driver { enter, read }
+import ./rules/helpers { small_club }
+
+with test_tabs
+
+fn open_with(stored: Str) -> BrowserTab {
+  tab = open_tab("/?step=setup")
+  tab.store(:unsent, "club", stored)
+  tab.reload()
+  tab
+}
+
+// Saves each file that the page offers, and returns what's in them.
+fn offered(tab: BrowserTab) -> List<Text> {
+  earlier = tab.downloads().size
+  for n in 1..=tab.count(css(".unreadable")) {
+    tab.click(css(".unreadable:nth-child({n}) button", text: "Save it as a file"))
+  }
+
+  tab.downloads()[earlier..].map(it => it.body.utf8_lossy()).sorted()
+}
+
+fn discard_first(tab: BrowserTab, answer: Str) {
+  tab.click(css(".unreadable:first-child button", text: "Discard it"))
+  tab.click(answer)
+}
+
+type Event = change | undo | start_over | other_tab | full_storage | cancel
+
+fn go_through(tab: BrowserTab, event: Event) {
+  match event {
+    :change => enter(tab, "Club name", "Elm Street")
+    :undo => {
+      enter(tab, "Club name", "Elm Street")
+      tab.click("Undo")
+    }
+    :start_over => {
+      tab.click("Start over")
+      tab.click("With an empty club")
+    }
+    :other_tab => enter(open_tab("/?step=setup"), "Club name", "Elm Street")
+    :full_storage => {
+      tab.set_storage_full(true)
+      enter(tab, "Club name", "Elm Street")
+    }
+    :cancel => discard_first(tab, "Cancel")
+  }
+}
+
+test "whatever happens short of discarding it, unreadable text is offered just as it was stored" {
+  set_time_limit(120s)
+  ids_repeat = json.encode(small_club()).replace(`"id":2`, `"id":1`)
+  stored = each<Text>("", " \{\"name\": \"Café 🫒\",\r\n", ids_repeat)
+  tab = open_with(stored)
+  go_through(tab, Event.all[each(0..Event.all.size)])
+  expect offered(tab) == [stored]
+  tab.reload()
+  expect offered(tab) == [stored]
+}
+
+test "each text that couldn't be read is offered, and discarding one leaves the others" {
+  set_time_limit(120s)
+  texts: List<Text> = ["first", "second", "third", "zero changes since"]
+  tab = open_with(texts[0])
+  for text in texts[1..] {
+    enter(tab, "Club name", "Elm Street")
+    tab.store(:unsent, "club", text)
+  }
+
+  expect offered(tab) == texts
+  for left in reverse 0..texts.size {
+    discard_first(tab, "Discard")
+    tab.reload()
+    expect offered(tab).size == left
+  }
+}
+
+test "discarding is heard in every tab, and a later change doesn't bring the text back" {
+  first = open_with("broken")
+  second = open_tab("/?step=setup")
+  if each(true, false) { enter(first, "Club name", "Elm Street") }
+  discard_first(first, "Discard")
+  expect offered(first).is_empty() and offered(second).is_empty()
+  enter(second, "Club name", "Oak Street")
+  first.reload()
+  expect offered(first).is_empty() and read(first, "h1") == ["Oak Street"]
+}
+
+test "a club that another tab saves while the question is open isn't discarded" {
+  first = open_with("broken")
+  first.click("Discard it")
+  enter(open_tab("/?step=setup"), "Club name", "Elm Street")
+  first.click("Discard")
+  first.reload()
+  expect offered(first).is_empty() and read(first, "h1") == ["Elm Street"]
+}
