@@ -27,7 +27,9 @@ Afterward, **Start the next order**, on Cases, clears the asks. Changes can be u
 or Ctrl+Z, until the page is reloaded or another tab changes the club.
 
 There's no server. The club is kept in one browser, so one person enters everything or passes a
-device around. **Save a copy** writes a file that another browser can open.
+device around. **Save a copy** writes a file that another browser can open. If what's stored can't
+be read, the page shows the example, and offers that text as a file, just as it was stored, until you
+discard it.
 
 ## Settled rules
 

@@ -13,6 +13,7 @@ import ./setup_screen { SetupScreen }
 import ./sorting_screen { SortingScreen }
 import ./state
 import ./steps
+import ./unreadable { UnreadableClubs }
 import ./unsaved
 
 type Shortcut = undo | redo
@@ -37,13 +38,7 @@ view Page() {
     <Masthead/>
     <main class="bounds">
       <tabs.Panel id="steps" class="screen">
-        if state.is_unreadable {
-          <div class="notice waiting">
-            <p role="alert">
-              "The club that's saved in this browser can't be read, so this is the example. If you saved a copy, open it under Club."
-            </p>
-          </div>
-        }
+        <UnreadableClubs/>
         match steps.current {
           :fill => <FillScreen/>
           :order => <OrderScreen/>

@@ -1,6 +1,6 @@
 import json
 import test_tabs { BrowserTab, css, open_tab }
-import ./driver { enter, read }
+import ./driver { enter, open_small_club, read }
 import ./rules/helpers { small_club }
 
 with test_tabs
@@ -65,7 +65,7 @@ test "each text that couldn't be read is offered, and discarding one leaves the 
   texts: List<Text> = ["first", "second", "third", "zero changes since"]
   tab = open_with(texts[0])
   for text in texts[1..] {
-    enter(tab, "Club name", "Elm Street")
+    enter(tab, "Club name", "Before {text}")
     tab.store(:unsent, "club", text)
   }
 
@@ -95,4 +95,12 @@ test "a club that another tab saves while the question is open isn't discarded" 
   first.click("Discard")
   first.reload()
   expect offered(first).is_empty() and read(first, "h1") == ["Elm Street"]
+}
+
+test "the club that's on the screen outlasts discarding the text that was stored over it" {
+  tab = open_small_club()
+  tab.store(:unsent, "club", "broken")
+  discard_first(tab, "Discard")
+  tab.reload()
+  expect offered(tab).is_empty() and read(tab, "h3") == ["Rice", "Oil"]
 }
