@@ -12,6 +12,13 @@ test "a first visit shows the example's cases" {
   expect read(tab, ".summary")[2] == "33 kg wanted, 30 to share. Trimmed by 3."
 }
 
+test "the example's olive oil accounts for the household that gets none" {
+  lines = read(open_tab("/"), ".summary")
+  expect lines[0] == "46 kg wanted, 50 to share. Stretched by 4."
+  expect lines[1]
+    == "18 bottles wanted, 5 of them by a household that gets none. The rest are trimmed by 1 to make 12."
+}
+
 test "a card says what a product costs, how it's shared and who goes without" {
   tab = open_small_club()
   expect read(tab, ".terms")
