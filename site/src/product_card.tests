@@ -1,6 +1,6 @@
 import test_tabs { css, open_tab }
-import ./driver { open_small_club, read }
-import ./rules/helpers { ada, ben, between, exactly, oil, rice }
+import ./driver { open_club, open_small_club, read }
+import ./rules/helpers { Sketch, Small, ada, ben, between, exactly, oil, oil_club, rice }
 
 with test_tabs
 
@@ -26,6 +26,34 @@ test "a card says what a product costs, how it's shared and who goes without" {
   expect read(tab, ".summary")
     == ["9 kg wanted, 10 to share. Stretched by 1.", "9 bottles wanted, 6 to share."]
   expect read(tab, ".without") == ["None for Cy."]
+}
+
+// The number that follows some words in a line, or 0 if the line doesn't have them.
+fn number_after(line: Str, words: Str) -> Int {
+  rest = line.cut_text(words).1 else return 0
+  rest.words().list()[0].replace(".", "").to_int() else panic("not a number")
+}
+
+test "wherever someone goes without, the numbers in a card's line add up" (
+  sketches: [Sketch; 3],
+  arrived: Small,
+) {
+  set_time_limit(240s)
+  asks = sketches.map(it => it.to_ask())
+  tab = open_club(
+    oil_club([("Ada", asks[0]), ("Ben", asks[1]), ("Cy", asks[2])], 3, arrived: arrived)
+  )
+  without = read(tab, ".without").first() else return
+  line = read(tab, ".summary")[0]
+  (wanted, unmet) = (number_after("Of {line}", "Of "), number_after(line, "wanted, "))
+  moved = number_after(line, "stretched by ") - number_after(line, "trimmed by ")
+  surplus = number_after(line, "With ")
+  expect wanted == asks.sum(it => it.want)
+  expect unmet
+    == [0, 1, 2].sum(h => if without.contains(["Ada", "Ben", "Cy"][h]) { asks[h].want } else { 0 })
+  expect surplus == tab.count(css(".cell.surplus"))
+  expect wanted - unmet + moved + surplus == arrived
+  expect number_after(line, "to make ") + number_after(line, "leaves ") == arrived - surplus
 }
 
 test "each unit is drawn for its household, and the next case shows its gap" {
