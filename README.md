@@ -170,6 +170,8 @@ These are **only tested**:
   it's the only comma or point and one or two digits follow it. Other commas have to separate
   thousands, as in 1,250 or 1,25,000. Anything else is refused, such as 1.250 or 1e3. That's so in
   every browser language.
+- Where a household goes without, the product's line says how much it wanted, and goes from the rest
+  to what there is to share.
 - An edit of a product is refused if another tab has changed that product since the form was opened.
 - Products can't be changed while the order is placed. Renaming the example makes it your own club.
 - Amounts and case sizes are whole numbers up to 999, a price is at most 1,000,000, and a club has up

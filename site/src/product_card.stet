@@ -66,7 +66,29 @@ fn summary(line: Line) -> Text {
     if line.units[h] > 0 { moved += line.units[h] - asked.want }
   }
 
-  counts = "{quantity(asks.sum(it => it.want), unit)} wanted, {line.delivery.arrived.with_commas()} to share."
+  wanted = "{quantity(asks.sum(it => it.want), unit)} wanted"
+  unmet = going_without(state.club, line).map(it => Int(it.ask_for(line.product.id).want))
+  if not unmet.is_empty() {
+    who = if unmet.size == 1 { "a household that gets" } else { "households that get" }
+    return "{wanted}, {unmet.sum().with_commas()} of them by {who} none. {the_rest(line, moved)}"
+  }
+
+  counts = "{wanted}, {line.delivery.arrived.with_commas()} to share."
   if moved == 0 { return counts }
   "{counts} {if moved > 0 { "Stretched" } else { "Trimmed" }} by {moved.abs().with_commas()}."
+}
+
+// Goes from what's wanted by those who are served to what there is to share.
+fn the_rest(line: Line, moved: Int) -> Text {
+  (arrived, surplus) = (line.delivery.arrived, line.surplus())
+  shared = (arrived - surplus).with_commas()
+  how = if moved > 0 { "stretched" } else { "trimmed" }
+  rest = if moved == 0 {
+    "That leaves {shared}."
+  } else {
+    "The rest are {how} by {moved.abs().with_commas()} to make {shared}."
+  }
+
+  if surplus == 0 { return rest }
+  "{rest} With {surplus.with_commas()} surplus, that's {arrived.with_commas()}."
 }

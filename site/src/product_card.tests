@@ -23,8 +23,10 @@ test "a card says what a product costs, how it's shared and who goes without" {
   tab = open_small_club()
   expect read(tab, ".terms")
     == ["10 kg for $25.00 · $2.50 per kg", "6 bottles for $50.00 · $8.33 per bottle"]
-  expect read(tab, ".summary")
-    == ["9 kg wanted, 10 to share. Stretched by 1.", "9 bottles wanted, 6 to share."]
+  expect read(tab, ".summary") == [
+    "9 kg wanted, 10 to share. Stretched by 1.",
+    "9 bottles wanted, 3 of them by a household that gets none. That leaves 6.",
+  ]
   expect read(tab, ".without") == ["None for Cy."]
 }
 
@@ -69,6 +71,8 @@ test "surplus and missing units are drawn too" {
   expect tab.attribute(css("[aria-label=Oil] .crates"), "aria-label")
     == "Ada: 4 bottles; Surplus: 1 bottle; Missing: 1 bottle"
   expect tab.count(css(".cell.surplus")) == 1 and tab.count(css(".cell.missing")) == 1
+  expect read(tab, ".summary")[1]
+    == "9 bottles wanted, 5 of them by households that get none. That leaves 4. With 1 surplus, that's 5."
 }
 
 test "a large order is drawn as one bar" {
