@@ -52,7 +52,8 @@ discard it.
   again** or change their amounts. The rule on who goes without is among the households in the order.
 - **The list is fixed while the order is placed,** so that a move can't swap two bills that have been
   handed out. Reopening the order allows moves again. Households can still be renamed, removed, and
-  added at the bottom. Removing one passes its share and its cost to the others or the club.
+  added at the bottom. Removing one passes its share and its cost to the others or the club. Opening
+  a copy replaces the whole club, with its list and its order.
 - **Editing a product keeps its asks.** If the unit is changed, an ask for 4 kg becomes one for 4 lb,
   which the form warns of. The club's surplus is agreed in units, whatever they come to cost.
 - **Settling for the surplus replaces the ask.** If more turns up, the household can ask for it.
@@ -120,7 +121,9 @@ Giving everybody nothing would keep those, so all of the following are **proved*
 - A household's range changes only when it asks, the product is removed or the next order is started.
   An ask that's accepted from the three boxes has the numbers that were typed.
 - The list changes only when a household is added, moved or removed, or the next order is started.
-  The surplus that's allowed rises only when the club agrees to it.
+  While the order is placed, no two households change places. While it's open, a household that's in
+  the list can always be moved.
+- The surplus that's allowed rises only when the club agrees to it.
 
 ### Where the proofs stop
 
@@ -136,6 +139,7 @@ These are **only tested**:
 
 - all that the page draws, copies, prints and saves. One test reads the three rules back from the
   sorting sheet and the bills, for generated asks and deliveries;
+- that a club that can't be read is offered until it's discarded;
 - that each control makes the change that it names, undo and redo, and two tabs at once;
 - that what's typed is kept or reported when its box goes, and that a count or a price is read as the
   number that was typed;
@@ -143,7 +147,7 @@ These are **only tested**:
   moves nobody else's share;
 - that a full delivery keeps its promises when a household that was left out asks for the same again;
 - which typing is refused, names, that adding, editing or removing something goes through, where a
-  moved household lands, and the next order's prices and list.
+  moved or new household lands, and the next order's prices and list.
 
 ## Smaller rules
 
@@ -181,12 +185,14 @@ These are **only tested**:
 ## The code
 
 site/src/rules has the rules and their claims, with no views. Beside it, state.stet holds the club,
-and each `_screen` file is a tab. saved/ records the layout of what's stored.
+and each `_screen` file is a tab. boxes.stet has the boxes that save by themselves, and any other
+box needs the guard in unsaved.stet. saved/ records the layout of what's stored.
 
 The page uses Stet's look, data_table, sortable, undo, uploads, icons, dialog, toasts, tabs, menus,
 tooltips and shortcuts. It leaves out:
 
 - **avatar,** which colors by name, since neighbors in a case need colors that differ;
+- **sortable while the order is placed,** since it can't be locked, so the list is then a plain one;
 - **range_slider,** since an ask has three numbers and no natural scale;
 - **data_table's grid,** since the three numbers are checked together and entered beside their cases;
 - **data_table for the bills and the sorting sheet,** which are slips to cut apart, and so are lists.
