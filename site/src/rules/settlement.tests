@@ -1,5 +1,5 @@
 import ./ask { Ask, no_ask }
-import ./changes { Change, apply }
+import ./changes { Change, Refusal, apply }
 import ./club { Name }
 import ./helpers {
   Sketch, Sketches, Small, between, cy, exactly, oil, oil_club, rice, small_club, winning_group,
@@ -85,10 +85,13 @@ test "asking again for the same amounts takes nothing from anyone's promise" (
   }
 }
 
-test "a household that's moved up after the order is placed is spared in place of another" {
+test "a household is only moved up, and spared in place of another, by reopening the order" {
   var ours = oil_club([("Ada", between(1, 2, 2)), ("Ben", between(1, 2, 2))], 3, arrived: 3)
   expect settle_club(ours).lines[0].units == [2, 1, 0]
-  apply(edit ours, :move_household(ours.households[0].id, none))
+  move = Change.move_household(ours.households[0].id, none)
+  expect apply(edit ours, move) fails Refusal.placed
+  for change in [:reopen_order, move, :place_order] { apply(edit ours, change) }
+
   expect ours.households.map(it => it.name) == ["Ben", "Ada"]
   expect settle_club(ours).lines[0].units == [2, 1, 0]
 }
