@@ -166,7 +166,7 @@ These are **only tested**:
   its text says what it takes. Text that goes unsaved, even through another tab's change, is named in
   a notice. That stays until it's dismissed, through reloads and in every tab, and each box has only
   its latest. A count or a price that's refused at Enter can be mended on the spot, which takes its
-  notice away.
+  notice away. A notice can't outlast a reload if the browser refuses to store anything.
 - A half-filled product asks before Back or a reload, and leaves a notice at Escape. A new household's
   name leaves a notice when Club is left, and waits there until a reload.
 - A box for money takes the club's sign before or after the number: "$" for any dollar and the peso,

@@ -62,6 +62,7 @@ aside.card > button { width: 100%; }
 .notice p { flex: 1 1 14rem; overflow-wrap: anywhere; }
 .notice.waiting { background: var(--note-waiting); }
 .notice.settled { background: var(--note-settled); }
+.toast { overflow-wrap: anywhere; }
 
 /* Labels on the left and amounts on the right, as on a receipt. */
 .figures { display: grid; grid-template-columns: minmax(0, 1fr); gap: 0.45rem; margin: 0; }

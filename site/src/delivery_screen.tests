@@ -1,4 +1,4 @@
-import test_tabs { role }
+import test_tabs { css, role }
 import ./driver { enter, notices, open_club, open_small_club, pictured, read }
 import ./rules/helpers { exactly, oil, oil_club, two_bills_club }
 
@@ -149,4 +149,14 @@ test "a price that's unclear or in another currency is refused, with what the bo
 
   enter(tab, "Price of a case: Oil", "1,250")
   expect read(tab, ".total dd") == ["$1,256.00"] and notices(tab).is_empty()
+}
+
+test "a notice that quotes a long mistake can be dismissed on a phone" {
+  tab = open_club(two_bills_club())
+  tab.resize(360, 800)
+  tab.click("Delivery")
+  enter(tab, "Freight and fees", "9".repeat(70))
+  expect not tab.overflows_horizontally(css(".toast"))
+  tab.click("OK")
+  expect notices(tab).is_empty()
 }
