@@ -22,9 +22,11 @@ where you list your households and products. Then follow the tabs:
 3. **Delivery.** Correct the counts, prices and freight, and check the total against the paper invoice.
 4. **Bills.** Print them, or copy one as a message.
 5. **Sorting.** Print the sheet, or tick it off on a phone.
+6. **Accounts.** See who owes what, and settle up. A household's name leads to its statement, where
+   any payment, refund or write-off can be recorded. The finished orders are here too.
 
-Afterward, **Start the next order**, on Cases, clears the asks. Changes can be undone, by the buttons
-or Ctrl+Z, until the page is reloaded or another tab changes the club.
+Afterward, **Start the next order**, on Cases, finishes this one and clears the asks. Changes can be
+undone, by the buttons or Ctrl+Z, until the page is reloaded or another tab changes the club.
 
 There's no server. The club is kept in one browser, so one person enters everything or passes a
 device around. **Save a copy** writes a file that another browser can open. If what's stored can't
@@ -53,12 +55,42 @@ discard it.
 - **The list is fixed while the order is placed,** so that a move can't swap two bills that have been
   handed out. Reopening the order allows moves again. Households can still be renamed, removed, and
   added at the bottom. Removing one passes its share and its cost to the others or the club. Opening
-  a copy replaces the whole club, with its list and its order.
+  a copy replaces the whole club, with its list, its order and its accounts.
 - **Editing a product keeps its asks.** If the unit is changed, an ask for 4 kg becomes one for 4 lb,
   which the form warns of. The club's surplus is agreed in units, whatever they come to cost.
 - **Settling for the surplus replaces the ask.** If more turns up, the household can ask for it.
 - **The goods that came bear all the freight and fees,** however few they are, since tax is entered
   there too. If nothing comes, the club does.
+
+## Accounts
+
+Two rules always hold.
+
+- The households' balances, the surplus and the write-offs come to what the club is out of pocket, to
+  the cent. That's all the invoices and refunds, less all the payments.
+- Short of undo or replacing the whole club, no finished order changes, and no entry is lost or
+  altered, except by being voided.
+
+The rest are settled too.
+
+- **A balance** is a household's bills and refunds, less its payments and write-offs. The placed order
+  and every finished one count, and estimates never do. So correcting a delivery changes balances, and
+  reopening the order takes its bills off. Neither touches an entry.
+- **An entry** is a payment, a refund or a write-off, from 0.01 to 1,000,000, with a date and an
+  optional note. When it's recorded, a refund can't exceed the credit, nor a write-off the debt. A
+  payment may exceed what's owed. One press records just what would settle a household.
+- **An entry is never edited.** A voided one stays, struck through, and counts for nothing.
+- **A statement** goes by date. On one date, bills come first, and then entries as they were recorded.
+- **An order is dated** the day it's placed, which can be corrected on Delivery. One that was placed
+  before there were dates has none, and comes first in a statement, until it's given one.
+- **Starting the next order finishes this one,** whose bills, surplus and invoice are kept with the
+  names and prices of the time.
+- **A placed order's bill keeps its total.** If the household's balance differs, the bill adds the
+  difference and the balance. A household with a balance gets a slip even if it ordered nothing.
+- **A household can only be removed** if its balance would be zero without the placed order's bill.
+  Its finished bills and its statement can still be read, but its entries can't be voided or added to.
+- **The currency is fixed** once there's an entry or a finished order.
+- **Anything that replaces the whole club** warns that its accounts go too.
 
 ## The rules, and what's proved
 
@@ -175,7 +207,7 @@ These are **only tested**:
   thousands, as in 1,250 or 1,25,000. Anything else is refused, such as 1.250 or 1e3. That's so in
   every browser language.
 - Where a household goes without, the product's line says how much it wanted, and goes from the rest
-  to what there is to share.
+  to what there is to share. The line counts any surplus, whether or not anyone goes without.
 - An edit of a product is refused if another tab has changed that product since the form was opened.
 - Products can't be changed while the order is placed. Renaming the example makes it your own club.
 - Amounts and case sizes are whole numbers up to 999, a price is at most 1,000,000, and a club has up
