@@ -73,7 +73,13 @@ fn summary(line: Line) -> Text {
     return "{wanted}, {unmet.sum().with_commas()} of them by {who} none. {the_rest(line, moved)}"
   }
 
-  counts = "{wanted}, {line.delivery.arrived.with_commas()} to share."
+  arrived = line.delivery.arrived.with_commas()
+  if line.surplus() > 0 {
+    change = if moved == 0 { "" } else { " {moved_by(moved)}," }
+    return "{wanted},{change} with {line.surplus().with_commas()} of surplus, to make {arrived}."
+  }
+
+  counts = "{wanted}, {arrived} to share."
   if moved == 0 { return counts }
   "{counts} {if moved > 0 { "Stretched" } else { "Trimmed" }} by {moved.abs().with_commas()}."
 }
@@ -82,13 +88,16 @@ fn summary(line: Line) -> Text {
 fn the_rest(line: Line, moved: Int) -> Text {
   (arrived, surplus) = (line.delivery.arrived, line.surplus())
   shared = (arrived - surplus).with_commas()
-  how = if moved > 0 { "stretched" } else { "trimmed" }
   rest = if moved == 0 {
     "That leaves {shared}."
   } else {
-    "The rest are {how} by {moved.abs().with_commas()} to make {shared}."
+    "The rest are {moved_by(moved)} to make {shared}."
   }
 
   if surplus == 0 { return rest }
   "{rest} With {surplus.with_commas()} surplus, that's {arrived.with_commas()}."
+}
+
+fn moved_by(moved: Int) -> Text {
+  "{if moved > 0 { "stretched" } else { "trimmed" }} by {moved.abs().with_commas()}"
 }

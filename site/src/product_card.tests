@@ -30,6 +30,16 @@ test "a card says what a product costs, how it's shared and who goes without" {
   expect read(tab, ".without") == ["None for Cy."]
 }
 
+test "a card's line counts the surplus where nobody goes without" {
+  (asked, line) = each(
+    (between(9, 9, 12), "9 bottles wanted, stretched by 3, with 3 of surplus, to make 15."),
+    (exactly(9), "9 bottles wanted, with 6 of surplus, to make 15."),
+    (between(0, 0, 2), "0 bottles wanted, stretched by 2, with 13 of surplus, to make 15."),
+  )
+  tab = open_club(oil_club([("Ada", asked)], 3, arrived: 15))
+  expect read(tab, ".summary") == [line]
+}
+
 // The number that follows some words in a line, or 0 if the line doesn't have them.
 fn number_after(line: Str, words: Str) -> Int {
   rest = line.cut_text(words).1 else return 0
