@@ -4,7 +4,7 @@ import ./rules/ask { Amount, Ask }
 import ./rules/changes { Change, apply }
 import ./rules/club { Club, Listing, Name, empty_club }
 import ./rules/helpers {
-  Sketch, Small, ada, between, cy, exactly, oil, oil_club, oil_listing, rice,
+  Sketch, Small, ada, between, cy, exactly, jan_5, oil, oil_club, oil_listing, rice,
 }
 import ./rules/money { Price }
 import ./steps { Step }
@@ -23,7 +23,7 @@ fn large_club(product_count: Int, want: Amount) -> Club {
     }
   }
 
-  apply(edit ours, :place_order)
+  apply(edit ours, :place_order(jan_5))
   for id in 61..61 + product_count { apply(edit ours, :set_arrived(id, want * 30)) }
   ours
 }
@@ -95,7 +95,7 @@ test "the printed sheet and bills keep the club's three rules" (
   var changes = List<Change>()
   for h, sketch in sketches { changes.push(:set_ask(h + 1, oil, sketch.to_ask())) }
   changes += [
-    :place_order,
+    :place_order(jan_5),
     :set_arrived(rice, kilograms),
     :set_arrived(oil, bottles),
     :reprice(oil, case_price),
@@ -136,7 +136,7 @@ test "every screen fits a phone, even with long names" {
     :rename_household(ada, "M".repeat(60)),
     :edit_product(oil, oil_listing, long),
     :allow_surplus(oil, 99),
-    :place_order,
+    :place_order(jan_5),
   ])
   tab.resize(360, 800)
   for step in Step.all {
@@ -147,7 +147,7 @@ test "every screen fits a phone, even with long names" {
 
 test "random clicking and typing never breaks the page" {
   set_time_limit(240s)
-  tab = open_small_club(then: if each(true, false) { [:place_order] } else { [] })
+  tab = open_small_club(then: if each(true, false) { [:place_order(jan_5)] } else { [] })
   tab.click(each("Cases", "Delivery", "Club"))
   tab.run_random_steps(40)
 }

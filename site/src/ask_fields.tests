@@ -3,7 +3,7 @@ import ./driver { enter, notices, open_club, open_small_club, pictured, read }
 import ./rules/ask { Ask }
 import ./rules/changes { apply }
 import ./rules/club { Name }
-import ./rules/helpers { between, exactly, oil, oil_club, rice }
+import ./rules/helpers { between, exactly, jan_5, oil, oil_club, rice }
 import ./rules/saving { read_club }
 import ./rules/settlement { settle_club }
 
@@ -121,7 +121,7 @@ test "amounts that leave the screen are either saved, or named in a notice that 
 }
 
 test "a household that was left out can ask for the same again when there's some to spare" {
-  tab = open_small_club(then: [:place_order, :set_arrived(oil, 12)])
+  tab = open_small_club(then: [:place_order(jan_5), :set_arrived(oil, 12)])
   tab.click("Cy")
   expect read(tab, ".result")[1].starts_with("Cy was left out of the order.")
   tab.click("Ask again for Oil")

@@ -8,3 +8,4 @@
 header { display: flex; align-items: center; justify-content: space-between; margin: 0; }
 small { display: block; font-size: 0.78rem; }
 .bottom { margin-top: auto; padding-top: 0.6rem; border-top: 1px dashed var(--carton-edge); }
+.dated { margin-top: -0.5rem; font-size: 0.85rem; }

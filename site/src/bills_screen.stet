@@ -6,7 +6,7 @@ import ./rules/lines { Line }
 import ./rules/money { Money }
 import ./rules/settlement { Bill }
 import ./state
-import ./words { price, quantity, share }
+import ./words { order_title, price, quantity, share }
 
 data Item { key id: Int, label: Text, note: Text, cost: Money }
 
@@ -60,6 +60,7 @@ view Receipt(household: Household?, position: Size) {
         text={as_message(name, items, bill)}
       ></CopyButton>
     </header>
+    if state.club.order is some(order) { <p class="dated muted">{order_title(order.date)}</p> }
     <dl class="figures">
       for item in items {
         <div>
@@ -96,6 +97,7 @@ fn item_for(line: Line, household: Household?, position: Size) -> Item? {
 
 fn as_message(name: Str, items: [Item], bill: Bill) -> Text {
   var text = "{state.club.name}: {name}\n"
+  if state.club.order is some(order) { text.add("{order_title(order.date)}\n") }
   for item in items { text.add("{item.label}: {price(item.cost)}\n") }
   text + "Share of freight: {price(bill.freight)}\n{@total_label}: {price(bill.total)}"
 }

@@ -1,12 +1,12 @@
 import test_tabs
 import ./driver { open_small_club, read }
 import ./rules/changes { Change }
-import ./rules/helpers { oil, rice }
+import ./rules/helpers { jan_5, oil, rice }
 
 with test_tabs
 
 const bad_day: List<Change> = [
-  :place_order,
+  :place_order(jan_5),
   :set_arrived(oil, 5),
   :reprice(oil, 60.00),
   :set_freight(15.00),
@@ -37,6 +37,7 @@ test "after a short, repriced delivery the bills and the surplus come to the inv
   tab.click("Copy the bill for Ben")
   expect tab.copied() == """
     Our buying club: Ben
+    Order of Jan 5, 2027
     Rice, 3 kg: $7.50
     Oil, none: $0.00
     Share of freight: $1.50
@@ -45,19 +46,19 @@ test "after a short, repriced delivery the bills and the surplus come to the inv
 }
 
 test "a bill notes a price that fell too" {
-  tab = open_small_club(then: [:place_order, :reprice(rice, 20.00)])
+  tab = open_small_club(then: [:place_order(jan_5), :reprice(rice, 20.00)])
   tab.click("Bills")
   expect read(tab, "[aria-label=Cy] dt")[0] == "Rice, 2 kg A case was $20.00, not $25.00."
 }
 
 test "freight on a delivery of nothing is listed under the surplus" {
-  tab = open_small_club(then: [:place_order, :set_arrived(oil, 0), :set_arrived(rice, 0)])
+  tab = open_small_club(then: [:place_order(jan_5), :set_arrived(oil, 0), :set_arrived(rice, 0)])
   tab.click("Bills")
   expect read(tab, ".total dd") == ["$0.00", "$0.00", "$0.00", "$10.00"]
 }
 
 test "a printout has the bills and any warning, but no controls" {
-  tab = open_small_club(then: [:place_order, :set_paper_total(some(90.00))])
+  tab = open_small_club(then: [:place_order(jan_5), :set_paper_total(some(90.00))])
   tab.click("Bills")
   expect tab.is_visible("Print the bills") and tab.is_visible("Delivery")
   tab.set_printing(true)

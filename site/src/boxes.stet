@@ -1,8 +1,10 @@
 // Boxes that save at Enter or when they're left, and otherwise say why they didn't.
+import browser
+import time { Date }
 import ./rules/changes { Change }
 import ./rules/club { Name, Units, max_name_length }
 import ./rules/money { Price }
-import ./rules/numbers { price_advice, read_count, read_price }
+import ./rules/numbers { date_advice, price_advice, read_count, read_date, read_price }
 import ./state
 import ./unsaved
 
@@ -47,6 +49,22 @@ pub view NameBox(label: Text, text: Text, change: fn(Name) -> Change) {
   />
 }
 
+pub view DateBox(label: Text, date: Date?, change: fn(Date) -> Change) {
+  <SavingBox
+    type="date"
+    label={label}
+    saved={date.map(it => "{it}") else ""}
+    read={text => change(try read_date(text))}
+    advice={date_advice}
+    is_date={true}
+  />
+}
+
+// A date's box has no value until it's whole, and an empty one reports no typing before then.
+fn has_half_a_date() -> Bool {
+  document.active_element?.as<HTMLInputElement>()?.validity.bad_input else false
+}
+
 // Text that's refused at Enter stays to be mended, if the box `keeps_mistakes`. Once the box is
 // left, it shows what's saved.
 view SavingBox(
@@ -55,6 +73,7 @@ view SavingBox(
   read: fn(Str) -> Change?,
   advice: Text,
   keeps_mistakes: Bool = true,
+  is_date: Bool = false,
   ...input,
 ) {
   var typed: Text? = none
@@ -85,7 +104,7 @@ view SavingBox(
   fn show_saved() { (@typed, @is_refused) = (none, false) }
 
   fn leave() {
-    if @typed != saved { save() }
+    if @typed != saved or (is_date and @typed == "") { save() }
     show_saved()
   }
 
@@ -95,7 +114,10 @@ view SavingBox(
     aria-invalid={@is_refused}
     value={@typed else saved}
     on.input={@typed = value}
-    on.change={save()}
+    // A date's box reports a change at each key, on the way to the date that's meant.
+    on.change={if not is_date { save() }}
+    on.keydown.enter={if is_date { save() }}
+    on.keyup={if is_date and has_half_a_date() { @typed = "" }}
     on.blur={leave()}
     ...
   />

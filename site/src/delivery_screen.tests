@@ -1,6 +1,6 @@
 import test_tabs { css, role }
 import ./driver { enter, notices, open_club, open_small_club, pictured, read }
-import ./rules/helpers { exactly, oil, oil_club, two_bills_club }
+import ./rules/helpers { exactly, jan_5, oil, oil_club, two_bills_club }
 
 with test_tabs
 
@@ -22,7 +22,7 @@ test "a short or repriced delivery redoes the shares and the invoice" {
 }
 
 test "more than was ordered is shared up to everyone's most" {
-  tab = open_small_club(then: [:place_order])
+  tab = open_small_club(then: [:place_order(jan_5)])
   tab.click("Delivery")
   enter(tab, "Arrived: Rice", "11")
   expect read(tab, ".badge")[0] == "1 kg extra"
@@ -31,7 +31,7 @@ test "more than was ordered is shared up to everyone's most" {
 }
 
 test "a count or a price that isn't one changes nothing" {
-  tab = open_small_club(then: [:place_order])
+  tab = open_small_club(then: [:place_order(jan_5)])
   tab.click("Delivery")
   for field in ["Arrived: Rice", "Price of a case: Rice"] {
     shown = tab.value(field)
@@ -44,7 +44,7 @@ test "a count or a price that isn't one changes nothing" {
 }
 
 test "the paper invoice is checked, and a difference can go into the fees" {
-  tab = open_small_club(then: [:place_order])
+  tab = open_small_club(then: [:place_order(jan_5)])
   tab.click("Delivery")
   enter(tab, "Total on the paper invoice", "70")
   expect read(tab, ".waiting")[0].starts_with("The paper invoice is $15.00 less")
@@ -58,7 +58,7 @@ test "the paper invoice is checked, and a difference can go into the fees" {
 
 test "a paper invoice that's a cent off either way is noticed, and the fees can make that up" {
   (paper, direction, freight) = each(("85.01", "more", "$10.01"), ("84.99", "less", "$9.99"))
-  tab = open_small_club(then: [:place_order])
+  tab = open_small_club(then: [:place_order(jan_5)])
   tab.click("Delivery")
   enter(tab, "Total on the paper invoice", paper)
   expect read(tab, ".waiting")[0].starts_with("The paper invoice is $0.01 {direction}")
@@ -67,7 +67,7 @@ test "a paper invoice that's a cent off either way is noticed, and the fees can 
 }
 
 test "a delivery's surplus can be taken where it's checked in" {
-  tab = open_small_club(then: [:place_order, :set_arrived(oil, 5)])
+  tab = open_small_club(then: [:place_order(jan_5), :set_arrived(oil, 5)])
   tab.click("Delivery")
   tab.click("Who'll take 1 bottle?")
   tab.click(role(:menuitem, "Ada 5 in all"))
@@ -89,7 +89,7 @@ test "units that arrived without being ordered are shown wherever they're billed
 }
 
 test "a count that's typed just before Back is kept" {
-  tab = open_small_club(then: [:place_order])
+  tab = open_small_club(then: [:place_order(jan_5)])
   tab.click("Delivery")
   tab.type("Arrived: Rice", "8")
   tab.back()

@@ -36,5 +36,5 @@ pub fn table_rows(tab: BrowserTab) -> List<Text> {
 
 // The notices that the page has left, without their buttons.
 pub fn notices(tab: BrowserTab) -> List<Text> {
-  read(tab, ".toast").map(it => it.strip_suffix(" OK F8 ×") else it)
+  read(tab, ".toast").map(it => it.strip_suffix(" OK F8 ×") else it.strip_suffix(" OK ×") else it)
 }

@@ -1,5 +1,5 @@
 // The wholesaler's invoice as the page has it, and a check of that against the one on paper.
-import ./boxes { PriceBox }
+import ./boxes { DateBox, PriceBox }
 import ./parts { Figure }
 import ./rules/club { Order }
 import ./rules/money { Money, Price }
@@ -13,6 +13,10 @@ live discrepancy: Money? =
 pub view Invoice(order: Order) {
   <aside class="card stack">
     <h3>"The invoice"</h3>
+    <label>
+      "Date of the order"
+      <DateBox label="Date of the order" date={order.date} change={it => :set_order_date(it)}/>
+    </label>
     <dl class="figures">
       for line in state.delivered_lines key line.product.id {
         <Figure label={line.product.listing.name}>{price(line.cost)}</Figure>

@@ -4,6 +4,7 @@ import icons { Icon }
 import extra/data_table { column }
 import widgets/dialog
 import ./boxes { PriceBox }
+import ./calendar { today }
 import ./parts { Blank, CopyButton, Figure, ScreenHeader, one_page }
 import ./rules/club { Listing }
 import ./rules/money { Money }
@@ -97,7 +98,7 @@ pub view NotPlacedYet() {
 }
 
 view PlaceButton() {
-  <button class="primary" disabled={@rows.is_empty()} on.click={state.make(:place_order)}>
+  <button class="primary" disabled={@rows.is_empty()} on.click={state.make(:place_order(today()))}>
     "Mark as placed"
   </button>
 }

@@ -1,6 +1,6 @@
 import test_tabs { open_tab }
 import ./driver { enter, notices, open_small_club, read, table_rows }
-import ./rules/helpers { oil, rice }
+import ./rules/helpers { jan_5, oil, rice }
 
 with test_tabs
 
@@ -39,7 +39,7 @@ test "an empty order can't be placed" {
 
 test "the order stays as it was sent, whatever is delivered" {
   tab = open_small_club(then: [
-    :place_order,
+    :place_order(jan_5),
     :set_arrived(rice, 8),
     :reprice(rice, 40.00),
     :set_freight(20.00),

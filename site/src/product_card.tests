@@ -1,6 +1,6 @@
 import test_tabs { css, open_tab }
 import ./driver { open_club, open_small_club, read }
-import ./rules/helpers { Sketch, Small, ada, ben, between, exactly, oil, oil_club, rice }
+import ./rules/helpers { Sketch, Small, ada, ben, between, exactly, jan_5, oil, oil_club, rice }
 
 with test_tabs
 
@@ -77,7 +77,7 @@ test "each unit is drawn for its household, and the next case shows its gap" {
 }
 
 test "surplus and missing units are drawn too" {
-  tab = open_small_club(then: [:place_order, :set_arrived(oil, 5)])
+  tab = open_small_club(then: [:place_order(jan_5), :set_arrived(oil, 5)])
   expect tab.attribute(css("[aria-label=Oil] .crates"), "aria-label")
     == "Ada: 4 bottles; Surplus: 1 bottle; Missing: 1 bottle"
   expect tab.count(css(".cell.surplus")) == 1 and tab.count(css(".cell.missing")) == 1
@@ -101,12 +101,12 @@ test "the parts of a bar are as wide as their shares" {
 }
 
 test "a card has the invoice's price once there is one" {
-  tab = open_small_club(then: [:place_order, :reprice(rice, 31.00)])
+  tab = open_small_club(then: [:place_order(jan_5), :reprice(rice, 31.00)])
   expect read(tab, ".terms")[0] == "10 kg for $31.00 · $3.10 per kg"
 }
 
 test "a product that got no case says so once the order is placed" {
-  tab = open_small_club(then: [:set_ask(ada, rice, exactly(1)), :place_order])
+  tab = open_small_club(then: [:set_ask(ada, rice, exactly(1)), :place_order(jan_5)])
   expect read(tab, ".badge") == ["Not ordered", "1 full case"]
   expect read(tab, "[aria-label=Rice] .without") == ["None for Ada, Ben and Cy."]
 }

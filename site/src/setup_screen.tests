@@ -1,5 +1,6 @@
 import test_tabs { css, open_tab }
 import ./driver { enter, notices, open_small_club, pictured, read, table_rows }
+import ./rules/helpers { jan_5 }
 
 with test_tabs
 
@@ -125,7 +126,7 @@ test "a product's form that was left open doesn't put back a price that another 
 
 test "changing a product's unit warns of the asks that it would change, if there are any" {
   has_asks = each(true, false)
-  tab = open_small_club(then: if has_asks { [] } else { [:place_order, :start_next_order] })
+  tab = open_small_club(then: if has_asks { [] } else { [:place_order(jan_5), :start_next_order] })
   tab.click("Club")
   tab.click("Edit Rice")
   warning = "Households have asked for this in kg. Their numbers stay the same, and will mean lb."
@@ -136,14 +137,14 @@ test "changing a product's unit warns of the asks that it would change, if there
 
 test "the list says why nobody can be moved, once the order is placed" {
   is_placed = each(true, false)
-  tab = open_small_club(then: if is_placed { [:place_order] } else { [] })
+  tab = open_small_club(then: if is_placed { [:place_order(jan_5)] } else { [] })
   tab.click("Club")
   expect tab.has_text(css("main"), "nobody can be moved, since that could swap two bills")
     == is_placed
 }
 
 test "products are locked while the order is placed" {
-  tab = open_small_club(then: [:place_order])
+  tab = open_small_club(then: [:place_order(jan_5)])
   tab.click("Club")
   expect tab.is_disabled("Add product") and tab.is_disabled("Edit Rice")
 }

@@ -10,3 +10,4 @@ li { margin: 0; border-bottom: 1px solid var(--border); }
 .entry:has(:checked) { color: var(--muted-foreground); }
 
 .remark { padding-block: 0.4rem; color: var(--attention); font-size: 0.85rem; overflow-wrap: anywhere; }
+.dated { font-size: 0.85rem; }

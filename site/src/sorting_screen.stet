@@ -4,7 +4,7 @@ import ./parts { HouseholdName, PrintButton, ScreenHeader }
 import ./rules/lines { Line }
 import ./rules/status { going_without }
 import ./state
-import ./words { list_names, quantity, share }
+import ./words { list_names, order_title, quantity, share }
 
 pub view SortingScreen() {
   <ScreenHeader
@@ -27,7 +27,10 @@ view Checklist(line: Line) {
   without: List<Text> = going_without(state.club, line).map(it => it.name)
 
   <article class="card checklist" aria-label={listing.name}>
-    <h3>{listing.name}</h3>
+    <hgroup>
+      <h3>{listing.name}</h3>
+      <p class="dated muted">{order_title(state.club.order?.date)}</p>
+    </hgroup>
     <p class="muted">"Arrived: {share(line.delivery.arrived, listing.unit)}"</p>
     <ul>
       for h, household in state.club.households key household.id {

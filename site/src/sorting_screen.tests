@@ -1,11 +1,11 @@
 import test_tabs
 import ./driver { enter, open_small_club, read }
-import ./rules/helpers { oil }
+import ./rules/helpers { jan_5, oil }
 
 with test_tabs
 
 test "every unit that arrived is on the sheet" {
-  tab = open_small_club(then: [:place_order, :set_arrived(oil, 5)])
+  tab = open_small_club(then: [:place_order(jan_5), :set_arrived(oil, 5)])
   tab.click("Sorting")
   expect read(tab, ".checklist > .muted") == ["Arrived: 10 kg", "Arrived: 5 bottles"]
   expect read(tab, "[aria-label=Rice] li") == ["Ada 5 kg", "Ben 3 kg", "Cy 2 kg"]
@@ -14,7 +14,7 @@ test "every unit that arrived is on the sheet" {
 }
 
 test "a tick is kept, but lapses if its share changes" {
-  tab = open_small_club(then: [:place_order])
+  tab = open_small_club(then: [:place_order(jan_5)])
   tab.click("Sorting")
   tab.click("Ada 4 bottles")
   tab.click("Ben 2 bottles")

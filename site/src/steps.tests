@@ -2,6 +2,7 @@ import json
 import test_tabs { BrowserTab, css, open_tab, wait }
 import ./driver { enter, notices, open_small_club }
 import ./rules/club { empty_club }
+import ./rules/helpers { jan_5 }
 
 with test_tabs
 
@@ -20,13 +21,14 @@ const boxes = [
   Field { step: :delivery, label: "Price of a case: Rice", text: "30", mistake: "" },
   Field { step: :delivery, label: "Freight and fees", text: "14", mistake: "-14" },
   Field { step: :delivery, label: "Total on the paper invoice", text: "90", mistake: "€90" },
+  Field { step: :delivery, label: "Date of the order", text: "2027-02-01", mistake: "0027-02-01" },
   Field { step: :setup, label: "Club name", text: "Elm Street", mistake: " " },
   Field { step: :setup, label: "Name of Ben", text: "Bo", mistake: "Ada" },
   Field { step: :setup, label: "New household", text: none, mistake: "Di" },
 ]
 
 fn open_at(step: Step) -> BrowserTab {
-  tab = open_small_club(then: if step == :delivery { [:place_order] } else { [] })
+  tab = open_small_club(then: if step == :delivery { [:place_order(jan_5)] } else { [] })
   tab.click("Ada")
   tab.click("Bills")
   tab.click(step.label)

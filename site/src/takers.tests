@@ -1,6 +1,6 @@
 import test_tabs { role }
 import ./driver { enter, open_small_club, pictured, read }
-import ./rules/helpers { oil }
+import ./rules/helpers { jan_5, oil }
 
 with test_tabs
 
@@ -36,7 +36,7 @@ test "the club doesn't order more surplus than it agreed to" {
 }
 
 test "a household that missed out on a short delivery can settle for the surplus" {
-  tab = open_small_club(then: [:place_order, :set_arrived(oil, 5)])
+  tab = open_small_club(then: [:place_order(jan_5), :set_arrived(oil, 5)])
   expect read(tab, ".without") == ["None for Ben and Cy."]
   tab.click("Who'll take 1 bottle?")
   tab.click(role(:menuitem, "Ben"))
@@ -44,6 +44,6 @@ test "a household that missed out on a short delivery can settle for the surplus
 }
 
 test "nothing is said of takers while nobody has asked for anything" {
-  tab = open_small_club(then: [:place_order, :start_next_order])
+  tab = open_small_club(then: [:place_order(jan_5), :start_next_order])
   expect read(tab, ".notice").is_empty()
 }

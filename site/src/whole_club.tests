@@ -1,7 +1,7 @@
 import json
 import test_tabs { css, open_tab }
 import ./driver { enter, open_small_club, read }
-import ./rules/helpers { rice, small_club }
+import ./rules/helpers { jan_5, rice, small_club }
 
 with test_tabs
 
@@ -42,7 +42,7 @@ test "an example that has been typed in isn't replaced without asking" {
 }
 
 test "a saved copy opens in another browser" {
-  tab = open_small_club(then: [:place_order, :set_arrived(rice, 8)])
+  tab = open_small_club(then: [:place_order(jan_5), :set_arrived(rice, 8)])
   tab.click("Club")
   tab.click("Save a copy")
   phone = open_tab("/?step=setup", browser: "phone")
@@ -84,7 +84,7 @@ test "a club that can't be read is offered as a file until it's discarded" {
 }
 
 test "the next order starts with no asks, at the last invoice's prices" {
-  tab = open_small_club(then: [:place_order, :reprice(rice, 30.00)])
+  tab = open_small_club(then: [:place_order(jan_5), :reprice(rice, 30.00)])
   tab.click("Ada")
   tab.click("Start the next order")
   tab.click("Start")

@@ -1,5 +1,6 @@
 // How amounts and names are written.
 import locale
+import time { Date }
 import ./rules/club { Listing, Unit }
 import ./rules/money { Money }
 import ./state
@@ -16,6 +17,10 @@ pub fn share(units: Int, unit: Unit) -> Text {
 
 pub fn unit_price(listing: Listing, case_price: Money) -> Text {
   "{price(case_price.div(listing.case_size, :half_up))} per {listing.unit.one}"
+}
+
+pub fn order_title(date: Date?) -> Text {
+  if date is some(day) { "Order of {locale.date(day)}" } else { "Undated order" }
 }
 
 pub fn list_names(names: [Text]) -> Text {

@@ -1,4 +1,5 @@
 // Every way in which the page can change a club.
+import time { Date }
 import unicode
 import ./ask { Amount, Ask, no_ask }
 import ./club {
@@ -20,8 +21,9 @@ pub type Change =
   | set_ask(household: Int, product: Int, ask: Ask)
   | allow_surplus(product: Int, units: Amount)
   | set_freight(Price)
-  | place_order
+  | place_order(Date)
   | reopen_order
+  | set_order_date(Date)
   | set_arrived(product: Int, units: Units)
   | reprice(product: Int, case_price: Price)
   | set_paper_total(Price?)
@@ -44,6 +46,7 @@ spec fn is_only_corrected(placed: Order, order: Order, change: Change) -> Bool {
   order.freight == (if change is :set_freight(freight) { freight } else { placed.freight })
     and order.paper_total
       == (if change is :set_paper_total(total) { total } else { placed.paper_total })
+    and order.date == (if change is :set_order_date(date) { some(date) } else { placed.date })
     and every product_id: Int {
       (was, now) = (placed.delivery_of(product_id), order.delivery_of(product_id))
       arrived = match change {
@@ -149,8 +152,8 @@ pub fn apply(edit to: Club, change: Change) {
 
   // An open order can always be placed, and no other change to this club places it.
   claim if (old to).order is none and change is not :replace_club(_) {
-    if change is :place_order {
-      succeeds and identical(to, Club { ..old to, order: (old to).write_order() })
+    if change is :place_order(date) {
+      succeeds and identical(to, Club { ..old to, order: Order { ..(old to).write_order(), date } })
     } else {
       to.order is none
     }
@@ -176,6 +179,7 @@ pub fn apply(edit to: Club, change: Change) {
   }
 
   claim if change is :set_freight(_) { succeeds }
+  claim if change is :set_order_date(_) { succeeds == ((old to).order is not none) }
 
   // The quoted freight is as it was last entered before the order was placed.
   claim if change is not :replace_club(_) {
@@ -269,11 +273,14 @@ pub fn apply(edit to: Club, change: Change) {
         to.quoted_freight = freight
       }
     }
-    :place_order => {
+    :place_order(date) => {
       check_open(to)
-      to.order = to.write_order()
+      to.order = Order { ..to.write_order(), date }
     }
     :reopen_order => to.order = none
+    :set_order_date(date) => {
+      if edit to.order is some(order) { order.date = date } else { fail Refusal.not_placed }
+    }
     :set_arrived(id, units) => change_delivery(edit to, id, it => it.arrived = units)
     :reprice(id, price) => change_delivery(edit to, id, it => it.case_price = price)
     :set_paper_total(total) => {

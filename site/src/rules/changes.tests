@@ -1,4 +1,4 @@
-import ./helpers { ada, ben, cy, exactly, oil, oil_listing, rice, small_club }
+import ./helpers { ada, ben, cy, exactly, jan_5, oil, oil_listing, rice, small_club }
 
 const salt = Listing { name: "Salt", unit: :box, case_size: 4, case_price: 3.00 }
 
@@ -42,16 +42,16 @@ test "a hand-edited file that has used up its ids refuses more" {
 }
 
 test "placing the order records what each household was promised" {
-  ordered = delivery(small_club(then: [:place_order]), oil)
+  ordered = delivery(small_club(then: [:place_order(jan_5)]), oil)
   expect (ordered.cases, ordered.arrived, ordered.case_price) == (1, 6, 50.00)
   expect ordered.promised.map((id, units) => (id, Int(units))) == [(ada, 4), (ben, 2)]
   expect ordered.left_out == [cy]
 }
 
 test "a placed order can't be placed again, and its products and list can't change" {
-  var ours = small_club(then: [:place_order])
+  var ours = small_club(then: [:place_order(jan_5)])
   change = each<Change>(
-    :place_order,
+    :place_order(jan_5),
     :add_product(salt),
     :edit_product(oil, oil_listing, salt),
     :remove_product(oil),
@@ -65,7 +65,7 @@ test "a placed order can't be placed again, and its products and list can't chan
 test "the next order has no asks, the invoice's prices, and the last household first" {
   ours = small_club(then: [
     :allow_surplus(oil, 2),
-    :place_order,
+    :place_order(jan_5),
     :reprice(rice, 27.00),
     :reprice(oil, 45.00),
     :set_freight(19.00),

@@ -1,6 +1,7 @@
 // Everything that the club has entered. The shares and the bills are worked out from this, and are
 // never saved.
 import json { Json }
+import time { Date }
 import ./ask { Amount, Ask, no_ask }
 import ./cases { CaseSize, gap, plan }
 import ./money { Price }
@@ -64,7 +65,13 @@ pub data Delivery {
 }
 
 // An order that has gone to the wholesaler. The keys of `deliveries` are products' ids.
-pub data Order { deliveries: Map<Int, Delivery>, freight: Price, paper_total: Price? = none }
+pub data Order {
+  deliveries: Map<Int, Delivery>,
+  freight: Price,
+  paper_total: Price? = none,
+  // An estimate has no date, and nor does an order that was placed before the page kept them.
+  date: Date? = none,
+}
 
 pub data Club {
   name: Name = "Our buying club",

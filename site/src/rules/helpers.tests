@@ -1,8 +1,11 @@
+import time { Date }
 import ./ask { Amount, Ask, StatedAsk }
 import ./cases { CaseSize }
 import ./changes { Change, apply }
 import ./club { Club, Listing, Name, Units, empty_club }
 import ./money { Money }
+
+pub const jan_5 = Date { year: 2027, month: 1, day: 5 }
 
 pub type Small = Int where 0 <= it <= 6
 
@@ -105,7 +108,7 @@ pub fn oil_club(list: [(Name, Ask)], case_size: CaseSize, arrived: Units? = none
   }
 
   if arrived is some(units) {
-    steps.push(:place_order)
+    steps.push(:place_order(jan_5))
     steps.push(:set_arrived(oil_id, units))
   }
 
@@ -123,8 +126,14 @@ pub fn two_bills_club() -> Club {
     :set_freight(6.00),
     :set_ask(ada, oil_id, between(1, 2, 2)),
     :set_ask(ben, oil_id, between(1, 2, 2)),
-    :place_order,
+    :place_order(jan_5),
   ])
+}
+
+// The club as it would be if its order had been placed before the page kept dates.
+pub fn undated(take ours: Club) -> Club {
+  if edit ours.order is some(order) { order.date = none }
+  ours
 }
 
 fn club_after(steps: [Change]) -> Club {

@@ -1,4 +1,5 @@
-// Reads the counts and prices that people type. Text that could mean two numbers is refused.
+// Reads the counts, prices and dates that people type. Text that could mean two numbers is refused.
+import time { Date }
 import unicode
 import ./club { Currency }
 import ./money { Money, Price }
@@ -33,6 +34,14 @@ pub fn price_advice(currency: Currency) -> Text {
   sign = signs(currency).last() else panic("every currency has a sign")
   "It takes an amount from 0 to 1,000,000 with up to two decimals, such as {sign}33.50 or 33,50."
 }
+
+// A date's box gives a year that's typed as 27 as 0027, which isn't what was meant.
+pub fn read_date(typed: Str) -> Date? {
+  date = try Date.parse(typed)
+  if date.year < 1000 { none } else { date }
+}
+
+pub const date_advice = "It takes a day, a month and a year of four digits."
 
 fn without_sign(text: Str, currency: Currency) -> Str {
   for sign in signs(currency) {

@@ -2,7 +2,7 @@ import ../example { example_club }
 import ./ask { Ask }
 import ./changes { Change, apply }
 import ./entry { Entry }
-import ./helpers { between, exactly, oil_club, small_club }
+import ./helpers { between, exactly, jan_5, oil_club, small_club, undated }
 import ./settlement { settle_club }
 
 test "any club that the page can make reads back, and can be settled" (steps: List<Change>) {
@@ -33,8 +33,9 @@ test "the clubs that the page starts from pass as a file would" {
 }
 
 test "a file from an earlier version means the same, and is written the same" {
-  ours =
+  ours = undated(
     oil_club([("Ada", between(1, 2, 3)), ("Ben", exactly(2)), ("Cy", exactly(3))], 4, arrived: 2)
+  )
   expect read_club(earlier_file) == ours
   expect json.encode(ours) == earlier_file
 }
@@ -60,7 +61,7 @@ test "a file can't hold an ask that the next product to be added would inherit" 
 }
 
 test "a file can't hold a delivery that no bill would show" {
-  var ours = small_club(then: [:place_order])
+  var ours = small_club(then: [:place_order(jan_5)])
   _ = ours.products.remove(each(0, 1))
   expect read_club(json.encode(ours)) is none
 }

@@ -2,7 +2,8 @@ import ./ask { Ask, no_ask }
 import ./changes { Change, Refusal, apply }
 import ./club { Name }
 import ./helpers {
-  Sketch, Sketches, Small, between, cy, exactly, oil, oil_club, rice, small_club, winning_group,
+  Sketch, Sketches, Small, between, cy, exactly, jan_5, oil, oil_club, rice, small_club,
+  winning_group,
 }
 import ./money { Price }
 
@@ -15,28 +16,32 @@ test "freight is shared by the value of the goods" {
   settled = after([])
   expect settled.bills.map(it => "{it.freight}") == ["6.11", "3.22", "0.67", "0.00"]
   expect totals(settled) == "51.94 27.39 5.67 0.00" and settled.invoice.total == 85.00
-  expect after([:place_order]) == settled
+  expect after([:place_order(jan_5)]) == settled
 }
 
 test "a short, repriced delivery is shared again, and its surplus bears freight too" {
-  settled = after([:place_order, :set_arrived(oil, 5), :reprice(oil, 60.00), :set_freight(15.00)])
+  settled =
+    after([:place_order(jan_5), :set_arrived(oil, 5), :reprice(oil, 60.00), :set_freight(15.00)])
   expect settled.lines[1].units == [4, 0, 0, 1]
   expect totals(settled) == "63.00 9.00 6.00 12.00"
   expect (settled.billed(), settled.surplus().total, settled.invoice.total) == (78.00, 12.00, 90.00)
 }
 
 test "a household that was left out of the order gets none unless it asks again" {
-  expect after([:place_order, :set_arrived(oil, 10)]).lines[1].units == [4, 3, 0, 3]
-  asked_again = after([:place_order, :set_arrived(oil, 10), :set_ask(cy, oil, exactly(3))])
+  expect after([:place_order(jan_5), :set_arrived(oil, 10)]).lines[1].units == [4, 3, 0, 3]
+  asked_again = after([:place_order(jan_5), :set_arrived(oil, 10), :set_ask(cy, oil, exactly(3))])
   expect asked_again.lines[1].units == [4, 3, 3, 0]
 }
 
 test "once the order is placed, a new ask doesn't change the cases" {
-  expect after([:place_order, :set_ask(cy, rice, between(2, 12, 12))]).lines[0].delivery.cases == 1
+  expect after([
+    :place_order(jan_5),
+    :set_ask(cy, rice, between(2, 12, 12)),
+  ]).lines[0].delivery.cases == 1
 }
 
 test "if nothing arrives, no household pays the freight" {
-  settled = after([:place_order, :set_arrived(oil, 0), :set_arrived(rice, 0)])
+  settled = after([:place_order(jan_5), :set_arrived(oil, 0), :set_arrived(rice, 0)])
   expect totals(settled) == "0.00 0.00 0.00 10.00"
 }
 
@@ -47,7 +52,7 @@ test "there's no freight while there's nothing to order" {
 
 test "the largest amounts don't overflow" {
   settled = after([
-    :place_order,
+    :place_order(jan_5),
     :set_arrived(rice, 99_999),
     :reprice(rice, 1_000_000),
     :set_freight(1_000_000),
@@ -62,7 +67,7 @@ test "an order that arrives in full is shared as promised" (
 ) {
   var steps: List<Change> = [:allow_surplus(oil, allowed), :set_freight(freight)]
   for i, sketch in sketches { steps.push(:set_ask(i + 1, oil, sketch.to_ask())) }
-  steps.push(:place_order)
+  steps.push(:place_order(jan_5))
   line = after(steps).lines[1]
   for i in 0..3 {
     expect line.units[i] == (line.delivery.promised.get(i + 1) else 0)
@@ -77,7 +82,7 @@ test "asking again for the same amounts takes nothing from anyone's promise" (
   for h, sketch in sketches { list.push(("No. {h}", sketch.to_ask())) }
   var ours = oil_club(list, 2 * case_size + 1)
   promised = settle_club(ours).lines[0].units
-  apply(edit ours, :place_order)
+  apply(edit ours, :place_order(jan_5))
   oil_id = ours.products[0].id
   for household in reverse copy ours.households {
     apply(edit ours, :set_ask(household.id, oil_id, household.ask_for(oil_id)))
@@ -90,7 +95,7 @@ test "a household is only moved up, and spared in place of another, by reopening
   expect settle_club(ours).lines[0].units == [2, 1, 0]
   move = Change.move_household(ours.households[0].id, none)
   expect apply(edit ours, move) fails Refusal.placed
-  for change in [:reopen_order, move, :place_order] { apply(edit ours, change) }
+  for change in [:reopen_order, move, :place_order(jan_5)] { apply(edit ours, change) }
 
   expect ours.households.map(it => it.name) == ["Ben", "Ada"]
   expect settle_club(ours).lines[0].units == [2, 1, 0]

@@ -1,7 +1,7 @@
 import ./ask { Ask }
 import ./changes { Change, apply }
 import ./club { Name }
-import ./helpers { Sketch, Sketches, Small, between, exactly, oil, oil_club, small_club }
+import ./helpers { Sketch, Sketches, Small, between, exactly, jan_5, oil, oil_club, small_club }
 import ./settlement { settle_club }
 
 test "once anyone takes what's untaken, nothing is" (
@@ -11,7 +11,9 @@ test "once anyone takes what's untaken, nothing is" (
 ) {
   var steps: List<Change> = [:allow_surplus(oil, allowed)]
   for h, sketch in sketches { steps.push(:set_ask(h + 1, oil, sketch.to_ask())) }
-  if arrived is some(units) { steps += [:place_order, :set_arrived(oil, 2 * units + 1)] }
+  if arrived is some(units) {
+    steps += [:place_order(jan_5), :set_arrived(oil, 2 * units + 1)]
+  }
 
   for h in 0..3 {
     var ours = small_club(then: steps)
