@@ -17,6 +17,7 @@ test "the bills are estimates until the order is placed" {
   tab.click("Bills")
   expect read(tab, "h2") == ["Estimated bills"] and read(tab, "h3") == ["Ada", "Ben", "Cy"]
   expect read(tab, "[aria-label=Ada] .total dt") == ["Estimated total"]
+  expect read(tab, ".dated").is_empty()
   expect read(tab, ".total dd") == ["$51.94", "$27.39", "$5.67"]
   expect read(tab, ".balance dd") == ["$85.00", "$0.00", "$85.00"]
 }
@@ -26,8 +27,8 @@ test "after a short, repriced delivery the bills and the surplus come to the inv
   tab.click("Bills")
   expect read(tab, ".balance dd") == ["$78.00", "$12.00", "$90.00"]
   expect read(tab, "[aria-label=Ada] dt") == [
-    "Rice, 5 kg Wanted 4 kg.",
-    "Oil, 4 bottles A case was $60.00, not $50.00.",
+    "Rice, 5 kg at $2.50 per kg Wanted 4 kg.",
+    "Oil, 4 bottles at $10.00 per bottle A case was $60.00, not $50.00.",
     "Share of freight",
     "Total",
   ]
@@ -38,7 +39,7 @@ test "after a short, repriced delivery the bills and the surplus come to the inv
   expect tab.copied() == """
     Our buying club: Ben
     Order of Jan 5, 2027
-    Rice, 3 kg: $7.50
+    Rice, 3 kg at $2.50 per kg: $7.50
     Oil, none: $0.00
     Share of freight: $1.50
     Total: $9.00
@@ -48,7 +49,8 @@ test "after a short, repriced delivery the bills and the surplus come to the inv
 test "a bill notes a price that fell too" {
   tab = open_small_club(then: [:place_order(jan_5), :reprice(rice, 20.00)])
   tab.click("Bills")
-  expect read(tab, "[aria-label=Cy] dt")[0] == "Rice, 2 kg A case was $20.00, not $25.00."
+  expect read(tab, "[aria-label=Cy] dt")[0]
+    == "Rice, 2 kg at $2.00 per kg A case was $20.00, not $25.00."
 }
 
 test "freight on a delivery of nothing is listed under the surplus" {

@@ -3,6 +3,7 @@ import storage
 import extra/undo { History }
 import widgets/toasts
 import ./example { example_club }
+import ./rules/billing { bill_order }
 import ./rules/changes { Change, Refusal, apply }
 import ./rules/club { Club }
 import ./rules/saving { read_club }
@@ -24,6 +25,7 @@ var chosen_id: Int? = none
 
 pub live club = @store.value
 pub live settled = settle_club(@club)
+pub live billed = bill_order(@club, @settled)
 pub live ordered_lines = @settled.lines.filter(line => line.delivery.cases > 0)
 
 // A file can say that something arrived that wasn't ordered. It's billed, so it has to be shown.

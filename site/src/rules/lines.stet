@@ -1,8 +1,8 @@
 // Shares out what came of one product, and what it cost.
 import ./ask { Ask, no_ask }
 import ./cases { CaseSize }
-import ./club { Delivery, Household, Product }
-import ./money { Money, cents_in, is_in_proportion, split }
+import ./club { Delivery, Household, Product, Units }
+import ./money { Money, Price, cents_in, is_in_proportion, split }
 import ./promises { promised_shares, promises_fit }
 import ./sharing { could_take_more, honors_list, is_best, share_out }
 import ./stretch { even_spreads_agree, is_spread_evenly, uses_offers_last }
@@ -137,6 +137,10 @@ pub spec fn is_priced_evenly(line: Line) -> Bool {
   }
 }
 
+pub fn cost_of(arrived: Units, case_price: Price, case_size: CaseSize) -> Money {
+  Money.units(case_price.units * arrived).div(case_size, :half_up)
+}
+
 pub fn share_line(households: [Household], product: Product, delivery: Delivery) -> Line {
   claim identical(result.product, product) and identical(result.delivery, delivery)
   claim is_sound(result, households)
@@ -153,8 +157,7 @@ pub fn share_line(households: [Household], product: Product, delivery: Delivery)
   shared = share_out(asks, delivery.arrived)
   spec shares = shared.shares
   units = shared.shares + [shared.surplus]
-  cost = Money.units(delivery.case_price.units * delivery.arrived)
-    .div(product.listing.case_size, :half_up)
+  cost = cost_of(delivery.arrived, delivery.case_price, product.listing.case_size)
   line = Line { product, delivery, cost, costs: split(cost, units), units }
 
   // The claims are about the same asks and shares that `share_out` made its claims of.

@@ -1,0 +1,128 @@
+// Each household's bill, and the sum that shows that they all come to the invoice.
+import ./parts { CopyButton, Figure, HouseholdName }
+import ./rules/billing { BilledLine, BilledOrder }
+import ./rules/money { Money }
+import ./words { order_title, price, quantity, share, unit_price }
+
+// `rate` is the price per unit, unless there's nothing to bill.
+data Item { key id: Int, label: Text, rate: Text?, note: Text, cost: Money }
+
+// One of the sums that follow the items.
+data Sum { key label: Text, amount: Money, class: Literal = "" }
+
+pub view InvoiceSum(order: BilledOrder) {
+  <dl class="card balance">
+    <Figure label="Household bills">{price(order.billed())}</Figure>
+    <Figure label="Surplus" data-sign="+">{price(order.surplus.total)}</Figure>
+    <Figure label="Invoice, with freight" data-sign="=">{price(order.invoice())}</Figure>
+  </dl>
+}
+
+pub view Slips(order: BilledOrder, is_estimate: Bool = false) {
+  live costs = order.lines.map(it => it.costs())
+
+  <div class="slips">
+    for h, payer in order.households key payer.id {
+      <Receipt order={order} costs={@costs} position={h} is_estimate={is_estimate}/>
+    }
+    <Receipt
+      order={order}
+      costs={@costs}
+      position={order.households.size}
+      is_estimate={is_estimate}
+    />
+  </div>
+}
+
+// The `position` after the last household's is the surplus's.
+view Receipt(order: BilledOrder, costs: List<List<Money>>, position: Size, is_estimate: Bool) {
+  payer = order.households.get(position)
+  bill = payer?.bill else order.surplus
+  items = items_at(order, costs, position)
+
+  if items.is_empty() and bill.total == 0 { return }
+
+  name = payer?.name else "Surplus"
+  dated: Text? = if is_estimate { none } else { order_title(order.date) }
+  sums = [
+    Sum { label: "Share of freight", amount: bill.freight },
+    Sum {
+      label: if is_estimate { "Estimated total" } else { "Total" },
+      amount: bill.total,
+      class: "total",
+    },
+  ]
+
+  <article class="card receipt" aria-label={name}>
+    <header>
+      <h3>
+        if payer is some(known) { <HouseholdName household={known.household()}/> } else { {name} }
+      </h3>
+      <CopyButton
+        class="ghost icon small no-print"
+        aria-label="Copy the bill for {name}"
+        data-tip="Copy as a message"
+        text={as_message("{order.club_name}: {name}", dated, items, sums)}
+      ></CopyButton>
+    </header>
+    if dated is some(title) { <p class="dated muted">{title}</p> }
+    <dl class="figures">
+      for item in items {
+        <div>
+          <dt>
+            {item.label}
+            if item.rate is some(rate) { <small class="muted">" at {rate}"</small> }
+            if not item.note.is_empty() { <small class="muted">" {item.note}"</small> }
+          </dt>
+          <dd>{price(item.cost)}</dd>
+        </div>
+      }
+    </dl>
+    <dl class="figures bottom">
+      for sum in sums {
+        <Figure class={sum.class} label={sum.label}>{price(sum.amount)}</Figure>
+      }
+    </dl>
+  </article>
+}
+
+// A product that was wanted is listed even if none came, so that nobody wonders where it went.
+fn items_at(order: BilledOrder, costs: [List<Money>], position: Size) -> List<Item> {
+  var items = List<Item>()
+  for id, line in order.lines {
+    (units, want) = (line.units[position], line.wanted.get(position) else 0)
+    if units == 0 and want == 0 { continue }
+    items.push(Item {
+      id,
+      label: "{line.listing.name}, {share(units, line.listing.unit)}",
+      rate: if units == 0 { none } else { unit_price(line.listing, line.case_price) },
+      note: note_on(line, units, want),
+      cost: costs[id][position],
+    })
+  }
+
+  items
+}
+
+fn note_on(line: BilledLine, units: Int, want: Int) -> Text {
+  listing = line.listing
+  var notes = List<Text>()
+  if want > 0 and want != units { notes.push("Wanted {quantity(want, listing.unit)}.") }
+  if units > 0 and line.case_price != listing.case_price {
+    notes.push("A case was {price(line.case_price)}, not {price(listing.case_price)}.")
+  }
+
+  notes.join(" ")
+}
+
+fn as_message(heading: Str, dated: Text?, items: [Item], sums: [Sum]) -> Text {
+  var lines: List<Text> = [heading]
+  if dated is some(title) { lines.push(title) }
+  for item in items {
+    rate = item.rate.map(it => " at {it}") else ""
+    lines.push("{item.label}{rate}: {price(item.cost)}")
+  }
+
+  for sum in sums { lines.push("{sum.label}: {price(sum.amount)}") }
+  lines.join("\n")
+}
