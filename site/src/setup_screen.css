@@ -1,1 +1,2 @@
 .settings { display: grid; grid-template-columns: minmax(0, 1fr) 7rem; gap: 1rem; }
+.settings > p { grid-column: 1 / -1; }

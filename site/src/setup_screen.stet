@@ -3,11 +3,14 @@ import ./boxes { NameBox }
 import ./catalog { Catalog }
 import ./households { Households }
 import ./parts { ScreenHeader }
+import ./rules/changes { Refusal }
 import ./rules/club { Currency }
 import ./state
 import ./whole_club { ClubButtons }
 
 pub view SetupScreen() {
+  is_currency_fixed = not state.club.books.is_empty()
+
   <ScreenHeader
     title="Your club"
     about="List the households, and what the wholesaler sells by the case. Both carry over from one order to the next."
@@ -23,10 +26,15 @@ pub view SetupScreen() {
         </label>
         <label>
           "Currency"
-          <select value={state.club.currency} on.change={state.make(:set_currency(value))}>
+          <select
+            disabled={is_currency_fixed}
+            value={state.club.currency}
+            on.change={state.make(:set_currency(value))}
+          >
             for currency in Currency.all { <option value={currency.name}>{currency.code}</option> }
           </select>
         </label>
+        if is_currency_fixed { <p class="muted">{Refusal.currency_fixed.message}</p> }
       </div>
       <Catalog/>
     </div>

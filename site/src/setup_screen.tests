@@ -143,6 +143,17 @@ test "the list says why nobody can be moved, once the order is placed" {
     == is_placed
 }
 
+test "the currency can't be changed once an order is finished, and Club says so" {
+  is_finished = each(true, false)
+  tab = open_small_club(
+    then: if is_finished { [:place_order(jan_5), :start_next_order] } else { [] }
+  )
+  tab.click("Club")
+  expect tab.is_disabled("Currency") == is_finished
+  expect tab.is_visible("The currency can't be changed once there's an entry or a finished order.")
+    == is_finished
+}
+
 test "products are locked while the order is placed" {
   tab = open_small_club(then: [:place_order(jan_5)])
   tab.click("Club")

@@ -41,6 +41,15 @@ pub fn BilledOrder.billed(self) -> Money { @households.sum(it => it.bill.total) 
 
 pub fn BilledOrder.invoice(self) -> Money { @lines.sum(it => it.cost()) + @freight }
 
+// A file may hold any amounts, so they're added up in a type that they can't overflow.
+pub fn BilledOrder.is_damaged(self) -> Bool {
+  totals = @households.map(it => it.bill.total) + [@surplus.total]
+  totals.any(it => it < 0)
+    or totals.sum(it => i128(it.units)) != @invoice().units
+    or Set.of(@households.map(it => it.id)).size != @households.size
+    or @lines.any(it => it.wanted.size != @households.size or it.units.size != @households.size + 1)
+}
+
 // `settled` is what `settle_club` gives for the club.
 pub fn bill_order(ours: Club, settled: Settlement) -> BilledOrder {
   households = List.filled_by(ours.households.size, h => {

@@ -2,10 +2,12 @@
 import time { Date }
 import unicode
 import ./ask { Amount, Ask, no_ask }
+import ./billing { bill_order }
 import ./club {
   Club, Color, Currency, Delivery, Household, Listing, Name, Order, Product, Units, is_well_formed,
 }
 import ./money { Price }
+import ./settlement { settle_club }
 
 pub type Change =
   | replace_club(Club)
@@ -37,6 +39,7 @@ pub table Refusal | message: Str {
   outdated        | "That was changed in another tab. Cancel, and edit it again."
   placed          | "The order has been placed. Reopen it to change that."
   not_placed      | "The order hasn't been placed yet."
+  currency_fixed  | "The currency can't be changed once there's an entry or a finished order."
   damaged         | "That isn't a club that this page can use."
 }
 
@@ -250,7 +253,10 @@ pub fn apply(edit to: Club, change: Change) {
       to = next
     }
     :rename_club(name) => (to.name, to.is_example) = (name, false)
-    :set_currency(currency) => to.currency = currency
+    :set_currency(currency) => {
+      if currency != to.currency and not to.books.is_empty() { fail Refusal.currency_fixed }
+      to.currency = currency
+    }
     :add_household(name) => add_household(edit to, name)
     :rename_household(id, name) => {
       check_household_name(to, name, id)
@@ -380,10 +386,12 @@ fn change_delivery(edit to: Club, product_id: Int, change: fn(edit Delivery)) {
   change(edit delivery)
 }
 
-// The catalog takes on the invoice's prices. The last household has been losing the ties, so it
-// goes first next time.
+// The bills are kept as they stand, and the catalog takes on the invoice's prices. The last
+// household has been losing the ties, so it goes first next time.
 fn start_next_order(edit to: Club) {
-  order = to.order.take() else fail Refusal.not_placed
+  order = to.order else fail Refusal.not_placed
+  to.books.orders.push(Frozen.of(bill_order(to, settle_club(to))))
+  to.order = none
   for edit product in to.products {
     product.allowed_surplus = 0
     if order.deliveries.get(product.id) is some(delivery) {

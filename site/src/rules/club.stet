@@ -1,8 +1,9 @@
 // Everything that the club has entered. The shares and the bills are worked out from this, and are
-// never saved.
+// only saved once their order is finished.
 import json { Json }
 import time { Date }
 import ./ask { Amount, Ask, no_ask }
+import ./books { Books }
 import ./cases { CaseSize, gap, plan }
 import ./money { Price }
 import ./promises { asks_of, is_planned, promised_shares }
@@ -82,6 +83,7 @@ pub data Club {
   order: Order? = none,
   is_example: Bool = false,
   next_id: Size,
+  books: Books = Books {},
 }
 
 pub Club is Json
@@ -122,6 +124,7 @@ pub fn Club.is_damaged(self) -> Bool {
   if Set.of(ids).size != ids.size or @households.size > max_households { return true }
   if ids.any(id => id >= @next_id) { return true }
   if @households.any(it => it.asks.any((id, _) => id >= @next_id)) { return true }
+  if @books.is_damaged() { return true }
   order = @order else return false
   order.deliveries.any((product_id, delivery) => {
     not @products.any(it => it.id == product_id) or delivery.has_id_from(@next_id)

@@ -32,12 +32,12 @@ test "the clubs that the page starts from pass as a file would" {
   expect read_club(json.encode(ours)) == ours
 }
 
-test "a file from an earlier version means the same, and is written the same" {
+test "a file from an earlier version means the same, and is written the same but for its books" {
   ours = undated(
     oil_club([("Ada", between(1, 2, 3)), ("Ben", exactly(2)), ("Cy", exactly(3))], 4, arrived: 2)
   )
   expect read_club(earlier_file) == ours
-  expect json.encode(ours) == earlier_file
+  expect json.encode(ours).cut_text(`,"books":`).0 + "}" == earlier_file
 }
 
 test "other files aren't taken for a club" {

@@ -1,0 +1,51 @@
+import json
+import ./changes { Change, Refusal, apply }
+import ./club { Listing }
+import ./helpers { ada, jan_5, oil, oil_listing, rice, small_club, two_bills_club }
+import ./saving { read_club }
+
+const bad_day: List<Change> = [
+  :place_order(jan_5),
+  :set_arrived(oil, 5),
+  :reprice(oil, 60.00),
+  :set_freight(15.00),
+  :start_next_order,
+]
+
+test "starting the next order keeps this one's bills, surplus and invoice" {
+  [order] = small_club(then: bad_day).books.orders else panic("one order is finished")
+  expect order.households.map(it => "{it.name} {it.bill.total}")
+    == ["Ada 63.00", "Ben 9.00", "Cy 6.00"]
+  expect (order.date, order.surplus.total, order.invoice()) == (some(jan_5), 12.00, 90.00)
+  expect order.lines[1].units == [4, 0, 0, 1] and order.lines[1].costs() == [40.00, 0, 0, 10.00]
+}
+
+test "a finished order outlasts changes to its names and products" {
+  later: List<Change> = [:rename_club("Elm"), :rename_household(ada, "Al"), :remove_product(rice)]
+  expect small_club(then: bad_day + later).books == small_club(then: bad_day).books
+}
+
+test "a product that nobody wanted takes no room in a finished order" {
+  unwanted = Change.add_product(Listing { ..oil_listing, name: "Salt" })
+  expect small_club(then: [unwanted] + bad_day).books == small_club(then: bad_day).books
+}
+
+test "the currency is fixed by a finished order, and not by a placed one" {
+  var ours = two_bills_club()
+  for change in [Change.set_currency(:eur), :start_next_order] { apply(edit ours, change) }
+  expect apply(edit ours, :set_currency(:usd)) fails Refusal.currency_fixed
+}
+
+test "a file whose finished order doesn't add up is refused" {
+  saved = json.encode(small_club(then: bad_day))
+  expect read_club(saved) == small_club(then: bad_day)
+  (good, bad) = each(
+    (`"total":63.00`, `"total":63.01`),
+    (`"total":63.00`, `"total":92233720368547758.07`),
+    (`"arrived":5`, `"arrived":6`),
+    (`[4,0,0,1]`, `[4,0,1]`),
+    (`"wanted":[4,2,3]`, `"wanted":[4,2]`),
+    (`"id":2,"name":"Ben","color":1,"bill"`, `"id":1,"name":"Ben","color":1,"bill"`),
+  )
+  expect read_club(saved.replace(good, bad)) is none
+}
