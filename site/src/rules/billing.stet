@@ -39,6 +39,10 @@ pub fn HouseholdBill.household(self) -> Household {
 
 pub fn BilledOrder.billed(self) -> Money { @households.sum(it => it.bill.total) }
 
+pub fn BilledOrder.billed_to(self, id: Int) -> Money {
+  @households.sum(it => if it.id == id { it.bill.total } else { 0 })
+}
+
 pub fn BilledOrder.invoice(self) -> Money { @lines.sum(it => it.cost()) + @freight }
 
 // A file may hold any amounts, so they're added up in a type that they can't overflow.

@@ -1,12 +1,14 @@
 // Every way in which the page can change a club.
 import time { Date }
 import unicode
+import ./accounts { counted_books }
 import ./ask { Amount, Ask, no_ask }
 import ./billing { bill_order }
+import ./books { AccountEntry, Books, EntryAmount, EntryKind }
 import ./club {
   Club, Color, Currency, Delivery, Household, Listing, Name, Order, Product, Units, is_well_formed,
 }
-import ./money { Price }
+import ./money { Money, Price }
 import ./settlement { settle_club }
 
 pub type Change =
@@ -31,6 +33,9 @@ pub type Change =
   | set_paper_total(Price?)
   | set_packed(household: Int, product: Int, units: Int)
   | start_next_order
+  | record(AccountEntry)
+  | settle_up(household: Int, seen_balance: Money, date: Date)
+  | void_entry(position: Int, seen: AccountEntry)
 
 pub table Refusal | message: Str {
   name_taken      | "That name is already in the list."
@@ -40,6 +45,11 @@ pub table Refusal | message: Str {
   placed          | "The order has been placed. Reopen it to change that."
   not_placed      | "The order hasn't been placed yet."
   currency_fixed  | "The currency can't be changed once there's an entry or a finished order."
+  over_credit     | "A refund can't be more than the household has in credit."
+  over_debt       | "A write-off can't be more than the household owes."
+  too_large       | "An entry is at most 1,000,000, so record that in parts."
+  account_changed | "That account has just changed. Look at it again."
+  unsettled       | "That household can't be removed, since it would be left owing or in credit."
   damaged         | "That isn't a club that this page can use."
 }
 
@@ -263,7 +273,7 @@ pub fn apply(edit to: Club, change: Change) {
       to.households[household_at(to, id)].name = name
     }
     :move_household(id, before) => move_household(edit to, id, before)
-    :remove_household(id) => _ = to.households.remove(household_at(to, id))
+    :remove_household(id) => remove_household(edit to, id)
     :add_product(listing) => add_product(edit to, listing)
     :edit_product(id, seen, listing) => edit_product(edit to, id, seen, listing)
     :remove_product(id) => remove_product(edit to, id)
@@ -297,6 +307,9 @@ pub fn apply(edit to: Club, change: Change) {
       change_delivery(edit to, id, it => it.packed[household] = units)
     }
     :start_next_order => start_next_order(edit to)
+    :record(entry) => record(edit to, entry)
+    :settle_up(id, seen_balance, date) => settle_up(edit to, id, seen_balance, date)
+    :void_entry(position, seen) => void_entry(edit to, position, seen)
   }
 }
 
@@ -351,6 +364,14 @@ fn move_household(edit to: Club, id: Int, before: Int?) {
   to.households.insert(place, moved)
 }
 
+// Its part in a placed order passes to the others or the club, so that bill doesn't count here.
+fn remove_household(edit to: Club, id: Int) {
+  at = household_at(to, id)
+  if to.books.balance_of(id) != 0 { fail Refusal.unsettled }
+  removed = to.households.remove(at)
+  to.books.former.push(Household { ..removed, asks: Map() })
+}
+
 fn add_product(edit to: Club, listing: Listing) {
   check_listing(to, listing, to.next_id)
   id = new_id(edit to)
@@ -390,7 +411,7 @@ fn change_delivery(edit to: Club, product_id: Int, change: fn(edit Delivery)) {
 // household has been losing the ties, so it goes first next time.
 fn start_next_order(edit to: Club) {
   order = to.order else fail Refusal.not_placed
-  to.books.orders.push(Frozen.of(bill_order(to, settle_club(to))))
+  to.books = books_now(to)
   to.order = none
   for edit product in to.products {
     product.allowed_surplus = 0
@@ -401,4 +422,35 @@ fn start_next_order(edit to: Club) {
 
   for edit household in to.households { household.asks = Map() }
   if to.households.pop() is some(last) { to.households.insert(0, last) }
+}
+
+fn books_now(ours: Club) -> Books { counted_books(ours, bill_order(ours, settle_club(ours))) }
+
+fn record(edit to: Club, entry: AccountEntry) {
+  id = entry.household
+  _ = household_at(to, id)
+  match entry.kind {
+    :payment => {}
+    :refund => if entry.amount > -books_now(to).balance_of(id) { fail Refusal.over_credit }
+    :write_off => if entry.amount > books_now(to).balance_of(id) { fail Refusal.over_debt }
+  }
+
+  to.books.entries.push(entry)
+}
+
+// Money changes hands for the balance that was on the screen, so no other is settled.
+fn settle_up(edit to: Club, id: Int, seen_balance: Money, date: Date) {
+  _ = household_at(to, id)
+  balance = books_now(to).balance_of(id)
+  if balance != seen_balance or balance == 0 { fail Refusal.account_changed }
+  amount = EntryAmount.of(balance.abs()) else fail Refusal.too_large
+  kind = if balance > 0 { EntryKind.payment } else { :refund }
+  to.books.entries.push(AccountEntry { household: id, kind, amount, date })
+}
+
+// Another tab's Undo can put a different entry in the same position.
+fn void_entry(edit to: Club, position: Int, seen: AccountEntry) {
+  _ = household_at(to, seen.household)
+  if to.books.entries.get(position) != seen { fail Refusal.account_changed }
+  to.books.entries[position].is_void = true
 }

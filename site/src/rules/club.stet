@@ -120,11 +120,11 @@ pub spec fn has_known_ids(order: Order, products: [Product], next_id: Int) -> Bo
 pub fn Club.is_damaged(self) -> Bool {
   claim result == not is_well_formed(self)
 
-  ids = @households.map(it => it.id) + @products.map(it => it.id)
+  ids = @households.map(it => it.id) + @products.map(it => it.id) + @books.former.map(it => it.id)
   if Set.of(ids).size != ids.size or @households.size > max_households { return true }
   if ids.any(id => id >= @next_id) { return true }
   if @households.any(it => it.asks.any((id, _) => id >= @next_id)) { return true }
-  if @books.is_damaged() { return true }
+  if @books.is_damaged(@households) { return true }
   order = @order else return false
   order.deliveries.any((product_id, delivery) => {
     not @products.any(it => it.id == product_id) or delivery.has_id_from(@next_id)

@@ -1,5 +1,6 @@
 import time { Date }
 import ./ask { Amount, Ask, StatedAsk }
+import ./books { AccountEntry, EntryAmount, EntryKind }
 import ./cases { CaseSize }
 import ./changes { Change, apply }
 import ./club { Club, Listing, Name, Units, empty_club }
@@ -117,17 +118,29 @@ pub fn oil_club(list: [(Name, Ask)], case_size: CaseSize, arrived: Units? = none
 
 // Ada and Ben each want 2 bottles and would take 1. One case of 3 has been ordered, at 30.00 and
 // 6.00 of freight, so Ada gets 2 for 24.00 and Ben gets 1 for 12.00.
-pub fn two_bills_club() -> Club {
-  oil_id = 3
-  club_after([
+pub fn two_bills_club(then: [Change] = []) -> Club {
+  setup: List<Change> = [
     :add_household("Ada"),
     :add_household("Ben"),
     :add_product(Listing { name: "Oil", unit: :bottle, case_size: 3, case_price: 30.00 }),
     :set_freight(6.00),
-    :set_ask(ada, oil_id, between(1, 2, 2)),
-    :set_ask(ben, oil_id, between(1, 2, 2)),
+    :set_ask(ada, only_oil, between(1, 2, 2)),
+    :set_ask(ben, only_oil, between(1, 2, 2)),
     :place_order(jan_5),
-  ])
+  ]
+
+  club_after(setup + then)
+}
+
+// The product in `two_bills_club`.
+pub const only_oil = 3
+
+pub fn entry(household: Int, kind: EntryKind, amount: EntryAmount) -> AccountEntry {
+  AccountEntry { household, kind, amount, date: jan_5 }
+}
+
+pub fn pays(household: Int, amount: EntryAmount) -> Change {
+  :record(entry(household, :payment, amount))
 }
 
 // The club as it would be if its order had been placed before the page kept dates.
