@@ -4,6 +4,7 @@ import widgets/shortcuts
 import widgets/tabs
 import widgets/toasts
 import widgets/tooltips
+import ./accounts_screen { AccountsScreen }
 import ./bills_screen { BillsScreen }
 import ./delivery_screen { DeliveryScreen }
 import ./fill_screen { FillScreen }
@@ -45,6 +46,7 @@ view Page() {
           :delivery => <DeliveryScreen/>
           :bills => <BillsScreen/>
           :sorting => <SortingScreen/>
+          :accounts => <AccountsScreen/>
           :setup => <SetupScreen/>
         }
       </tabs.Panel>

@@ -38,3 +38,16 @@ pub fn table_rows(tab: BrowserTab) -> List<Text> {
 pub fn notices(tab: BrowserTab) -> List<Text> {
   read(tab, ".toast").map(it => it.strip_suffix(" OK F8 ×") else it.strip_suffix(" OK ×") else it)
 }
+
+pub fn click_all(tab: BrowserTab, targets: [Str]) {
+  for target in targets { tab.click(target) }
+}
+
+// Each household's balance, and then the club's, as Accounts has them.
+pub fn accounts(tab: BrowserTab) -> List<Text> {
+  tab.click("Accounts")
+  (names, balances) = (read(tab, ".accounts .household"), read(tab, ".accounts .badge"))
+  List.filled_by(names.size, h => "{names[h]}: {balances[h]}") + [read(tab, ".standing h3")[0]]
+}
+
+pub fn settle_button(name: Str) -> Text { css("[aria-label^='Settle {name}:']") }

@@ -3,6 +3,7 @@ import storage
 import extra/undo { History }
 import widgets/toasts
 import ./example { example_club }
+import ./rules/accounts { counted_books, standing_of }
 import ./rules/billing { bill_order }
 import ./rules/changes { Change, Refusal, apply }
 import ./rules/club { Club }
@@ -26,6 +27,8 @@ var chosen_id: Int? = none
 pub live club = @store.value
 pub live settled = settle_club(@club)
 pub live billed = bill_order(@club, @settled)
+pub live counted = counted_books(@club, @billed)
+pub live standing = standing_of(@club, @counted)
 pub live ordered_lines = @settled.lines.filter(line => line.delivery.cases > 0)
 
 // A file can say that something arrived that wasn't ordered. It's billed, so it has to be shown.

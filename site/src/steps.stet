@@ -8,6 +8,7 @@ pub table Step | label: Str {
   delivery     | "Delivery"
   bills        | "Bills"
   sorting      | "Sorting"
+  accounts     | "Accounts"
   setup        | "Club"
 }
 

@@ -7,6 +7,11 @@ import ./state
 
 pub fn price(amount: Money) -> Text { locale.money(amount, state.club.currency.code) }
 
+pub fn balance_in_words(balance: Money) -> Text {
+  if balance == 0 { return "Settled" }
+  "{price(balance.abs())} {if balance > 0 { "owing" } else { "in credit" }}"
+}
+
 pub fn quantity(units: Int, unit: Unit) -> Text {
   "{units.with_commas()} {if units == 1 { unit.one } else { unit.many }}"
 }

@@ -1,0 +1,2 @@
+.standing { display: grid; grid-template-columns: repeat(auto-fit, minmax(min(18rem, 100%), 1fr)); gap: 1.2rem 3rem; }
+.standing h3 { margin-bottom: 0.6rem; }

@@ -1,0 +1,82 @@
+// Who owes what, and how far that leaves the club out of pocket.
+import fields
+import extra/data_table { column }
+import ./balances { BalanceBadge, SettleButton }
+import ./parts { Figure, HouseholdName, ScreenHeader, one_page }
+import ./rules/club { Color, Household, Name }
+import ./rules/money { Money }
+import ./state
+import ./words { price }
+
+data AccountRow { id: Int, name: Name, color: Color, balance: Money }
+AccountRow is fields.Fields
+
+const columns = [
+  column("name", "Household", cell_class: "wrap"),
+  column("balance", "Balance", cell_class: "card-top"),
+  column("settle", "Settle up", has_data: false),
+]
+
+pub view AccountsScreen() {
+  <ScreenHeader
+    title="Accounts"
+    about="A balance is a household's bills and refunds, less its payments and write-offs. Bills count once their order is placed."
+  ></ScreenHeader>
+  <ClubStanding/>
+  <HouseholdAccounts/>
+}
+
+view ClubStanding() {
+  standing = state.standing
+  out = standing.out_of_pocket()
+
+  <section class="card standing" aria-label="The club">
+    <div>
+      <h3>"The club is {price(out.abs())} {if out < 0 { "ahead" } else { "out of pocket" }}"</h3>
+      <dl class="figures cash">
+        <Figure label="All the invoices">{price(standing.invoices)}</Figure>
+        <Figure label="Plus refunds">{price(standing.refunds)}</Figure>
+        <Figure label="Less payments">{price(standing.payments)}</Figure>
+      </dl>
+    </div>
+    <div>
+      <h3>"What makes that up"</h3>
+      <dl class="figures parts">
+        <Figure label="Owed by households">{price(standing.owed())}</Figure>
+        <Figure label="Less what's in credit">{price(standing.in_credit())}</Figure>
+        <Figure label="Plus all the surplus">{price(standing.surplus)}</Figure>
+        <Figure label="Plus write-offs">{price(standing.written_off)}</Figure>
+      </dl>
+    </div>
+  </section>
+}
+
+view HouseholdAccounts() {
+  var query = one_page
+  live table =
+    data_table.table(account_rows(), row => "{row.id}", columns, @query, on.query: @query = value)
+
+  <section class="card stack accounts">
+    <h3>"Households"</h3>
+    <data_table.Table table={@table} label="Households" empty="Add your households under Club.">
+      view cell(row, field) {
+        household = Household { id: row.id, name: row.name, color: row.color }
+        match field {
+          "balance" => <BalanceBadge balance={row.balance}/>
+          "settle" => <SettleButton household={household} balance={row.balance}/>
+          else => <HouseholdName household={household}/>
+        }
+      }
+    </data_table.Table>
+  </section>
+}
+
+fn account_rows() -> List<AccountRow> {
+  var rows = List<AccountRow>()
+  for h, household in state.club.households {
+    Household { id, name, color, .. } = household
+    rows.push(AccountRow { id, name, color, balance: state.standing.balances[h] })
+  }
+
+  rows
+}
