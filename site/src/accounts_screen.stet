@@ -5,7 +5,10 @@ import ./balances { BalanceBadge, SettleButton }
 import ./parts { Figure, HouseholdName, ScreenHeader, one_page }
 import ./rules/club { Color, Household, Name }
 import ./rules/money { Money }
+import ./rules/statement { statement_of }
 import ./state
+import ./statement_screen { StatementScreen }
+import ./steps
 import ./words { price }
 
 data AccountRow { id: Int, name: Name, color: Color, balance: Money }
@@ -17,13 +20,27 @@ const columns = [
   column("settle", "Settle up", has_data: false),
 ]
 
+// An address may name something that has gone, as after Undo, and then it shows the overview.
 pub view AccountsScreen() {
+  id = steps.current.household
+
+  if state.club.households.first_where(it => it.id == id) is some(household) {
+    <StatementScreen key={household.id} household={household} is_removed={false}/>
+  } else if state.club.books.former.first_where(it => it.id == id) is some(household) {
+    <StatementScreen key={household.id} household={household} is_removed={true}/>
+  } else {
+    <Overview/>
+  }
+}
+
+view Overview() {
   <ScreenHeader
     title="Accounts"
-    about="A balance is a household's bills and refunds, less its payments and write-offs. Bills count once their order is placed."
+    about="A balance is a household's bills and refunds, less its payments and write-offs. Bills count once their order is placed. Choose a household for its statement, or to record an entry."
   ></ScreenHeader>
   <ClubStanding/>
   <HouseholdAccounts/>
+  <FormerHouseholds/>
 }
 
 view ClubStanding() {
@@ -64,11 +81,32 @@ view HouseholdAccounts() {
         match field {
           "balance" => <BalanceBadge balance={row.balance}/>
           "settle" => <SettleButton household={household} balance={row.balance}/>
-          else => <HouseholdName household={household}/>
+          else => <StatementLink household={household} label="Statement for {row.name}"/>
         }
       }
     </data_table.Table>
   </section>
+}
+
+view FormerHouseholds() {
+  live former =
+    state.club.books.former.filter(it => not statement_of(state.counted, it.id).is_empty())
+
+  if @former.is_empty() { return }
+  <section class="card stack former">
+    <h3>"Removed households"</h3>
+    <div class="row">
+      for household in @former {
+        <StatementLink household={household} label="Statement for {household.name}, removed"/>
+      }
+    </div>
+  </section>
+}
+
+view StatementLink(household: Household, label: Str) {
+  <button class="link" aria-label={label} on.click={steps.open_statement(household.id)}>
+    <HouseholdName household={household}/>
+  </button>
 }
 
 fn account_rows() -> List<AccountRow> {

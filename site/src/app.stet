@@ -40,7 +40,7 @@ view Page() {
     <main class="bounds">
       <tabs.Panel id="steps" class="screen">
         <UnreadableClubs/>
-        match steps.current {
+        match steps.current.step {
           :fill => <FillScreen/>
           :order => <OrderScreen/>
           :delivery => <DeliveryScreen/>

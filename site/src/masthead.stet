@@ -35,7 +35,7 @@ pub view Masthead() {
         id="steps"
         aria-label="Steps"
         items={Step.all}
-        selected={steps.current}
+        selected={steps.current.step}
         on.select={steps.go_to(value)}
       >
         view label(step) { {step.label} }

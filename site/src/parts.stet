@@ -3,10 +3,11 @@ import icons { Icon }
 import extra/data_table
 import widgets/toasts
 import ./rules/club { Household }
+import ./steps
 import ./words { initials }
 
 // The tables have totals under them and get printed, so they always draw all their rows.
-pub const one_page = data_table.Query { page_size: 1000 }
+pub const one_page = data_table.Query { page_size: 1_000_000 }
 
 // A household's name, after the mark that its units have in the cases.
 pub view HouseholdName(household: Household) {
@@ -22,6 +23,12 @@ pub view ScreenHeader(title: Str, about: Str, children: view()) {
     <hgroup><h2>{title}</h2><p class="muted">{about}</p></hgroup>
     <div class="row">children()</div>
   </header>
+}
+
+pub view BackToAccounts() {
+  <button class="ghost no-print" on.click={steps.go_to(:accounts)}>
+    <Icon name={icons.arrow_left}/>"All accounts"
+  </button>
 }
 
 pub view PrintButton(children: view()) {

@@ -12,15 +12,23 @@ pub table Step | label: Str {
   setup        | "Club"
 }
 
-// The step is in the address, so that Back and a reload work.
-live addressed = Step.from_name(router.query("step") else "") else Step.fill
+// The step is in the address, so that Back and a reload work. So is what's open under Accounts,
+// which may be a household's statement.
+pub data Place { step: Step, household: Int? = none }
+
+live addressed = Place {
+  step: Step.from_name(router.query("step") else "") else Step.fill,
+  household: router.query("household")?.to_int(),
+}
 
 // This follows the address once the box that has the focus has saved what's in it.
 pub var current = @addressed
 
 pub fn go_to(step: Step) {
-  if step != @addressed { router.push("?step={step.name}") }
+  if @addressed != (Place { step }) { router.push("?step={step.name}") }
 }
+
+pub fn open_statement(household_id: Int) { router.push("?step=accounts&household={household_id}") }
 
 task follow_address {
   restart on @addressed

@@ -24,6 +24,8 @@ pub fn unit_price(listing: Listing, case_price: Money) -> Text {
   "{price(case_price.div(listing.case_size, :half_up))} per {listing.unit.one}"
 }
 
+pub fn date_in_words(date: Date?) -> Text { date.map(it => locale.date(it)) else "Undated" }
+
 pub fn order_title(date: Date?) -> Text {
   if date is some(day) { "Order of {locale.date(day)}" } else { "Undated order" }
 }

@@ -43,6 +43,13 @@ pub fn BilledOrder.billed_to(self, id: Int) -> Money {
   @households.sum(it => if it.id == id { it.bill.total } else { 0 })
 }
 
+// A household that wanted something has a bill even if it got nothing.
+pub fn BilledOrder.has_bill_for(self, id: Int) -> Bool {
+  if @billed_to(id) != 0 { return true }
+  h = @households.find_where(it => it.id == id) else return false
+  @lines.any(it => it.units[h] > 0 or it.wanted[h] > 0)
+}
+
 pub fn BilledOrder.invoice(self) -> Money { @lines.sum(it => it.cost()) + @freight }
 
 // A file may hold any amounts, so they're added up in a type that they can't overflow.

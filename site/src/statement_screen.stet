@@ -1,0 +1,121 @@
+// One household's account, to print or copy.
+import fields
+import extra/data_table { column }
+import ./balances { BalanceBadge, SettleButton }
+import ./parts { BackToAccounts, CopyButton, PrintButton, ScreenHeader, one_page }
+import ./rules/books { AccountEntry }
+import ./rules/club { Household }
+import ./rules/money { Money }
+import ./rules/statement { StatementLine, statement_of }
+import ./state
+import ./words { balance_in_words, date_in_words, price }
+
+// A voided entry's `amount` is what it would have counted for.
+data StatementRow {
+  position: Size,
+  entry: AccountEntry? = none,
+  date: Text,
+  label: Text,
+  amount: Money,
+  balance: Money,
+}
+
+StatementRow is fields.Fields { skip entry }
+
+// The running balance only makes sense in the statement's own order.
+const columns = [
+  column("label", "Item", sortable: false, cell_class: "wrap"),
+  column("date", "Date", sortable: false),
+  column("amount", "Amount", sortable: false, cell_class: "card-top"),
+  column("balance", "Balance", sortable: false),
+]
+
+pub view StatementScreen(household: Household, is_removed: Bool) {
+  var query = one_page
+  live rows = statement_of(state.counted, household.id).map(row_for)
+  live balance = state.counted.balance_of(household.id)
+  live table = data_table.table(
+    @rows,
+    row => "{row.entry is none} {row.position}",
+    columns,
+    @query,
+    on.query: @query = value,
+  )
+
+  <ScreenHeader
+    title="Statement for {household.name}"
+    about={
+      if is_removed {
+        "This household has been removed, so its entries can't be voided or added to."
+      } else {
+        "Bills and refunds add to the balance, and payments and write-offs come off it."
+      }
+    }
+  >
+    <BackToAccounts/>
+    <CopyButton class="no-print" text={as_message(household.name, @rows, @balance)}>
+      "Copy the statement"
+    </CopyButton>
+    <PrintButton>"Print the statement"</PrintButton>
+  </ScreenHeader>
+  <section class="card stack statement">
+    <div class="row">
+      <h3>"Balance"</h3>
+      <BalanceBadge balance={@balance}/>
+      if not is_removed {
+        <span class="end"><SettleButton household={household} balance={@balance}/></span>
+      }
+    </div>
+    <data_table.Table table={@table} label="Statement" empty="There are no bills or entries yet.">
+      view cell(row, field) {
+        match field {
+          "date" => <Struck row={row}>{row.date}</Struck>
+          "amount" => <Struck row={row}>{price(row.amount)}</Struck>
+          "balance" => "{balance_in_words(row.balance)}"
+          else => {
+            <Struck row={row}>{row.label}</Struck>
+            if row.is_void() { <span class="muted">" (voided)"</span> }
+          }
+        }
+      }
+    </data_table.Table>
+  </section>
+}
+
+view Struck(row: StatementRow, children: view()) {
+  if row.is_void() { <del class="muted">children()</del> } else { children() }
+}
+
+fn StatementRow.is_void(self) -> Bool { @entry?.is_void else false }
+
+fn row_for(line: StatementLine) -> StatementRow {
+  position = line.posting.position
+  is_finished = position < state.club.books.orders.size
+  bill = StatementRow {
+    position,
+    date: date_in_words(line.posting.date),
+    label: if is_finished { "Bill for order {position + 1}" } else { "Bill for the placed order" },
+    amount: line.posting.amount,
+    balance: line.balance,
+  }
+
+  if not line.posting.is_entry { return bill }
+  entry = state.counted.entries[position]
+  label: Text = if entry.note.is_empty() {
+    entry.kind.label
+  } else {
+    "{entry.kind.label}: {entry.note}"
+  }
+
+  StatementRow { ..bill, entry, label, amount: AccountEntry { ..entry, is_void: false }.effect() }
+}
+
+fn as_message(name: Str, rows: [StatementRow], balance: Money) -> Text {
+  var text = "{state.club.name}: statement for {name}\n"
+  for row in rows {
+    amount = if row.is_void() { "{price(row.amount)} (voided)" } else { price(row.amount) }
+    text.add("{row.date} · {row.label} · {amount} · {balance_in_words(row.balance)}\n")
+  }
+
+  text + "Balance: {balance_in_words(balance)}"
+}
