@@ -1,7 +1,9 @@
 // One household's account, to print or copy.
 import fields
 import extra/data_table { column }
+import widgets/dialog
 import ./balances { BalanceBadge, SettleButton }
+import ./entry_form { EntryForm }
 import ./parts { BackToAccounts, CopyButton, PrintButton, ScreenHeader, one_page }
 import ./rules/books { AccountEntry }
 import ./rules/club { Household }
@@ -28,6 +30,7 @@ const columns = [
   column("date", "Date", sortable: false),
   column("amount", "Amount", sortable: false, cell_class: "card-top"),
   column("balance", "Balance", sortable: false),
+  data_table.actions_column("Void", width: 80),
 ]
 
 pub view StatementScreen(household: Household, is_removed: Bool) {
@@ -58,6 +61,7 @@ pub view StatementScreen(household: Household, is_removed: Bool) {
     </CopyButton>
     <PrintButton>"Print the statement"</PrintButton>
   </ScreenHeader>
+  if not is_removed { <EntryForm household={household}/> }
   <section class="card stack statement">
     <div class="row">
       <h3>"Balance"</h3>
@@ -72,6 +76,9 @@ pub view StatementScreen(household: Household, is_removed: Bool) {
           "date" => <Struck row={row}>{row.date}</Struck>
           "amount" => <Struck row={row}>{price(row.amount)}</Struck>
           "balance" => "{balance_in_words(row.balance)}"
+          "actions" => if not is_removed and row.entry is some(entry) and not entry.is_void {
+            <VoidButton position={row.position} entry={entry}/>
+          }
           else => {
             <Struck row={row}>{row.label}</Struck>
             if row.is_void() { <span class="muted">" (voided)"</span> }
@@ -80,6 +87,28 @@ pub view StatementScreen(household: Household, is_removed: Bool) {
       }
     </data_table.Table>
   </section>
+}
+
+view VoidButton(position: Size, entry: AccountEntry) {
+  <button
+    class="ghost small no-print"
+    aria-label="Void {describe(entry)}"
+    on.click={await ask_to_void(position, entry)}
+  >
+    "Void"
+  </button>
+}
+
+fn ask_to_void(position: Size, entry: AccountEntry) {
+  title = "Void {describe(entry)}?"
+  detail = "It stays in the statement, struck through, and counts for nothing."
+  if await dialog.confirm(title, detail, accept: "Void", is_destructive: true) {
+    state.make(:void_entry(position, entry))
+  }
+}
+
+fn describe(entry: AccountEntry) -> Text {
+  "the {entry.kind.label.lower_ascii()} of {price(entry.amount)} on {date_in_words(entry.date)}"
 }
 
 view Struck(row: StatementRow, children: view()) {

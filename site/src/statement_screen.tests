@@ -29,12 +29,12 @@ test "a statement goes by date, with an undated bill first, and bills before tha
   tab.reload()
   expect read(tab, "tbody tr").size == 6 and read(tab, ".statement .badge") == ["$20.00 owing"]
   expect table_rows(tab) == [
-    "Bill for order 1 | Undated | $24.00 | $24.00 owing",
-    "Payment: Cash | Dec 31, 2026 | -$30.00 | $6.00 in credit",
-    "Bill for the placed order | Jan 5, 2027 | $36.00 | $30.00 owing",
-    "Payment | Jan 5, 2027 | -$9.00 | $21.00 owing",
-    "Write-off | Jan 5, 2027 | -$1.00 | $20.00 owing",
-    "Payment (voided) | Jan 5, 2027 | -$2.00 | $20.00 owing",
+    "Bill for order 1 | Undated | $24.00 | $24.00 owing | ",
+    "Payment: Cash | Dec 31, 2026 | -$30.00 | $6.00 in credit | Void",
+    "Bill for the placed order | Jan 5, 2027 | $36.00 | $30.00 owing | ",
+    "Payment | Jan 5, 2027 | -$9.00 | $21.00 owing | Void",
+    "Write-off | Jan 5, 2027 | -$1.00 | $20.00 owing | Void",
+    "Payment (voided) | Jan 5, 2027 | -$2.00 | $20.00 owing | ",
   ]
   expect read(tab, "del") == ["Payment", "Jan 5, 2027", "-$2.00"]
 
@@ -54,7 +54,7 @@ test "a statement goes by date, with an undated bill first, and bills before tha
 test "a statement has a bill for what was wanted and didn't come, but none for no ask" {
   tab = open_club(two_bills_club(then: [:add_household("Cy"), :set_arrived(only_oil, 1)]))
   click_all(tab, ["Accounts", "Statement for Ben"])
-  expect table_rows(tab) == ["Bill for the placed order | Jan 5, 2027 | $0.00 | Settled"]
+  expect table_rows(tab) == ["Bill for the placed order | Jan 5, 2027 | $0.00 | Settled | "]
   click_all(tab, ["All accounts", "Statement for Cy"])
   expect tab.is_visible("There are no bills or entries yet.")
 }

@@ -1,6 +1,7 @@
 // Reads the counts, prices and dates that people type. Text that could mean two numbers is refused.
 import time { Date }
 import unicode
+import ./books { EntryAmount }
 import ./club { Currency }
 import ./money { Money, Price }
 
@@ -29,10 +30,14 @@ pub fn read_price(typed: Str, currency: Currency) -> Price? {
   Price.of(Money.units(try units.checked_mul(100)?.checked_add(cents)))
 }
 
+pub fn read_entry_amount(typed: Str, currency: Currency) -> EntryAmount? {
+  EntryAmount.of(try read_price(typed, currency))
+}
+
 // What a box for money says when it refuses its text.
-pub fn price_advice(currency: Currency) -> Text {
+pub fn price_advice(currency: Currency, least: Str = "0") -> Text {
   sign = signs(currency).last() else panic("every currency has a sign")
-  "It takes an amount from 0 to 1,000,000 with up to two decimals, such as {sign}33.50 or 33,50."
+  "It takes an amount from {least} to 1,000,000 with up to two decimals, such as {sign}33.50 or 33,50."
 }
 
 // A date's box gives a year that's typed as 27 as 0027, which isn't what was meant.
