@@ -2,6 +2,7 @@
 import fields
 import extra/data_table { column }
 import ./balances { BalanceBadge, SettleButton }
+import ./finished_orders { FinishedOrderScreen, FinishedOrders }
 import ./parts { Figure, HouseholdName, ScreenHeader, one_page }
 import ./rules/club { Color, Household, Name }
 import ./rules/money { Money }
@@ -23,11 +24,14 @@ const columns = [
 // An address may name something that has gone, as after Undo, and then it shows the overview.
 pub view AccountsScreen() {
   id = steps.current.household
+  orders = state.club.books.orders
 
   if state.club.households.first_where(it => it.id == id) is some(household) {
     <StatementScreen key={household.id} household={household} is_removed={false}/>
   } else if state.club.books.former.first_where(it => it.id == id) is some(household) {
     <StatementScreen key={household.id} household={household} is_removed={true}/>
+  } else if steps.current.order is some(number) and 1 <= number <= orders.size {
+    <FinishedOrderScreen order={orders[number - 1].value} number={number}/>
   } else {
     <Overview/>
   }
@@ -41,6 +45,7 @@ view Overview() {
   <ClubStanding/>
   <HouseholdAccounts/>
   <FormerHouseholds/>
+  <FinishedOrders/>
 }
 
 view ClubStanding() {

@@ -104,7 +104,7 @@ view PlaceButton() {
 }
 
 fn reopen() {
-  detail = "The cases are worked out again, and anything entered about the delivery is cleared."
+  detail = "The cases are worked out again, and anything entered about the delivery is cleared. Its bills come off the accounts, and any payments stay."
   if await dialog.confirm("Reopen the order?", detail, accept: "Reopen") {
     state.make(:reopen_order)
   }

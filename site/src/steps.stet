@@ -13,12 +13,13 @@ pub table Step | label: Str {
 }
 
 // The step is in the address, so that Back and a reload work. So is what's open under Accounts,
-// which may be a household's statement.
-pub data Place { step: Step, household: Int? = none }
+// which may be a household's statement or a finished order, counting from 1.
+pub data Place { step: Step, household: Int? = none, order: Int? = none }
 
 live addressed = Place {
   step: Step.from_name(router.query("step") else "") else Step.fill,
   household: router.query("household")?.to_int(),
+  order: router.query("order")?.to_int(),
 }
 
 // This follows the address once the box that has the focus has saved what's in it.
@@ -29,6 +30,8 @@ pub fn go_to(step: Step) {
 }
 
 pub fn open_statement(household_id: Int) { router.push("?step=accounts&household={household_id}") }
+
+pub fn open_finished_order(number: Int) { router.push("?step=accounts&order={number}") }
 
 task follow_address {
   restart on @addressed

@@ -52,7 +52,11 @@ pub view NextOrderButton() {
 action start_next_order() {
   skip if running
 
-  detail = "This clears the asks, the delivery and the bills, so print them or save a copy first. The households and products stay."
+  var detail = "This finishes the order and clears the asks. Its bills are kept under Accounts as they stand, and can't be corrected afterward. The households and products stay."
+  if state.club.order?.date is none {
+    detail.add(" The order has no date, so give it one on Delivery first.")
+  }
+
   if await dialog.confirm("Start the next order?", detail, accept: "Start", is_destructive: true) {
     state.make(:start_next_order)
   }
@@ -72,7 +76,7 @@ action switch_to(next: Club, description: Text, step: Step) {
 
   // There's nothing to lose in an example that hasn't been touched.
   if state.club != example_club() {
-    detail = "Everything that's here now gives way to {description}."
+    detail = "Everything that's here now gives way to {description}. This club's accounts go too, with every entry and finished order."
     if not await dialog.confirm(
       "Replace this club?",
       detail,

@@ -32,6 +32,28 @@ test "starting over asks first, and can be undone" {
   expect read(tab, "h3") == ["Rice", "Oil"]
 }
 
+test "each way of replacing the whole club warns that its accounts go too" {
+  tab = open_small_club()
+  tab.click("Club")
+  if each<Str?>("With an empty club", "With the example", none) is some(choice) {
+    tab.click("Start over")
+    tab.click(choice)
+  } else {
+    tab.add_file("club.json", "application/json", json.encode(small_club()).bytes)
+    tab.type(css("input[type=file]"), "club.json")
+  }
+
+  expect tab.has_text(css("dialog"), "accounts go too")
+}
+
+test "the example isn't left without a warning once it has an entry" {
+  tab = open_tab("/?step=accounts&household=1")
+  enter(tab, "Amount", "5")
+  tab.click("Cases")
+  tab.click("Start your own")
+  expect tab.has_text(css("dialog"), "accounts go too")
+}
+
 test "an example that has been typed in isn't replaced without asking" {
   tab = open_tab("/")
   tab.click("Alvarez")

@@ -1,0 +1,1 @@
+.invoice { max-width: 40rem; break-inside: avoid; }
