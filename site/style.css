@@ -70,7 +70,7 @@ aside.card > button { width: 100%; }
 .figures dt { margin: 0; color: inherit; font: inherit; overflow-wrap: anywhere; }
 .figures dd { flex: none; margin: 0; font-variant-numeric: tabular-nums; }
 .figures input { width: 7rem; text-align: end; }
-.figures .total { padding-top: 0.5rem; border-top: 2px solid; font-size: 1.1rem; font-weight: 700; }
+.figures .total, .figures .due { padding-top: 0.5rem; border-top: 2px solid; font-size: 1.1rem; font-weight: 700; }
 
 /* Small cards that are printed two abreast, to be cut apart. */
 .slips { display: grid; grid-template-columns: repeat(auto-fill, minmax(min(16.5rem, 100%), 1fr)); gap: 1rem; }

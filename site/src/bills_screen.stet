@@ -13,9 +13,11 @@ pub view BillsScreen() {
   </ScreenHeader>
   <InvoiceSum order={state.billed}/>
   <DiscrepancyWarning/>
-  if state.delivered_lines.is_empty() {
+  if state.is_placed {
+    <Slips order={state.billed} balances={state.standing.balances}/>
+  } else if state.delivered_lines.is_empty() {
     <Blank message="There's nothing to bill until a case is full."></Blank>
   } else {
-    <Slips order={state.billed} is_estimate={not state.is_placed}/>
+    <Slips order={state.billed} is_estimate={true}/>
   }
 }

@@ -1,7 +1,8 @@
 import test_tabs
-import ./driver { open_small_club, read }
+import ./driver { open_club, open_small_club, read, slip }
+import ./rules/books { EntryAmount }
 import ./rules/changes { Change }
-import ./rules/helpers { jan_5, oil, rice }
+import ./rules/helpers { ada, exactly, jan_5, oil, only_oil, pays, rice, two_bills_club }
 
 with test_tabs
 
@@ -57,6 +58,45 @@ test "freight on a delivery of nothing is listed under the surplus" {
   tab = open_small_club(then: [:place_order(jan_5), :set_arrived(oil, 0), :set_arrived(rice, 0)])
   tab.click("Bills")
   expect read(tab, ".total dd") == ["$0.00", "$0.00", "$0.00", "$10.00"]
+}
+
+test "a placed order's bill keeps its total, and goes on to the balance if that differs" {
+  (paid, rest) = each<(EntryAmount, List<Text>)>(
+    (4.00, ["Already paid $4.00", "To pay $20.00"]),
+    (24.00, ["Already paid $24.00", "To pay $0.00"]),
+    (24.01, ["Already paid $24.01", "In credit $0.01"]),
+  )
+  tab = open_club(two_bills_club(then: [pays(ada, paid)]))
+  tab.click("Bills")
+  expect slip(tab, "Ada")[2..] == ["Total $24.00"] + rest
+    and slip(tab, "Ben")[2..] == ["Total $12.00"]
+}
+
+test "a household with a balance gets a slip though it ordered nothing, but not an estimate" {
+  is_placed = each(true, false)
+  var changes: List<Change> = [
+    :start_next_order,
+    :add_household("Cy"),
+    :set_ask(ada, only_oil, exactly(3)),
+  ]
+  if is_placed { changes.push(:place_order(jan_5)) }
+  tab = open_club(two_bills_club(then: changes))
+  tab.click("Bills")
+  if not is_placed {
+    expect read(tab, "h3") == ["Ada"] and slip(tab, "Ada")[2..] == ["Estimated total $36.00"]
+    return
+  }
+
+  expect read(tab, "h3") == ["Ben", "Ada"]
+  tab.click("Copy the bill for Ben")
+  expect tab.copied() == """
+    Our buying club: Ben
+    Order of Jan 5, 2027
+    Share of freight: $0.00
+    Total: $0.00
+    Owed from before: $12.00
+    To pay: $12.00
+    """
 }
 
 test "a printout has the bills and any warning, but no controls" {

@@ -51,3 +51,10 @@ pub fn accounts(tab: BrowserTab) -> List<Text> {
 }
 
 pub fn settle_button(name: Str) -> Text { css("[aria-label^='Settle {name}:']") }
+
+// Each line of a bill that's showing, with its amount.
+pub fn slip(tab: BrowserTab, name: Str) -> List<Text> {
+  labels = read(tab, ".receipt[aria-label='{name}'] dt")
+  amounts = read(tab, ".receipt[aria-label='{name}'] dd")
+  List.filled_by(labels.size, i => "{labels[i]} {amounts[i]}")
+}

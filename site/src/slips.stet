@@ -2,6 +2,7 @@
 import ./parts { CopyButton, Figure, HouseholdName }
 import ./rules/billing { BilledLine, BilledOrder }
 import ./rules/money { Money }
+import ./rules/settlement { Bill }
 import ./words { order_title, price, quantity, share, unit_price }
 
 // `rate` is the price per unit, unless there's nothing to bill.
@@ -18,12 +19,19 @@ pub view InvoiceSum(order: BilledOrder) {
   </dl>
 }
 
-pub view Slips(order: BilledOrder, is_estimate: Bool = false) {
+// A placed order has the households' `balances`, so that each slip can say what's left to pay.
+pub view Slips(order: BilledOrder, is_estimate: Bool = false, balances: List<Money> = []) {
   live costs = order.lines.map(it => it.costs())
 
   <div class="slips">
     for h, payer in order.households key payer.id {
-      <Receipt order={order} costs={@costs} position={h} is_estimate={is_estimate}/>
+      <Receipt
+        order={order}
+        costs={@costs}
+        position={h}
+        is_estimate={is_estimate}
+        balance={balances.get(h)}
+      />
     }
     <Receipt
       order={order}
@@ -35,23 +43,23 @@ pub view Slips(order: BilledOrder, is_estimate: Bool = false) {
 }
 
 // The `position` after the last household's is the surplus's.
-view Receipt(order: BilledOrder, costs: List<List<Money>>, position: Size, is_estimate: Bool) {
+view Receipt(
+  order: BilledOrder,
+  costs: List<List<Money>>,
+  position: Size,
+  is_estimate: Bool,
+  balance: Money? = none,
+) {
   payer = order.households.get(position)
   bill = payer?.bill else order.surplus
   items = items_at(order, costs, position)
+  due = balance else bill.total
 
-  if items.is_empty() and bill.total == 0 { return }
+  if items.is_empty() and bill.total == 0 and due == 0 { return }
 
   name = payer?.name else "Surplus"
   dated: Text? = if is_estimate { none } else { order_title(order.date) }
-  sums = [
-    Sum { label: "Share of freight", amount: bill.freight },
-    Sum {
-      label: if is_estimate { "Estimated total" } else { "Total" },
-      amount: bill.total,
-      class: "total",
-    },
-  ]
+  sums = sums_of(bill, due, is_estimate)
 
   <article class="card receipt" aria-label={name}>
     <header>
@@ -113,6 +121,24 @@ fn note_on(line: BilledLine, units: Int, want: Int) -> Text {
   }
 
   notes.join(" ")
+}
+
+fn sums_of(bill: Bill, due: Money, is_estimate: Bool) -> List<Sum> {
+  total_label: Text = if is_estimate { "Estimated total" } else { "Total" }
+  own: List<Sum> = [
+    Sum { label: "Share of freight", amount: bill.freight },
+    Sum { label: total_label, amount: bill.total, class: "total" },
+  ]
+
+  if due == bill.total { return own }
+  earlier = due - bill.total
+  own + [
+    Sum {
+      label: if earlier > 0 { "Owed from before" } else { "Already paid" },
+      amount: earlier.abs(),
+    },
+    Sum { label: if due < 0 { "In credit" } else { "To pay" }, amount: due.abs(), class: "due" },
+  ]
 }
 
 fn as_message(heading: Str, dated: Text?, items: [Item], sums: [Sum]) -> Text {
