@@ -14,7 +14,7 @@ data FinishedRow { number: Int, date: Date?, surplus: Money, invoice: Money }
 FinishedRow is fields.Fields
 
 const columns = [
-  column("number", "Order"),
+  column("number", "Number"),
   column("date", "Date"),
   column("surplus", "Surplus"),
   column("invoice", "Invoice", cell_class: "card-top"),

@@ -2,10 +2,12 @@
 import icons { Icon }
 import extra/sortable { Sortable }
 import widgets/dialog
+import widgets/toasts
 import ./boxes { NameBox }
 import ./rules/club { Household, Name, max_name_length }
 import ./state
 import ./unsaved
+import ./words { balance_in_words }
 
 pub view Households() {
   <section class="card stack">
@@ -54,7 +56,19 @@ view HouseholdRow(household: Household) {
 }
 
 fn remove(household: Household) {
-  detail = "Its asks go too, and everyone else's shares and bills are worked out again."
+  left = state.club.books.balance_of(household.id)
+  if left != 0 {
+    reason = "{household.name} can't be removed, since that would leave {balance_in_words(left)}."
+    passed_on = if state.is_placed {
+      " Its bill for the placed order would be passed on."
+    } else {
+      ""
+    }
+
+    return toasts.show("{reason}{passed_on} See Accounts.", kind: :error, duration: 10s)
+  }
+
+  detail = "Its asks go too, and everyone else's shares and bills are worked out again. Its statement and finished bills stay, but its entries can't be voided or added to."
   if await dialog.confirm(
     "Remove {household.name}?",
     detail,

@@ -1,7 +1,7 @@
 import json
 import ./changes { Change, Refusal, apply }
 import ./club { Listing }
-import ./helpers { ada, jan_5, oil, oil_listing, rice, small_club, two_bills_club }
+import ./helpers { ada, jan_5, oil, oil_listing, rice, small_club, ten_year_club, two_bills_club }
 import ./saving { read_club }
 
 const bad_day: List<Change> = [
@@ -48,4 +48,10 @@ test "a file whose finished order doesn't add up is refused" {
     (`"id":2,"name":"Ben","color":1,"bill"`, `"id":1,"name":"Ben","color":1,"bill"`),
   )
   expect read_club(saved.replace(good, bad)) is none
+}
+
+test "ten years of the largest club fit in the five million characters that a browser keeps" {
+  set_time_limit(240s)
+  saved = json.encode(ten_year_club(60, 40, 999))
+  expect saved.size < 5_000_000 and read_club(saved) is not none
 }

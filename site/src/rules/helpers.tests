@@ -1,5 +1,6 @@
 import time { Date }
 import ./ask { Amount, Ask, StatedAsk }
+import ./billing { BilledOrder }
 import ./books { AccountEntry, EntryAmount, EntryKind }
 import ./cases { CaseSize }
 import ./changes { Change, apply }
@@ -141,6 +142,35 @@ pub fn entry(household: Int, kind: EntryKind, amount: EntryAmount) -> AccountEnt
 
 pub fn pays(household: Int, amount: EntryAmount) -> Change {
   :record(entry(household, :payment, amount))
+}
+
+// Every household wants `want` kg of every product, at $1.25 a kilogram, in each of 120 monthly
+// orders, and pays each bill. The orders are all alike, so only the first is worked out.
+pub fn ten_year_club(household_count: Int, product_count: Int, want: Amount) -> Club {
+  var steps: List<Change> = [:set_freight(60.00)]
+  for h in 1..=household_count { steps.push(:add_household("Household {h}")) }
+  for p in 1..=product_count {
+    steps.push(:add_product(Listing {
+      name: "Product {p}",
+      unit: :kg,
+      case_size: 12,
+      case_price: 15.00,
+    }))
+
+    for h in 1..=household_count { steps.push(:set_ask(h, household_count + p, exactly(want))) }
+  }
+
+  var ours = club_after(steps + [:place_order(jan_5), :start_next_order])
+  first = ours.books.orders.pop() else panic("one is finished")
+  for month in -120..0 {
+    date = jan_5.plus_months(month) else panic("that's a date")
+    ours.books.orders.push(Frozen.of(BilledOrder { ..first.value, date }))
+    for payer in first.households {
+      ours.books.entries.push(AccountEntry { ..entry(payer.id, :payment, payer.bill.total), date })
+    }
+  }
+
+  ours
 }
 
 // The club as it would be if its order had been placed before the page kept dates.
