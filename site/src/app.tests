@@ -1,10 +1,11 @@
 import test_tabs { BrowserTab, css }
 import ./driver { open_club, open_small_club, pictured, read }
 import ./rules/ask { Amount, Ask }
+import ./rules/books { AccountEntry }
 import ./rules/changes { Change, apply }
 import ./rules/club { Club, Listing, Name, empty_club }
 import ./rules/helpers {
-  Sketch, Small, ada, between, cy, exactly, jan_5, oil, oil_club, oil_listing, rice,
+  Sketch, Small, ada, between, cy, entry, exactly, jan_5, oil, oil_club, oil_listing, rice,
 }
 import ./rules/money { Price }
 import ./steps { Step }
@@ -145,9 +146,31 @@ test "every screen fits a phone, even with long names" {
   }
 }
 
+test "a statement and a finished order fit a phone and open at their top, and every tab shows" {
+  set_time_limit(120s)
+  long = Listing { ..oil_listing, name: "W".repeat(60), case_price: 999_999.99 }
+  name: Name = "M".repeat(60)
+  tab = open_small_club(then: [
+    :rename_household(cy, name),
+    :edit_product(oil, oil_listing, long),
+    :place_order(jan_5),
+    :record(AccountEntry { ..entry(cy, :payment, 999_999.99), note: "N".repeat(200) }),
+    :start_next_order,
+  ])
+  tab.resize(360, 500)
+  expect not tab.overflows_horizontally(css("[role=tablist]"))
+  tab.click("Accounts")
+  for opener in ["Order 1", "Statement for {name}"] {
+    expect not tab.overflows_horizontally(css("html"))
+    tab.click(opener)
+    expect not tab.overflows_horizontally(css("html")) and tab.bounding_box(css("h2")).y > 0.0
+    tab.click("All accounts")
+  }
+}
+
 test "random clicking and typing never breaks the page" {
   set_time_limit(240s)
   tab = open_small_club(then: if each(true, false) { [:place_order(jan_5)] } else { [] })
-  tab.click(each("Cases", "Delivery", "Club"))
+  tab.click(each("Cases", "Delivery", "Accounts", "Club"))
   tab.run_random_steps(40)
 }

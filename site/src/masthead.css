@@ -30,6 +30,9 @@ hgroup { flex: 1; min-width: 0; }
 .masthead :global([role="tab"]:hover) { background: #fff2; }
 .masthead :global([role="tab"][aria-selected="true"]) { background: var(--paper); color: var(--foreground); }
 .masthead :global([role="tab"]:last-child) { margin-inline-start: auto; }
+@media (max-width: 27rem) {
+  .masthead :global([role="tab"]) { flex: auto; padding-inline: 0.2rem; }
+}
 
 @media print {
   .masthead { padding: 0; background: none; color: black; }

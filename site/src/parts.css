@@ -17,3 +17,4 @@
 header { display: flex; flex-wrap: wrap; align-items: center; justify-content: space-between; gap: 0.75rem 2rem; }
 hgroup { flex: 1 1 22rem; max-width: 46rem; }
 h2 { font-size: 1.6rem; }
+hgroup > * { overflow-wrap: anywhere; }
