@@ -1,13 +1,31 @@
 // Where the households and the club stand, once the placed order is counted with the finished ones.
-import ./billing { BilledOrder }
-import ./books { Books, EntryKind }
-import ./club { Club }
+import ./billing { BilledOrder, adds_up, bill_order, cents_billed, invoice_cents, is_settlement }
+import ./books { Books, EntryKind, are_in_order, balance_cents, cents_added, cents_as, has_account }
+import ./club { Club, Household, is_well_formed }
 import ./money { Money }
+import ./settlement { settle_club }
 
 // `billed` has the bills of the order that's under way. They don't count while they're estimates.
 pub fn counted_books(ours: Club, billed: BilledOrder) -> Books {
   if ours.order is none { return ours.books }
   Books { ..ours.books, orders: ours.books.orders + [Frozen.of(billed)] }
+}
+
+// The page takes these three steps one at a time, so that its screens can share them.
+pub fn books_now(ours: Club) -> Books {
+  claim identical(result.entries, ours.books.entries)
+    and identical(result.former, ours.books.former)
+  claim if ours.order is none {
+    identical(result.orders, ours.books.orders)
+  } else {
+    identical(result.orders, ours.books.orders + [Frozen.of(bill_order(ours, settle_club(ours)))])
+  }
+
+  claim if is_well_formed(ours) { are_in_order(result, ours.households) }
+
+  settled = settle_club(ours)
+  prove is_settlement(settled, ours)
+  counted_books(ours, bill_order(ours, settled))
 }
 
 pub data Standing {
@@ -28,6 +46,16 @@ pub fn Standing.owed(self) -> Money { @balances.sum(it => max(it, 0)) }
 pub fn Standing.in_credit(self) -> Money { @balances.sum(it => max(-it, 0)) }
 
 pub fn standing_of(ours: Club, counted: Books) -> Standing {
+  claim result.balances.size == ours.households.size and every h, balance in result.balances {
+    balance.units == balance_cents(counted, ours.households[h].id)
+  }
+
+  claim result.invoices.units == counted.orders.sum(it => invoice_cents(it.value))
+  claim result.surplus.units == counted.orders.sum(it => it.surplus.total.units)
+  claim result.payments.units == counted.entries.sum(it => cents_as(:payment, it))
+  claim result.refunds.units == counted.entries.sum(it => cents_as(:refund, it))
+  claim result.written_off.units == counted.entries.sum(it => cents_as(:write_off, it))
+
   Standing {
     balances: ours.households.map(it => counted.balance_of(it.id)),
     invoices: counted.orders.sum(it => it.invoice()),
@@ -39,5 +67,104 @@ pub fn standing_of(ours: Club, counted: Books) -> Standing {
 }
 
 fn total_of(counted: Books, kind: EntryKind) -> Money {
+  claim result.units == counted.entries.sum(it => cents_as(kind, it))
+
   counted.entries.sum(it => if it.kind == kind and not it.is_void { it.amount } else { 0 })
+}
+
+// What's owed, less what's in credit, plus the surplus and the write-offs, is what the club is out
+// of pocket, to the cent.
+pub proof fn accounts_add_up(ours: Club) {
+  require is_well_formed(ours) and standing_of(ours, books_now(ours)) returns _
+
+  spec counted = books_now(ours)
+  spec standing = standing_of(ours, counted)
+
+  require standing.owed() returns _
+    and standing.in_credit() returns _
+    and standing.out_of_pocket() returns _
+
+  claim standing.owed().units
+      - standing.in_credit().units
+      + standing.surplus.units
+      + standing.written_off.units
+    == standing.out_of_pocket().units
+
+  everyone = ours.households + counted.former
+  balances_add_up(counted, everyone)
+  prove everyone.sum(it => balance_cents(counted, it.id))
+    == ours.households.sum(it => balance_cents(counted, it.id))
+      + counted.former.sum(it => balance_cents(counted, it.id))
+  prove counted.entries.sum(cents_added)
+    == standing.refunds.units - standing.payments.units - standing.written_off.units
+  prove counted.orders.sum(it => invoice_cents(it.value) - it.surplus.total.units)
+    == standing.invoices.units - standing.surplus.units
+  prove counted.former.sum(it => balance_cents(counted, it.id)) == 0
+  prove standing.balances.sum(it => it.units)
+    == ours.households.sum(it => balance_cents(counted, it.id))
+  prove standing.owed().units - standing.in_credit().units == standing.balances.sum(it => it.units)
+}
+
+// Each bill and entry is in just one account, so the balances come to all of them.
+proof fn balances_add_up(counted: Books, everyone: [Household]) {
+  require everyone.all_distinct(it => it.id)
+  require every order in counted.orders {
+    adds_up(order.value)
+      and every payer in order.households { everyone.any(it => it.id == payer.id) }
+  }
+
+  require every entry in counted.entries { everyone.any(it => it.id == entry.household) }
+  claim everyone.sum(it => balance_cents(counted, it.id))
+    == counted.orders.sum(it => invoice_cents(it.value) - it.surplus.total.units)
+      + counted.entries.sum(cents_added)
+
+  prove every order in counted.orders {
+    everyone.sum(it => cents_billed(order.value, it.id))
+      == order.households.sum(it => it.bill.total.units)
+  } by {
+    sum_by_owner(everyone, order.households, it => it.id, it => it.bill.total.units)
+  }
+
+  sum_by_rows_or_columns(
+    everyone,
+    counted.orders,
+    (owner, order) => cents_billed(order.value, owner.id),
+    owner => counted.orders.sum(it => cents_billed(it.value, owner.id)),
+    order => invoice_cents(order.value) - order.surplus.total.units,
+  )
+  sum_by_owner(everyone, counted.entries, it => it.household, cents_added)
+}
+
+proof fn sum_by_owner<T: Exact>(
+  everyone: [Household],
+  items: [T],
+  owner_id: fn(T) -> Int,
+  cents: fn(T) -> Int,
+) {
+  require everyone.all_distinct(it => it.id)
+  require every item in items { everyone.any(it => it.id == owner_id(item)) }
+  claim everyone.sum(owner => items.sum(it => if owner_id(it) == owner.id { cents(it) } else { 0 }))
+    == items.sum(cents)
+
+  prove every item in items {
+    everyone.sum(owner => if owner_id(item) == owner.id { cents(item) } else { 0 }) == cents(item)
+  } by {
+    counts_once(everyone, owner_id(item), cents(item))
+  }
+
+  sum_by_rows_or_columns(
+    everyone,
+    items,
+    (owner, item) => if owner_id(item) == owner.id { cents(item) } else { 0 },
+    owner => items.sum(it => if owner_id(it) == owner.id { cents(it) } else { 0 }),
+    cents,
+  )
+}
+
+proof fn counts_once(everyone: [Household], id: Int, cents: Int) {
+  require everyone.all_distinct(it => it.id)
+  claim everyone.sum(it => if id == it.id { cents } else { 0 })
+    == (if everyone.any(it => it.id == id) { cents } else { 0 })
+
+  if everyone.size > 0 { counts_once(everyone[1..], id, cents) }
 }

@@ -1,13 +1,9 @@
 import json
-import ./billing { bill_order }
 import ./changes { Change, Refusal, apply }
 import ./helpers { ada, ben, entry, exactly, jan_5, only_oil, pays, two_bills_club }
 import ./saving { read_club }
-import ./settlement { settle_club }
 
-fn standing(ours: Club) -> Standing {
-  standing_of(ours, counted_books(ours, bill_order(ours, settle_club(ours))))
-}
+fn standing(ours: Club) -> Standing { standing_of(ours, books_now(ours)) }
 
 fn balances(then: [Change]) -> List<Money> { standing(two_bills_club(then: then)).balances }
 

@@ -2,8 +2,8 @@
 // club's, so it stays as it is whatever becomes of those.
 import time { Date }
 import ./ask { Amount }
-import ./club { Club, Color, Household, Listing, Name, Units }
-import ./lines { Line, cost_of }
+import ./club { Club, Color, Delivery, Household, Listing, Name, Product, Units }
+import ./lines { Line, cost_of, invoiced_cents, share_line }
 import ./money { Money, Price, split }
 import ./settlement { Bill, Settlement }
 
@@ -28,7 +28,37 @@ pub data BilledOrder {
   paper_total: Price?,
 }
 
-pub fn BilledLine.cost(self) -> Money { cost_of(@arrived, @case_price, @listing.case_size) }
+// The wholesaler charges for the units that arrived, to the nearest cent, and half a cent goes up.
+spec fn charged_cents(line: BilledLine) -> Int {
+  (2 * line.case_price.units * line.arrived + line.listing.case_size) / (2 * line.listing.case_size)
+}
+
+pub spec fn invoice_cents(order: BilledOrder) -> Int {
+  order.lines.sum(charged_cents) + order.freight.units
+}
+
+pub spec fn cents_billed(order: BilledOrder, id: Int) -> Int {
+  order.households.sum(it => if it.id == id { it.bill.total.units } else { 0 })
+}
+
+// The bills and the surplus come to the invoice, none is a credit, and each has its place in every
+// line.
+pub spec fn adds_up(order: BilledOrder) -> Bool {
+  order.households.sum(it => it.bill.total.units) + order.surplus.total.units
+      == invoice_cents(order)
+    and order.surplus.total >= 0
+    and (every payer in order.households { payer.bill.total >= 0 })
+    and order.households.all_distinct(it => it.id)
+    and every line in order.lines {
+      line.wanted.size == order.households.size and line.units.size == order.households.size + 1
+    }
+}
+
+pub fn BilledLine.cost(self) -> Money {
+  claim result.units == charged_cents(self)
+
+  cost_of(@arrived, @case_price, @listing.case_size)
+}
 
 // What each of the `units` cost. Keeping these would double the room that an order takes.
 pub fn BilledLine.costs(self) -> List<Money> { split(@cost(), @units.map(it => Int(it))) }
@@ -40,6 +70,8 @@ pub fn HouseholdBill.household(self) -> Household {
 pub fn BilledOrder.billed(self) -> Money { @households.sum(it => it.bill.total) }
 
 pub fn BilledOrder.billed_to(self, id: Int) -> Money {
+  claim result.units == cents_billed(self, id)
+
   @households.sum(it => if it.id == id { it.bill.total } else { 0 })
 }
 
@@ -50,19 +82,49 @@ pub fn BilledOrder.has_bill_for(self, id: Int) -> Bool {
   @lines.any(it => it.units[h] > 0 or it.wanted[h] > 0)
 }
 
-pub fn BilledOrder.invoice(self) -> Money { @lines.sum(it => it.cost()) + @freight }
+pub fn BilledOrder.invoice(self) -> Money {
+  claim result.units == invoice_cents(self)
+
+  @lines.sum(it => it.cost()) + @freight
+}
 
 // A file may hold any amounts, so they're added up in a type that they can't overflow.
 pub fn BilledOrder.is_damaged(self) -> Bool {
-  totals = @households.map(it => it.bill.total) + [@surplus.total]
-  totals.any(it => it < 0)
-    or totals.sum(it => i128(it.units)) != @invoice().units
+  claim result == not adds_up(self)
+
+  @surplus.total < 0
+    or @households.any(it => it.bill.total < 0)
+    or @households.sum(it => i128(it.bill.total.units)) + @surplus.total.units != @invoice().units
     or Set.of(@households.map(it => it.id)).size != @households.size
     or @lines.any(it => it.wanted.size != @households.size or it.units.size != @households.size + 1)
 }
 
+// What `bill_order` relies on, which `settle_club` sees to.
+pub spec fn is_settlement(settled: Settlement, ours: Club) -> Bool {
+  settled.bills.size == ours.households.size + 1
+    and (every bill in settled.bills { bill.total >= 0 })
+    and (every line in settled.lines { line.units.size == ours.households.size + 1 })
+    and settled.bills.sum(it => it.total.units) == settled.invoice.total.units
+    and settled.invoice.total.units
+      == settled.invoice.freight.units
+        + settled.lines.sum(it => invoiced_cents(it.delivery, it.product.listing.case_size))
+}
+
 // `settled` is what `settle_club` gives for the club.
 pub fn bill_order(ours: Club, settled: Settlement) -> BilledOrder {
+  // It has the club's names and the settlement's figures.
+  claim result.club_name == ours.name and result.date == ours.order?.date
+  claim result.households.size == ours.households.size and every h, payer in result.households {
+    (payer.id, payer.name) == (ours.households[h].id, ours.households[h].name)
+      and payer.bill == settled.bills[h]
+  }
+
+  claim result.surplus == settled.surplus()
+  claim if is_settlement(settled, ours) { invoice_cents(result) == settled.invoice.total.units }
+  claim if is_settlement(settled, ours) and ours.households.all_distinct(it => it.id) {
+    adds_up(result)
+  }
+
   households = List.filled_by(ours.households.size, h => {
     payer = ours.households[h]
     HouseholdBill { id: payer.id, name: payer.name, color: payer.color, bill: settled.bills[h] }
@@ -71,7 +133,7 @@ pub fn bill_order(ours: Club, settled: Settlement) -> BilledOrder {
   BilledOrder {
     club_name: ours.name,
     date: ours.order?.date,
-    lines: settled.lines.map(it => bill_line(ours, it)).filter(it => it.is_on_a_bill()),
+    lines: bill_lines(ours, settled.lines),
     households,
     surplus: settled.surplus(),
     freight: settled.invoice.freight,
@@ -79,7 +141,32 @@ pub fn bill_order(ours: Club, settled: Settlement) -> BilledOrder {
   }
 }
 
+// A product that nobody wanted and that didn't come is left out, since it costs nothing.
+fn bill_lines(ours: Club, shared: [Line]) -> List<BilledLine> {
+  claim result.sum(charged_cents)
+    == shared.sum(it => invoiced_cents(it.delivery, it.product.listing.case_size))
+  claim every line in result {
+    shared.any(it => is_copy_of(line, it)) and line.wanted.size == ours.households.size
+  }
+
+  claim every line in shared {
+    line.delivery.arrived == 0 or result.any(it => is_copy_of(it, line))
+  }
+
+  shared.map(it => bill_line(ours, it)).filter(it => it.is_on_a_bill())
+}
+
+spec fn is_copy_of(billed: BilledLine, line: Line) -> Bool {
+  billed.listing == line.product.listing
+    and (billed.case_price, billed.arrived) == (line.delivery.case_price, line.delivery.arrived)
+    and billed.units.size == line.units.size
+    and every i, units in line.units { billed.units[i] == units }
+}
+
 fn bill_line(ours: Club, line: Line) -> BilledLine {
+  claim is_copy_of(result, line) and result.wanted.size == ours.households.size
+  claim charged_cents(result) == invoiced_cents(line.delivery, line.product.listing.case_size)
+
   BilledLine {
     listing: line.product.listing,
     case_price: line.delivery.case_price,
@@ -90,3 +177,14 @@ fn bill_line(ours: Club, line: Line) -> BilledLine {
 }
 
 fn BilledLine.is_on_a_bill(self) -> Bool { @arrived > 0 or @wanted.any(it => it > 0) }
+
+// The items' costs aren't kept, but they come out just as they did when the line was shared.
+pub proof fn items_cost_the_same(ours: Club, product: Product, delivery: Delivery) {
+  require bill_line(ours, share_line(ours.households, product, delivery)).costs() returns _
+
+  spec line = share_line(ours.households, product, delivery)
+  claim bill_line(ours, line).costs() == line.costs
+
+  prove identical(bill_line(ours, line).units.map(it => Int(it)), line.units)
+  prove bill_line(ours, line).cost() == line.cost
+}

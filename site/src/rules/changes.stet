@@ -1,15 +1,13 @@
 // Every way in which the page can change a club.
 import time { Date }
 import unicode
-import ./accounts { counted_books }
+import ./accounts { books_now }
 import ./ask { Amount, Ask, no_ask }
-import ./billing { bill_order }
-import ./books { AccountEntry, Books, EntryAmount, EntryKind }
+import ./books { AccountEntry, Books, EntryAmount, EntryKind, balance_cents, cents_added }
 import ./club {
   Club, Color, Currency, Delivery, Household, Listing, Name, Order, Product, Units, is_well_formed,
 }
 import ./money { Money, Price }
-import ./settlement { settle_club }
 
 pub type Change =
   | replace_club(Club)
@@ -140,6 +138,28 @@ spec fn swaps_nobody(was: [Household], now: [Household]) -> Bool {
   }
 }
 
+// Every finished order is still there as it was, and so is every entry, though it may be voided.
+spec fn keeps_the_past(was: Books, now: Books, change: Change) -> Bool {
+  now.orders.size >= was.orders.size
+    and now.entries.size >= was.entries.size
+    and (every i, order in was.orders { identical(now.orders[i], order) })
+    and every i, entry in was.entries {
+      identical(now.entries[i], entry)
+        or (change == :void_entry(i, entry)
+          and identical(now.entries[i], AccountEntry { ..entry, is_void: true }))
+    }
+}
+
+spec fn is_member(ours: Club, id: Int) -> Bool { ours.households.any(it => it.id == id) }
+
+spec fn is_within_balance(ours: Club, entry: AccountEntry) -> Bool {
+  match entry.kind {
+    :payment => true
+    :refund => entry.amount.units <= -balance_cents(books_now(ours), entry.household)
+    :write_off => entry.amount.units <= balance_cents(books_now(ours), entry.household)
+  }
+}
+
 pub fn apply(edit to: Club, change: Change) {
   claim if fails { identical(to, old to) }
   claim if is_well_formed(old to) { is_well_formed(to) }
@@ -257,6 +277,59 @@ pub fn apply(edit to: Club, change: Change) {
     }
   }
 
+  claim if change is not :replace_club(_) { keeps_the_past((old to).books, to.books, change) }
+
+  // Only starting the next order finishes one, and that's with the bills that were counting.
+  claim if succeeds and change is not :replace_club(_) {
+    if change is :start_next_order {
+      identical(to.books, books_now(old to))
+    } else {
+      identical(to.books.orders, (old to).books.orders)
+    }
+  }
+
+  // No entry appears unasked.
+  claim if change is not :record(_) | :settle_up(_, _, _) | :replace_club(_) {
+    to.books.entries.size == (old to).books.entries.size
+  }
+
+  claim if change is :record(entry) {
+    (succeeds == (is_member(old to, entry.household) and is_within_balance(old to, entry)))
+      and if succeeds {
+        identical(to.books.entries, (old to).books.entries + [entry])
+      }
+  }
+
+  // Settling up is one payment or refund, of just the balance, which was the one that was seen.
+  claim if succeeds and change is :settle_up(id, seen_balance, date) {
+    to.books.entries.size == (old to).books.entries.size + 1
+      and to.books.entries.last() is some(entry)
+      and (entry.household, entry.date) == (id, date)
+      and entry.kind != :write_off
+      and cents_added(entry) == -seen_balance.units
+      and seen_balance.units == balance_cents(books_now(old to), id)
+  }
+
+  claim if change is :void_entry(position, seen) {
+    succeeds == (is_member(old to, seen.household) and (old to).books.entries.get(position) == seen)
+      and if succeeds { to.books.entries[position].is_void }
+  }
+
+  // Nobody leaves with a debt or a credit, and the account of one that has left doesn't change.
+  claim if change is :remove_household(id) {
+    succeeds == (is_member(old to, id) and balance_cents((old to).books, id) == 0)
+  }
+
+  claim if change is not :replace_club(_) {
+    every i, entry in to.books.entries {
+      is_member(old to, entry.household) or (old to).books.entries.get(i) == entry
+    }
+  }
+
+  claim if change is not :replace_club(_) and not (old to).books.is_empty() {
+    to.currency == (old to).currency
+  }
+
   match change {
     :replace_club(next) => {
       if next.is_damaged() { fail Refusal.damaged }
@@ -358,6 +431,8 @@ fn least_used_color(households: [Household]) -> Color {
 }
 
 fn move_household(edit to: Club, id: Int, before: Int?) {
+  claim every household in (old to).households { to.households.any(it => it.id == household.id) }
+
   check_open(to)
   moved = to.households.remove(household_at(to, id))
   place = to.households.find_where(it => it.id == before) else to.households.size
@@ -423,8 +498,6 @@ fn start_next_order(edit to: Club) {
   for edit household in to.households { household.asks = Map() }
   if to.households.pop() is some(last) { to.households.insert(0, last) }
 }
-
-fn books_now(ours: Club) -> Books { counted_books(ours, bill_order(ours, settle_club(ours))) }
 
 fn record(edit to: Club, entry: AccountEntry) {
   id = entry.household

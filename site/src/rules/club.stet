@@ -3,7 +3,7 @@
 import json { Json }
 import time { Date }
 import ./ask { Amount, Ask, no_ask }
-import ./books { Books }
+import ./books { Books, are_in_order }
 import ./cases { CaseSize, gap, plan }
 import ./money { Price }
 import ./promises { asks_of, is_planned, promised_shares }
@@ -103,7 +103,18 @@ pub spec fn is_well_formed(ours: Club) -> Bool {
     and (every household in ours.households {
       every product_id, _ in household.asks { product_id < ours.next_id }
     })
+    and has_closed_ids(ours)
+    and are_in_order(ours.books, ours.households)
     and if ours.order is some(order) { has_known_ids(order, ours.products, ours.next_id) }
+}
+
+// A removed household's id stays its own.
+spec fn has_closed_ids(ours: Club) -> Bool {
+  ours.books.former.all_distinct(it => it.id) and every gone in ours.books.former {
+    gone.id < ours.next_id
+      and (every household in ours.households { household.id != gone.id })
+      and every product in ours.products { product.id != gone.id }
+  }
 }
 
 // Each delivery is of a listed product, and is for households that are in the club or once were.

@@ -1,6 +1,6 @@
 // A household's bills and entries by date, with a running balance.
 import time { Date }
-import ./books { Books }
+import ./books { Books, balance_cents }
 import ./money { Money }
 
 // `position` is in the books' entries if this `is_entry`, and otherwise in their orders. `amount`
@@ -10,8 +10,23 @@ pub data Posting { date: Date?, is_entry: Bool, position: Size, amount: Money }
 pub data StatementLine { posting: Posting, balance: Money }
 
 pub fn statement_of(counted: Books, id: Int) -> List<StatementLine> {
+  claim is_permutation(result.map(it => it.posting), postings_of(counted, id))
+  claim every i in 1..result.size { result[i - 1].posting.place() <= result[i].posting.place() }
+
+  // Each balance is the one before and the line's amount, and the last is the household's.
+  claim every i, line in result {
+    line.balance.units
+      == (if i == 0 { 0 } else { result[i - 1].balance.units }) + line.posting.amount.units
+  }
+
+  claim (result.last()?.balance.units else 0) == balance_cents(counted, id)
+
   var lines = List<StatementLine>(), balance = Money.units(0)
-  for posting in postings_of(counted, id).sorted_by(it => it.place()) {
+  postings = postings_of(counted, id).sorted_by(it => it.place())
+  for at, posting in postings {
+    invariant identical(lines.map(it => it.posting)[..], postings[..at])
+    invariant balance.units == postings[..at].sum(it => it.amount.units)
+
     balance += posting.amount
     lines.push(StatementLine { posting, balance })
   }
@@ -25,6 +40,13 @@ fn Posting.place(self) -> (Bool, Int, Bool, Int) {
 }
 
 fn postings_of(counted: Books, id: Int) -> List<Posting> {
+  claim result.sum(it => it.amount.units) == balance_cents(counted, id)
+
+  // None of the household's entries is missing, even if it's void.
+  claim every position, entry in counted.entries {
+    if entry.household == id { result.any(it => it.is_entry and it.position == position) }
+  }
+
   var postings = List<Posting>()
   for position, order in counted.orders {
     if not order.has_bill_for(id) { continue }
