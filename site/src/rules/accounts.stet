@@ -92,14 +92,13 @@ pub proof fn accounts_add_up(ours: Club) {
 
   everyone = ours.households + counted.former
   balances_add_up(counted, everyone)
-  prove everyone.sum(it => balance_cents(counted, it.id))
-    == ours.households.sum(it => balance_cents(counted, it.id))
-      + counted.former.sum(it => balance_cents(counted, it.id))
+
+  // The removed households' balances are all zero, so those that are shown are the whole of it.
+  prove counted.former.sum(it => balance_cents(counted, it.id)) == 0
   prove counted.entries.sum(cents_added)
     == standing.refunds.units - standing.payments.units - standing.written_off.units
   prove counted.orders.sum(it => invoice_cents(it.value) - it.surplus.total.units)
     == standing.invoices.units - standing.surplus.units
-  prove counted.former.sum(it => balance_cents(counted, it.id)) == 0
   prove standing.balances.sum(it => it.units)
     == ours.households.sum(it => balance_cents(counted, it.id))
   prove standing.owed().units - standing.in_credit().units == standing.balances.sum(it => it.units)
@@ -146,12 +145,6 @@ proof fn sum_by_owner<T: Exact>(
   claim everyone.sum(owner => items.sum(it => if owner_id(it) == owner.id { cents(it) } else { 0 }))
     == items.sum(cents)
 
-  prove every item in items {
-    everyone.sum(owner => if owner_id(item) == owner.id { cents(item) } else { 0 }) == cents(item)
-  } by {
-    counts_once(everyone, owner_id(item), cents(item))
-  }
-
   sum_by_rows_or_columns(
     everyone,
     items,
@@ -159,12 +152,4 @@ proof fn sum_by_owner<T: Exact>(
     owner => items.sum(it => if owner_id(it) == owner.id { cents(it) } else { 0 }),
     cents,
   )
-}
-
-proof fn counts_once(everyone: [Household], id: Int, cents: Int) {
-  require everyone.all_distinct(it => it.id)
-  claim everyone.sum(it => if id == it.id { cents } else { 0 })
-    == (if everyone.any(it => it.id == id) { cents } else { 0 })
-
-  if everyone.size > 0 { counts_once(everyone[1..], id, cents) }
 }

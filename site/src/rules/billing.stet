@@ -186,5 +186,4 @@ pub proof fn items_cost_the_same(ours: Club, product: Product, delivery: Deliver
   claim bill_line(ours, line).costs() == line.costs
 
   prove identical(bill_line(ours, line).units.map(it => Int(it)), line.units)
-  prove bill_line(ours, line).cost() == line.cost
 }
