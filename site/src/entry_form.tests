@@ -41,6 +41,15 @@ test "an entry is dated the day it's recorded, though the page was left open" {
   expect stored.books.entries.map(it => it.date) == [today, today]
 }
 
+test "a date that's typed key by key is the entry's" {
+  set_time_limit(120s)
+  tab = open_bens_account()
+  tab.type("Amount", "5")
+  tab.focus("Date")
+  for key in ["1", "2", "3", "1", "2", "0", "2", "6", "enter"] { tab.press(key) }
+  expect table_rows(tab)[0] == "Payment | Dec 31, 2026 | -$5.00 | $5.00 in credit | Void"
+}
+
 test "a box that refuses its text says what it takes, and nothing is recorded" {
   amounts = "Check the amount. It takes an amount from 0.01 to 1,000,000 with up to two decimals, such as $33.50 or 33,50."
   dates = "Check the date. It takes a day, a month and a year of four digits."

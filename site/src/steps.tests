@@ -11,7 +11,7 @@ type WayOut = another_screen | back | reload | close
 // `text` is something new that the box saves by itself, and `mistake` is something that it doesn't.
 data Field { step: Step, label: Text, text: Text?, mistake: Text }
 
-// Each kind of box on the screens. A product's form, which asks first, has its own tests.
+// Each kind of box on the screens. The forms for a product and for an entry have their own tests.
 const boxes = [
   Field { step: :fill, label: "Wants: Rice", text: "5", mistake: "15" },
   Field { step: :fill, label: "At least: Rice", text: "1", mistake: "one" },

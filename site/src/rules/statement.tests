@@ -1,0 +1,108 @@
+import ./accounts { books_now, standing_of }
+import ./books { AccountEntry, EntryKind }
+import ./changes { Change, apply }
+import ./club { Club }
+import ./helpers { Small, between, jan_5, only_oil, two_bills_club }
+import ./settlement { settle_club }
+
+// Ada and Ben, and then the first newcomer.
+const ids = [1, 2, 4]
+
+type Who = Int where 0 <= it <= 2
+type Day = Int where 0 <= it <= 2
+
+type Deed =
+  | enter(who: Who, kind: EntryKind, size: Small, day: Day)
+  | settle(who: Who, day: Day)
+  | void(position: Small)
+  | deliver(Small)
+  | order_again(Day)
+  | reopen
+  | remove(Who)
+  | add
+
+// A slow and obvious model has one list of these for the bills, and one for the entries.
+data Mark { id: Int, day: Int, cents: Int }
+
+fn on(day: Int) -> Date { jan_5.plus_days(day) else panic("that's a date") }
+
+fn placed_bills(ours: Club) -> List<Mark> {
+  date = ours.order?.date else return []
+  bills = settle_club(ours).bills
+  List.filled_by(ours.households.size, h => Mark {
+    id: ours.households[h].id,
+    day: date.day - jan_5.day,
+    cents: bills[h].total.units,
+  })
+}
+
+fn owed(marks: [Mark], id: Int) -> Int { marks.filter(it => it.id == id).sum(it => it.cents) }
+
+fn goes_through(edit ours: Club, change: Change) -> Bool {
+  apply(edit ours, change) catch _ { return false }
+  true
+}
+
+test "refusals, balances and statements match a plain model" (deeds: List<Deed>) {
+  var ours = two_bills_club(), finished = List<Mark>(), entries = List<Mark>()
+  for deed in deeds {
+    members = ours.households.map(it => it.id)
+    marks = finished + placed_bills(ours) + entries
+    match deed {
+      :enter(who, kind, size, day) => {
+        (id, cents) = (ids[who], 600 * size + 600)
+        limit = if kind == :refund { -owed(marks, id) } else { owed(marks, id) }
+        is_allowed = members.has(id) and (kind == :payment or cents <= limit)
+        entry = AccountEntry { household: id, kind, amount: Money.units(cents), date: on(day) }
+        expect goes_through(edit ours, :record(entry)) == is_allowed
+        if is_allowed {
+          entries.push(Mark { id, day, cents: if kind == :refund { cents } else { -cents } })
+        }
+      }
+      :settle(who, day) => {
+        (id, cents) = (ids[who], owed(marks, ids[who]))
+        expect goes_through(edit ours, :settle_up(id, Money.units(cents), on(day))) == (cents != 0)
+        if cents != 0 { entries.push(Mark { id, day, cents: -cents }) }
+      }
+      :void(position) => {
+        seen = copy ours.books.entries.get(position) else continue
+        expect goes_through(edit ours, :void_entry(position, seen)) == members.has(seen.household)
+        if members.has(seen.household) { entries[position].cents = 0 }
+      }
+      :deliver(units) => _ = goes_through(edit ours, :set_arrived(only_oil, units))
+      :order_again(day) => {
+        finished += placed_bills(ours)
+        _ = goes_through(edit ours, :start_next_order)
+        for id in members { apply(edit ours, :set_ask(id, only_oil, between(1, 2, 3))) }
+        apply(edit ours, :place_order(on(day)))
+      }
+      :reopen => apply(edit ours, :reopen_order)
+      :remove(who) => {
+        is_allowed = members.has(ids[who]) and owed(finished + entries, ids[who]) == 0
+        expect goes_through(edit ours, :remove_household(ids[who])) == is_allowed
+      }
+      :add => _ = goes_through(edit ours, :add_household("Cy"))
+    }
+
+    expect_to_match(ours, finished + placed_bills(ours) + entries)
+  }
+}
+
+fn expect_to_match(ours: Club, marks: [Mark]) {
+  counted = books_now(ours)
+  expect standing_of(ours, counted).balances.map(it => it.units)
+    == ours.households.map(it => owed(marks, it.id))
+  for id in ids {
+    var expected = List<(Date?, Int)>(), balance = 0
+    for day in 0..=2 {
+      for mark in marks {
+        if (mark.id, mark.day) != (id, day) or mark.cents == 0 { continue }
+        balance += mark.cents
+        expected.push((on(day), balance))
+      }
+    }
+
+    lines = statement_of(counted, id).filter(it => it.posting.amount != 0)
+    expect lines.map(it => (it.posting.date, it.balance.units)) == expected
+  }
+}
