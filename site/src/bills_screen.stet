@@ -1,8 +1,12 @@
 // The bills of the order that's under way.
 import ./invoice { DiscrepancyWarning }
 import ./parts { Blank, PrintButton, ScreenHeader }
+import ./rules/money { Money }
 import ./slips { InvoiceSum, Slips }
 import ./state
+
+// An estimate says nothing of what's owed.
+live balances: List<Money> = if state.is_placed { state.standing.balances } else { [] }
 
 pub view BillsScreen() {
   <ScreenHeader
@@ -13,11 +17,9 @@ pub view BillsScreen() {
   </ScreenHeader>
   <InvoiceSum order={state.billed}/>
   <DiscrepancyWarning/>
-  if state.is_placed {
-    <Slips order={state.billed} balances={state.standing.balances}/>
-  } else if state.delivered_lines.is_empty() {
+  if state.delivered_lines.is_empty() and @balances.all(it => it == 0) {
     <Blank message="There's nothing to bill until a case is full."></Blank>
   } else {
-    <Slips order={state.billed} is_estimate={true}/>
+    <Slips order={state.billed} is_estimate={not state.is_placed} balances={@balances}/>
   }
 }

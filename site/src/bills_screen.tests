@@ -99,6 +99,16 @@ test "a household with a balance gets a slip though it ordered nothing, but not 
     """
 }
 
+test "an order of no cases has slips only if someone has a balance" {
+  (before, names) =
+    each<(Change, List<Text>)>((:reopen_order, []), (:start_next_order, ["Ben", "Ada"]))
+  no_asks: List<Change> = [:remove_product(only_oil), :place_order(jan_5)]
+  tab = open_club(two_bills_club(then: [before] + no_asks))
+  tab.click("Bills")
+  expect read(tab, "h3") == names
+  expect tab.is_visible("There's nothing to bill until a case is full.") == names.is_empty()
+}
+
 test "a printout has the bills and any warning, but no controls" {
   tab = open_small_club(then: [:place_order(jan_5), :set_paper_total(some(90.00))])
   tab.click("Bills")
