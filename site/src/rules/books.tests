@@ -1,7 +1,11 @@
 import json
+import ./accounts { books_now, standing_of }
+import ./billing { BilledLine }
 import ./changes { Change, Refusal, apply }
 import ./club { Listing }
-import ./helpers { ada, jan_5, oil, oil_listing, rice, small_club, ten_year_club, two_bills_club }
+import ./helpers {
+  ada, jan_5, oil, oil_listing, only_oil, rice, small_club, ten_year_club, two_bills_club,
+}
 import ./saving { read_club }
 
 const bad_day: List<Change> = [
@@ -54,4 +58,25 @@ test "ten years of the largest club fit in the five million characters that a br
   set_time_limit(240s)
   saved = json.encode(ten_year_club(60, 40, 999))
   expect saved.size < 5_000_000 and read_club(saved) is not none
+}
+
+test "ten years of the dearest orders are added up without overflowing" {
+  var ours = two_bills_club(then: [:set_arrived(only_oil, 99_999), :reprice(only_oil, 1_000_000)])
+  apply(edit ours, :start_next_order)
+  ours.books.orders = List.filled(120, ours.books.orders[0])
+  expect not ours.is_damaged()
+  expect standing_of(ours, books_now(ours)).out_of_pocket() == 3_999_960_000_720.00
+}
+
+// Changing how a cost is split would move a cent on the bills of orders that are already finished.
+test "a finished order's odd cents stay with the items that had them" {
+  line = BilledLine {
+    listing: oil_listing,
+    case_price: 50.00,
+    arrived: 6,
+    wanted: [2, 2, 2],
+    units: [2, 2, 2, 0],
+  }
+
+  expect line.costs() == [16.67, 16.67, 16.66, 0]
 }
