@@ -94,8 +94,9 @@ The rest are settled too.
 
 ## The rules, and what's proved
 
-Every screen gets its shares and bills from `settle_club`, in site/src/rules/settlement.stet. The
-brief's three rules are **proved** of it, before the order is placed and after.
+Every screen gets its shares and bills from `settle_club`, in site/src/rules/settlement.stet, and a
+finished order is a copy of what that gave. The brief's three rules are **proved** of it, before the
+order is placed and after.
 
 - Every household gets either nothing or an amount within its stated range.
 - Each delivered unit is assigned to a household or listed as surplus.
@@ -137,16 +138,36 @@ Giving everybody nothing would keep those, so all of the following are **proved*
   by the value of the goods. If nothing of value arrives, it goes on the surplus's bill. A household
   that gets nothing pays nothing, and no bill is a credit.
 
+**The accounts** (accounts.stet, billing.stet, books.stet and statement.stet)
+
+- What's owed, less what's in credit, plus the surplus and the write-offs, is all the invoices and
+  refunds less all the payments, to the cent.
+- A balance is the household's bills and refunds, less its payments and write-offs. The finished
+  orders and the placed one count. Estimates and voided entries don't.
+- An order is kept with its date, the names of the time, and the bills, surplus and invoice that were
+  worked out for it. Its items' costs are worked out again, and come out the same.
+- A statement has every one of the household's entries, and its running balance ends at the
+  household's. That it lists each bill, and the order of its lines, are only tested.
+
 **Changes** (`apply`). Replacing the whole club, as by opening a file, is held only to the first two.
 
 - A change that's refused changes nothing.
 - Ids stay distinct, there are at most 60 households, each delivery is of a listed product, and no
-  ask, promise or tick uses an id that's yet to be given out. A file that breaks that is refused.
+  ask, promise or tick uses an id that's yet to be given out. Each finished order comes to its invoice,
+  each bill and entry is in an account, and a removed household is settled. A file that breaks any of
+  that is refused.
+- No finished order changes, and no entry is lost or altered, except by being voided. An order is only
+  finished by starting the next, with the bills that were counting, and no entry appears unasked.
+- An entry is recorded just if its household is in the club, and it's a payment, a refund within the
+  credit, or a write-off within the debt. One press records a payment or a refund of just the balance.
+- A household can be removed just if its balance is zero without the placed order. After that, none of
+  its entries is voided, and it gets no more.
+- The currency doesn't change once there's an entry or a finished order.
 - A removed household's id is never given to another. A new household or product starts with no ask,
   promise or tick.
 - A placed order's cases, promises and products stay fixed until it's reopened or the next is started.
-  Its counts, prices, freight, paper total and ticks are as they were last entered, and the first
-  three can always be corrected. Who is left out changes only when one of them asks again.
+  Its date, counts, prices, freight, paper total and ticks are as they were last entered, and the
+  first four can always be corrected. Who is left out changes only when one of them asks again.
 - A product stays until it's removed. Its name, case and price change only by an edit that was made
   from them as they are, except that the next order may change the price. The quoted freight is as it
   was last entered.
@@ -161,16 +182,21 @@ Giving everybody nothing would keep those, so all of the following are **proved*
 
 - They're about calculations that finish without an error. It's proved that `settle_club` never runs
   forever, and that writing the order and sharing out a product never fail while memory and stack last.
-  That adding up the bills never overflows is only tested, at the largest amounts.
-- The claims about the order, and those about ranges and products, suppose that the rule for ids
-  holds. `apply` and opening a file are proved to see to that. That the empty club and the example
-  start out so, and that the page gets its club in no other way, is only tested.
+  That adding up the bills and the accounts never overflows is only tested, at large amounts.
+- The claims about the order, those about ranges and products, and the accounts' sum suppose that the
+  second rule under Changes holds. `apply` and opening a file are proved to see to that.
+  That the empty club and the example start out so, and that the page gets its club in no other way,
+  is only tested.
 - Writing the order **checks at run time** that there are at most 60 households.
 
 These are **only tested**:
 
 - all that the page draws, copies, prints and saves. One test reads the three rules back from the
   sorting sheet and the bills, for generated asks and deliveries;
+- the sums at the foot of a slip, from "Owed from before" to "In credit", and today's date;
+- that one press goes through for a household with a balance, and that the currency can be changed
+  until it's fixed. A test compares refusals, balances and statements with a plain model;
+- that ten years of orders fit in the browser;
 - that a club that can't be read is offered until it's discarded;
 - that each control makes the change that it names, undo and redo, and two tabs at once;
 - that what's typed is kept or reported when its box goes, and that a count or a price is read as the
@@ -201,6 +227,16 @@ These are **only tested**:
   notice away. A notice can't outlast a reload if the browser refuses to store anything.
 - A half-filled product asks before Back or a reload, and leaves a notice at Escape. A new household's
   name leaves a notice when Club is left, and waits there until a reload.
+- An entry is recorded at Enter or by its button, and not by leaving a box, since it can't be edited.
+  One that's typed and left is named in a notice. A date needs a year of four digits, and may be in
+  the future, though its entry counts at once. Voiding asks first.
+- One press is dated today. It's refused if another tab has just changed the balance, or if that's
+  over 1,000,000, which has to be recorded in parts.
+- Estimates, and a finished order's bills, show only their own totals. The statement has the rest. A
+  household that wanted something and got nothing has a bill of 0.00 there.
+- Reopening an order and placing it again gives it that day's date. One that's finished without a date
+  stays undated, which starting the next order warns of.
+- A removed household is listed under Accounts if its statement has anything in it.
 - A box for money takes the club's sign before or after the number: "$" for any dollar and the peso,
   "R" for the rand, or a longer one that the page shows, such as "CA$". A comma is the decimal mark if
   it's the only comma or point and one or two digits follow it. Other commas have to separate
@@ -213,12 +249,16 @@ These are **only tested**:
 - Amounts and case sizes are whole numbers up to 999, a price is at most 1,000,000, and a club has up
   to 60 households. Colors repeat after twelve. With 60 households each asking for hundreds of units,
   a product that's short adds about a second to each change.
+- A browser keeps about 5 MB. Ten years of monthly orders take 0.7 MB for twelve households that all
+  ask for twenty products, and add about 15 ms to a change. For sixty and forty, it's up to 4.4 MB and
+  a fifth of a second.
 
 ## The code
 
 site/src/rules has the rules and their claims, with no views. Beside it, state.stet holds the club,
-and each `_screen` file is a tab. boxes.stet has the boxes that save by themselves, and any other
-box needs the guard in unsaved.stet. saved/ records the layout of what's stored.
+and each `_screen` file is a tab, or the statement under Accounts. boxes.stet has the boxes that save
+by themselves, and any other box needs the guard in unsaved.stet. saved/ records the layout of what's
+stored. A version of the page from before accounts drops them if it saves a newer club.
 
 The page uses Stet's look, data_table, sortable, undo, uploads, icons, dialog, toasts, tabs, menus,
 tooltips and shortcuts. It leaves out:
