@@ -1,6 +1,6 @@
 // Where the households and the club stand, once the placed order is counted with the finished ones.
 import ./billing { BilledOrder, adds_up, bill_order, cents_billed, invoice_cents, is_settlement }
-import ./books { Books, EntryKind, are_in_order, balance_cents, cents_added, cents_as, has_account }
+import ./books { Books, EntryKind, are_in_order, balance_cents, cents_added, cents_as }
 import ./club { Club, Household, is_well_formed }
 import ./money { Money }
 import ./settlement { settle_club }
