@@ -11,6 +11,14 @@ It's written in Stet, whose pages are experimental, and it has only been tried i
     stet prove          # proves the claims
     stet release        # writes the site to site/dist
 
+## Open question
+
+**Should the club be the one to pay what's left over from rounding?** Rounded bills can't come to an
+invoice of $37.40 by themselves, yet the bills and the surplus have to. So the $0.40 goes on the
+club's own bill, the surplus's, even if no goods are surplus. That's less than one step an order, and
+the club never gains it back. The other ways are to leave one household's total unrounded, or to let
+the club's bill be a credit, and each breaks a rule.
+
 ## Using it
 
 It opens on an example with twelve households. **Start your own** clears that, and goes to **Club**,
@@ -61,6 +69,29 @@ discard it.
 - **Settling for the surplus replaces the ask.** If more turns up, the household can ask for it.
 - **The goods that came bear all the freight and fees,** however few they are, since tax is entered
   there too. If nothing comes, the club does.
+
+## Rounding
+
+**Round bills to,** under Club, is 0.01, 0.05, 0.10, 0.50 or 1.00. A new club, the example and any
+older club start at 0.01. Two rules always hold.
+
+- Each household's total is a multiple of the step, and less than one step from what it would be
+  unrounded.
+- Rounding changes nobody's share of the goods, and at 0.01 every figure is as it is unrounded.
+
+The rest are settled too.
+
+- **The totals are rounded together,** so that with the club's bill they still come to the invoice.
+  Each is rounded down, and then those that lost the most go up instead, for as long as a whole step
+  is missing. So a total may not go to its nearest step, and a change to one can move another.
+- **On a tie, the household that's higher in the list is spared.** Two equal bills can end a step apart.
+- **The club pays what's left,** which is less than one step, as Rounding on the surplus's bill. That
+  bill isn't rounded, and is never lowered, so the households don't pay for surplus.
+- **A bill that's moved has a line, "Rounding",** just above its total. Its items and its share of
+  freight stay as they are. The rounded total is the bill everywhere, estimates included.
+- **Entries aren't rounded,** nor is what's owed from before.
+- **The step can be changed at any time.** It applies at once to the order that's under way, even if
+  that's placed and paid for, and stays for later orders. A finished order keeps its totals.
 
 ## Accounts
 
