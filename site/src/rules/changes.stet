@@ -8,11 +8,13 @@ import ./club {
   Club, Color, Currency, Delivery, Household, Listing, Name, Order, Product, Units, is_well_formed,
 }
 import ./money { Money, Price }
+import ./rounding { RoundingStep }
 
 pub type Change =
   | replace_club(Club)
   | rename_club(Name)
   | set_currency(Currency)
+  | set_rounding_step(RoundingStep)
   | add_household(Name)
   | rename_household(id: Int, name: Name)
   | move_household(id: Int, before: Int?)
@@ -330,6 +332,13 @@ pub fn apply(edit to: Club, change: Change) {
     to.currency == (old to).currency
   }
 
+  // The step can always be chosen, which changes nothing else, and it stays until another is.
+  claim if change is :set_rounding_step(rounding_step) {
+    succeeds and identical(to, Club { ..old to, rounding_step })
+  } else {
+    change is :replace_club(_) or to.rounding_step == (old to).rounding_step
+  }
+
   match change {
     :replace_club(next) => {
       if next.is_damaged() { fail Refusal.damaged }
@@ -340,6 +349,7 @@ pub fn apply(edit to: Club, change: Change) {
       if currency != to.currency and not to.books.is_empty() { fail Refusal.currency_fixed }
       to.currency = currency
     }
+    :set_rounding_step(step) => to.rounding_step = step
     :add_household(name) => add_household(edit to, name)
     :rename_household(id, name) => {
       check_household_name(to, name, id)

@@ -7,6 +7,7 @@ import ./books { Books, are_in_order }
 import ./cases { CaseSize, gap, plan }
 import ./money { Price }
 import ./promises { asks_of, is_planned, promised_shares }
+import ./rounding { RoundingStep }
 
 pub const max_households = 60
 pub const color_count = 12
@@ -84,6 +85,7 @@ pub data Club {
   is_example: Bool = false,
   next_id: Size,
   books: Books = Books {},
+  rounding_step: RoundingStep = :one_cent,
 }
 
 pub Club is Json

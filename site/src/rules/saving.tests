@@ -29,10 +29,10 @@ const earlier_file = `{"name":"Our buying club","currency":"usd","households":[{
 
 test "the clubs that the page starts from pass as a file would" {
   ours = each(club.empty_club, example_club())
-  expect read_club(json.encode(ours)) == ours
+  expect read_club(json.encode(ours)) == ours and ours.rounding_step == :one_cent
 }
 
-test "a file from an earlier version means the same, and is written the same but for its books" {
+test "a file from an earlier version means the same, and is written the same up to its books" {
   ours = undated(
     oil_club([("Ada", between(1, 2, 3)), ("Ben", exactly(2)), ("Cy", exactly(3))], 4, arrived: 2)
   )

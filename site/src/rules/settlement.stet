@@ -7,8 +7,18 @@ import ./lines {
 }
 import ./money { Money, cents_in, is_in_proportion, split }
 import ./promises { asks_of, is_planned, promised_shares, promises_fit }
+import ./rounding { RoundingStep, is_fairly_rounded, is_rounded, round_totals }
 
+// `total` is what's paid, after any rounding.
 pub data Bill { goods: Money, freight: Money, total: Money }
+
+pub fn Bill.rounding(self) -> Money {
+  claim result.units == @total.units - unrounded_cents(self)
+
+  @total - @goods - @freight
+}
+
+pub spec fn unrounded_cents(bill: Bill) -> Int { bill.goods.units + bill.freight.units }
 
 // `lines` has an entry for each product. `bills` has one for each household, and then one for the
 // surplus, so a bill's items are at its own position in each line.
@@ -81,14 +91,15 @@ pub fn settle(ours: Club, order: Order) -> Settlement {
     == order.freight.units
       + result.lines.sum(it => invoiced_cents(it.delivery, it.product.listing.case_size))
 
-  // A bill is its own items and its freight, and is never a credit. A household that gets nothing
-  // pays nothing.
-  claim every i, bill in result.bills {
-    bill.goods.units == cents_for(result.lines, i)
-      and bill.total.units == bill.goods.units + bill.freight.units
+  // A bill is its own items and its freight, and then its rounding, of which there's none at 0.01.
+  claim every i, bill in result.bills { bill.goods.units == cents_for(result.lines, i) }
+  claim are_rounded(result.bills, ours.rounding_step)
+  claim if ours.rounding_step == :one_cent {
+    every bill in result.bills { bill.total.units == bill.goods.units + bill.freight.units }
   }
 
-  claim every bill in result.bills { bill.goods >= 0 and bill.freight >= 0 }
+  // No bill is a credit, and a household that gets nothing pays nothing.
+  claim every bill in result.bills { bill.goods >= 0 and bill.freight >= 0 and bill.total >= 0 }
   claim every h in 0..ours.households.size {
     if every line in result.lines { line.units[h] == 0 } { result.bills[h].total == 0 }
   }
@@ -106,11 +117,30 @@ pub fn settle(ours: Club, order: Order) -> Settlement {
   shared = ours.products.map(it => share_line(ours.households, it, order.delivery_of(it.id)))
   goods = add_up(shared, ours.households.size + 1)
   freight = split(order.freight, goods.map(it => it.units))
-  bills = List.filled_by(goods.size, i => bill_of(goods[i], freight[i]))
+  exact = List.filled_by(goods.size, i => bill_of(goods[i], freight[i]))
+  bills = round_bills(exact, ours.rounding_step)
   Settlement { invoice: bill_of(shared.sum(it => it.cost), order.freight), lines: shared, bills }
 }
 
 fn bill_of(goods: Money, freight: Money) -> Bill { Bill { goods, freight, total: goods + freight } }
+
+// Each household's total is rounded. The club's isn't, and rises by less than one step.
+spec fn are_rounded(bills: [Bill], step: RoundingStep) -> Bool {
+  last = bills.size - 1
+  (every h in 0..last {
+    is_rounded(bills[h].total.units, unrounded_cents(bills[h]), step)
+  }) and 0 <= bills[last].total.units - unrounded_cents(bills[last]) < step.size.units
+}
+
+// The last bill is the surplus's. It takes what's left over, so that they still come to the
+// invoice.
+fn round_bills(exact: [Bill], step: RoundingStep) -> List<Bill> {
+  last = exact.size - 1
+  unrounded = exact[..last].map(it => it.total)
+  rounded = round_totals(unrounded, step)
+  totals = rounded + [exact[last].total + unrounded.sum() - rounded.sum()]
+  List.filled_by(exact.size, i => Bill { ..exact[i], total: totals[i] })
+}
 
 spec fn cents_for(shared: [Line], position: Int) -> Int {
   shared.sum(line => line.costs.get(position)?.units else 0)

@@ -6,6 +6,7 @@ import ./helpers {
   winning_group,
 }
 import ./money { Price }
+import ./rounding { RoundingStep }
 
 fn after(steps: [Change]) -> Settlement { settle_club(small_club(then: steps)) }
 
@@ -47,7 +48,53 @@ test "if nothing arrives, no household pays the freight" {
 
 test "there's no freight while there's nothing to order" {
   expect after([:remove_product(rice), :remove_product(oil)]).invoice.total == 0
-  expect totals(settle_club(club.empty_club)) == "0.00"
+  expect totals(settle_club(Club { ..club.empty_club, rounding_step: each(:one_cent, :whole) }))
+    == "0.00"
+}
+
+test "rounded bills still come to the invoice, since the club pays what's left over" {
+  // Unrounded, they're 52.49, 27.68 and 5.73, and no goods are surplus.
+  (step, rounded) = each<(RoundingStep, Text)>(
+    (:one_cent, "52.49 27.68 5.73 0.00"),
+    (:ten_cents, "52.50 27.70 5.70 0.00"),
+    (:fifty_cents, "52.50 27.50 5.50 0.40"),
+    (:whole, "52.00 27.00 6.00 0.90"),
+  )
+  steps: List<Change> = [:set_freight(10.90), :set_rounding_step(step)]
+  expect totals(after(steps)) == rounded and after(steps).invoice.total == 85.90
+  expect after([:place_order(jan_5)] + steps) == after(steps)
+}
+
+test "the surplus's own bill isn't rounded, and isn't lowered to round a household up" {
+  short: List<Change> = [:place_order(jan_5), :set_arrived(oil, 5)]
+  expect totals(after(short)) == "52.72 8.62 5.75 9.58"
+  expect totals(after(short + [:set_rounding_step(:whole)])) == "53.00 8.00 6.00 9.67"
+}
+
+test "rounding moves nothing but the totals, which still come to the invoice" (
+  sketches: [Sketch; 3],
+  arrived: Small,
+  case_price: Price,
+  freight: Price,
+  step: RoundingStep,
+) {
+  var steps = List<Change>()
+  for h, sketch in sketches { steps.push(:set_ask(h + 1, oil, sketch.to_ask())) }
+  steps += [
+    :place_order(jan_5),
+    :set_arrived(oil, 2 * arrived),
+    :reprice(oil, case_price),
+    :set_freight(freight),
+  ]
+
+  (exact, rounded) = (after(steps), after(steps + [:set_rounding_step(step)]))
+  expect (rounded.lines, rounded.invoice) == (exact.lines, exact.invoice)
+  expect rounded.bills.sum(it => it.total) == exact.invoice.total
+  for i, bill in rounded.bills {
+    expect Bill { ..bill, total: bill.total - bill.rounding() } == exact.bills[i]
+    expect bill.rounding().abs() < step.size and bill.total >= 0
+    expect if i < 3 { bill.total.units % step.size.units == 0 } else { bill.rounding() >= 0 }
+  }
 }
 
 test "the largest amounts don't overflow" {
@@ -56,6 +103,7 @@ test "the largest amounts don't overflow" {
     :set_arrived(rice, 99_999),
     :reprice(rice, 1_000_000),
     :set_freight(1_000_000),
+    :set_rounding_step(each(:one_cent, :whole)),
   ])
   expect settled.invoice.total == 10_000_900_050.00
 }

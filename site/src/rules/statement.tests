@@ -3,6 +3,7 @@ import ./books { AccountEntry, EntryKind }
 import ./changes { Change, apply }
 import ./club { Club }
 import ./helpers { Small, between, jan_5, only_oil, two_bills_club }
+import ./rounding { RoundingStep }
 import ./settlement { settle_club }
 
 // Ada and Ben, and then the first newcomer.
@@ -17,6 +18,7 @@ type Deed =
   | void(position: Small)
   | deliver(Small)
   | order_again(Day)
+  | round_to(RoundingStep)
   | reopen
   | remove(Who)
   | add
@@ -44,7 +46,10 @@ fn goes_through(edit ours: Club, change: Change) -> Bool {
 }
 
 test "refusals, balances and statements match a plain model" (deeds: List<Deed>) {
-  var ours = two_bills_club(), finished = List<Mark>(), entries = List<Mark>()
+  // At 6.00 the entries can meet a balance exactly, and at 7.43 there are odd cents to round.
+  var ours = two_bills_club(then: [:set_freight(each(6.00, 7.43))])
+  var finished = List<Mark>()
+  var entries = List<Mark>()
   for deed in deeds {
     members = ours.households.map(it => it.id)
     marks = finished + placed_bills(ours) + entries
@@ -76,6 +81,7 @@ test "refusals, balances and statements match a plain model" (deeds: List<Deed>)
         for id in members { apply(edit ours, :set_ask(id, only_oil, between(1, 2, 3))) }
         apply(edit ours, :place_order(on(day)))
       }
+      :round_to(step) => apply(edit ours, :set_rounding_step(step))
       :reopen => apply(edit ours, :reopen_order)
       :remove(who) => {
         is_allowed = members.has(ids[who]) and owed(finished + entries, ids[who]) == 0
