@@ -5,6 +5,7 @@ import ./households { Households }
 import ./parts { ScreenHeader }
 import ./rules/changes { Refusal }
 import ./rules/club { Currency }
+import ./rules/rounding { RoundingStep }
 import ./state
 import ./whole_club { ClubButtons }
 
@@ -35,6 +36,18 @@ pub view SetupScreen() {
           </select>
         </label>
         if is_currency_fixed { <p class="muted">{Refusal.currency_fixed.message}</p> }
+        <label class="rounding">
+          "Round bills to"
+          <select
+            value={state.club.rounding_step}
+            on.change={state.make(:set_rounding_step(value))}
+          >
+            for step in RoundingStep.all { <option value={step.name}>"{step.size}"</option> }
+          </select>
+        </label>
+        <p class="muted">
+          "Each household's total goes up or down to a multiple of this, starting with the order that's under way. The club pays the odd cents that are left."
+        </p>
       </div>
       <Catalog/>
     </div>

@@ -125,10 +125,9 @@ fn note_on(line: BilledLine, units: Int, want: Int) -> Text {
 
 fn sums_of(bill: Bill, due: Money, is_estimate: Bool) -> List<Sum> {
   total_label: Text = if is_estimate { "Estimated total" } else { "Total" }
-  own: List<Sum> = [
-    Sum { label: "Share of freight", amount: bill.freight },
-    Sum { label: total_label, amount: bill.total, class: "total" },
-  ]
+  var own: List<Sum> = [Sum { label: "Share of freight", amount: bill.freight }]
+  if bill.rounding() != 0 { own.push(Sum { label: "Rounding", amount: bill.rounding() }) }
+  own.push(Sum { label: total_label, amount: bill.total, class: "total" })
 
   if due == bill.total { return own }
   earlier = due - bill.total

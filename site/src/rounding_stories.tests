@@ -1,0 +1,173 @@
+// The owner's cases for rounding, each followed from one screen to the next.
+import test_tabs { BrowserTab, css, open_tab }
+import ./driver { accounts, click_all, enter, open_club, read, settle_button, slip }
+import ./rules/helpers { jan_5, two_bills_club }
+
+with test_tabs
+
+fn choose(tab: BrowserTab, step: Str) {
+  tab.click("Club")
+  tab.type("Round bills to", step)
+}
+
+fn chosen(tab: BrowserTab) -> Text {
+  tab.click("Club")
+  tab.value("Round bills to")
+}
+
+// Unrounded, Ada's bill is $24.67 and Ben's is $12.33.
+fn open_at(step: Str) -> BrowserTab {
+  tab = open_club(two_bills_club(then: [:reopen_order, :set_freight(7.00), :place_order(jan_5)]))
+  choose(tab, step)
+  tab.click("Bills")
+  tab
+}
+
+fn totals(tab: BrowserTab) -> List<Text> {
+  tab.click("Bills")
+  read(tab, ".receipt .total dd")
+}
+
+fn sorting_sheet(tab: BrowserTab) -> List<Text> {
+  tab.click("Sorting")
+  read(tab, "main li")
+}
+
+test "a rounded bill shows the difference above its total, in print and in a copy too" {
+  tab = open_at("0.05")
+  tab.click("Copy the bill for Ada")
+  expect tab.copied() == """
+    Our buying club: Ada
+    Order of Jan 5, 2027
+    Oil, 2 bottles at $10.00 per bottle: $20.00
+    Share of freight: $4.67
+    Rounding: -$0.02
+    Total: $24.65
+    """
+  tab.click("Copy the bill for Ben")
+  expect tab.copied() == """
+    Our buying club: Ben
+    Order of Jan 5, 2027
+    Oil, 1 bottle at $10.00 per bottle: $10.00
+    Share of freight: $2.33
+    Rounding: $0.02
+    Total: $12.35
+    """
+
+  tab.set_printing(each(false, true))
+  expect tab.is_visible("-$0.02") and tab.is_visible("$0.02")
+  expect slip(tab, "Ada") == [
+    "Oil, 2 bottles at $10.00 per bottle $20.00",
+    "Share of freight $4.67",
+    "Rounding -$0.02",
+    "Total $24.65",
+  ]
+  expect slip(tab, "Ben") == [
+    "Oil, 1 bottle at $10.00 per bottle Wanted 2 bottles. $10.00",
+    "Share of freight $2.33",
+    "Rounding $0.02",
+    "Total $12.35",
+  ]
+}
+
+test "each step applies at once and leaves the sorting sheet alone, and Undo covers it" {
+  set_time_limit(120s)
+  tab = open_at("0.01")
+  sheet: List<Text> = ["Ada 2 bottles", "Ben 1 bottle"]
+  for (step, expected) in [
+    ("0.10", "$24.70 $12.30"),
+    ("0.50", "$24.50 $12.50"),
+    ("1.00", "$25.00 $12.00"),
+  ] {
+    choose(tab, step)
+    expect totals(tab).join(" ") == expected and sorting_sheet(tab) == sheet
+  }
+
+  tab.click("Undo")
+  expect totals(tab) == ["$24.50", "$12.50"] and chosen(tab) == "fifty_cents"
+  expect read(tab, ".rounding option") == ["0.01", "0.05", "0.10", "0.50", "1.00"]
+  choose(tab, "0.01")
+  expect totals(tab) == ["$24.67", "$12.33"] and not tab.is_visible("Rounding")
+}
+
+test "one press records the rounded total, and a new price is rounded afresh" {
+  set_time_limit(120s)
+  tab = open_at("1.00")
+  click_all(tab, ["Accounts", settle_button("Ada"), "Delivery"])
+  enter(tab, "Price of a case: Oil", "33")
+  tab.click("Bills")
+  expect slip(tab, "Ada")[2..]
+    == ["Rounding $0.33", "Total $27.00", "Already paid $25.00", "To pay $2.00"]
+  expect slip(tab, "Ben")[2..] == ["Rounding -$0.33", "Total $13.00"]
+}
+
+test "an entry isn't rounded, and the statement has the rounded bill" {
+  set_time_limit(120s)
+  tab = open_at("1.00")
+  click_all(tab, ["Accounts", "Statement for Ada"])
+  tab.type("Date", "2027-01-06")
+  enter(tab, "Amount", "20.10")
+  expect read(tab, "tbody tr > :nth-child(3)") == ["$25.00", "-$20.10"]
+  expect read(tab, "tbody tr > :nth-child(4)") == ["$25.00 owing", "$4.90 owing"]
+  tab.click("Bills")
+  expect slip(tab, "Ada")[3..] == ["Total $25.00", "Already paid $20.10", "To pay $4.90"]
+}
+
+test "a total that doesn't move has no Rounding line" {
+  tab = open_at("1.00")
+  tab.click("Delivery")
+  enter(tab, "Arrived: Oil", "1")
+  expect totals(tab) == ["$17.00", "$0.00"] and not tab.is_visible("Rounding")
+}
+
+test "estimates are rounded, and count for nothing" {
+  set_time_limit(120s)
+  tab = open_at("0.50")
+  click_all(tab, ["Order", "Reopen the order", "Reopen", "Bills"])
+  expect slip(tab, "Ada")[2..] == ["Rounding -$0.17", "Estimated total $24.50"]
+  expect slip(tab, "Ben")[2..] == ["Rounding $0.17", "Estimated total $12.50"]
+  expect accounts(tab)[..2] == ["Ada: Settled", "Ben: Settled"]
+  click_all(tab, ["Cases", "Ada"])
+  expect read(tab, ".running-total strong") == ["$24.50"]
+}
+
+test "the step stays for the next order, and a finished one keeps its rounding, in a copy too" {
+  set_time_limit(120s)
+  tab = open_at("1.00")
+  click_all(tab, ["Cases", "Start the next order", "Start"])
+  expect chosen(tab) == "whole"
+  choose(tab, "0.05")
+  tab.click("Save a copy")
+  phone = open_tab("/?step=setup", browser: "phone")
+  phone.add_file("club.json", "application/json", tab.downloads()[0].body)
+  phone.type(css("input[type=file]"), "club.json")
+
+  for either in [tab, phone] {
+    expect accounts(either)[1] == "Ada: $25.00 owing"
+    either.click("Order 1")
+    expect slip(either, "Ada")[2..] == ["Rounding $0.33", "Total $25.00"]
+    expect chosen(either) == "five_cents"
+  }
+}
+
+// The page wrote this before it rounded bills.
+const older_club = `{"name":"Our buying club","currency":"usd","households":[{"id":1,"name":"Ada","color":0,"asks":[[3,{"least":1,"want":2,"most":2}]]},{"id":2,"name":"Ben","color":1,"asks":[[3,{"least":1,"want":2,"most":2}]]}],"products":[{"id":3,"listing":{"name":"Oil","unit":"bottle","case_size":3,"case_price":30.00},"allowed_surplus":0}],"quoted_freight":6.00,"order":{"deliveries":[[3,{"cases":1,"promised":[[1,2],[2,1]],"left_out":[],"arrived":3,"case_price":30.00,"packed":[]}]],"freight":7.00,"date":"2027-01-05"},"is_example":false,"next_id":4,"books":{"orders":[],"entries":[],"former":[]}}`
+
+test "an older club opens at 0.01, with its balances as they were" {
+  tab = open_tab("/")
+  tab.store(:unsent, "club", older_club)
+  tab.reload()
+  expect chosen(tab) == "one_cent"
+  expect accounts(tab)[..2] == ["Ada: $24.67 owing", "Ben: $12.33 owing"]
+}
+
+test "another tab follows the step, and keeps it when it settles a household" {
+  set_time_limit(120s)
+  first = open_at("0.01")
+  second = open_tab("/?step=accounts")
+  choose(first, "1.00")
+  second.click(settle_button("Ada"))
+  expect chosen(second) == "whole" and chosen(first) == "whole"
+  first.click("Bills")
+  expect slip(first, "Ada")[3..] == ["Total $25.00", "Already paid $25.00", "To pay $0.00"]
+}
