@@ -51,6 +51,7 @@ view Overview() {
 view ClubStanding() {
   standing = state.standing
   out = standing.out_of_pocket()
+  has_rounding = state.counted.orders.any(it => it.surplus.rounding() != 0)
 
   <section class="card standing" aria-label="The club">
     <div>
@@ -66,7 +67,9 @@ view ClubStanding() {
       <dl class="figures parts">
         <Figure label="Owed by households">{price(standing.owed())}</Figure>
         <Figure label="Less what's in credit">{price(standing.in_credit())}</Figure>
-        <Figure label="Plus all the surplus">{price(standing.surplus)}</Figure>
+        <Figure label="Plus all the surplus{if has_rounding { " and rounding" } else { "" }}">
+          {price(standing.surplus)}
+        </Figure>
         <Figure label="Plus write-offs">{price(standing.written_off)}</Figure>
       </dl>
     </div>

@@ -8,6 +8,7 @@ import ./rules/helpers {
   Sketch, Small, ada, between, cy, entry, exactly, jan_5, oil, oil_club, oil_listing, rice,
 }
 import ./rules/money { Price }
+import ./rules/rounding { RoundingStep }
 import ./steps { Step }
 
 with test_tabs
@@ -89,6 +90,7 @@ test "the printed sheet and bills keep the club's three rules" (
   arrived: [Small; 2],
   case_price: Price,
   freight: Price,
+  step: RoundingStep,
 ) {
   set_time_limit(240s)
   names = ["Ada", "Ben", "Cy", "Surplus"]
@@ -101,6 +103,7 @@ test "the printed sheet and bills keep the club's three rules" (
     :set_arrived(oil, bottles),
     :reprice(oil, case_price),
     :set_freight(freight),
+    :set_rounding_step(step),
   ]
 
   tab = open_small_club(then: changes)
@@ -125,6 +128,7 @@ test "the printed sheet and bills keep the club's three rules" (
     }
   }
 
+  expect totals[..3].all(it => it % step.size.units == 0)
   invoice = 250 * kilograms + (case_price.units * bottles + 3) / 6 + freight.units
   expect totals.sum() == invoice
   expect read(tab, ".balance dd").map(it => cents(it)) == [invoice - totals[3], totals[3], invoice]

@@ -1,7 +1,7 @@
 // The owner's cases for rounding, each followed from one screen to the next.
 import test_tabs { BrowserTab, css, open_tab }
 import ./driver { accounts, click_all, enter, open_club, read, settle_button, slip }
-import ./rules/helpers { jan_5, two_bills_club }
+import ./rules/helpers { ada, exactly, jan_5, only_oil, two_bills_club }
 
 with test_tabs
 
@@ -148,6 +148,37 @@ test "the step stays for the next order, and a finished one keeps its rounding, 
     expect slip(either, "Ada")[2..] == ["Rounding $0.33", "Total $25.00"]
     expect chosen(either) == "five_cents"
   }
+}
+
+test "what's left over from rounding is on the club's own bill, and is named in each sum" {
+  set_time_limit(120s)
+  tab = open_at("1.00")
+  expect read(tab, ".balance dt")[1] == "Surplus" and read(tab, "h3") == ["Ada", "Ben"]
+  tab.click("Accounts")
+  expect read(tab, ".parts dt")[2] == "Plus all the surplus"
+  tab.click("Delivery")
+  enter(tab, "Freight and fees", "7.90")
+  expect totals(tab) == ["$25.00", "$12.00", "$0.90"]
+  expect slip(tab, "Surplus") == ["Share of freight $0.00", "Rounding $0.90", "Total $0.90"]
+  expect read(tab, ".balance dt")[1] == "Surplus and rounding"
+  expect read(tab, ".balance dd") == ["$37.00", "$0.90", "$37.90"]
+  expect accounts(tab)[2] == "The club is $37.90 out of pocket"
+  expect read(tab, ".parts dt")[2] == "Plus all the surplus and rounding"
+  expect read(tab, ".parts dd") == ["$37.00", "$0.00", "$0.90", "$0.00"]
+}
+
+test "what's owed from before isn't rounded" {
+  tab = open_club(two_bills_club(then: [
+    :set_freight(7.00),
+    :start_next_order,
+    :set_rounding_step(:whole),
+    :set_ask(ada, only_oil, exactly(3)),
+    :set_freight(6.20),
+    :place_order(jan_5),
+  ]))
+  tab.click("Bills")
+  expect slip(tab, "Ada")[2..]
+    == ["Rounding -$0.20", "Total $36.00", "Owed from before $24.67", "To pay $60.67"]
 }
 
 // The page wrote this before it rounded bills.

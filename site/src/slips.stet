@@ -12,9 +12,11 @@ data Item { key id: Int, label: Text, rate: Text?, note: Text, cost: Money }
 data Sum { key label: Text, amount: Money, class: Literal = "" }
 
 pub view InvoiceSum(order: BilledOrder) {
+  surplus_label = if order.surplus.rounding() == 0 { "Surplus" } else { "Surplus and rounding" }
+
   <dl class="card balance">
     <Figure label="Household bills">{price(order.billed())}</Figure>
-    <Figure label="Surplus" data-sign="+">{price(order.surplus.total)}</Figure>
+    <Figure label={surplus_label} data-sign="+">{price(order.surplus.total)}</Figure>
     <Figure label="Invoice, with freight" data-sign="=">{price(order.invoice())}</Figure>
   </dl>
 }
