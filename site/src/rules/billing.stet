@@ -5,7 +5,8 @@ import ./ask { Amount }
 import ./club { Club, Color, Delivery, Household, Listing, Name, Product, Units }
 import ./lines { Line, cost_of, invoiced_cents, share_line }
 import ./money { Money, Price, split }
-import ./settlement { Bill, Settlement }
+import ./rounding { RoundingStep }
+import ./settlement { Bill, Settlement, unrounded_cents }
 
 // `wanted` has an entry for each household. `units` has those, and then one for the surplus.
 pub data BilledLine {
@@ -41,13 +42,21 @@ pub spec fn cents_billed(order: BilledOrder, id: Int) -> Int {
   order.households.sum(it => if it.id == id { it.bill.total.units } else { 0 })
 }
 
-// The bills and the surplus come to the invoice, none is a credit, and each has its place in every
+// No part of the bill is a credit, and its total is as near to its parts as some step would leave it.
+spec fn is_possible(bill: Bill) -> Bool {
+  bill.goods >= 0
+    and bill.freight >= 0
+    and bill.total >= 0
+    and -100 < bill.total.units - unrounded_cents(bill) < 100
+}
+
+// The bills and the surplus come to the invoice, and each is possible and has its place in every
 // line.
 pub spec fn adds_up(order: BilledOrder) -> Bool {
   order.households.sum(it => it.bill.total.units) + order.surplus.total.units
       == invoice_cents(order)
-    and order.surplus.total >= 0
-    and (every payer in order.households { payer.bill.total >= 0 })
+    and is_possible(order.surplus)
+    and (every payer in order.households { is_possible(payer.bill) })
     and order.households.all_distinct(it => it.id)
     and every line in order.lines {
       line.wanted.size == order.households.size and line.units.size == order.households.size + 1
@@ -92,17 +101,28 @@ pub fn BilledOrder.invoice(self) -> Money {
 pub fn BilledOrder.is_damaged(self) -> Bool {
   claim result == not adds_up(self)
 
-  @surplus.total < 0
-    or @households.any(it => it.bill.total < 0)
+  is_damaged_bill(@surplus)
+    or @households.any(it => is_damaged_bill(it.bill))
     or @households.sum(it => i128(it.bill.total.units)) + @surplus.total.units != @invoice().units
     or Set.of(@households.map(it => it.id)).size != @households.size
     or @lines.any(it => it.wanted.size != @households.size or it.units.size != @households.size + 1)
 }
 
+// A slip shows whatever its parts don't explain as Rounding.
+fn is_damaged_bill(bill: Bill) -> Bool {
+  claim result == not is_possible(bill)
+
+  unexplained = i128(bill.total.units) - bill.goods.units - bill.freight.units
+  bill.goods < 0
+    or bill.freight < 0
+    or bill.total < 0
+    or unexplained.abs() >= RoundingStep.whole.size.units
+}
+
 // What `bill_order` relies on, which `settle_club` sees to.
 pub spec fn is_settlement(settled: Settlement, ours: Club) -> Bool {
   settled.bills.size == ours.households.size + 1
-    and (every bill in settled.bills { bill.total >= 0 })
+    and (every bill in settled.bills { is_possible(bill) })
     and (every line in settled.lines { line.units.size == ours.households.size + 1 })
     and settled.bills.sum(it => it.total.units) == settled.invoice.total.units
     and settled.invoice.total.units

@@ -46,12 +46,30 @@ test "a file whose finished order doesn't add up is refused" {
   (good, bad) = each(
     (`"total":63.00`, `"total":63.01`),
     (`"total":63.00`, `"total":92233720368547758.07`),
+    (`"goods":52.50`, `"goods":51.50`),
+    (`"goods":52.50`, `"goods":53.50`),
+    (`"goods":52.50,"freight":10.50`, `"goods":-1.00,"freight":64.00`),
+    (`"goods":10.00`, `"goods":-92233720368547758.07`),
+    (`10.00,"freight":2.00`, `92233720368547758.07,"freight":92233720368547758.07`),
     (`"arrived":5`, `"arrived":6`),
     (`[4,0,0,1]`, `[4,0,1]`),
     (`"wanted":[4,2,3]`, `"wanted":[4,2]`),
     (`"id":2,"name":"Ben","color":1,"bill"`, `"id":1,"name":"Ben","color":1,"bill"`),
   )
   expect read_club(saved.replace(good, bad)) is none
+}
+
+test "a finished order reads back with the most rounding that there can be" {
+  ours = two_bills_club(then: [
+    :set_arrived(only_oil, 1),
+    :set_freight(0.99),
+    :set_rounding_step(:whole),
+    :start_next_order,
+  ])
+  order = ours.books.orders[0]
+  expect order.households.map(it => it.bill.rounding()) + [order.surplus.rounding()]
+    == [-0.99, 0, 0.99]
+  expect read_club(json.encode(ours)) == ours
 }
 
 test "ten years of the largest club fit in the five million characters that a browser keeps" {
