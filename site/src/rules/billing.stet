@@ -42,7 +42,7 @@ pub spec fn cents_billed(order: BilledOrder, id: Int) -> Int {
   order.households.sum(it => if it.id == id { it.bill.total.units } else { 0 })
 }
 
-// No part of the bill is a credit, and its total is as near to its parts as some step would leave it.
+// No part of the bill is a credit, and its rounding is less than the largest step.
 spec fn is_possible(bill: Bill) -> Bool {
   bill.goods >= 0
     and bill.freight >= 0

@@ -16,11 +16,11 @@ pub spec fn is_rounded(rounded: Int, exact: Int, step: RoundingStep) -> Bool {
 
 // Nobody is rounded up while one with more odd cents, or as many and lower in the list, is rounded
 // down.
-pub spec fn is_fairly_rounded(rounded: [Money], exact: [Money], step: RoundingStep) -> Bool {
+pub spec fn is_fairly_rounded(rounded: [Int], exact: [Int], step: RoundingStep) -> Bool {
   every up in 0..exact.size {
     every down in 0..exact.size {
       if rounded[up] > exact[up] and rounded[down] < exact[down] {
-        (exact[up].units % step.size.units, up) > (exact[down].units % step.size.units, down)
+        (exact[up] % step.size.units, up) > (exact[down] % step.size.units, down)
       }
     }
   }
@@ -33,13 +33,24 @@ pub fn round_totals(exact: [Money], step: RoundingStep) -> List<Money> {
   claim result.size == exact.size
   claim every h, total in result { is_rounded(total.units, exact[h].units, step) and total >= 0 }
   claim 0 <= cents_in(exact) - cents_in(result) < step.size.units
-  claim is_fairly_rounded(result, exact, step)
+  claim is_fairly_rounded(result.map(it => it.units), exact.map(it => it.units), step)
 
-  var lost = exact.map(total => total.units % step.size.units)
-  while lost.sum() >= step.size.units {
+  size = step.size.units
+  var lost = exact.map(total => total.units % size)
+  spec odd = lost
+  while lost.sum() >= size {
+    decreases lost.sum()
+    invariant lost.size == exact.size and lost.sum() >= 0
+    invariant every h, cents in lost { cents == odd[h] or (odd[h] > 0 and cents == odd[h] - size) }
+    invariant every up in 0..lost.size {
+      every down in 0..lost.size {
+        if lost[up] < 0 and lost[down] > 0 { (odd[up], up) > (odd[down], down) }
+      }
+    }
+
     most = lost.max() else panic("something was lost")
     lowest = lost.find_last_where(it => it == most) else panic("it's in the list")
-    lost[lowest] -= step.size.units
+    lost[lowest] -= size
   }
 
   List.filled_by(exact.size, h => exact[h] - Money.units(lost[h]))

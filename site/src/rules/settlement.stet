@@ -114,11 +114,17 @@ pub fn settle(ours: Club, order: Order) -> Settlement {
 
   claim if result.invoice.goods == 0 { result.surplus().freight == order.freight }
 
+  // Nothing else decides who gets the freight's odd cents.
+  claim if split(order.freight, result.bills.map(it => it.goods.units)) returns shares {
+    every i, bill in result.bills { bill.freight == shares[i] }
+  }
+
   shared = ours.products.map(it => share_line(ours.households, it, order.delivery_of(it.id)))
   goods = add_up(shared, ours.households.size + 1)
   freight = split(order.freight, goods.map(it => it.units))
   exact = List.filled_by(goods.size, i => bill_of(goods[i], freight[i]))
   bills = round_bills(exact, ours.rounding_step)
+  prove identical(bills.map(it => it.goods.units), goods.map(it => it.units))
   Settlement { invoice: bill_of(shared.sum(it => it.cost), order.freight), lines: shared, bills }
 }
 
@@ -126,15 +132,29 @@ fn bill_of(goods: Money, freight: Money) -> Bill { Bill { goods, freight, total:
 
 // Each household's total is rounded. The club's isn't, and rises by less than one step.
 spec fn are_rounded(bills: [Bill], step: RoundingStep) -> Bool {
-  last = bills.size - 1
-  (every h in 0..last {
-    is_rounded(bills[h].total.units, unrounded_cents(bills[h]), step)
-  }) and 0 <= bills[last].total.units - unrounded_cents(bills[last]) < step.size.units
+  (households, surplus) = (bills[..bills.size - 1], bills[bills.size - 1])
+  (every bill in households { is_rounded(bill.total.units, unrounded_cents(bill), step) })
+    and is_fairly_rounded(
+      households.map(it => it.total.units),
+      households.map(unrounded_cents),
+      step,
+    )
+    and 0 <= surplus.total.units - unrounded_cents(surplus) < step.size.units
 }
 
-// The last bill is the surplus's. It takes what's left over, so that they still come to the
-// invoice.
+// The last bill is the surplus's, which takes what's left over, so that the sum stays the same.
 fn round_bills(exact: [Bill], step: RoundingStep) -> List<Bill> {
+  proved require exact.size > 0 and every bill in exact {
+    bill.total >= 0 and bill.total.units == unrounded_cents(bill)
+  }
+
+  claim result.size == exact.size and every i, bill in result {
+    bill.goods == exact[i].goods and bill.freight == exact[i].freight and bill.total >= 0
+  }
+
+  claim result.sum(it => it.total.units) == exact.sum(it => it.total.units)
+  claim are_rounded(result, step)
+
   last = exact.size - 1
   unrounded = exact[..last].map(it => it.total)
   rounded = round_totals(unrounded, step)
@@ -158,6 +178,31 @@ fn add_up(shared: [Line], payers: Size) -> List<Money> {
   }
 
   goods
+}
+
+// The step moves nothing but the bills' totals, whether or not the order is placed.
+pub proof fn step_only_moves_totals(ours: Club, rounding_step: RoundingStep) {
+  require is_well_formed(ours)
+  require settle_club(ours) returns _ and settle_club(Club { ..ours, rounding_step }) returns _
+
+  spec was = settle_club(ours)
+  spec now = settle_club(Club { ..ours, rounding_step })
+
+  claim identical(now.lines, was.lines) and now.invoice == was.invoice
+  claim now.bills.size == was.bills.size and every i, bill in now.bills {
+    (bill.goods, bill.freight) == (was.bills[i].goods, was.bills[i].freight)
+  }
+
+  spec order = ours.order else ours.write_order()
+  maps_go_by_entries()
+  prove if ours.order is none {
+    identical(Club { ..ours, rounding_step }.write_order(), order)
+  }
+
+  prove identical(was, settle(ours, order))
+  prove identical(now, settle(Club { ..ours, rounding_step }, order))
+  prove identical(now.lines, was.lines)
+  prove identical(now.bills.map(it => it.goods.units), was.bills.map(it => it.goods.units))
 }
 
 // If a product arrives in full, and its asks and the list are as they were when the order was
