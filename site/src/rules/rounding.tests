@@ -24,6 +24,12 @@ test "a total that's already round, or is nothing, doesn't move" {
   expect round_totals([], :whole).is_empty()
 }
 
+test "sixty households that all have the most odd cents leave the club less than a step" {
+  rounded = round_totals(List.filled<Money>(60, 4_000_000_000_000.99), :whole)
+  expect rounded
+    == List.filled<Money>(1, 4_000_000_000_000) + List.filled<Money>(59, 4_000_000_000_001)
+}
+
 type Cents = Int where 0 <= it <= 300
 type FewTotals = List<Cents> where it.size <= 7
 
