@@ -28,7 +28,7 @@ where you list your households and products. Then follow the tabs:
    menu lets a household, or the club itself, take what's left.
 2. **Order.** Copy the order for the wholesaler, and mark it as placed.
 3. **Delivery.** Correct the counts, prices and freight, and check the total against the paper invoice.
-4. **Bills.** Print them, or copy one as a message.
+4. **Bills.** Print them, or copy one as a message. For cash, choose **Round bills to** under Club.
 5. **Sorting.** Print the sheet, or tick it off on a phone.
 6. **Accounts.** See who owes what, and settle up. A household's name leads to its statement, where
    any payment, refund or write-off can be recorded. The finished orders are here too.
@@ -86,7 +86,8 @@ The rest are settled too.
   is missing. So a total may not go to its nearest step, and a change to one can move another.
 - **On a tie, the household that's higher in the list is spared.** Two equal bills can end a step apart.
 - **The club pays what's left,** which is less than one step, as Rounding on the surplus's bill. That
-  bill isn't rounded, and is never lowered, so the households don't pay for surplus.
+  bill isn't rounded, and is never lowered, so the households don't pay for surplus. Wherever the
+  surplus's cost is summed, it includes that, and the sums on Bills and Accounts then say so.
 - **A bill that's moved has a line, "Rounding",** just above its total. Its items and its share of
   freight stay as they are. The rounded total is the bill everywhere, estimates included.
 - **Entries aren't rounded,** nor is what's owed from before.
@@ -132,7 +133,8 @@ order is placed and after.
 - Every household gets either nothing or an amount within its stated range.
 - Each delivered unit is assigned to a household or listed as surplus.
 - The households' bills and the cost of the surplus come to the invoice, including freight, to the
-  cent. That's the invoice as it was entered. The page warns if the paper's total differs.
+  cent, at every step. The surplus's cost includes what's left over from rounding. That's the invoice
+  as it was entered, and the page warns if the paper's total differs.
 
 Giving everybody nothing would keep those, so all of the following are **proved** as well.
 
@@ -165,9 +167,14 @@ Giving everybody nothing would keep those, so all of the following are **proved*
 
 **The bills**
 
-- A bill is its own items plus its freight, each within a cent of its exact share. Freight is shared
-  by the value of the goods. If nothing of value arrives, it goes on the surplus's bill. A household
-  that gets nothing pays nothing, and no bill is a credit.
+- Before rounding, a bill is its own items plus its freight, each within a cent of its exact share.
+  Freight is shared by the value of the goods. If nothing of value arrives, it goes on the surplus's
+  bill. A household that gets nothing pays nothing, and no bill is a credit.
+- Each household's total is a multiple of the step, and less than one step from its items and freight.
+  The surplus's bill is never lowered, and rises by less than one step. At 0.01, no total moves.
+- Nobody is rounded up while a household with more odd cents, or as many and lower in the list, is
+  rounded down.
+- The shares, the items' costs, the shares of freight and the invoice are the same at every step.
 
 **The accounts** (accounts.stet, billing.stet, books.stet and statement.stet)
 
@@ -185,8 +192,8 @@ Giving everybody nothing would keep those, so all of the following are **proved*
 - A change that's refused changes nothing.
 - Ids stay distinct, there are at most 60 households, each delivery is of a listed product, and no
   ask, promise or tick uses an id that's yet to be given out. Each finished order comes to its invoice,
-  each bill and entry is in an account, and a removed household is settled. A file that breaks any of
-  that is refused.
+  and none of its bills is 1.00 or more from its goods and freight. Each bill and entry is in an
+  account, and a removed household is settled. A file that breaks any of that is refused.
 - No finished order changes, and no entry is lost or altered, except by being voided. An order is only
   finished by starting the next, with the bills that were counting, and no entry appears unasked.
 - An entry is recorded just if its household is in the club, and it's a payment, a refund within the
@@ -194,6 +201,7 @@ Giving everybody nothing would keep those, so all of the following are **proved*
 - A household can be removed just if its balance is zero without the placed order. After that, none of
   its entries is voided, and it gets no more.
 - The currency doesn't change once there's an entry or a finished order.
+- The step can always be chosen, which changes nothing else that's saved. No other change alters it.
 - A removed household's id is never given to another. A new household or product starts with no ask,
   promise or tick.
 - A placed order's cases, promises and products stay fixed until it's reopened or the next is started.
@@ -214,8 +222,9 @@ Giving everybody nothing would keep those, so all of the following are **proved*
 - They're about calculations that finish without an error. It's proved that `settle_club` never runs
   forever, and that writing the order and sharing out a product never fail while memory and stack last.
   That adding up the bills and the accounts never overflows is only tested, at large amounts.
-- The claims about the order, those about ranges and products, and the accounts' sum suppose that the
-  second rule under Changes holds. `apply` and opening a file are proved to see to that.
+- The claims about the order, those about ranges and products, the one that compares steps, and the
+  accounts' sum suppose that the second rule under Changes holds. `apply` and opening a file are proved
+  to see to that.
   That the empty club and the example start out so, and that the page gets its club in no other way,
   is only tested.
 - Writing the order **checks at run time** that there are at most 60 households.
@@ -225,6 +234,8 @@ These are **only tested**:
 - all that the page draws, copies, prints and saves. One test reads the three rules back from the
   sorting sheet and the bills, for generated asks and deliveries;
 - the sums at the foot of a slip, from "Owed from before" to "In credit", and today's date;
+- that a slip has its Rounding line, that the five steps are the ones that are named, and that a new
+  or older club starts at 0.01;
 - that one press goes through for a household with a balance, and that the currency can be changed
   until it's fixed. A test compares refusals, balances and statements with a plain model;
 - that ten years of orders fit in the browser;
@@ -289,7 +300,9 @@ These are **only tested**:
 site/src/rules has the rules and their claims, with no views. Beside it, state.stet holds the club,
 and each `_screen` file is a tab, or the statement under Accounts. boxes.stet has the boxes that save
 by themselves, and any other box needs the guard in unsaved.stet. saved/ records the layout of what's
-stored. A version of the page from before accounts drops them if it saves a newer club.
+stored. A version of the page from before accounts drops them if it saves a newer club. One from
+before rounding shows the order that's under way unrounded, and puts the step back to 0.01 if it saves,
+though it keeps the finished orders' rounded totals. So reload any old tabs.
 
 The page uses Stet's look, data_table, sortable, undo, uploads, icons, dialog, toasts, tabs, menus,
 tooltips and shortcuts. It leaves out:
