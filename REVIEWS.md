@@ -62,7 +62,8 @@ I saw each of these, and README.md allows them or doesn't say.
 
 ### What's called proved
 
-In a scratch copy, each of these slips left every claim proved. README.md now calls them only tested.
+In a scratch copy, each of these slips left every claim proved, and failed a test. README.md now says
+that those rules are only tested.
 
 - A finished order doesn't fix the currency (`Books.is_empty`).
 - A bill's items go to the wrong households, though the totals are right (`bill_order`).
