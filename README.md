@@ -126,27 +126,28 @@ The rest are settled too.
 
 ## The rules, and what's proved
 
-Every screen gets its shares and bills from `settle_club`, in site/src/rules/settlement.stet, and a
-finished order is a copy of what that gave. The brief's three rules are **proved** of it, before the
-order is placed and after.
+The proofs cover how the figures are worked out, and not how the page shows or stores them. The shares
+and bills come from `settle_club`, in site/src/rules/settlement.stet. SPEC.md's three rules are
+**proved** of it, before the order is placed and after.
 
 - Every household gets either nothing or an amount within its stated range.
 - Each delivered unit is assigned to a household or listed as surplus.
 - The households' bills and the cost of the surplus come to the invoice, including freight, to the
-  cent, at every step. The surplus's cost includes what's left over from rounding. That's the invoice
-  as it was entered, and the page warns if the paper's total differs.
+  cent, however bills are rounded. The surplus's cost includes what's left over from rounding. The
+  invoice is what the entered counts, prices and freight come to, which may differ from the paper's.
 
 Giving everybody nothing would keep those, so all of the following are **proved** as well.
 
 **The order** (`write_order`, with its rules in promises.stet)
 
 - If some number of cases suits everyone, the nearest to what's wanted is ordered, and everyone is
-  served. Otherwise, unless the club covers the gap, no whole cases that the households could empty
-  leave out fewer of them, and any larger number of cases would leave out more.
-- Its surplus is never more than the club allowed. If that's enough to get everyone in, everyone is
-  in, with as little surplus as that takes. Otherwise there's none.
-- Those who are left out are just those who want some and are promised none. The list breaks ties
-  among all the households.
+  served.
+- Otherwise, if the club has allowed enough surplus to get everyone in, everyone is in, with as little
+  surplus as that takes. It's never more than was allowed.
+- Failing that, there's no surplus, and as few households as possible are left out. Of the numbers of
+  cases that do that, the largest is ordered.
+- A household counts as left out if, and only if, it wants some and is promised none. The list breaks
+  ties among all the households.
 - The estimate's shares are what placing the order promises.
 - If a product arrives in full, everyone gets what they were promised, as long as its asks, the list
   and who is left out haven't changed.
@@ -157,11 +158,11 @@ Giving everybody nothing would keep those, so all of the following are **proved*
 
 - Nobody goes without if there's enough for everyone's least. Otherwise no other sharing leaves less
   surplus, or leaves as little and serves more households.
-- No household goes without if it could be served from the same units with no more surplus, as many
-  households served, and everyone above it who is served still served.
+- Between sharings that tie on both counts, the list decides: a household never goes without for the
+  sake of those below it.
 - Nothing is surplus while a household could take some of it.
-- No share is stretched or trimmed by a unit that another household that's served would feel less, in
-  proportion to what each wants. On a tie, the higher one is spared.
+- Each unit of stretching or trimming falls on the served household that feels it least, in proportion
+  to what it wants. On a tie, the one that's higher in the list is spared.
 - An offer to help is used only once all who are served are at their most.
 - A household that wants some has a least of 1 or more, so getting nothing never counts as served.
 
@@ -170,11 +171,12 @@ Giving everybody nothing would keep those, so all of the following are **proved*
 - Before rounding, a bill is its own items plus its freight, each within a cent of its exact share.
   Freight is shared by the value of the goods. If nothing of value arrives, it goes on the surplus's
   bill. A household that gets nothing pays nothing, and no bill is a credit.
-- Each household's total is a multiple of the step, and less than one step from its items and freight.
-  The surplus's bill is never lowered, and rises by less than one step. At 0.01, no total moves.
-- Nobody is rounded up while a household with more odd cents, or as many and lower in the list, is
-  rounded down.
-- The shares, the items' costs, the shares of freight and the invoice are the same at every step.
+- Each household's total is a multiple of the rounding step, and less than one step from its items and
+  freight. The surplus's bill is never lowered, and rises by less than one step. At 0.01, no total moves.
+- The totals that go up are those with the most odd cents, and on a tie, those lower in the list. That
+  goes by the bills, which can differ by a cent or more for the same goods. So the higher of two
+  households with the same goods can still pay a step more.
+- Rounding changes no share, no item's cost, no share of freight and no invoice.
 
 **The accounts** (accounts.stet, billing.stet, books.stet and statement.stet)
 
@@ -182,34 +184,41 @@ Giving everybody nothing would keep those, so all of the following are **proved*
   refunds less all the payments, to the cent.
 - A balance is the household's bills and refunds, less its payments and write-offs. The finished
   orders and the placed one count. Estimates and voided entries don't.
-- An order is kept with its date, the names of the time, and the bills, surplus and invoice that were
-  worked out for it. Its items' costs are worked out again, and come out the same.
+- A finished order keeps its date, the households' names, the invoice's total, and each bill's goods,
+  freight and total, the surplus's included. That a bill lists the right items is only tested, here
+  and on Bills.
 - A statement has every one of the household's entries, and its running balance ends at the
-  household's. That it lists each bill, and the order of its lines, are only tested.
+  household's. That it lists each bill, lists nobody else's entries, and goes by date is only tested.
 
-**Changes** (`apply`). Replacing the whole club, as by opening a file, is held only to the first two.
+**Changes** (`apply`). Replacing the whole club, as by opening a file, is held only to the first two
+rules here. Undo and redo bring back a whole club as it was, so they too can take away an entry or a
+finished order.
 
 - A change that's refused changes nothing.
-- Ids stay distinct, there are at most 60 households, each delivery is of a listed product, and no
-  ask, promise or tick uses an id that's yet to be given out. Each finished order comes to its invoice,
-  and none of its bills is 1.00 or more from its goods and freight. Each bill and entry is in an
-  account, and a removed household is settled. A file that breaks any of that is refused.
+- The club stays consistent, as follows, and a file that isn't is refused.
+  - It has at most 60 households, and each delivery is of a listed product.
+  - No two households or products share an id, and no ask, promise or tick uses one that's yet to be
+    given out.
+  - Each finished order comes to its invoice, and no bill is 1.00 or more from its goods and freight.
+  - Each bill and entry is in an account, and a removed household is settled.
 - No finished order changes, and no entry is lost or altered, except by being voided. An order is only
   finished by starting the next, with the bills that were counting, and no entry appears unasked.
-- An entry is recorded just if its household is in the club, and it's a payment, a refund within the
-  credit, or a write-off within the debt. One press records a payment or a refund of just the balance.
-- A household can be removed just if its balance is zero without the placed order. After that, none of
-  its entries is voided, and it gets no more.
-- The currency doesn't change once there's an entry or a finished order.
-- The step can always be chosen, which changes nothing else that's saved. No other change alters it.
+- An entry is accepted if, and only if, its household is in the club, and it's a payment, a refund
+  within the credit, or a write-off within the debt. One press records a payment or a refund of
+  exactly the balance.
+- A household can be removed if, and only if, its balance is zero without the placed order. After that,
+  none of its entries is voided, and it gets no more.
+- The currency doesn't change once it's fixed. That an entry or a finished order fixes it is only tested.
+- The rounding step can always be chosen, which changes nothing else that's saved. No other change
+  alters it.
 - A removed household's id is never given to another. A new household or product starts with no ask,
   promise or tick.
 - A placed order's cases, promises and products stay fixed until it's reopened or the next is started.
-  Its date, counts, prices, freight, paper total and ticks are as they were last entered, and the
-  first four can always be corrected. Who is left out changes only when one of them asks again.
-- A product stays until it's removed. Its name, case and price change only by an edit that was made
-  from them as they are, except that the next order may change the price. The quoted freight is as it
-  was last entered.
+  Its date, counts, prices and freight can always be corrected. They stay as they were last entered,
+  as do the paper's total and the ticks. Who is left out changes only when one of them asks again.
+- A product stays until it's removed. Its name, case and price change only by an edit, and never by one
+  from a form that's out of date. The exception is that starting the next order may change the price.
+- The quoted freight stays as it was last entered.
 - A household's range changes only when it asks, the product is removed or the next order is started.
   An ask that's accepted from the three boxes has the numbers that were typed.
 - The list changes only when a household is added, moved or removed, or the next order is started.
@@ -222,11 +231,11 @@ Giving everybody nothing would keep those, so all of the following are **proved*
 - They're about calculations that finish without an error. It's proved that `settle_club` never runs
   forever, and that writing the order and sharing out a product never fail while memory and stack last.
   That adding up the bills and the accounts never overflows is only tested, at large amounts.
-- The claims about the order, those about ranges and products, the one that compares steps, and the
-  accounts' sum suppose that the second rule under Changes holds. `apply` and opening a file are proved
-  to see to that.
-  That the empty club and the example start out so, and that the page gets its club in no other way,
-  is only tested.
+- Many of them suppose that the club is consistent, as Changes describes. Every change is proved to keep
+  it so, and every file to be checked. That the empty club and the example start out so, and that the
+  page gets its club in no other way, is only tested.
+- They don't cover the browser's storage. If that's full, a change still shows, but is gone after a
+  reload. The page warns of that, but not again once the warning is dismissed (see REVIEWS.md).
 - Writing the order **checks at run time** that there are at most 60 households.
 
 These are **only tested**:
@@ -234,7 +243,7 @@ These are **only tested**:
 - all that the page draws, copies, prints and saves. One test reads the three rules back from the
   sorting sheet and the bills, for generated asks and deliveries;
 - the sums at the foot of a slip, from "Owed from before" to "In credit", and today's date;
-- that a slip has its Rounding line, that the five steps are the ones that are named, and that a new
+- that a slip has its Rounding line, that the steps are 0.01, 0.05, 0.10, 0.50 and 1.00, and that a new
   or older club starts at 0.01;
 - that one press goes through for a household with a balance, and that the currency can be changed
   until it's fixed. A test compares refusals, balances and statements with a plain model;
@@ -246,8 +255,9 @@ These are **only tested**:
 - that choosing a taker from the menu leaves nothing untaken, and that taking a delivery's surplus
   moves nobody else's share;
 - that a full delivery keeps its promises when a household that was left out asks for the same again;
-- which typing is refused, names, that adding, editing or removing something goes through, where a
-  moved or new household lands, and the next order's prices and list.
+- which typing is refused, and the rules for names;
+- that adding, editing or removing something goes through, where a moved or new household lands, and
+  the next order's prices and list.
 
 ## Smaller rules
 
