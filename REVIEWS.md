@@ -68,3 +68,45 @@ that those rules are only tested.
 - A finished order doesn't fix the currency (`Books.is_empty`).
 - A bill's items go to the wrong households, though the totals are right (`bill_order`).
 - A statement lists other households' entries too (`postings_of`).
+
+## 2027-01-08, of 0f87c9a
+
+I found no new bug. The code hasn't changed since the review above, so its two bugs are still open.
+I read the code, and drove the built page in Chromium where that review didn't:
+
+- **Takers.** I chose one from the menu in 187 generated clubs, 89 of them after a delivery. Nothing
+  was left untaken, and after a delivery nobody else's share moved.
+- **Leaving and coming back.** I closed, reloaded and left a tab in the middle of typing, and pressed
+  Undo in a tab that had been frozen, or restored by Back, while another took a payment. Nothing was
+  lost. With storage blocked the page warned, and it kept an unreadable club that was too large to copy.
+- **Input.** I tried Ctrl+Z in boxes and dialogs, double clicks in the takers' menu, dragging a household
+  while renaming it, odd prices, six browser languages, right-to-left names and six notices at once.
+  Then I made 1,700 random clicks in two tabs, with no error, and the bills that showed added up.
+- **Size.** I paged and sorted 130 finished orders, and printed a statement of 1,330 lines, and the bills
+  and sheet of 60 households and 40 products. With ten products short, and 60 households asking for
+  hundreds of each, a payment took four seconds, which is within what README.md says.
+
+### For the owner to decide
+
+I saw each of these, and README.md allows them or doesn't say. The small club is as above.
+
+1. **A write-off can turn into a cash refund.** In the small club, write off Ada's $24.67, and reprice
+   the case to $15.00. She is $10.00 in credit, and one press refunds that, though she has paid nothing.
+2. **One click can pass a packed share's cost to a neighbor who has paid.** Change the small club so that
+   Ada wants 2 bottles, or 1 to 3, and Ben exactly 1. Place the order, settle Ada, and tick off both
+   shares. Clear Ben's ask, as he might if he thought that it was for the next order. Nothing asks
+   first. He has no bill, and Ada owes $12.33 more. In the small club itself, the club pays it.
+3. **An order can be finished while it disagrees with the paper invoice.** In the small club, enter a
+   paper total of $47.00, and start the next order. Delivery and Bills warn of the difference, but Cases
+   and its question don't. The bills are then fixed at $37.00, and Accounts never counts the other $10.00.
+4. **A long bill's total is printed on a page with no name.** With twelve households that each get
+   twenty products, on Letter paper, the freight and totals fall on a second page, two abreast. Once
+   the slips are cut apart, nothing says whose they are. A sorting list of 60 households runs on
+   without its product's name too.
+5. **Remove product doesn't ask,** though removing a household does. It's in the same row as Cancel,
+   and takes every household's ask for that product. After a reload, they can't be brought back.
+6. **Ctrl+Z can miss a payment, or take one away unseen.** Record a payment by Enter, and press Ctrl+Z.
+   The payment stays, since the focus is still in the box. Go to Bills and press it again, and the
+   payment goes, with no notice of what was undone.
+7. **A price of 0 carries over.** If nothing comes of a product, and its price on Delivery is set to 0
+   as well as its count, the next order has it at $0.00 a case.
