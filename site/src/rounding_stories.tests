@@ -1,7 +1,7 @@
 // The owner's cases for rounding, each followed from one screen to the next.
 import test_tabs { BrowserTab, css, open_tab }
 import ./driver { accounts, click_all, enter, open_club, read, settle_button, slip }
-import ./rules/helpers { ada, exactly, jan_5, only_oil, two_bills_club }
+import ./rules/helpers { ada, exactly, jan_5, odd_cents_club, only_oil, two_bills_club }
 
 with test_tabs
 
@@ -17,7 +17,7 @@ fn chosen(tab: BrowserTab) -> Text {
 
 // Unrounded, Ada's bill is $24.67 and Ben's is $12.33.
 fn open_at(step: Str) -> BrowserTab {
-  tab = open_club(two_bills_club(then: [:reopen_order, :set_freight(7.00), :place_order(jan_5)]))
+  tab = open_club(odd_cents_club())
   choose(tab, step)
   tab.click("Bills")
   tab

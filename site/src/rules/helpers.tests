@@ -133,6 +133,12 @@ pub fn two_bills_club(then: [Change] = []) -> Club {
   club_after(setup + then)
 }
 
+// The same with 7.00 of freight, so Ada's bill is 24.67 and Ben's is 12.33.
+pub fn odd_cents_club(then: [Change] = []) -> Club {
+  setup: List<Change> = [:reopen_order, :set_freight(7.00), :place_order(jan_5)]
+  two_bills_club(then: setup + then)
+}
+
 // The product in `two_bills_club`.
 pub const only_oil = 3
 
