@@ -1,6 +1,12 @@
+import json
 import test_tabs { BrowserTab, css, open_tab, role }
-import ./driver { accounts, click_all, open_club, settle_button }
-import ./rules/helpers { odd_cents_club }
+import time { Date }
+import ./driver { accounts, click_all, open_club, read, settle_button }
+import ./rules/accounts as ledger { books_now }
+import ./rules/changes { apply }
+import ./rules/club { Club }
+import ./rules/helpers { ada, ben, odd_cents_club }
+import ./rules/saving { read_club }
 import ./steps { Step }
 
 with test_tabs
@@ -78,4 +84,101 @@ test "a tab goes on warning of its own payment when another tab stores a differe
   second.click(settle_button("Ben"))
   expect accounts(first)[0] == "Ada: Settled" and is_warning(first) and not is_warning(second)
   expect asks_at_reload(first) and accounts(first)[..2] == ["Ada: $24.67 owing", "Ben: Settled"]
+}
+
+table Payer | id: Int | label: Str {
+  first     | ada     | "Ada"
+  second    | ben     | "Ben"
+}
+
+type Event =
+  | settle(Payer)
+  | settle_elsewhere(Payer)
+  | undo
+  | redo
+  | dismiss
+  | fill
+  | make_room
+  | damage
+  | discard
+
+type Events = List<Event> where it.size <= 12
+
+// The day on which a test's clock starts, so that both tabs can record the very same payment.
+const today = Date { year: 2027, month: 3, day: 1 }
+
+fn stored_club(tab: BrowserTab) -> Club? { read_club(try tab.stored(:unsent, "club")) }
+
+fn stored_payers(tab: BrowserTab) -> List<Payer> {
+  kept = stored_club(tab) else return []
+  Payer.all.filter(payer => kept.books.entries.any(it => it.household == payer.id))
+}
+
+fn shown_payers(tab: BrowserTab) -> List<Payer> {
+  badges = read(tab, ".accounts .badge")
+  Payer.all.filter(it => badges[Int(it)] == "Settled")
+}
+
+fn click_if_offered(tab: BrowserTab, target: Str) {
+  if tab.count(target) > 0 and tab.is_enabled(target) { tab.click(target) }
+}
+
+fn go_through(tab: BrowserTab, event: Event) {
+  match event {
+    :settle(payer) => click_if_offered(tab, settle_button(payer.label))
+    :settle_elsewhere(payer) => {
+      var theirs = stored_club(tab) else return
+      owed = books_now(theirs).balance_of(payer.id)
+      apply(edit theirs, :settle_up(payer.id, owed, today)) catch _ { return }
+      tab.store(:unsent, "club", json.encode(theirs))
+    }
+    :undo => click_if_offered(tab, "Undo")
+    :redo => click_if_offered(tab, "Redo")
+    :dismiss => dismiss_all(tab)
+    :fill => tab.set_storage_full(true)
+    :make_room => tab.set_storage_full(false)
+    :damage => tab.store(:unsent, "club", "broken")
+    :discard => if tab.is_visible("Discard it") { click_all(tab, ["Discard it", "Discard"]) }
+  }
+}
+
+fn expect_no_silent_loss(events: [Event]) {
+  tab = open_club(odd_cents_club())
+  tab.click("Accounts")
+  var paid_elsewhere = List<Payer>()
+  for event in events {
+    (shown, stored) = (shown_payers(tab), stored_payers(tab))
+    go_through(tab, event)
+    if event is :settle_elsewhere(payer) and not stored.has(payer) and not shown.has(payer) {
+      paid_elsewhere.push(payer)
+    }
+
+    if stored_club(tab) is none { paid_elsewhere = [] }
+
+    // Only Undo takes a payment off the screen, and nothing here erases another tab's.
+    expect event == :undo or shown.all(it => shown_payers(tab).has(it))
+    expect paid_elsewhere.all(it => stored_payers(tab).has(it))
+
+    if is_warning(tab) {
+      tab.click(css(".unstored button"))
+      expect read_club(tab.downloads().last()?.body.utf8_lossy() else "") != stored_club(tab)
+    } else {
+      expect stored_club(tab) is not none and shown_payers(tab) == stored_payers(tab)
+    }
+  }
+
+  expect is_warning(tab) == asks_at_reload(tab)
+}
+
+test "whatever happens, the page warns just while what it shows isn't stored" (events: Events) {
+  set_time_limit(240s)
+  expect_no_silent_loss(events)
+}
+
+test "Undo in a tab that couldn't save doesn't erase what another tab has stored since" {
+  expect_no_silent_loss([:fill, :settle(:first), :make_room, :settle_elsewhere(:second), :undo])
+}
+
+test "a club that's only on the screen is warned of, and outlasts a discard with no room" {
+  expect_no_silent_loss([:settle(:first), :damage, :fill, :discard])
 }
