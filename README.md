@@ -41,6 +41,12 @@ device around. **Save a copy** writes a file that another browser can open. If w
 be read, the page shows the example, and offers that text as a file, just as it was stored, until you
 discard it.
 
+**Every change that the page shows is stored, or the page is saying that it isn't.** That warning is
+on every screen, can't be dismissed, offers to save a copy, and isn't printed. While it shows, a
+reload or closing the tab asks first, though a phone's browser may not. Once there's room, the next
+change stores everything. But if another tab has changed the club meanwhile, this one won't save over
+that, and goes on warning. Then undo its changes or reload it, and enter them again.
+
 ## Settled rules
 
 - **When there isn't enough for everyone's least,** who is served is decided in this order, both
@@ -234,8 +240,7 @@ finished order.
 - Many of them suppose that the club is consistent, as Changes describes. Every change is proved to keep
   it so, and every file to be checked. That the empty club and the example start out so, and that the
   page gets its club in no other way, is only tested.
-- They don't cover the browser's storage. If that's full, a change still shows, but is gone after a
-  reload. The page warns of that, but not again once the warning is dismissed (see REVIEWS.md).
+- They don't cover the browser's storage.
 - Writing the order **checks at run time** that there are at most 60 households.
 
 These are **only tested**:
@@ -249,6 +254,8 @@ These are **only tested**:
   until it's fixed. A test compares refusals, balances and statements with a plain model;
 - that ten years of orders fit in the browser;
 - that a club that can't be read is offered until it's discarded;
+- that the page warns just while what it shows isn't stored. A test draws runs of payments in two
+  tabs, Undo, and full or damaged storage;
 - that each control makes the change that it names, undo and redo, and two tabs at once;
 - that what's typed is kept or reported when its box goes, and that a count or a price is read as the
   number that was typed;

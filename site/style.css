@@ -17,8 +17,9 @@
   --on-household: #1f1a12;
 }
 
-/* A field that gets the focus is scrolled clear of the running total. */
+/* A field that gets the focus is scrolled clear of the running total, and of the warning. */
 html { scroll-padding-bottom: 8rem; }
+html:has(.unstored) { scroll-padding-top: 9rem; }
 html, body { background: var(--paper); }
 p { margin: 0; }
 h3 { margin: 0; font-size: 1.25rem; overflow-wrap: anywhere; }

@@ -16,6 +16,7 @@ import ./state
 import ./steps
 import ./unreadable { UnreadableClubs }
 import ./unsaved
+import ./unstored { UnstoredWarning }
 
 type Shortcut = undo | redo
 
@@ -37,6 +38,7 @@ fn hear(key: KeyEvent) {
 view Page() {
   <div on.keydown={hear(event)}>
     <Masthead/>
+    <UnstoredWarning/>
     <main class="bounds">
       <tabs.Panel id="steps" class="screen">
         <UnreadableClubs/>

@@ -18,8 +18,14 @@ live store = storage.slot(
   example_club(),
   from_text: read_club,
   area: :unsent,
+  shows_notice: false,
   on.outside_change: @history.clear(),
 )
+
+// What the browser really has. Once a save has failed, the slot stops following that.
+var stored_text = Storage.get(:unsent, "club")
+live stored_club = read_club(@stored_text else "")
+live other_tabs = storage.watch("club", on.outside_change: hear_other_tab())
 
 // The household whose amounts are being entered.
 var chosen_id: Int? = none
@@ -38,8 +44,30 @@ pub live delivered_lines =
 pub live is_placed = @club.order is not none
 pub live chosen = @club.households.find_where(it => it.id == @chosen_id)
 pub live is_unreadable = @store.is_unreadable
+
+// Whether a reload would show the same club. Reading it back is slow, so that's done only in doubt.
+pub live is_stored =
+  not (@store.has_failed or @is_unreadable) or @club == (@stored_club else example_club())
+
 pub live can_undo = @history.can_undo()
 pub live can_redo = @history.can_redo()
+
+task follow_saves {
+  restart on @club, @store.has_failed
+
+  look_at_storage()
+}
+
+fn look_at_storage() { @stored_text = Storage.get(:unsent, "club") }
+
+// If another tab has stored just what this one couldn't, there's nothing to erase, so saving resumes.
+fn hear_other_tab() {
+  look_at_storage()
+  if @store.has_failed and @stored_club == @club { store_outright(@club) }
+}
+
+// This overwrites whatever is stored, even by another tab.
+pub fn store_outright(next: Club) { @store.set(next) }
 
 pub fn choose(household_id: Int?) { @chosen_id = household_id }
 
@@ -63,10 +91,13 @@ pub fn make(change: Change) {
 
 pub fn undo_change() {
   var restored = copy @club
-  if @history.undo(edit restored) { @store.set(restored) }
+  if @history.undo(edit restored) { restore(restored) }
 }
 
 pub fn redo_change() {
   var restored = copy @club
-  if @history.redo(edit restored) { @store.set(restored) }
+  if @history.redo(edit restored) { restore(restored) }
 }
+
+// Unlike `set`, this doesn't erase what another tab has stored since a save failed here.
+fn restore(earlier: Club) { @store.change(saved => saved = copy earlier) }

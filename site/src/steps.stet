@@ -50,6 +50,6 @@ task save_before_the_page_goes {
 }
 
 // A box saves as it's left, but the browser doesn't leave it for Back, a reload or a closing tab.
-fn leave_box() {
+pub fn leave_box() {
   if document.active_element?.as<HTMLInputElement>() is some(box) { box.blur() }
 }

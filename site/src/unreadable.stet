@@ -1,7 +1,6 @@
 // Offers whatever was stored as the club and couldn't be read, until it's discarded.
 import browser
 import icons { Icon }
-import json
 import storage
 import widgets/dialog
 import ./state
@@ -37,7 +36,7 @@ action discard(text: Text) {
   title = "Discard the club that can't be read?"
   if not await dialog.confirm(title, detail, accept: "Discard", is_destructive: true) { return }
 
-  shown = json.encode(state.club)
+  shown = copy state.club
 
   // It's found by its text, since another tab may have moved it meanwhile.
   for key in unreadable_keys() {
@@ -45,7 +44,7 @@ action discard(text: Text) {
     _ = Storage.set(:unsent, key, none)
 
     // A tab that was already open still shows its last club, which may now be the only copy.
-    if key == "club" { _ = Storage.set(:unsent, key, shown) }
+    if key == "club" { state.store_outright(shown) }
   }
 
   find_texts()

@@ -1,7 +1,7 @@
 import json
 import test_tabs { BrowserTab, css, open_tab, role }
 import time { Date }
-import ./driver { accounts, click_all, open_club, read, settle_button }
+import ./driver { accounts, click_all, enter, open_club, read, settle_button }
 import ./rules/accounts as ledger { books_now }
 import ./rules/changes { apply }
 import ./rules/club { Club }
@@ -84,6 +84,48 @@ test "a tab goes on warning of its own payment when another tab stores a differe
   second.click(settle_button("Ben"))
   expect accounts(first)[0] == "Ada: Settled" and is_warning(first) and not is_warning(second)
   expect asks_at_reload(first) and accounts(first)[..2] == ["Ada: $24.67 owing", "Ben: Settled"]
+}
+
+test "what's being typed at a reload is asked about if it can't be stored" {
+  is_full = each(true, false)
+  tab = open_club(odd_cents_club())
+  tab.click("Delivery")
+  tab.set_storage_full(is_full)
+  tab.type("Arrived: Oil", "2")
+  expect asks_at_reload(tab) == is_full
+  expect tab.value("Arrived: Oil") == (if is_full { "3" } else { "2" })
+}
+
+test "the example has nothing to lose until it's changed" {
+  tab = open_tab("/?step=setup")
+  if each(true, false) { tab.store(:unsent, "club", "broken") }
+  tab.set_storage_full(true)
+  tab.reload()
+  expect not is_warning(tab)
+  enter(tab, "Club name", "Elm Street")
+  expect is_warning(tab)
+  tab.click("Undo")
+  expect not is_warning(tab) and not asks_at_reload(tab)
+}
+
+test "a payment that another tab records again is stored, and so is the next" {
+  first = settle_ada_with_no_room()
+  first.set_storage_full(false)
+  open_tab("/?step=accounts").click(settle_button("Ada"))
+  expect not is_warning(first)
+  first.click(settle_button("Ben"))
+  expect not asks_at_reload(first) and accounts(first) == all_settled
+}
+
+test "the warning is in view at the foot of a long screen, on a phone too" {
+  set_time_limit(120s)
+  tab = open_club(odd_cents_club())
+  tab.resize(each(1280, 360), 400)
+  tab.click("Accounts")
+  tab.set_storage_full(true)
+  tab.click(settle_button("Ben"))
+  expect tab.bounding_box(css("h1")).y < 0.0 and tab.bounding_box(css(".unstored")).y == 0.0
+  expect not tab.overflows_horizontally(css("html"))
 }
 
 table Payer | id: Int | label: Str {

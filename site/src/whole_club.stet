@@ -12,10 +12,14 @@ import ./rules/saving { read_club }
 import ./state
 import ./steps { Step }
 
-pub view ClubButtons() {
-  <button on.click={Files.download(File([json.encode(state.club)], "buying-club.json"))}>
+pub view SaveCopyButton(...button) {
+  <button on.click={Files.download(File([json.encode(state.club)], "buying-club.json"))} ...>
     <Icon name={icons.download}/>"Save a copy"
   </button>
+}
+
+pub view ClubButtons() {
+  <SaveCopyButton/>
   <uploads.FileButton
     accept=".json"
     multiple={false}
