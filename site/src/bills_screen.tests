@@ -2,7 +2,9 @@ import test_tabs
 import ./driver { open_club, open_small_club, read, slip }
 import ./rules/books { EntryAmount }
 import ./rules/changes { Change }
-import ./rules/helpers { ada, exactly, jan_5, oil, only_oil, pays, rice, two_bills_club }
+import ./rules/helpers {
+  ada, entry, exactly, jan_5, odd_cents_club, oil, only_oil, pays, rice, two_bills_club,
+}
 
 with test_tabs
 
@@ -70,6 +72,17 @@ test "a placed order's bill keeps its total, and goes on to the balance if that 
   tab.click("Bills")
   expect slip(tab, "Ada")[2..] == ["Total $24.00"] + rest
     and slip(tab, "Ben")[2..] == ["Total $12.00"]
+}
+
+test "a bill doesn't call a write-off paid, in print or in a copy" {
+  tab = open_club(odd_cents_club(then: [:record(entry(ada, :write_off, 24.67))]))
+  tab.click("Bills")
+  tab.click("Copy the bill for Ada")
+  expect (tab.copied() else "").ends_with(
+    "Total: $24.67\nPaid or written off: $24.67\nTo pay: $0.00"
+  )
+  tab.set_printing(each(false, true))
+  expect slip(tab, "Ada")[2..] == ["Total $24.67", "Paid or written off $24.67", "To pay $0.00"]
 }
 
 test "a household with a balance gets a slip though it ordered nothing, but not an estimate" {

@@ -3,7 +3,7 @@ import test_tabs { BrowserTab, css, open_tab, role }
 import ./driver {
   accounts, click_all, enter, notices, open_club, read, settle_button, slip, table_rows,
 }
-import ./rules/helpers { ten_year_club, two_bills_club, undated }
+import ./rules/helpers { odd_cents_club, ten_year_club, two_bills_club, undated }
 
 with test_tabs
 
@@ -21,9 +21,9 @@ fn is_refused(tab: BrowserTab, name: Str, kind: Str, amount: Str, reason: Str) -
   is_explained and tab.stored(:unsent, "club") == before
 }
 
-fn void_payment(tab: BrowserTab, name: Str) {
+fn void_entry(tab: BrowserTab, name: Str, kind: Str) {
   click_all(tab, ["Bills", "Accounts", "Statement for {name}"])
-  click_all(tab, [css("[aria-label^='Void the payment']"), css("dialog button", text: "Void")])
+  click_all(tab, [css("[aria-label^='Void the {kind}']"), css("dialog button", text: "Void")])
 }
 
 fn overview(tab: BrowserTab) -> List<Text> {
@@ -72,7 +72,7 @@ test "the credit is refunded and no more, and a voided payment stays in the stat
   click_all(tab, ["All accounts", settle_button("Ada"), "Statement for Ada"])
   expect read(tab, "tbody tr > :nth-child(3)") == ["$13.00", "-$24.00", "$11.00"]
   expect read(tab, "tbody tr > :nth-child(4)") == ["$13.00 owing", "$11.00 in credit", "Settled"]
-  void_payment(tab, "Ben")
+  void_entry(tab, "Ben", "payment")
   expect read(tab, "del").has("-$5.00") and table_rows(tab).size == 2
   expect overview(tab) == ["Ada: Settled", "Ben: $13.00 owing", "The club is $13.00 out of pocket"]
 }
@@ -138,7 +138,7 @@ test "a household that has paid for the placed order can't be removed until that
   click_all(tab, ["Club", "Remove Ben"])
   expect notices(tab)[0]
     .starts_with("Ben can't be removed, since that would leave $12.00 in credit.")
-  void_payment(tab, "Ben")
+  void_entry(tab, "Ben", "payment")
   click_all(tab, ["Club", "Remove Ben", "Remove", "Bills"])
   expect slip(tab, "Ada")[0].starts_with("Oil, 2 bottles")
   expect slip(tab, "Surplus")[0].starts_with("Oil, 1 bottle")
@@ -166,6 +166,53 @@ test "a debt is written off before its household is removed, and a namesake star
   expect tab.count(css("tbody button, form")) == 0
   click_all(tab, ["All accounts", "Statement for Ben"])
   expect tab.is_visible("There are no bills or entries yet.") and tab.count(css("form")) == 1
+}
+
+const over_paid = "A refund can't be more than the household has paid"
+
+fn halve_the_price(tab: BrowserTab) {
+  tab.click("Delivery")
+  enter(tab, "Price of a case: Oil", "15")
+}
+
+fn is_one_press_refused(tab: BrowserTab, name: Str) -> Bool {
+  before = tab.stored(:unsent, "club")
+  click_all(tab, ["Bills", "Accounts", settle_button(name)])
+  notice = notices(tab).first() else return false
+  notice.starts_with(over_paid)
+    and notice.contains("A write-off can be voided and recorded again for less.")
+    and tab.stored(:unsent, "club") == before
+}
+
+test "a write-off isn't refunded, but can be voided and recorded again for less" {
+  set_time_limit(120s)
+  tab = open_club(odd_cents_club())
+  record(tab, "Ada", "Write-off", "24.67")
+  halve_the_price(tab)
+  expect overview(tab)[0] == "Ada: $10.00 in credit"
+  expect is_one_press_refused(tab, "Ada") and is_refused(tab, "Ada", "Refund", "0.01", over_paid)
+  void_entry(tab, "Ada", "write-off")
+  expect overview(tab)[0] == "Ada: $14.67 owing"
+  record(tab, "Ada", "Write-off", "14.67")
+  expect overview(tab) == ["Ada: Settled", "Ben: $7.33 owing", "The club is $22.00 out of pocket"]
+}
+
+test "a household with a write-off gets back what it paid and no more, and others get their credit" {
+  set_time_limit(120s)
+  tab = open_club(odd_cents_club())
+  record(tab, "Ada", "Payment", "4")
+  record(tab, "Ada", "Write-off", "20.67")
+  click_all(tab, ["All accounts", settle_button("Ben")])
+  halve_the_price(tab)
+  expect overview(tab)[0] == "Ada: $10.00 in credit"
+  expect is_one_press_refused(tab, "Ada") and is_refused(tab, "Ada", "Refund", "4.01", over_paid)
+  record(tab, "Ada", "Refund", "4")
+  expect overview(tab)[0] == "Ada: $6.00 in credit"
+  expect is_refused(tab, "Ada", "Refund", "0.01", over_paid)
+  tab.click("Bills")
+  expect slip(tab, "Ben")[3..] == ["Already paid $12.33", "In credit $5.00"]
+  click_all(tab, ["Accounts", settle_button("Ben")])
+  expect accounts(tab)[1] == "Ben: Settled" and read(tab, ".cash dd")[1] == "$9.00"
 }
 
 // The page wrote this before it kept accounts.
