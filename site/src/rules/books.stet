@@ -39,6 +39,11 @@ pub spec fn cents_added(entry: AccountEntry) -> Int {
   cents_as(:refund, entry) - cents_as(:payment, entry) - cents_as(:write_off, entry)
 }
 
+// What the household's entries of one kind come to.
+pub spec fn cents_entered(kept: Books, id: Int, kind: EntryKind) -> Int {
+  kept.entries.sum(it => if it.household == id { cents_as(kind, it) } else { 0 })
+}
+
 // A household's bills and refunds, less its payments and write-offs.
 pub spec fn balance_cents(kept: Books, id: Int) -> Int {
   kept.orders.sum(it => cents_billed(it.value, id))

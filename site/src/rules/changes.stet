@@ -3,7 +3,7 @@ import time { Date }
 import unicode
 import ./accounts { books_now }
 import ./ask { Amount, Ask, no_ask }
-import ./books { AccountEntry, Books, EntryAmount, EntryKind, balance_cents, cents_added }
+import ./books { AccountEntry, Books, EntryAmount, EntryKind, balance_cents, cents_added, cents_entered }
 import ./club {
   Club, Color, Currency, Delivery, Household, Listing, Name, Order, Product, Units, is_well_formed,
 }
@@ -293,6 +293,15 @@ pub fn apply(edit to: Club, change: Change) {
   // No entry appears unasked.
   claim if change is not :record(_) | :settle_up(_, _, _) | :replace_club(_) {
     to.books.entries.size == (old to).books.entries.size
+  }
+
+  // However a refund comes to be recorded, the household hasn't then had back more than it has paid.
+  claim if change is not :replace_club(_) {
+    every id: Int {
+      refunded = cents_entered(to.books, id, :refund)
+      refunded <= cents_entered((old to).books, id, :refund)
+        or refunded <= cents_entered(to.books, id, :payment)
+    }
   }
 
   claim if change is :record(entry) {

@@ -40,6 +40,11 @@ fn placed_bills(ours: Club) -> List<Mark> {
 
 fn owed(marks: [Mark], id: Int) -> Int { marks.filter(it => it.id == id).sum(it => it.cents) }
 
+// `cash` is like the list of entries, but a write-off counts for nothing in it.
+fn refundable(marks: [Mark], cash: [Mark], id: Int) -> Int {
+  min(-owed(marks, id), -owed(cash, id))
+}
+
 fn goes_through(edit ours: Club, change: Change) -> Bool {
   apply(edit ours, change) catch _ { return false }
   true
@@ -50,29 +55,36 @@ test "refusals, balances and statements match a plain model" (deeds: List<Deed>)
   var ours = two_bills_club(then: [:set_freight(each(6.00, 7.43))])
   var finished = List<Mark>()
   var entries = List<Mark>()
+  var cash = List<Mark>()
   for deed in deeds {
     members = ours.households.map(it => it.id)
     marks = finished + placed_bills(ours) + entries
     match deed {
       :enter(who, kind, size, day) => {
         (id, cents) = (ids[who], 600 * size + 600)
-        limit = if kind == :refund { -owed(marks, id) } else { owed(marks, id) }
+        limit = if kind == :refund { refundable(marks, cash, id) } else { owed(marks, id) }
         is_allowed = members.has(id) and (kind == :payment or cents <= limit)
         entry = AccountEntry { household: id, kind, amount: Money.units(cents), date: on(day) }
         expect goes_through(edit ours, :record(entry)) == is_allowed
         if is_allowed {
-          entries.push(Mark { id, day, cents: if kind == :refund { cents } else { -cents } })
+          mark = Mark { id, day, cents: if kind == :refund { cents } else { -cents } }
+          entries.push(mark)
+          cash.push(if kind == :write_off { Mark { ..mark, cents: 0 } } else { mark })
         }
       }
       :settle(who, day) => {
         (id, cents) = (ids[who], owed(marks, ids[who]))
-        expect goes_through(edit ours, :settle_up(id, Money.units(cents), on(day))) == (cents != 0)
-        if cents != 0 { entries.push(Mark { id, day, cents: -cents }) }
+        is_allowed = cents > 0 or 0 < -cents <= refundable(marks, cash, id)
+        expect goes_through(edit ours, :settle_up(id, Money.units(cents), on(day))) == is_allowed
+        if is_allowed {
+          entries.push(Mark { id, day, cents: -cents })
+          cash.push(Mark { id, day, cents: -cents })
+        }
       }
       :void(position) => {
         seen = copy ours.books.entries.get(position) else continue
         expect goes_through(edit ours, :void_entry(position, seen)) == members.has(seen.household)
-        if members.has(seen.household) { entries[position].cents = 0 }
+        if members.has(seen.household) { (entries[position].cents, cash[position].cents) = (0, 0) }
       }
       :deliver(units) => _ = goes_through(edit ours, :set_arrived(only_oil, units))
       :order_again(day) => {
