@@ -102,8 +102,9 @@ The rest are settled too.
 
 ## Accounts
 
-Two rules always hold.
+Three rules always hold.
 
+- No refund is recorded that would give a household back more than it has paid.
 - The households' balances, the surplus and the write-offs come to what the club is out of pocket, to
   the cent. That's all the invoices and refunds, less all the payments.
 - Short of undo or replacing the whole club, no finished order changes, and no entry is lost or
@@ -115,8 +116,11 @@ The rest are settled too.
   and every finished one count, and estimates never do. So correcting a delivery changes balances, and
   reopening the order takes its bills off. Neither touches an entry.
 - **An entry** is a payment, a refund or a write-off, from 0.01 to 1,000,000, with a date and an
-  optional note. When it's recorded, a refund can't exceed the credit, nor a write-off the debt. A
-  payment may exceed what's owed. One press records just what would settle a household.
+  optional note. When it's recorded, a write-off can't exceed the debt. A refund can't exceed the
+  credit, nor the household's payments less its earlier refunds. Voided entries don't count. A payment
+  may exceed what's owed. One press records just what would settle a household, or nothing.
+- **A credit that comes from a write-off isn't refunded.** Void the write-off, and record it again for
+  less. A refund that's already recorded stays, even if its payment is voided or it predates this rule.
 - **An entry is never edited.** A voided one stays, struck through, and counts for nothing.
 - **A statement** goes by date. On one date, bills come first, and then entries as they were recorded.
 - **An order is dated** the day it's placed, which can be corrected on Delivery. One that was placed
@@ -124,7 +128,8 @@ The rest are settled too.
 - **Starting the next order finishes this one,** whose bills, surplus and invoice are kept with the
   names and prices of the time.
 - **A placed order's bill keeps its total.** If the household's balance differs, the bill adds the
-  difference and the balance. A household with a balance gets a slip even if it ordered nothing.
+  difference and the balance. "Already paid" reads "Paid or written off" if the household has a
+  write-off that isn't voided. A household with a balance gets a slip even if it ordered nothing.
 - **A household can only be removed** if its balance would be zero without the placed order's bill.
   Its finished bills and its statement can still be read, but its entries can't be voided or added to.
 - **The currency is fixed** once there's an entry or a finished order.
@@ -209,9 +214,11 @@ finished order.
   - Each bill and entry is in an account, and a removed household is settled.
 - No finished order changes, and no entry is lost or altered, except by being voided. An order is only
   finished by starting the next, with the bills that were counting, and no entry appears unasked.
-- An entry is accepted if, and only if, its household is in the club, and it's a payment, a refund
-  within the credit, or a write-off within the debt. One press records a payment or a refund of
-  exactly the balance.
+- An entry is accepted if, and only if, its household is in the club, and it's a payment, a write-off
+  within the debt, or a refund within both the credit and its payments less its earlier refunds. One
+  press records a payment or a refund of exactly the balance.
+- No change that adds to a household's refunds leaves them above its payments. Voiding a payment
+  afterward still can.
 - A household can be removed if, and only if, its balance is zero without the placed order. After that,
   none of its entries is voided, and it gets no more.
 - The currency doesn't change once it's fixed. That an entry or a finished order fixes it is only tested.
@@ -250,8 +257,9 @@ These are **only tested**:
 - the sums at the foot of a slip, from "Owed from before" to "In credit", and today's date;
 - that a slip has its Rounding line, that the steps are 0.01, 0.05, 0.10, 0.50 and 1.00, and that a new
   or older club starts at 0.01;
-- that one press goes through for a household with a balance, and that the currency can be changed
-  until it's fixed. A test compares refusals, balances and statements with a plain model;
+- that one press goes through for a household with a balance, short of the limits on an entry, and
+  that the currency can be changed until it's fixed. A test compares refusals, balances and statements with
+  a plain model;
 - that ten years of orders fit in the browser;
 - that a club that can't be read is offered until it's discarded;
 - that the page warns just while what it shows isn't stored. A test draws runs of payments in two

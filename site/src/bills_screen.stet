@@ -1,12 +1,18 @@
 // The bills of the order that's under way.
 import ./invoice { DiscrepancyWarning }
 import ./parts { Blank, PrintButton, ScreenHeader }
-import ./rules/money { Money }
-import ./slips { InvoiceSum, Slips }
+import ./slips { Account, InvoiceSum, Slips }
 import ./state
 
 // An estimate says nothing of what's owed.
-live balances: List<Money> = if state.is_placed { state.standing.balances } else { [] }
+live accounts: List<Account> = if state.is_placed { household_accounts() } else { [] }
+
+fn household_accounts() -> List<Account> {
+  List.filled_by(state.club.households.size, h => Account {
+    balance: state.standing.balances[h],
+    has_write_off: state.club.books.total_entered(state.club.households[h].id, :write_off) > 0,
+  })
+}
 
 pub view BillsScreen() {
   <ScreenHeader
@@ -17,9 +23,9 @@ pub view BillsScreen() {
   </ScreenHeader>
   <InvoiceSum order={state.billed}/>
   <DiscrepancyWarning/>
-  if state.delivered_lines.is_empty() and @balances.all(it => it == 0) {
+  if state.delivered_lines.is_empty() and @accounts.all(it => it.balance == 0) {
     <Blank message="There's nothing to bill until a case is full."></Blank>
   } else {
-    <Slips order={state.billed} is_estimate={not state.is_placed} balances={@balances}/>
+    <Slips order={state.billed} is_estimate={not state.is_placed} accounts={@accounts}/>
   }
 }

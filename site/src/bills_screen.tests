@@ -3,7 +3,7 @@ import ./driver { open_club, open_small_club, read, slip }
 import ./rules/books { EntryAmount }
 import ./rules/changes { Change }
 import ./rules/helpers {
-  ada, entry, exactly, jan_5, odd_cents_club, oil, only_oil, pays, rice, two_bills_club,
+  ada, ben, entry, exactly, jan_5, odd_cents_club, oil, only_oil, pays, rice, two_bills_club,
 }
 
 with test_tabs
@@ -83,6 +83,22 @@ test "a bill doesn't call a write-off paid, in print or in a copy" {
   )
   tab.set_printing(each(false, true))
   expect slip(tab, "Ada")[2..] == ["Total $24.67", "Paid or written off $24.67", "To pay $0.00"]
+}
+
+test "only a household's own write-off changes that line, until it's voided" {
+  written_off = entry(ada, :write_off, 1.00)
+  (last, line) = each<(Change, Text)>(
+    (pays(ada, 2.00), "Paid or written off $7.00"),
+    (:void_entry(0, written_off), "Already paid $4.00"),
+  )
+  tab = open_club(two_bills_club(then: [
+    :record(written_off),
+    pays(ada, 4.00),
+    pays(ben, 5.00),
+    last,
+  ]))
+  tab.click("Bills")
+  expect slip(tab, "Ada")[3] == line and slip(tab, "Ben")[3] == "Already paid $5.00"
 }
 
 test "a household with a balance gets a slip though it ordered nothing, but not an estimate" {

@@ -11,6 +11,9 @@ data Item { key id: Int, label: Text, rate: Text?, note: Text, cost: Money }
 // One of the sums that follow the items.
 data Sum { key label: Text, amount: Money, class: Literal = "" }
 
+// Where a household stands, so that its slip can say what's left to pay.
+pub data Account { balance: Money, has_write_off: Bool }
+
 pub view InvoiceSum(order: BilledOrder) {
   surplus_label = if order.surplus.rounding() == 0 { "Surplus" } else { "Surplus and rounding" }
 
@@ -21,8 +24,8 @@ pub view InvoiceSum(order: BilledOrder) {
   </dl>
 }
 
-// A placed order has the households' `balances`, so that each slip can say what's left to pay.
-pub view Slips(order: BilledOrder, is_estimate: Bool = false, balances: List<Money> = []) {
+// Only a placed order has the households' `accounts`.
+pub view Slips(order: BilledOrder, is_estimate: Bool = false, accounts: List<Account> = []) {
   live costs = order.lines.map(it => it.costs())
 
   <div class="slips">
@@ -32,7 +35,7 @@ pub view Slips(order: BilledOrder, is_estimate: Bool = false, balances: List<Mon
         costs={@costs}
         position={h}
         is_estimate={is_estimate}
-        balance={balances.get(h)}
+        account={accounts.get(h)}
       />
     }
     <Receipt
@@ -50,18 +53,18 @@ view Receipt(
   costs: List<List<Money>>,
   position: Size,
   is_estimate: Bool,
-  balance: Money? = none,
+  account: Account? = none,
 ) {
   payer = order.households.get(position)
   bill = payer?.bill else order.surplus
   items = items_at(order, costs, position)
-  due = balance else bill.total
+  due = account?.balance else bill.total
 
   if items.is_empty() and bill.total == 0 and due == 0 { return }
 
   name = payer?.name else "Surplus"
   dated: Text? = if is_estimate { none } else { order_title(order.date) }
-  sums = sums_of(bill, due, is_estimate)
+  sums = sums_of(bill, due, is_estimate, account?.has_write_off else false)
 
   <article class="card receipt" aria-label={name}>
     <header>
@@ -125,7 +128,7 @@ fn note_on(line: BilledLine, units: Int, want: Int) -> Text {
   notes.join(" ")
 }
 
-fn sums_of(bill: Bill, due: Money, is_estimate: Bool) -> List<Sum> {
+fn sums_of(bill: Bill, due: Money, is_estimate: Bool, has_write_off: Bool) -> List<Sum> {
   total_label: Text = if is_estimate { "Estimated total" } else { "Total" }
   var own: List<Sum> = [Sum { label: "Share of freight", amount: bill.freight }]
   if bill.rounding() != 0 { own.push(Sum { label: "Rounding", amount: bill.rounding() }) }
@@ -133,11 +136,9 @@ fn sums_of(bill: Bill, due: Money, is_estimate: Bool) -> List<Sum> {
 
   if due == bill.total { return own }
   earlier = due - bill.total
+  paid_label: Text = if has_write_off { "Paid or written off" } else { "Already paid" }
   own + [
-    Sum {
-      label: if earlier > 0 { "Owed from before" } else { "Already paid" },
-      amount: earlier.abs(),
-    },
+    Sum { label: if earlier > 0 { "Owed from before" } else { paid_label }, amount: earlier.abs() },
     Sum { label: if due < 0 { "In credit" } else { "To pay" }, amount: due.abs(), class: "due" },
   ]
 }

@@ -26,6 +26,35 @@ test "a refund can't exceed the credit, nor a write-off the debt" {
   expect standing(ours).balances == [0, 0] and standing(ours).out_of_pocket() == 12.00
 }
 
+test "a voided payment can't be refunded, and a voided refund can be made again" {
+  (paid, refund) = (entry(ada, :payment, 4.00), entry(ada, :refund, 4.00))
+  var ours = two_bills_club(then: [
+    :record(paid),
+    :record(entry(ada, :write_off, 20.00)),
+    :reopen_order,
+    :record(refund),
+  ])
+  expect apply(edit ours, :record(refund)) fails Refusal.over_paid
+  for change in [Change.void_entry(2, refund), :record(refund), :void_entry(3, refund)] {
+    apply(edit ours, change)
+  }
+
+  apply(edit ours, :void_entry(0, paid))
+  expect apply(edit ours, :record(refund)) fails Refusal.over_paid
+}
+
+test "a club that has already refunded a write-off opens, and keeps that refund" {
+  var ours =
+    two_bills_club(then: [:record(entry(ada, :write_off, 24.00)), :reprice(only_oil, 15.00)])
+  ours.books.entries.push(entry(ada, :refund, 10.00))
+  expect read_club(json.encode(ours)) == ours and standing(ours).balances == [0, 7.00]
+
+  // That refund counts against whatever she pays later.
+  apply(edit ours, pays(ada, 11.00))
+  expect apply(edit ours, :record(entry(ada, :refund, 1.01))) fails Refusal.over_paid
+  apply(edit ours, :record(entry(ada, :refund, 1.00)))
+}
+
 test "settling up records just the balance that was seen, and only once" {
   var ours = two_bills_club(then: [pays(ada, 30.00)])
   expect apply(edit ours, :settle_up(ben, 13.00, jan_5)) fails Refusal.account_changed

@@ -82,6 +82,12 @@ pub fn Books.balance_of(self, id: Int) -> Money {
     + @entries.sum(it => if it.household == id { it.effect() } else { 0 })
 }
 
+pub fn Books.total_entered(self, id: Int, kind: EntryKind) -> Money {
+  claim result.units == cents_entered(self, id, kind)
+
+  @entries.sum(it => if it.household == id and it.kind == kind and not it.is_void { it.amount } else { 0 })
+}
+
 // `members` are the households that are still in the club.
 pub fn Books.is_damaged(self, members: [Household]) -> Bool {
   claim result == not are_in_order(self, members)

@@ -46,6 +46,7 @@ pub table Refusal | message: Str {
   not_placed      | "The order hasn't been placed yet."
   currency_fixed  | "The currency can't be changed once there's an entry or a finished order."
   over_credit     | "A refund can't be more than the household has in credit."
+  over_paid       | "A refund can't be more than the household has paid, less its earlier refunds. A write-off can be voided and recorded again for less."
   over_debt       | "A write-off can't be more than the household owes."
   too_large       | "An entry is at most 1,000,000, so record that in parts."
   account_changed | "That account has just changed. Look at it again."
@@ -154,11 +155,13 @@ spec fn keeps_the_past(was: Books, now: Books, change: Change) -> Bool {
 
 spec fn is_member(ours: Club, id: Int) -> Bool { ours.households.any(it => it.id == id) }
 
-spec fn is_within_balance(ours: Club, entry: AccountEntry) -> Bool {
+spec fn is_within_limits(ours: Club, entry: AccountEntry) -> Bool {
+  (id, cents) = (entry.household, entry.amount.units)
   match entry.kind {
     :payment => true
-    :refund => entry.amount.units <= -balance_cents(books_now(ours), entry.household)
-    :write_off => entry.amount.units <= balance_cents(books_now(ours), entry.household)
+    :refund => cents <= -balance_cents(books_now(ours), id)
+      and cents <= cents_entered(ours.books, id, :payment) - cents_entered(ours.books, id, :refund)
+    :write_off => cents <= balance_cents(books_now(ours), id)
   }
 }
 
@@ -305,7 +308,7 @@ pub fn apply(edit to: Club, change: Change) {
   }
 
   claim if change is :record(entry) {
-    (succeeds == (is_member(old to, entry.household) and is_within_balance(old to, entry)))
+    (succeeds == (is_member(old to, entry.household) and is_within_limits(old to, entry)))
       and if succeeds {
         identical(to.books.entries, (old to).books.entries + [entry])
       }
@@ -523,11 +526,21 @@ fn record(edit to: Club, entry: AccountEntry) {
   _ = household_at(to, id)
   match entry.kind {
     :payment => {}
-    :refund => if entry.amount > -books_now(to).balance_of(id) { fail Refusal.over_credit }
+    :refund => {
+      if entry.amount > -books_now(to).balance_of(id) { fail Refusal.over_credit }
+      check_paid(to.books, id, entry.amount)
+    }
     :write_off => if entry.amount > books_now(to).balance_of(id) { fail Refusal.over_debt }
   }
 
   to.books.entries.push(entry)
+}
+
+// A credit can come from a write-off, which isn't money that the club has to give back.
+fn check_paid(kept: Books, id: Int, refund: Money) {
+  if refund > kept.total_entered(id, :payment) - kept.total_entered(id, :refund) {
+    fail Refusal.over_paid
+  }
 }
 
 // Money changes hands for the balance that was on the screen, so no other is settled.
@@ -535,6 +548,7 @@ fn settle_up(edit to: Club, id: Int, seen_balance: Money, date: Date) {
   _ = household_at(to, id)
   balance = books_now(to).balance_of(id)
   if balance != seen_balance or balance == 0 { fail Refusal.account_changed }
+  if balance < 0 { check_paid(to.books, id, -balance) }
   amount = EntryAmount.of(balance.abs()) else fail Refusal.too_large
   kind = if balance > 0 { EntryKind.payment } else { :refund }
   to.books.entries.push(AccountEntry { household: id, kind, amount, date })
