@@ -1,7 +1,9 @@
 // A question can stay open while another tab carries on.
+import json
 import test_tabs { BrowserTab, css, open_tab }
-import ./driver { accounts, click_all, enter, notices, open_club, read }
-import ./rules/helpers { odd_cents_club }
+import ./driver { accounts, click_all, enter, notices, open_club, read, settle_button }
+import ./rules/changes { Change, apply }
+import ./rules/helpers { ada, ben, exactly, jan_5, odd_cents_club, only_oil, pays }
 
 with test_tabs
 
@@ -40,4 +42,79 @@ test "Start doesn't finish an order that another tab has placed since it was ask
   tab.click("Delivery")
   enter(tab, "Arrived: Oil", "3")
   expect accounts(tab)[1] == "Ada: $61.67 owing"
+}
+
+table Question | screen: Str | opener: Str            | answer: Str {
+  reopen       | "Order"     | "Reopen the order"     | "Reopen"
+  start        | "Cases"     | "Start the next order" | "Start"
+}
+
+// A frozen tab isn't told of another's change, and one whose save has failed doesn't take it in.
+type Hearing = heard | missed | missed_before_asking | after_a_failed_save
+
+// Each of these leaves an order placed, so nothing but the question's age is wrong with its answer.
+const deeds_elsewhere: List<List<Change>> = [
+  [pays(ben, 1.00)],
+  [:set_arrived(only_oil, 2)],
+  [:reopen_order, :set_ask(ada, only_oil, exactly(3)), :place_order(jan_5)],
+  [:start_next_order, :set_ask(ada, only_oil, exactly(3)), :place_order(jan_5)],
+  [:replace_club(odd_cents_club(then: [:rename_club("Elm Street")]))],
+]
+
+fn shown_copy(tab: BrowserTab) -> List<u8>? {
+  click_all(tab, ["Club", css("main button", text: "Save a copy")])
+  tab.downloads().last()?.body
+}
+
+test "whatever another tab has done, and however this one learns of it, an answer changes nothing" {
+  set_time_limit(240s)
+  question = Question.all[each(0..Question.all.size)]
+  hearing = Hearing.all[each(0..Hearing.all.size)]
+  theirs = json.encode(odd_cents_club(then: deeds_elsewhere[each(0..deeds_elsewhere.size)]))
+  tab = open_club(odd_cents_club())
+  var expected = copy theirs
+  if hearing == :after_a_failed_save {
+    tab.set_storage_full(true)
+    tab.click("Club")
+    enter(tab, "Club name", "Oak Street")
+    tab.set_storage_full(false)
+    expected = json.encode(odd_cents_club(then: [:rename_club("Oak Street")]))
+  }
+
+  if hearing == :missed_before_asking { tab.store(:unsent, "club", theirs, is_heard: false) }
+  click_all(tab, [question.screen, question.opener])
+  tab.store(:unsent, "club", theirs, is_heard: hearing is :heard | :after_a_failed_save)
+  tab.click(question.answer)
+  expect tab.stored(:unsent, "club") == theirs and says_why_nothing_was_done(tab)
+  expect shown_copy(tab)?.utf8_lossy() == expected
+
+  click_all(tab, [question.screen, question.opener, question.answer, "Order"])
+  expect not tab.is_visible("This order has been placed.")
+}
+
+test "a change that another tab makes and undoes counts too, but a tab that only looks doesn't" {
+  question = Question.all[each(0..Question.all.size)]
+  is_changed = each(true, false)
+  tab = open_club(odd_cents_club())
+  click_all(tab, [question.screen, question.opener])
+  tab.hide()
+  other = open_tab("/?step=accounts")
+  if is_changed { click_all(other, [settle_button("Ben"), "Undo"]) }
+  tab.show()
+  click_all(tab, [question.answer, "Order"])
+  expect says_why_nothing_was_done(tab) == is_changed
+  expect tab.is_visible("This order has been placed.") == is_changed
+}
+
+test "Remove goes through after another tab's change, unless it would remove somebody else" {
+  is_somebody_else = each(true, false)
+  var theirs = odd_cents_club(then: [pays(ada, 1.00)])
+  if is_somebody_else { theirs.households[1].name = "Di" }
+  tab = open_club(odd_cents_club())
+  click_all(tab, ["Club", "Remove Ben"])
+  tab.store(:unsent, "club", json.encode(theirs), is_heard: each(true, false))
+  tab.click("Remove")
+  if not is_somebody_else { apply(edit theirs, :remove_household(ben)) }
+  expect tab.stored(:unsent, "club") == json.encode(theirs)
+  expect says_why_nothing_was_done(tab) == is_somebody_else
 }
