@@ -264,7 +264,8 @@ These are **only tested**:
 - that a club that can't be read is offered until it's discarded;
 - that the page warns just while what it shows isn't stored. A test draws runs of payments in two
   tabs, Undo, and full or damaged storage;
-- that each control makes the change that it names, undo and redo, and two tabs at once;
+- that each control makes the change that it names, undo and redo, and two tabs at once, which
+  includes a question that's left open;
 - that what's typed is kept or reported when its box goes, and that a count or a price is read as the
   number that was typed;
 - that choosing a taker from the menu leaves nothing untaken, and that taking a delivery's surplus
@@ -311,6 +312,9 @@ These are **only tested**:
   every browser language.
 - Where a household goes without, the product's line says how much it wanted, and goes from the rest
   to what there is to share. The line counts any surplus, whether or not anyone goes without.
+- If another tab changes the club while "Reopen the order?" or "Start the next order?" is open,
+  answering does nothing, and the page says why. That's so of removing a household only if the other
+  tab has renamed or replaced that one.
 - An edit of a product is refused if another tab has changed that product since the form was opened.
 - Products can't be changed while the order is placed. Renaming the example makes it your own club.
 - Amounts and case sizes are whole numbers up to 999, a price is at most 1,000,000, and a club has up

@@ -4,6 +4,7 @@ import extra/sortable { Sortable }
 import widgets/dialog
 import widgets/toasts
 import ./boxes { NameBox }
+import ./questions { say_outdated }
 import ./rules/club { Household, Name, max_name_length }
 import ./state
 import ./unsaved
@@ -75,6 +76,12 @@ fn remove(household: Household) {
     accept: "Remove",
     is_destructive: true,
   ) {
+    // Another tab's Undo, or a copy that it opens, can give the id to somebody else.
+    state.catch_up()
+    if state.club.households.any(it => it.id == household.id and it.name != household.name) {
+      return say_outdated()
+    }
+
     state.make(:remove_household(household.id))
   }
 }

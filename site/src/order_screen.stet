@@ -2,10 +2,10 @@
 import fields
 import icons { Icon }
 import extra/data_table { column }
-import widgets/dialog
 import ./boxes { PriceBox }
 import ./calendar { today }
 import ./parts { Blank, CopyButton, Figure, ScreenHeader, one_page }
+import ./questions { ask_and_make }
 import ./rules/club { Listing }
 import ./rules/money { Money }
 import ./state
@@ -105,9 +105,7 @@ view PlaceButton() {
 
 fn reopen() {
   detail = "The cases are worked out again, and anything entered about the delivery is cleared. Its bills come off the accounts, and any payments stay."
-  if await dialog.confirm("Reopen the order?", detail, accept: "Reopen") {
-    state.make(:reopen_order)
-  }
+  await ask_and_make(:reopen_order, "Reopen the order?", detail, "Reopen")
 }
 
 fn order_text() -> Text {

@@ -12,20 +12,22 @@ import ./rules/settlement { settle_club }
 
 var history = History<Club>.new(max_steps: 200)
 
-// Undoing past another tab's change would erase it.
 live store = storage.slot(
   "club",
   example_club(),
   from_text: read_club,
   area: :unsent,
   shows_notice: false,
-  on.outside_change: @history.clear(),
+  on.outside_change: take_outside_change(),
 )
 
 // What the browser really has. Once a save has failed, the slot stops following that.
 var stored_text = Storage.get(:unsent, "club")
 live stored_club = read_club(@stored_text else "")
-live other_tabs = storage.watch("club", on.outside_change: hear_other_tab())
+live other_tabs = storage.watch("club", on.outside_change: catch_up())
+
+// This goes up whenever another tab is found to have changed the club.
+pub var outside_changes = 0
 
 // The household whose amounts are being entered.
 var chosen_id: Int? = none
@@ -52,22 +54,31 @@ pub live is_stored =
 pub live can_undo = @history.can_undo()
 pub live can_redo = @history.can_redo()
 
-task follow_saves {
-  restart on @club, @store.has_failed
+fn look_at_storage() { @stored_text = Storage.get(:unsent, "club") }
 
+// Undoing past another tab's change would erase it.
+fn take_outside_change() {
+  @history.clear()
+  @outside_changes += 1
   look_at_storage()
 }
 
-fn look_at_storage() { @stored_text = Storage.get(:unsent, "club") }
-
-// If another tab has stored just what this one couldn't, there's nothing to erase, so saving resumes.
-fn hear_other_tab() {
+// Learns of what other tabs have stored, even if this one wasn't told, or its slot won't take it.
+pub fn catch_up() {
+  if Storage.get(:unsent, "club") == @stored_text { return }
+  @outside_changes += 1
   look_at_storage()
+  @store.read_again()
+
+  // If that's just what this tab couldn't store, there's nothing to erase, so saving resumes.
   if @store.has_failed and @stored_club == @club { store_outright(@club) }
 }
 
 // This overwrites whatever is stored, even by another tab.
-pub fn store_outright(next: Club) { @store.set(next) }
+pub fn store_outright(next: Club) {
+  @store.set(next)
+  look_at_storage()
+}
 
 pub fn choose(household_id: Int?) { @chosen_id = household_id }
 
@@ -81,6 +92,7 @@ pub fn attempt(change: Change) -> Refusal? {
     return refusal
   }
 
+  look_at_storage()
   if before != @club { @history.record(before) }
   none
 }
@@ -100,4 +112,7 @@ pub fn redo_change() {
 }
 
 // Unlike `set`, this doesn't erase what another tab has stored since a save failed here.
-fn restore(earlier: Club) { @store.change(saved => saved = copy earlier) }
+fn restore(earlier: Club) {
+  @store.change(saved => saved = copy earlier)
+  look_at_storage()
+}

@@ -7,6 +7,7 @@ import widgets/dialog
 import widgets/menus
 import widgets/toasts
 import ./example { example_club }
+import ./questions { ask_and_make }
 import ./rules/club { Club, empty_club }
 import ./rules/saving { read_club }
 import ./state
@@ -61,9 +62,7 @@ action start_next_order() {
     detail.add(" The order has no date, so give it one on Delivery first.")
   }
 
-  if await dialog.confirm("Start the next order?", detail, accept: "Start", is_destructive: true) {
-    state.make(:start_next_order)
-  }
+  await ask_and_make(:start_next_order, "Start the next order?", detail, "Start", is_destructive: true)
 }
 
 action open_file(file: File) {
