@@ -221,6 +221,18 @@ test "Undo in a tab that couldn't save doesn't erase what another tab has stored
   expect_no_silent_loss([:fill, :settle(:first), :make_room, :settle_elsewhere(:second), :undo])
 }
 
+test "once what wasn't stored is put back by hand, the tab takes another's change and can't undo it" {
+  first = open_club(odd_cents_club())
+  first.click("Delivery")
+  first.set_storage_full(true)
+  enter(first, "Arrived: Oil", "2")
+  first.set_storage_full(false)
+  open_tab("/?step=accounts").click(settle_button("Ben"))
+  enter(first, "Arrived: Oil", "3")
+  expect first.is_disabled("Undo") and not is_warning(first)
+  expect stored_payers(first) == [:second] and accounts(first)[1] == "Ben: Settled"
+}
+
 test "a club that's only on the screen is warned of, and outlasts a discard with no room" {
   expect_no_silent_loss([:settle(:first), :damage, :fill, :discard])
 }
