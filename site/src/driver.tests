@@ -58,3 +58,19 @@ pub fn slip(tab: BrowserTab, name: Str) -> List<Text> {
   amounts = read(tab, ".receipt[aria-label='{name}'] dd")
   List.filled_by(labels.size, i => "{labels[i]} {amounts[i]}")
 }
+
+// `paper` is Letter, less margins of half an inch.
+pub table Medium | width: Int { desktop | 1280; tablet | 720; phone | 390; paper | 720 }
+
+pub fn show_on(tab: BrowserTab, medium: Medium) {
+  tab.resize(medium.width, 800)
+  tab.set_printing(medium == :paper)
+}
+
+// A table scrolls within its own box, so the page can fit though some of its cells are out of sight.
+pub fn tables_fit(tab: BrowserTab, medium: Medium) -> Bool {
+  cells = css("tbody th, tbody td")
+  not tab.overflows_horizontally(css("html, :has(> table)"))
+    and not tab.overflows_horizontally(cells)
+    and tab.bounding_boxes(cells).all(it => it.x >= 0.0 and it.x + it.width <= F64(medium.width))
+}

@@ -1,9 +1,11 @@
 import test_tabs { css }
 import time { Date }
-import ./driver { click_all, open_club, read, table_rows }
+import ./driver { Medium, click_all, open_club, read, show_on, table_rows, tables_fit }
 import ./rules/books { AccountEntry }
 import ./rules/changes { Change, apply }
-import ./rules/helpers { ada, ben, entry, exactly, jan_5, only_oil, pays, two_bills_club, undated }
+import ./rules/helpers {
+  ada, ben, entry, exactly, jan_5, odd_cents_club, only_oil, pays, two_bills_club, undated,
+}
 
 with test_tabs
 
@@ -90,4 +92,23 @@ test "a printed statement has no controls" {
   tab.set_printing(true)
   expect tab.is_visible("Statement for Ada") and tab.is_visible("-$5.00")
   expect not tab.is_visible(css("main button, main input"))
+}
+
+test "a long link in a note leaves every figure in sight, and is copied unbroken" {
+  set_time_limit(120s)
+  link = "https://example.com/receipts/" + "A1b2".repeat(30)
+  tab = open_club(odd_cents_club(then: [
+    :record(AccountEntry { ..entry(ada, :payment, 20.00), note: link }),
+  ]))
+  click_all(tab, ["Accounts", "Statement for Ada", "Copy the statement"])
+  expect (tab.copied() else "").contains("Jan 5, 2027 · Payment: {link} · -$20.00 · $4.67 owing")
+  for medium in Medium.all {
+    show_on(tab, medium)
+    expect (medium, tables_fit(tab, medium)) == (medium, true)
+    for text in ["Payment: {link}", "$24.67", "-$20.00", "$4.67 owing"] {
+      expect tab.is_visible(text)
+    }
+
+    expect read(tab, "tbody td").count(it => it.ends_with("Jan 5, 2027")) == 2
+  }
 }
