@@ -304,6 +304,8 @@ These are **only tested**:
   household that wanted something and got nothing has a bill of 0.00 there.
 - Reopening an order and placing it again gives it that day's date. One that's finished without a date
   stays undated, which starting the next order warns of.
+- A table breaks a long note or name, even within a word, so that it shows whole beside its figures,
+  on the screen and on paper. A copied statement has its notes unbroken.
 - A removed household is listed under Accounts if its statement has anything in it.
 - A box for money takes the club's sign before or after the number: "$" for any dollar and the peso,
   "R" for the rand, or a longer one that the page shows, such as "CA$". A comma is the decimal mark if

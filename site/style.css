@@ -65,6 +65,9 @@ aside.card > button { width: 100%; }
 .notice.settled { background: var(--note-settled); }
 .toast { overflow-wrap: anywhere; }
 
+/* A table's column of typed text breaks even a long word, so the figures beside it stay in sight. */
+table .wrap { overflow-wrap: anywhere; }
+
 /* Labels on the left and amounts on the right, as on a receipt. */
 .figures { display: grid; grid-template-columns: minmax(0, 1fr); gap: 0.45rem; margin: 0; }
 .figures > div { display: flex; align-items: baseline; justify-content: space-between; gap: 1rem; }

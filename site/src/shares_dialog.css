@@ -1,4 +1,5 @@
-.shares { width: 46rem; }
+@media screen { .shares { width: 46rem; } }
+h2 { overflow-wrap: anywhere; }
 p { margin-bottom: 0.75rem; }
 footer { display: flex; justify-content: end; }
 

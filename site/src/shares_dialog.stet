@@ -13,7 +13,7 @@ data ShareRow { position: Size, name: Text, units: Int, cost: Money }
 ShareRow is fields.Fields
 
 const columns = [
-  column("name", "Household"),
+  column("name", "Household", cell_class: "wrap"),
   column("asked", "Asked for", has_data: false),
   column("range", "Range", cell_class: "wide-only", has_data: false),
   column("units", "Gets"),

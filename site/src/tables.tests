@@ -1,6 +1,6 @@
 // Whatever people type, every table keeps it and its figures within the screen or the paper.
 import test_tabs { css }
-import ./driver { Medium, click_all, open_club, read, show_on, tables_fit }
+import ./driver { Medium, open_club, read, show_on, tables_fit }
 import ./rules/books { AccountEntry }
 import ./rules/club { Club, Listing, Name, max_name_length }
 import ./rules/helpers { ada, between, entry, jan_5, oil, oil_listing, small_club }
@@ -29,14 +29,19 @@ test "every table fits, whatever its names and notes are made of" {
   name = Name(piece.repeat(max_name_length / piece.char_count()).trim())
   note = piece.repeat(1000).trim()
   tab = open_club(club_with(name, note))
-  for opener in ["Order", "Club", "Accounts", "Statement for {name}"] {
+  (shares, statement) =
+    (css("[aria-label='Shares of {name}']"), css("[aria-label='Statement for {name}']"))
+  for opener in [shares, "Order", "Club", "Accounts", statement] {
     tab.click(opener)
     for medium in reverse Medium.all {
       show_on(tab, medium)
       expect (opener, medium, tables_fit(tab, medium)) == (opener, medium, true)
     }
+
+    if opener == shares { tab.press("escape") }
   }
 
-  expect read(tab, "tbody tr > :first-child")[2..]
-    == ["Payment: {note} (voided)", "Payment: {note}"]
+  // A test reads any space as a plain one.
+  item = "Payment: {note}".replace("\u{a0}", " ").trim()
+  expect read(tab, "tbody tr > :first-child")[2..] == ["{item} (voided)", item]
 }
