@@ -1,6 +1,7 @@
 import test_tabs { BrowserTab, css }
 import ./driver { click_all, enter, open_club, open_small_club, read }
-import ./rules/helpers { jan_5, oil, two_bills_club, undated }
+import ./rules/helpers { jan_5, odd_cents_club, oil, two_bills_club, undated }
+import ./rules/rounding { RoundingStep }
 
 with test_tabs
 
@@ -41,4 +42,16 @@ test "finishing an order that has no date says so first" {
   tab = open_club(if is_dated { two_bills_club() } else { undated(two_bills_club()) })
   tab.click("Start the next order")
   expect tab.has_text(css("dialog"), "The order has no date") != is_dated
+}
+
+test "what the club pays for rounding isn't listed as just surplus" {
+  (step, heading, cost) = each<(RoundingStep, Text, Text)>(
+    (:whole, "Surplus and rounding", "$0.90"),
+    (:one_cent, "Surplus", "$0.00"),
+  )
+  tab = open_club(odd_cents_club(then: [:set_freight(7.90), :set_rounding_step(step)]))
+  finish(tab)
+  tab.click("Accounts")
+  expect read(tab, ".finished thead th") == ["Number", "Date", heading, "Invoice"]
+  expect read(tab, ".finished tbody tr > *") == ["Order 1", "Jan 5, 2027", cost, "$37.90"]
 }
