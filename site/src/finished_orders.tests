@@ -1,6 +1,11 @@
 import test_tabs { BrowserTab, css }
 import ./driver { click_all, enter, open_club, open_small_club, read }
-import ./rules/helpers { jan_5, odd_cents_club, oil, two_bills_club, undated }
+import ./rules/changes { Change }
+import ./rules/club { Units }
+import ./rules/helpers {
+  ada, ben, exactly, jan_5, odd_cents_club, oil, only_oil, two_bills_club, undated,
+}
+import ./rules/money { Price }
 import ./rules/rounding { RoundingStep }
 
 with test_tabs
@@ -54,4 +59,52 @@ test "what the club pays for rounding isn't listed as just surplus" {
   tab.click("Accounts")
   expect read(tab, ".finished thead th") == ["Number", "Date", heading, "Invoice"]
   expect read(tab, ".finished tbody tr > *") == ["Order 1", "Jan 5, 2027", cost, "$37.90"]
+}
+
+// Ada takes a case at 30.00, and its freight may have odd cents. A fourth bottle would be surplus.
+table Ending    | freight: Price | step: RoundingStep | arrived: Units | is_rounded: Bool {
+  whole_dollars | 7.00           | :whole             | 3              | false
+  only_surplus  | 7.90           | :one_cent          | 4              | false
+  only_rounding | 7.90           | :whole             | 3              | true
+  both          | 7.90           | :whole             | 4              | true
+}
+
+fn surplus_labels(tab: BrowserTab) -> List<Text> {
+  read(tab, "main :is(th, dt)").filter(it => it.lower_ascii().contains("surplus"))
+}
+
+fn naming_rounding(label: Str, is_rounded: Bool) -> Text {
+  if is_rounded { "{label} and rounding" } else { label }
+}
+
+test "each sum of the club's bills names rounding just if one of those bills has some" {
+  set_time_limit(240s)
+  var endings = List.filled(3, Ending.only_surplus)
+  endings[each(0..3)] = Ending.all[each(0..Ending.all.size)]
+  var changes: List<Change> = [:reopen_order, :remove_household(ben)]
+  for i, ending in endings {
+    if i > 0 { changes.push(:start_next_order) }
+    changes += [
+      :set_ask(ada, only_oil, exactly(3)),
+      :place_order(jan_5),
+      :set_freight(ending.freight),
+      :set_rounding_step(ending.step),
+      :set_arrived(only_oil, ending.arrived),
+    ]
+  }
+
+  // Two orders are finished, and the third is placed.
+  tab = open_club(two_bills_club(then: changes))
+  tab.click("Bills")
+  expect surplus_labels(tab) == [naming_rounding("Surplus", endings[2].is_rounded)]
+  tab.click("Accounts")
+  expect surplus_labels(tab) == [
+    naming_rounding("Plus all the surplus", endings.any(it => it.is_rounded)),
+    naming_rounding("Surplus", endings[..2].any(it => it.is_rounded)),
+  ]
+  for i, ending in endings[..2] {
+    tab.click("Order {i + 1}")
+    expect surplus_labels(tab) == [naming_rounding("Surplus", ending.is_rounded)]
+    tab.click("All accounts")
+  }
 }
