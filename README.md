@@ -93,7 +93,8 @@ The rest are settled too.
 - **On a tie, the household that's higher in the list is spared.** Two equal bills can end a step apart.
 - **The club pays what's left,** which is less than one step, as Rounding on the surplus's bill. That
   bill isn't rounded, and is never lowered, so the households don't pay for surplus. Wherever the
-  surplus's cost is summed, it includes that, and the sums on Bills and Accounts then say so.
+  surplus's cost is summed, it includes that, and the sums on Bills and Accounts then say so. So does
+  the list of finished orders, if any of them has some.
 - **A bill that's moved has a line, "Rounding",** just above its total. Its items and its share of
   freight stay as they are. The rounded total is the bill everywhere, estimates included.
 - **Entries aren't rounded,** nor is what's owed from before.

@@ -10,7 +10,7 @@ import ./rules/statement { statement_of }
 import ./state
 import ./statement_screen { StatementScreen }
 import ./steps
-import ./words { price }
+import ./words { price, surplus_label }
 
 data AccountRow { id: Int, name: Name, color: Color, balance: Money }
 AccountRow is fields.Fields
@@ -51,7 +51,7 @@ view Overview() {
 view ClubStanding() {
   standing = state.standing
   out = standing.out_of_pocket()
-  has_rounding = state.counted.orders.any(it => it.surplus.rounding() != 0)
+  surplus = surplus_label(state.counted.orders.map(it => it.surplus)).lower_ascii()
 
   <section class="card standing" aria-label="The club">
     <div>
@@ -67,7 +67,7 @@ view ClubStanding() {
       <dl class="figures parts">
         <Figure label="Owed by households">{price(standing.owed())}</Figure>
         <Figure label="Less what's in credit">{price(standing.in_credit())}</Figure>
-        <Figure label="Plus all the surplus{if has_rounding { " and rounding" } else { "" }}">
+        <Figure label="Plus all the {surplus}">
           {price(standing.surplus)}
         </Figure>
         <Figure label="Plus write-offs">{price(standing.written_off)}</Figure>

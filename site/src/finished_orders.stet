@@ -8,15 +8,15 @@ import ./rules/money { Money }
 import ./slips { InvoiceSum, Slips }
 import ./state
 import ./steps
-import ./words { date_in_words, order_title, price, quantity }
+import ./words { date_in_words, order_title, price, quantity, surplus_label }
 
 data FinishedRow { number: Int, date: Date?, surplus: Money, invoice: Money }
 FinishedRow is fields.Fields
 
-const columns = [
+live columns: List<data_table.Column> = [
   column("number", "Number"),
   column("date", "Date"),
-  column("surplus", "Surplus"),
+  column("surplus", surplus_label(state.club.books.orders.map(it => it.surplus))),
   column("invoice", "Invoice", cell_class: "card-top"),
 ]
 
@@ -27,7 +27,7 @@ pub view FinishedOrders() {
   live table = data_table.table(
     newest_first(),
     row => "{row.number}",
-    columns,
+    @columns,
     @query,
     on.query: @query = value,
   )

@@ -59,6 +59,8 @@ test "what the club pays for rounding isn't listed as just surplus" {
   tab.click("Accounts")
   expect read(tab, ".finished thead th") == ["Number", "Date", heading, "Invoice"]
   expect read(tab, ".finished tbody tr > *") == ["Order 1", "Jan 5, 2027", cost, "$37.90"]
+  tab.click("Undo")
+  expect read(tab, ".finished thead th")[2] == "Surplus"
 }
 
 // Ada takes a case at 30.00, and its freight may have odd cents. A fourth bottle would be surplus.

@@ -3,7 +3,7 @@ import ./parts { CopyButton, Figure, HouseholdName }
 import ./rules/billing { BilledLine, BilledOrder }
 import ./rules/money { Money }
 import ./rules/settlement { Bill }
-import ./words { order_title, price, quantity, share, unit_price }
+import ./words { order_title, price, quantity, share, surplus_label, unit_price }
 
 // `rate` is the price per unit, unless there's nothing to bill.
 data Item { key id: Int, label: Text, rate: Text?, note: Text, cost: Money }
@@ -15,11 +15,9 @@ data Sum { key label: Text, amount: Money, class: Literal = "" }
 pub data Account { balance: Money, has_write_off: Bool }
 
 pub view InvoiceSum(order: BilledOrder) {
-  surplus_label = if order.surplus.rounding() == 0 { "Surplus" } else { "Surplus and rounding" }
-
   <dl class="card balance">
     <Figure label="Household bills">{price(order.billed())}</Figure>
-    <Figure label={surplus_label} data-sign="+">{price(order.surplus.total)}</Figure>
+    <Figure label={surplus_label([order.surplus])} data-sign="+">{price(order.surplus.total)}</Figure>
     <Figure label="Invoice, with freight" data-sign="=">{price(order.invoice())}</Figure>
   </dl>
 }

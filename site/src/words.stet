@@ -3,6 +3,7 @@ import locale
 import time { Date }
 import ./rules/club { Listing, Unit }
 import ./rules/money { Money }
+import ./rules/settlement { Bill }
 import ./state
 
 pub fn price(amount: Money) -> Text { locale.money(amount, state.club.currency.code) }
@@ -28,6 +29,11 @@ pub fn date_in_words(date: Date?) -> Text { date.map(it => locale.date(it)) else
 
 pub fn order_title(date: Date?) -> Text {
   if date is some(day) { "Order of {locale.date(day)}" } else { "Undated order" }
+}
+
+// What to call a sum of the club's own `bills`, which have what's left over from rounding too.
+pub fn surplus_label(bills: [Bill]) -> Text {
+  if bills.any(it => it.rounding() != 0) { "Surplus and rounding" } else { "Surplus" }
 }
 
 pub fn list_names(names: [Text]) -> Text {
