@@ -11,14 +11,6 @@ It's written in Stet, whose pages are experimental, and it has only been tried i
     stet prove          # proves the claims
     stet release        # writes the site to site/dist
 
-## Open question
-
-**Should the club be the one to pay what's left over from rounding?** Rounded bills can't come to an
-invoice of $37.40 by themselves, yet the bills and the surplus have to. So the $0.40 goes on the
-club's own bill, the surplus's, even if no goods are surplus. That's less than one step an order, and
-the club never gains it back. The other ways are to leave one household's total unrounded, or to let
-the club's bill be a credit, and each breaks a rule.
-
 ## Using it
 
 It opens on an example with twelve households. **Start your own** clears that, and goes to **Club**,
@@ -92,9 +84,9 @@ The rest are settled too.
   is missing. So a total may not go to its nearest step, and a change to one can move another.
 - **On a tie, the household that's higher in the list is spared.** Two equal bills can end a step apart.
 - **The club pays what's left,** which is less than one step, as Rounding on the surplus's bill. That
-  bill isn't rounded, and is never lowered, so the households don't pay for surplus. Wherever the
-  surplus's cost is summed, it includes that, and the sums on Bills and Accounts then say so. So does
-  the list of finished orders, if any of them has some.
+  is so even if no goods are surplus. That bill isn't rounded, and is never lowered, so the households
+  don't pay for surplus. Wherever the surplus's cost is summed, it includes that, and the sums on Bills
+  and Accounts then say so. So does the list of finished orders, if any of them has some.
 - **A bill that's moved has a line, "Rounding",** just above its total. Its items and its share of
   freight stay as they are. The rounded total is the bill everywhere, estimates included.
 - **Entries aren't rounded,** nor is what's owed from before.
@@ -327,14 +319,32 @@ These are **only tested**:
   ask for twenty products, and add about 15 ms to a change. For sixty and forty, it's up to 4.4 MB and
   a fifth of a second.
 
+## Limits
+
+- When bills are rounded, correcting one can put a neighbor who has paid in debt or in credit. So can
+  choosing a new step. Nothing warns of either.
+- Clearing an ask after its share is packed passes the cost to the club, or to a neighbor who may have
+  paid. Nothing asks first.
+- An order can be finished while it disagrees with the paper invoice. The question doesn't mention
+  that, and Accounts never counts the difference.
+- A bill of about twenty products can be printed with its total on a second page, which has no name on
+  it. A long sorting list runs on without its product's name too.
+- **Remove product** doesn't ask, and takes every household's ask for it. Only Undo brings those back.
+- While the focus is in a box, as it is after recording an entry by Enter, Ctrl+Z doesn't undo the
+  club's last change. Elsewhere it does, with no notice of what was undone.
+- A price that's set to 0 on Delivery carries over to the next order, even if none of the product came.
+- A tab that's still on an older version of the page has that version's rules, so reload any old tabs.
+  One from before accounts drops them if it saves a newer club. One from before rounding shows the
+  order that's under way unrounded, and offers to settle that balance. It may be unable to save. If it
+  does, it puts the step back to 0.01, though it keeps the finished orders' rounded totals.
+
 ## The code
 
 site/src/rules has the rules and their claims, with no views. Beside it, state.stet holds the club,
 and each `_screen` file is a tab, or the statement under Accounts. boxes.stet has the boxes that save
-by themselves, and any other box needs the guard in unsaved.stet. saved/ records the layout of what's
-stored. A version of the page from before accounts drops them if it saves a newer club. One from
-before rounding shows the order that's under way unrounded, and puts the step back to 0.01 if it saves,
-though it keeps the finished orders' rounded totals. So reload any old tabs.
+by themselves, and any other box needs the guard in unsaved.stet. unstored.stet warns of a club that
+isn't stored, and a question about the whole order goes through questions.stet. saved/ records the
+layout of what's stored.
 
 The page uses Stet's look, data_table, sortable, undo, uploads, icons, dialog, toasts, tabs, menus,
 tooltips and shortcuts. It leaves out:
