@@ -37,7 +37,7 @@ discard it.
 on every screen, can't be dismissed, offers to save a copy, and isn't printed. While it shows, a
 reload or closing the tab asks first, though a phone's browser may not. Once there's room, the next
 change stores everything. But if another tab has changed the club meanwhile, this one won't save over
-that, and goes on warning. Then undo its changes or reload it, and enter them again.
+that, and goes on warning. Then reload it, and enter those changes again.
 
 ## Settled rules
 

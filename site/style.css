@@ -67,6 +67,7 @@ aside.card > button { width: 100%; }
 
 /* A table's column of typed text breaks even a long word, so the figures beside it stay in sight. */
 table .wrap { overflow-wrap: anywhere; }
+table .unbroken { white-space: nowrap; }
 
 /* Labels on the left and amounts on the right, as on a receipt. */
 .figures { display: grid; grid-template-columns: minmax(0, 1fr); gap: 0.45rem; margin: 0; }

@@ -27,7 +27,7 @@ StatementRow is fields.Fields { skip entry }
 // The running balance only makes sense in the statement's own order.
 const columns = [
   column("label", "Item", sortable: false, cell_class: "wrap"),
-  column("date", "Date", sortable: false),
+  column("date", "Date", sortable: false, cell_class: "unbroken"),
   column("amount", "Amount", sortable: false, cell_class: "card-top"),
   column("balance", "Balance", sortable: false),
   data_table.actions_column("Void", width: 80),
