@@ -251,8 +251,8 @@ These are **only tested**:
 - that a slip has its Rounding line, that the steps are 0.01, 0.05, 0.10, 0.50 and 1.00, and that a new
   or older club starts at 0.01;
 - that one press goes through for a household with a balance, short of the limits on an entry, and
-  that the currency can be changed until it's fixed. A test compares refusals, balances and statements with
-  a plain model;
+  that the currency can be changed until it's fixed. A test compares refusals, balances and statements
+  with a plain model;
 - that ten years of orders fit in the browser;
 - that a club that can't be read is offered until it's discarded;
 - that the page warns just while what it shows isn't stored. A test draws runs of payments in two

@@ -67,9 +67,7 @@ view ClubStanding() {
       <dl class="figures parts">
         <Figure label="Owed by households">{price(standing.owed())}</Figure>
         <Figure label="Less what's in credit">{price(standing.in_credit())}</Figure>
-        <Figure label="Plus all the {surplus}">
-          {price(standing.surplus)}
-        </Figure>
+        <Figure label="Plus all the {surplus}">{price(standing.surplus)}</Figure>
         <Figure label="Plus write-offs">{price(standing.written_off)}</Figure>
       </dl>
     </div>

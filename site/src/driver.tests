@@ -60,18 +60,23 @@ pub fn slip(tab: BrowserTab, name: Str) -> List<Text> {
 }
 
 // `paper` is Letter, less margins of half an inch.
-pub table Medium | width: Int { desktop | 1280; tablet | 780; phone | 390; paper | 720 }
+pub table Medium | width: Int {
+  desktop        | 1280
+  tablet         | 780
+  phone          | 390
+  paper          | 720
+}
 
 pub fn show_on(tab: BrowserTab, medium: Medium) {
   tab.resize(medium.width, 800)
   tab.set_printing(medium == :paper)
 }
 
-// A table scrolls within its own box, so the page can fit though some of its cells are out of sight.
+// A table scrolls within its own box, so the page can fit though a cell is out of sight.
 pub fn tables_fit(tab: BrowserTab, medium: Medium) -> Bool {
   cells = css("tbody tr > *")
   not tab.overflows_horizontally(css("html, :has(> table)"))
-    // On a card, the table draws an icon's button a little outside its cell, whatever the row holds.
+    // On a card, the table draws an icon's button a little outside its cell, whatever its text.
     and not tab.overflows_horizontally(css("tbody tr > :not(:has(button.icon))"))
     and tab.bounding_boxes(cells).all(it => it.x >= 0.0 and it.x + it.width <= F64(medium.width))
 }

@@ -17,7 +17,9 @@ pub data Account { balance: Money, has_write_off: Bool }
 pub view InvoiceSum(order: BilledOrder) {
   <dl class="card balance">
     <Figure label="Household bills">{price(order.billed())}</Figure>
-    <Figure label={surplus_label([order.surplus])} data-sign="+">{price(order.surplus.total)}</Figure>
+    <Figure label={surplus_label([order.surplus])} data-sign="+">
+      {price(order.surplus.total)}
+    </Figure>
     <Figure label="Invoice, with freight" data-sign="=">{price(order.invoice())}</Figure>
   </dl>
 }

@@ -62,7 +62,13 @@ action start_next_order() {
     detail.add(" The order has no date, so give it one on Delivery first.")
   }
 
-  await ask_and_make(:start_next_order, "Start the next order?", detail, "Start", is_destructive: true)
+  await ask_and_make(
+    :start_next_order,
+    "Start the next order?",
+    detail,
+    "Start",
+    is_destructive: true,
+  )
 }
 
 action open_file(file: File) {

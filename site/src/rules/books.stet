@@ -85,7 +85,11 @@ pub fn Books.balance_of(self, id: Int) -> Money {
 pub fn Books.total_entered(self, id: Int, kind: EntryKind) -> Money {
   claim result.units == cents_entered(self, id, kind)
 
-  @entries.sum(it => if it.household == id and it.kind == kind and not it.is_void { it.amount } else { 0 })
+  @entries.sum(it => if it.household == id and it.kind == kind and not it.is_void {
+    it.amount
+  } else {
+    0
+  })
 }
 
 // `members` are the households that are still in the club.

@@ -3,7 +3,9 @@ import time { Date }
 import unicode
 import ./accounts { books_now }
 import ./ask { Amount, Ask, no_ask }
-import ./books { AccountEntry, Books, EntryAmount, EntryKind, balance_cents, cents_added, cents_entered }
+import ./books {
+  AccountEntry, Books, EntryAmount, EntryKind, balance_cents, cents_added, cents_entered,
+}
 import ./club {
   Club, Color, Currency, Delivery, Household, Listing, Name, Order, Product, Units, is_well_formed,
 }
@@ -298,7 +300,7 @@ pub fn apply(edit to: Club, change: Change) {
     to.books.entries.size == (old to).books.entries.size
   }
 
-  // However a refund comes to be recorded, the household hasn't then had back more than it has paid.
+  // However a refund is recorded, it doesn't give a household back more than it has paid.
   claim if change is not :replace_club(_) {
     every id: Int {
       refunded = cents_entered(to.books, id, :refund)
