@@ -1,6 +1,6 @@
 import json
 import test_tabs { open_tab }
-import ./driver { accounts, notices, open_club, read, settle_button }
+import ./driver { accounts, notices, open_club, read, settle_button, store_text, stored_text }
 import ./rules/club { empty_club }
 import ./rules/helpers { ada, ben, entry, only_oil, pays, two_bills_club }
 
@@ -49,8 +49,8 @@ test "a household that another tab has only just settled isn't settled twice" {
   tab = open_club(two_bills_club())
   tab.click("Accounts")
   settled = json.encode(two_bills_club(then: [pays(ada, 24.00)]))
-  tab.store(:unsent, "club", settled, is_heard: false)
+  store_text(tab, settled, is_heard: false)
   tab.click(settle_button("Ada"))
   expect notices(tab)[0].starts_with("That account has just changed.")
-  expect tab.stored(:unsent, "club") == settled
+  expect stored_text(tab) == settled
 }

@@ -1,10 +1,9 @@
 import test_tabs { css, open_tab, wait }
-import ./driver { enter, notices, open_club, open_small_club, pictured, read }
+import ./driver { enter, notices, open_club, open_small_club, pictured, read, stored_club }
 import ./rules/ask { Ask }
 import ./rules/changes { apply }
 import ./rules/club { Name }
 import ./rules/helpers { between, exactly, jan_5, oil, oil_club, rice }
-import ./rules/saving { read_club }
 import ./rules/settlement { settle_club }
 
 with test_tabs
@@ -114,7 +113,7 @@ test "amounts that leave the screen are either saved, or named in a notice that 
   if way_out == "back" { tab.back() } else { tab.click(way_out) }
 
   wait(1m)
-  ours = read_club(tab.stored(:unsent, "club") else "") else panic("unreadable")
+  ours = stored_club(tab) else panic("unreadable")
   expect ours.households[0].ask_for(rice) == (saved else between(3, 4, 6))
   expect read(tab, ".toast").map(it => it.starts_with("Rice for Ada wasn't saved."))
     == (if saved is none { [true] } else { [] })

@@ -1,17 +1,44 @@
+// What the tests of the page share: opening it, doing its common jobs, and reading it back.
 import json
 import test_tabs { BrowserTab, css, open_tab }
 import ./rules/changes { Change }
 import ./rules/club { Club }
 import ./rules/helpers { small_club }
+import ./rules/saving { read_club }
 
-pub fn open_club(ours: Club) -> BrowserTab {
-  tab = open_tab("/")
-  tab.store(:unsent, "club", json.encode(ours))
+// Opens the page in a browser that has this text stored as its club.
+pub fn open_stored(text: Str, address: Str = "/") -> BrowserTab {
+  tab = open_tab(address)
+  store_text(tab, text)
   tab.reload()
   tab
 }
 
+pub fn open_club(ours: Club) -> BrowserTab { open_stored(json.encode(ours)) }
+
 pub fn open_small_club(then: [Change] = []) -> BrowserTab { open_club(small_club(then: then)) }
+
+// This is as if another tab had stored it. A frozen tab wouldn't hear of that.
+pub fn store_text(tab: BrowserTab, text: Str, is_heard: Bool = true) {
+  tab.store(:unsent, "club", text, is_heard: is_heard)
+}
+
+pub fn stored_text(tab: BrowserTab) -> Text? { tab.stored(:unsent, "club") }
+
+pub fn stored_club(tab: BrowserTab) -> Club? { read_club(try stored_text(tab)) }
+
+// The tab has to be on Club.
+pub fn choose_file(tab: BrowserTab, contents: [u8]) {
+  tab.add_file("club.json", "application/json", contents)
+  tab.type(css("input[type=file]"), "club.json")
+}
+
+// Opens the first copy that the tab saved, in another browser.
+pub fn open_copy_on_a_phone(tab: BrowserTab) -> BrowserTab {
+  phone = open_tab("/?step=setup", browser: "phone")
+  choose_file(phone, tab.downloads()[0].body)
+  phone
+}
 
 pub fn read(tab: BrowserTab, selector: Str) -> List<Text> { tab.texts(css(selector)) }
 
@@ -42,6 +69,12 @@ pub fn notices(tab: BrowserTab) -> List<Text> {
 pub fn click_all(tab: BrowserTab, targets: [Str]) {
   for target in targets { tab.click(target) }
 }
+
+pub fn start_next_order(tab: BrowserTab) {
+  click_all(tab, ["Cases", "Start the next order", "Start"])
+}
+
+pub fn reopen_order(tab: BrowserTab) { click_all(tab, ["Order", "Reopen the order", "Reopen"]) }
 
 // Each household's balance, and then the club's, as Accounts has them.
 pub fn accounts(tab: BrowserTab) -> List<Text> {

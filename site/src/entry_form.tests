@@ -1,10 +1,12 @@
 import json
 import test_tabs { BrowserTab, css, open_tab, wait }
 import time
-import ./driver { click_all, enter, notices, open_club, read, settle_button, table_rows }
+import ./driver {
+  click_all, enter, notices, open_club, read, settle_button, store_text, stored_club, stored_text,
+  table_rows,
+}
 import ./rules/changes { Change }
 import ./rules/helpers { ben, pays, two_bills_club }
-import ./rules/saving { read_club }
 
 with test_tabs
 
@@ -37,7 +39,7 @@ test "an entry is dated the day it's recorded, though the page was left open" {
   expect tab.value("Date") == "{today}"
   enter(tab, "Amount", "5")
   tab.click(settle_button("Ben"))
-  stored = read_club(tab.stored(:unsent, "club") else "") else panic("unreadable")
+  stored = stored_club(tab) else panic("unreadable")
   expect stored.books.entries.map(it => it.date) == [today, today]
 }
 
@@ -90,7 +92,7 @@ test "an entry that's left unrecorded is named in a notice, however it's left" {
 
   next = open_tab("/")
   expect notices(next) == ["The entry for Ben wasn't saved as “{text}”. Record it under Accounts."]
-  expect not (next.stored(:unsent, "club") else "").contains("payment")
+  expect not (stored_text(next) else "").contains("payment")
 }
 
 test "voiding asks first, and can be undone" {
@@ -108,7 +110,7 @@ test "an entry that another tab puts in the place of the one in question isn't v
   tab = open_bens_account(then: [pays(ben, 5.00)])
   tab.click("Void the payment of $5.00 on Jan 5, 2027")
   theirs = json.encode(two_bills_club(then: [pays(ben, 6.00)]))
-  tab.store(:unsent, "club", theirs)
+  store_text(tab, theirs)
   tab.click(css("dialog button", text: "Void"))
-  expect tab.stored(:unsent, "club") == theirs
+  expect stored_text(tab) == theirs
 }

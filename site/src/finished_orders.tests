@@ -1,5 +1,5 @@
 import test_tabs { BrowserTab, css }
-import ./driver { click_all, enter, open_club, open_small_club, read }
+import ./driver { click_all, enter, open_club, open_small_club, read, start_next_order }
 import ./rules/changes { Change }
 import ./rules/club { Units }
 import ./rules/helpers {
@@ -9,8 +9,6 @@ import ./rules/money { Price }
 import ./rules/rounding { RoundingStep }
 
 with test_tabs
-
-fn finish(tab: BrowserTab) { click_all(tab, ["Cases", "Start the next order", "Start"]) }
 
 test "a finished order shows and copies its bills just as Bills did" {
   tab = open_small_club(then: [
@@ -22,7 +20,7 @@ test "a finished order shows and copies its bills just as Bills did" {
   ])
   click_all(tab, ["Bills", "Copy the bill for Ada"])
   (shown, copied) = (read(tab, ".balance, .receipt"), tab.copied())
-  finish(tab)
+  start_next_order(tab)
   tab.click("Club")
   enter(tab, "Club name", "Elm Street")
   tab.click("Accounts")
@@ -55,7 +53,7 @@ test "what the club pays for rounding isn't listed as just surplus" {
     (:one_cent, "Surplus", "$0.00"),
   )
   tab = open_club(odd_cents_club(then: [:set_freight(7.90), :set_rounding_step(step)]))
-  finish(tab)
+  start_next_order(tab)
   tab.click("Accounts")
   expect read(tab, ".finished thead th") == ["Number", "Date", heading, "Invoice"]
   expect read(tab, ".finished tbody tr > *") == ["Order 1", "Jan 5, 2027", cost, "$37.90"]

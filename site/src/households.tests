@@ -1,6 +1,8 @@
 import json
-import test_tabs { BrowserTab, css, open_tab }
-import ./driver { enter, open_club, pictured, read }
+import test_tabs { BrowserTab }
+import ./driver {
+  click_all, enter, open_club, pictured, read, reopen_order, start_next_order, store_text,
+}
 import ./rules/changes { apply }
 import ./rules/helpers { two_bills_club }
 
@@ -28,11 +30,10 @@ test "nobody can be moved until the order is reopened" {
   tab.drag("Name of Ben", "Name of Ada")
   expect bills(tab) == ["$24.00", "$12.00"]
 
-  for button in ["Order", "Reopen the order", "Reopen", "Club"] { tab.click(button) }
-
+  reopen_order(tab)
+  tab.click("Club")
   move_up(tab, "Ben")
-  for button in ["Order", "Mark as placed"] { tab.click(button) }
-
+  click_all(tab, ["Order", "Mark as placed"])
   expect bills(tab) == ["$12.00", "$24.00"]
   expect list(tab) == ["Ben", "Ada"] and pictured(tab, "Oil") == "Ben: 2 bottles; Ada: 1 bottle"
 }
@@ -42,8 +43,7 @@ test "a newcomer goes to the bottom of a fixed list, and to the top of the next 
   tab.click("Club")
   enter(tab, "New household", "Cy")
   expect bills(tab) == ["$24.00", "$12.00"] and list(tab) == ["Ada", "Ben", "Cy"]
-  for button in ["Start the next order", "Start"] { tab.click(button) }
-
+  start_next_order(tab)
   expect list(tab) == ["Cy", "Ada", "Ben"]
   tab.click("Club")
   move_up(tab, "Ben")
@@ -54,8 +54,7 @@ test "a household in a fixed list can be renamed or removed" {
   tab = open_club(two_bills_club())
   tab.click("Club")
   enter(tab, "Name of Ben", "Bo")
-  for button in ["Remove Ada", "Remove"] { tab.click(button) }
-
+  click_all(tab, ["Remove Ada", "Remove"])
   expect list(tab) == ["Bo"]
 }
 
@@ -67,7 +66,7 @@ test "a move that was begun before another tab placed the order isn't made" {
   tab.press_in("Move Ben", "space")
   tab.press("up")
   is_heard = each(true, false)
-  tab.store(:unsent, "club", json.encode(two_bills_club()), is_heard: is_heard)
+  store_text(tab, json.encode(two_bills_club()), is_heard: is_heard)
   tab.press("space")
   expect read(tab, ".toast").any(it => it.starts_with("The order has been placed.")) != is_heard
   expect bills(tab) == ["$24.00", "$12.00"] and list(tab) == ["Ada", "Ben"]

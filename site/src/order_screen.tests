@@ -1,5 +1,5 @@
 import test_tabs { open_tab }
-import ./driver { enter, notices, open_small_club, read, table_rows }
+import ./driver { enter, notices, open_small_club, read, reopen_order, table_rows }
 import ./rules/helpers { jan_5, oil, rice }
 
 with test_tabs
@@ -26,8 +26,7 @@ test "the cases are fixed until the order is reopened" {
   enter(tab, "Wants: Rice", "12")
   tab.click("Order")
   expect read(tab, "td strong") == ["1", "1"]
-  tab.click("Reopen the order")
-  tab.click("Reopen")
+  reopen_order(tab)
   expect read(tab, "td strong") == ["2", "1"]
 }
 

@@ -1,7 +1,10 @@
 // A question can stay open while another tab carries on.
 import json
 import test_tabs { BrowserTab, css, open_tab }
-import ./driver { accounts, click_all, enter, notices, open_club, read, settle_button }
+import ./driver {
+  accounts, click_all, enter, notices, open_club, read, reopen_order, settle_button,
+  start_next_order, store_text, stored_text,
+}
 import ./rules/changes { Change, apply }
 import ./rules/helpers { ada, ben, exactly, jan_5, odd_cents_club, only_oil, pays }
 
@@ -13,7 +16,8 @@ fn says_why_nothing_was_done(tab: BrowserTab) -> Bool {
 
 fn place_the_next_order_elsewhere() {
   other = open_tab("/")
-  click_all(other, ["Start the next order", "Start", "Ada"])
+  start_next_order(other)
+  other.click("Ada")
   enter(other, "Wants: Oil", "3")
   enter(other, "At least: Oil", "1")
   click_all(other, ["Order", "Mark as placed", "Delivery"])
@@ -28,7 +32,7 @@ test "Reopen doesn't clear an order that another tab has placed since it was ask
   tab.click("Reopen")
   expect tab.is_visible("This order has been placed.") and says_why_nothing_was_done(tab)
   expect accounts(tab)[1] == "Ada: $51.67 owing"
-  click_all(tab, ["Order", "Reopen the order", "Reopen"])
+  reopen_order(tab)
   expect tab.is_visible("Mark as placed") and accounts(tab)[1] == "Ada: $24.67 owing"
 }
 
@@ -81,11 +85,11 @@ test "whatever another tab has done, and however this one learns of it, an answe
     expected = json.encode(odd_cents_club(then: [:rename_club("Oak Street")]))
   }
 
-  if hearing == :missed_before_asking { tab.store(:unsent, "club", theirs, is_heard: false) }
+  if hearing == :missed_before_asking { store_text(tab, theirs, is_heard: false) }
   click_all(tab, [question.screen, question.opener])
-  tab.store(:unsent, "club", theirs, is_heard: hearing is :heard | :after_a_failed_save)
+  store_text(tab, theirs, is_heard: hearing is :heard | :after_a_failed_save)
   tab.click(question.answer)
-  expect tab.stored(:unsent, "club") == theirs and says_why_nothing_was_done(tab)
+  expect stored_text(tab) == theirs and says_why_nothing_was_done(tab)
   expect shown_copy(tab)?.utf8_lossy() == expected
 
   click_all(tab, [question.screen, question.opener, question.answer, "Order"])
@@ -112,9 +116,9 @@ test "Remove goes through after another tab's change, unless it would remove som
   if is_somebody_else { theirs.households[1].name = "Di" }
   tab = open_club(odd_cents_club())
   click_all(tab, ["Club", "Remove Ben"])
-  tab.store(:unsent, "club", json.encode(theirs), is_heard: each(true, false))
+  store_text(tab, json.encode(theirs), is_heard: each(true, false))
   tab.click("Remove")
   if not is_somebody_else { apply(edit theirs, :remove_household(ben)) }
-  expect tab.stored(:unsent, "club") == json.encode(theirs)
+  expect stored_text(tab) == json.encode(theirs)
   expect says_why_nothing_was_done(tab) == is_somebody_else
 }

@@ -1,6 +1,9 @@
 // The owner's cases for rounding, each followed from one screen to the next.
-import test_tabs { BrowserTab, css, open_tab }
-import ./driver { accounts, click_all, enter, open_club, read, settle_button, slip }
+import test_tabs { BrowserTab, open_tab }
+import ./driver {
+  accounts, click_all, enter, open_club, open_copy_on_a_phone, open_stored, read, reopen_order,
+  settle_button, slip, start_next_order,
+}
 import ./rules/helpers { ada, exactly, jan_5, odd_cents_club, only_oil, two_bills_club }
 
 with test_tabs
@@ -123,7 +126,8 @@ test "a total that doesn't move has no Rounding line" {
 test "estimates are rounded, and count for nothing" {
   set_time_limit(120s)
   tab = open_at("0.50")
-  click_all(tab, ["Order", "Reopen the order", "Reopen", "Bills"])
+  reopen_order(tab)
+  tab.click("Bills")
   expect slip(tab, "Ada")[2..] == ["Rounding -$0.17", "Estimated total $24.50"]
   expect slip(tab, "Ben")[2..] == ["Rounding $0.17", "Estimated total $12.50"]
   expect accounts(tab)[..2] == ["Ada: Settled", "Ben: Settled"]
@@ -134,13 +138,11 @@ test "estimates are rounded, and count for nothing" {
 test "the step stays for the next order, and a finished one keeps its rounding, in a copy too" {
   set_time_limit(120s)
   tab = open_at("1.00")
-  click_all(tab, ["Cases", "Start the next order", "Start"])
+  start_next_order(tab)
   expect chosen(tab) == "whole"
   choose(tab, "0.05")
   tab.click("Save a copy")
-  phone = open_tab("/?step=setup", browser: "phone")
-  phone.add_file("club.json", "application/json", tab.downloads()[0].body)
-  phone.type(css("input[type=file]"), "club.json")
+  phone = open_copy_on_a_phone(tab)
 
   for either in [tab, phone] {
     expect accounts(either)[1] == "Ada: $25.00 owing"
@@ -185,9 +187,7 @@ test "what's owed from before isn't rounded" {
 const older_club = `{"name":"Our buying club","currency":"usd","households":[{"id":1,"name":"Ada","color":0,"asks":[[3,{"least":1,"want":2,"most":2}]]},{"id":2,"name":"Ben","color":1,"asks":[[3,{"least":1,"want":2,"most":2}]]}],"products":[{"id":3,"listing":{"name":"Oil","unit":"bottle","case_size":3,"case_price":30.00},"allowed_surplus":0}],"quoted_freight":6.00,"order":{"deliveries":[[3,{"cases":1,"promised":[[1,2],[2,1]],"left_out":[],"arrived":3,"case_price":30.00,"packed":[]}]],"freight":7.00,"date":"2027-01-05"},"is_example":false,"next_id":4,"books":{"orders":[],"entries":[],"former":[]}}`
 
 test "an older club opens at 0.01, with its balances as they were" {
-  tab = open_tab("/")
-  tab.store(:unsent, "club", older_club)
-  tab.reload()
+  tab = open_stored(older_club)
   expect chosen(tab) == "one_cent"
   expect accounts(tab)[..2] == ["Ada: $24.67 owing", "Ben: $12.33 owing"]
 }

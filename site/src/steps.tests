@@ -1,6 +1,6 @@
 import json
 import test_tabs { BrowserTab, css, open_tab, wait }
-import ./driver { enter, notices, open_small_club }
+import ./driver { enter, notices, open_small_club, store_text, stored_text }
 import ./rules/club { empty_club }
 import ./rules/helpers { jan_5 }
 
@@ -67,26 +67,26 @@ test "what's typed in a box is saved as Enter would save it, however the box is 
   box = boxes[each(0..boxes.size)]
   text = box.text else return
   tab = open_at(box.step)
-  before = tab.stored(:unsent, "club")
+  before = stored_text(tab)
   enter(tab, box.label, text)
-  entered = tab.stored(:unsent, "club")
+  entered = stored_text(tab)
   tab.click("Undo")
-  expect entered != before and tab.stored(:unsent, "club") == before
+  expect entered != before and stored_text(tab) == before
 
   tab.type(box.label, text)
   next = leave(tab, each(:another_screen, :back, :reload, :close))
-  expect open_tab("/").stored(:unsent, "club") == entered and notices(next).is_empty()
+  expect stored_text(open_tab("/")) == entered and notices(next).is_empty()
 }
 
 test "a box that goes with text that wasn't saved is named in a notice, however it's left" {
   set_time_limit(120s)
   box = boxes[each(0..boxes.size)]
   tab = open_at(box.step)
-  before = tab.stored(:unsent, "club")
+  before = stored_text(tab)
   tab.type(box.label, box.mistake)
   next = leave(tab, each(:another_screen, :back, :reload, :close))
   wait(1m)
-  expect is_named(box, next) and next.stored(:unsent, "club") == before
+  expect is_named(box, next) and stored_text(next) == before
 }
 
 test "a box that another tab takes away in the middle of an entry is named in a notice" {
@@ -95,8 +95,8 @@ test "a box that another tab takes away in the middle of an entry is named in a 
   if box.label is "Club name" | "New household" { return }
   tab = open_at(box.step)
   tab.type(box.label, box.text else box.mistake)
-  tab.store(:unsent, "club", json.encode(empty_club))
-  expect is_named(box, tab) and tab.stored(:unsent, "club") == json.encode(empty_club)
+  store_text(tab, json.encode(empty_club))
+  expect is_named(box, tab) and stored_text(tab) == json.encode(empty_club)
 }
 
 test "a notice stays through a reload, until it's dismissed" {

@@ -1,7 +1,8 @@
 // The owner's cases for accounts, each followed from one screen to the next.
-import test_tabs { BrowserTab, css, open_tab, role }
+import test_tabs { BrowserTab, css, role }
 import ./driver {
-  accounts, click_all, enter, notices, open_club, read, settle_button, slip, table_rows,
+  accounts, click_all, enter, notices, open_club, open_copy_on_a_phone, open_stored, read,
+  reopen_order, settle_button, slip, start_next_order, stored_text, table_rows,
 }
 import ./rules/helpers { odd_cents_club, ten_year_club, two_bills_club, undated }
 
@@ -14,11 +15,11 @@ fn record(tab: BrowserTab, name: Str, kind: Str, amount: Str) {
 }
 
 fn is_refused(tab: BrowserTab, name: Str, kind: Str, amount: Str, reason: Str) -> Bool {
-  before = tab.stored(:unsent, "club")
+  before = stored_text(tab)
   record(tab, name, kind, amount)
   is_explained = read(tab, "form .danger").map(it => it.starts_with(reason)) == [true]
   tab.type("Amount", "")
-  is_explained and tab.stored(:unsent, "club") == before
+  is_explained and stored_text(tab) == before
 }
 
 fn void_entry(tab: BrowserTab, name: Str, kind: Str) {
@@ -30,8 +31,6 @@ fn overview(tab: BrowserTab) -> List<Text> {
   tab.click("Bills")
   accounts(tab)
 }
-
-fn start_next_order(tab: BrowserTab) { click_all(tab, ["Cases", "Start the next order", "Start"]) }
 
 fn pay_before_a_short_delivery() -> BrowserTab {
   tab = open_club(two_bills_club())
@@ -98,7 +97,7 @@ test "balances carry over to the next order's bills, which come off when it's re
   expect slip(tab, "Ben")[2..] == ["Total $24.00", "Owed from before $12.00", "To pay $36.00"]
   expect slip(tab, "Ada")[2..] == ["Total $12.00", "Already paid $6.00", "To pay $6.00"]
   expect accounts(tab)[2] == "The club is $42.00 out of pocket"
-  click_all(tab, ["Order", "Reopen the order", "Reopen"])
+  reopen_order(tab)
   expect accounts(tab) == carried
 }
 
@@ -113,9 +112,7 @@ test "a finished order keeps the names and prices of its time, in a saved copy t
   tab.click("Edit Oil")
   enter(tab, "Price of a case", "45")
   click_all(tab, ["Edit Oil", "Remove product", "Save a copy"])
-  phone = open_tab("/?step=setup", browser: "phone")
-  phone.add_file("club.json", "application/json", tab.downloads()[0].body)
-  phone.type(css("input[type=file]"), "club.json")
+  phone = open_copy_on_a_phone(tab)
 
   for either in [tab, phone] {
     expect accounts(either)[1] == "Ada Park: $24.00 owing"
@@ -176,12 +173,12 @@ fn halve_the_price(tab: BrowserTab) {
 }
 
 fn is_one_press_refused(tab: BrowserTab, name: Str) -> Bool {
-  before = tab.stored(:unsent, "club")
+  before = stored_text(tab)
   click_all(tab, ["Bills", "Accounts", settle_button(name)])
   notice = notices(tab).first() else return false
   notice.starts_with(over_paid)
     and notice.contains("A write-off can be voided and recorded again for less.")
-    and tab.stored(:unsent, "club") == before
+    and stored_text(tab) == before
 }
 
 test "a write-off isn't refunded, but can be voided and recorded again for less" {
@@ -220,9 +217,7 @@ const older_club = `{"name":"Our buying club","currency":"usd","households":[{"i
 
 test "an older club opens with an undated order, and Undo covers settling and finishing it" {
   set_time_limit(120s)
-  tab = open_tab("/?step=bills")
-  tab.store(:unsent, "club", older_club)
-  tab.reload()
+  tab = open_stored(older_club, address: "/?step=bills")
   expect read(tab, ".dated") == ["Undated order", "Undated order"]
   expect accounts(tab)[..2] == ["Ada: $24.00 owing", "Ben: $12.00 owing"]
   tab.click(settle_button("Ben"))

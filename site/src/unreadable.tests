@@ -1,16 +1,11 @@
 import json
 import test_tabs { BrowserTab, css, open_tab }
-import ./driver { enter, open_small_club, read }
+import ./driver { enter, open_small_club, open_stored, read, store_text }
 import ./rules/helpers { small_club }
 
 with test_tabs
 
-fn open_with(stored: Str) -> BrowserTab {
-  tab = open_tab("/?step=setup")
-  tab.store(:unsent, "club", stored)
-  tab.reload()
-  tab
-}
+fn open_with(stored: Str) -> BrowserTab { open_stored(stored, address: "/?step=setup") }
 
 // Saves each file that the page offers, and returns what's in them.
 fn offered(tab: BrowserTab) -> List<Text> {
@@ -66,7 +61,7 @@ test "each text that couldn't be read is offered, and discarding one leaves the 
   tab = open_with(texts[0])
   for text in texts[1..] {
     enter(tab, "Club name", "Before {text}")
-    tab.store(:unsent, "club", text)
+    store_text(tab, text)
   }
 
   expect offered(tab) == texts
@@ -99,7 +94,7 @@ test "a club that another tab saves while the question is open isn't discarded" 
 
 test "the club that's on the screen outlasts discarding the text that was stored over it" {
   tab = open_small_club()
-  tab.store(:unsent, "club", "broken")
+  store_text(tab, "broken")
   discard_first(tab, "Discard")
   tab.reload()
   expect offered(tab).is_empty() and read(tab, "h3") == ["Rice", "Oil"]

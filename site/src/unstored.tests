@@ -1,10 +1,12 @@
 import json
 import test_tabs { BrowserTab, css, open_tab, role }
 import time { Date }
-import ./driver { accounts, click_all, enter, open_club, read, settle_button }
+import ./driver {
+  accounts, click_all, enter, open_club, open_copy_on_a_phone, read, settle_button, store_text,
+  stored_club,
+}
 import ./rules/accounts as ledger { books_now }
 import ./rules/changes { apply }
-import ./rules/club { Club }
 import ./rules/helpers { ada, ben, odd_cents_club }
 import ./rules/saving { read_club }
 import ./steps { Step }
@@ -45,9 +47,7 @@ test "payments that aren't stored are warned of on every screen, and can be save
 
   expect tab.texts(css(".unstored button")) == ["Save a copy"]
   tab.click(css(".unstored button"))
-  phone = open_tab("/?step=setup", browser: "phone")
-  phone.add_file("club.json", "application/json", tab.downloads()[0].body)
-  phone.type(css("input[type=file]"), "club.json")
+  phone = open_copy_on_a_phone(tab)
   expect accounts(phone) == all_settled
   expect asks_at_reload(tab) and not is_warning(tab)
 }
@@ -98,7 +98,7 @@ test "what's being typed at a reload is asked about if it can't be stored" {
 
 test "the example has nothing to lose until it's changed" {
   tab = open_tab("/?step=setup")
-  if each(true, false) { tab.store(:unsent, "club", "broken") }
+  if each(true, false) { store_text(tab, "broken") }
   tab.set_storage_full(true)
   tab.reload()
   expect not is_warning(tab)
@@ -149,8 +149,6 @@ type Events = List<Event> where it.size <= 12
 // The day on which a test's clock starts, so that both tabs can record the very same payment.
 const today = Date { year: 2027, month: 3, day: 1 }
 
-fn stored_club(tab: BrowserTab) -> Club? { read_club(try tab.stored(:unsent, "club")) }
-
 fn stored_payers(tab: BrowserTab) -> List<Payer> {
   kept = stored_club(tab) else return []
   Payer.all.filter(payer => kept.books.entries.any(it => it.household == payer.id))
@@ -172,14 +170,14 @@ fn go_through(tab: BrowserTab, event: Event) {
       var theirs = stored_club(tab) else return
       owed = books_now(theirs).balance_of(payer.id)
       apply(edit theirs, :settle_up(payer.id, owed, today)) catch _ { return }
-      tab.store(:unsent, "club", json.encode(theirs))
+      store_text(tab, json.encode(theirs))
     }
     :undo => click_if_offered(tab, "Undo")
     :redo => click_if_offered(tab, "Redo")
     :dismiss => dismiss_all(tab)
     :fill => tab.set_storage_full(true)
     :make_room => tab.set_storage_full(false)
-    :damage => tab.store(:unsent, "club", "broken")
+    :damage => store_text(tab, "broken")
     :discard => if tab.is_visible("Discard it") { click_all(tab, ["Discard it", "Discard"]) }
   }
 }

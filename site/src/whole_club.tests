@@ -1,6 +1,8 @@
 import json
 import test_tabs { css, open_tab }
-import ./driver { enter, open_small_club, read }
+import ./driver {
+  choose_file, enter, open_copy_on_a_phone, open_small_club, open_stored, read, start_next_order,
+}
 import ./rules/helpers { jan_5, rice, small_club }
 
 with test_tabs
@@ -39,8 +41,7 @@ test "each way of replacing the whole club warns that its accounts go too" {
     tab.click("Start over")
     tab.click(choice)
   } else {
-    tab.add_file("club.json", "application/json", json.encode(small_club()).bytes)
-    tab.type(css("input[type=file]"), "club.json")
+    choose_file(tab, json.encode(small_club()).bytes)
   }
 
   expect tab.has_text(css("dialog"), "accounts go too")
@@ -67,32 +68,25 @@ test "a saved copy opens in another browser" {
   tab = open_small_club(then: [:place_order(jan_5), :set_arrived(rice, 8)])
   tab.click("Club")
   tab.click("Save a copy")
-  phone = open_tab("/?step=setup", browser: "phone")
-  phone.add_file("club.json", "application/json", tab.downloads()[0].body)
-  phone.type(css("input[type=file]"), "club.json")
+  phone = open_copy_on_a_phone(tab)
   expect read(phone, ".badge") == ["2 kg short", "1 full case"]
 }
 
 test "a file that isn't a club is turned away" {
   tab = open_small_club()
   tab.click("Club")
-  tab.add_file("other.json", "application/json", `{}`.bytes)
-  tab.type(css("input[type=file]"), "other.json")
+  choose_file(tab, `{}`.bytes)
   expect tab.is_visible("That file isn't a club that this page saved.") and tab.is_disabled("Undo")
 }
 
 test "damaged storage is reported" {
-  tab = open_tab("/")
   ids_repeat = json.encode(small_club()).replace(`"id":2`, `"id":1`)
-  tab.store(:unsent, "club", each<Text>("garbage", ids_repeat))
-  tab.reload()
+  tab = open_stored(each<Text>("garbage", ids_repeat))
   expect read(tab, ".waiting")[0].contains("can't be read")
 }
 
 test "a club that can't be read is offered as a file until it's discarded" {
-  tab = open_tab("/?step=setup")
-  tab.store(:unsent, "club", "broken")
-  tab.reload()
+  tab = open_stored("broken", address: "/?step=setup")
   expect read(tab, "h1") == ["Maple Street Buying Club"]
   tab.click("Save it as a file")
   enter(tab, "Club name", "Elm Street")
@@ -108,8 +102,7 @@ test "a club that can't be read is offered as a file until it's discarded" {
 test "the next order starts with no asks, at the last invoice's prices" {
   tab = open_small_club(then: [:place_order(jan_5), :reprice(rice, 30.00)])
   tab.click("Ada")
-  tab.click("Start the next order")
-  tab.click("Start")
+  start_next_order(tab)
   expect read(tab, ".badge") == ["No takers yet", "No takers yet"]
     and tab.value("Wants: Rice") == ""
   expect read(tab, ".terms")[0] == "10 kg for $30.00 · $3.00 per kg"
