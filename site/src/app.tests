@@ -1,9 +1,9 @@
 import test_tabs { BrowserTab, css }
 import ./driver { open_club, open_small_club, pictured, read }
-import ./rules/ask { Amount, Ask }
+import ./rules/ask { Ask }
 import ./rules/books { AccountEntry }
-import ./rules/changes { Change, apply }
-import ./rules/club { Club, Listing, Name, empty_club }
+import ./rules/changes { Change }
+import ./rules/club { Club, Listing, Name }
 import ./rules/helpers {
   Sketch, Small, ada, between, cy, entry, exactly, jan_5, oil, oil_club, oil_listing, rice,
 }
@@ -12,31 +12,6 @@ import ./rules/rounding { RoundingStep }
 import ./steps { Step }
 
 with test_tabs
-
-// Sixty households each want `want` kg of every product, at $1 a kilogram, and half of it arrives.
-fn large_club(product_count: Int, want: Amount) -> Club {
-  var ours = empty_club
-  for h in 1..=60 { apply(edit ours, :add_household("No. {h}")) }
-  for id in 61..61 + product_count {
-    listing = Listing { name: "Item {id}", unit: :kg, case_size: 20, case_price: 20.00 }
-    apply(edit ours, :add_product(listing))
-    for h in 1..=60 {
-      apply(edit ours, :set_ask(h, id, between(want * 3 / 4, want, want)))
-    }
-  }
-
-  apply(edit ours, :place_order(jan_5))
-  for id in 61..61 + product_count { apply(edit ours, :set_arrived(id, want * 30)) }
-  ours
-}
-
-test "a large club's short delivery is shared and billed" {
-  set_time_limit(120s)
-  (product_count, want, total) = each((1, 999, "$29,970.00"), (40, 10, "$12,000.00"))
-  tab = open_club(large_club(product_count, want))
-  tab.click("Bills")
-  expect read(tab, ".balance dd") == [total, "$0.00", total]
-}
 
 test "a household that's moved up wins the ties, and the keys undo and redo that" {
   tab = open_small_club(then: [:set_ask(cy, oil, exactly(4))])

@@ -1,19 +1,16 @@
 import test_tabs
-import ./driver { open_club, open_small_club, read, slip }
+import ./driver {
+  accounts, click_all, enter, open_club, open_small_club, read, record_entry, reopen_order, slip,
+  start_next_order,
+}
 import ./rules/books { EntryAmount }
 import ./rules/changes { Change }
 import ./rules/helpers {
-  ada, ben, entry, exactly, jan_5, odd_cents_club, oil, only_oil, pays, rice, two_bills_club,
+  ada, ben, entry, exactly, jan_5, odd_cents_club, oil, only_oil, pays, rice, short_delivery,
+  two_bills_club,
 }
 
 with test_tabs
-
-const bad_day: List<Change> = [
-  :place_order(jan_5),
-  :set_arrived(oil, 5),
-  :reprice(oil, 60.00),
-  :set_freight(15.00),
-]
 
 test "the bills are estimates until the order is placed" {
   tab = open_small_club(then: [:add_household("Di")])
@@ -26,7 +23,7 @@ test "the bills are estimates until the order is placed" {
 }
 
 test "after a short, repriced delivery the bills and the surplus come to the invoice" {
-  tab = open_small_club(then: bad_day)
+  tab = open_small_club(then: short_delivery)
   tab.click("Bills")
   expect read(tab, ".balance dd") == ["$78.00", "$12.00", "$90.00"]
   expect read(tab, "[aria-label=Ada] dt") == [
@@ -145,4 +142,29 @@ test "a printout has the bills and any warning, but no controls" {
   tab.set_printing(true)
   expect not tab.is_visible("Print the bills") and not tab.is_visible("Delivery")
   expect tab.is_visible("$51.94") and read(tab, ".waiting")[0].contains("$5.00 more")
+}
+
+test "balances carry over to the next order's bills, which come off when it's reopened" {
+  set_time_limit(120s)
+  tab = open_club(two_bills_club())
+  record_entry(tab, "Ada", "Payment", "30")
+  start_next_order(tab)
+  for name in ["Ada", "Ben"] {
+    tab.click(name)
+    enter(tab, "Wants: Oil", "2")
+    enter(tab, "At least: Oil", "1")
+  }
+
+  carried: List<Text> = [
+    "Ben: $12.00 owing",
+    "Ada: $6.00 in credit",
+    "The club is $6.00 out of pocket",
+  ]
+  expect accounts(tab) == carried
+  click_all(tab, ["Order", "Mark as placed", "Bills"])
+  expect slip(tab, "Ben")[2..] == ["Total $24.00", "Owed from before $12.00", "To pay $36.00"]
+  expect slip(tab, "Ada")[2..] == ["Total $12.00", "Already paid $6.00", "To pay $6.00"]
+  expect accounts(tab)[2] == "The club is $42.00 out of pocket"
+  reopen_order(tab)
+  expect accounts(tab) == carried
 }

@@ -76,6 +76,30 @@ pub fn start_next_order(tab: BrowserTab) {
 
 pub fn reopen_order(tab: BrowserTab) { click_all(tab, ["Order", "Reopen the order", "Reopen"]) }
 
+pub fn open_statement(tab: BrowserTab, name: Str) {
+  click_all(tab, ["Bills", "Accounts", "Statement for {name}"])
+}
+
+pub fn record_entry(tab: BrowserTab, name: Str, kind: Str, amount: Str) {
+  open_statement(tab, name)
+  tab.type("Kind", kind)
+  enter(tab, "Amount", amount)
+}
+
+// Whether the form refuses the entry, for this reason, and stores nothing.
+pub fn is_refused(tab: BrowserTab, name: Str, kind: Str, amount: Str, reason: Str) -> Bool {
+  before = stored_text(tab)
+  record_entry(tab, name, kind, amount)
+  is_explained = read(tab, "form .danger").map(it => it.starts_with(reason)) == [true]
+  tab.type("Amount", "")
+  is_explained and stored_text(tab) == before
+}
+
+pub fn void_entry(tab: BrowserTab, name: Str, kind: Str) {
+  open_statement(tab, name)
+  click_all(tab, [css("[aria-label^='Void the {kind}']"), css("dialog button", text: "Void")])
+}
+
 // Each household's balance, and then the club's, as Accounts has them.
 pub fn accounts(tab: BrowserTab) -> List<Text> {
   tab.click("Accounts")

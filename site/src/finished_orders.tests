@@ -1,5 +1,8 @@
 import test_tabs { BrowserTab, css }
-import ./driver { click_all, enter, open_club, open_small_club, read, start_next_order }
+import ./driver {
+  accounts, click_all, enter, open_club, open_copy_on_a_phone, open_small_club, read, slip,
+  start_next_order,
+}
 import ./rules/changes { Change }
 import ./rules/club { Units }
 import ./rules/helpers {
@@ -106,5 +109,32 @@ test "each sum of the club's bills names rounding just if one of those bills has
     tab.click("Order {i + 1}")
     expect surplus_labels(tab) == [naming_rounding("Surplus", ending.is_rounded)]
     tab.click("All accounts")
+  }
+}
+
+test "a finished order keeps the names and prices of its time, in a saved copy too" {
+  set_time_limit(120s)
+  tab = open_club(undated(two_bills_club()))
+  tab.click("Delivery")
+  enter(tab, "Date of the order", "2027-01-05")
+  start_next_order(tab)
+  tab.click("Club")
+  enter(tab, "Name of Ada", "Ada Park")
+  tab.click("Edit Oil")
+  enter(tab, "Price of a case", "45")
+  click_all(tab, ["Edit Oil", "Remove product", "Save a copy"])
+  phone = open_copy_on_a_phone(tab)
+
+  for either in [tab, phone] {
+    expect accounts(either)[1] == "Ada Park: $24.00 owing"
+    either.click("Order 1")
+    expect read(either, "h2") == ["Order of Jan 5, 2027"]
+    expect slip(either, "Ada")
+      == ["Oil, 2 bottles at $10.00 per bottle $20.00", "Share of freight $4.00", "Total $24.00"]
+    expect slip(either, "Ben")[0].starts_with("Oil, 1 bottle")
+    expect slip(either, "Ben")[2] == "Total $12.00"
+      and read(either, ".invoice .total dd") == ["$36.00"]
+    either.click("Club")
+    expect either.is_disabled("Currency")
   }
 }

@@ -1,7 +1,8 @@
 import json
-import test_tabs { BrowserTab }
+import test_tabs { BrowserTab, css }
 import ./driver {
-  click_all, enter, open_club, pictured, read, reopen_order, start_next_order, store_text,
+  accounts, click_all, enter, is_refused, notices, open_club, pictured, read, record_entry,
+  reopen_order, slip, start_next_order, store_text, void_entry,
 }
 import ./rules/changes { apply }
 import ./rules/helpers { two_bills_club }
@@ -70,4 +71,41 @@ test "a move that was begun before another tab placed the order isn't made" {
   tab.press("space")
   expect read(tab, ".toast").any(it => it.starts_with("The order has been placed.")) != is_heard
   expect bills(tab) == ["$24.00", "$12.00"] and list(tab) == ["Ada", "Ben"]
+}
+
+test "a household that has paid for the placed order can't be removed until that's voided" {
+  set_time_limit(120s)
+  tab = open_club(two_bills_club())
+  record_entry(tab, "Ben", "Payment", "12")
+  click_all(tab, ["Club", "Remove Ben"])
+  expect notices(tab)[0]
+    .starts_with("Ben can't be removed, since that would leave $12.00 in credit.")
+  void_entry(tab, "Ben", "payment")
+  click_all(tab, ["Club", "Remove Ben", "Remove", "Bills"])
+  expect slip(tab, "Ada")[0].starts_with("Oil, 2 bottles")
+  expect slip(tab, "Surplus")[0].starts_with("Oil, 1 bottle")
+    and slip(tab, "Surplus")[2] == "Total $12.00"
+  expect accounts(tab) == ["Ada: $24.00 owing", "The club is $36.00 out of pocket"]
+}
+
+test "a debt is written off before its household is removed, and a namesake starts afresh" {
+  set_time_limit(120s)
+  tab = open_club(two_bills_club())
+  start_next_order(tab)
+  click_all(tab, ["Club", "Remove Ben"])
+  expect notices(tab)[0].starts_with("Ben can't be removed, since that would leave $12.00 owing.")
+  expect is_refused(tab, "Ben", "Write-off", "12.01", "A write-off can't be more")
+  record_entry(tab, "Ben", "Payment", "10")
+  record_entry(tab, "Ben", "Write-off", "2")
+  click_all(tab, ["Club", "Remove Ben", "Remove"])
+  enter(tab, "New household", "Ben")
+  expect accounts(tab) == ["Ada: $24.00 owing", "Ben: Settled", "The club is $26.00 out of pocket"]
+  expect read(tab, ".parts dd") == ["$24.00", "$0.00", "$0.00", "$2.00"]
+  tab.click("Order 1")
+  expect slip(tab, "Ben")[2] == "Total $12.00"
+  click_all(tab, ["All accounts", "Statement for Ben, removed"])
+  expect read(tab, "tbody tr > :nth-child(3)") == ["$12.00", "-$10.00", "-$2.00"]
+  expect tab.count(css("tbody button, form")) == 0
+  click_all(tab, ["All accounts", "Statement for Ben"])
+  expect tab.is_visible("There are no bills or entries yet.") and tab.count(css("form")) == 1
 }

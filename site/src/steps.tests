@@ -27,7 +27,7 @@ const boxes = [
   Field { step: :setup, label: "New household", text: none, mistake: "Di" },
 ]
 
-fn open_at(step: Step) -> BrowserTab {
+fn open_screen(step: Step) -> BrowserTab {
   tab = open_small_club(then: if step == :delivery { [:place_order(jan_5)] } else { [] })
   tab.click("Ada")
   tab.click("Bills")
@@ -58,7 +58,8 @@ fn is_named(box: Field, tab: BrowserTab) -> Bool {
 test "these tests have every kind of box" {
   step = Step.all[each(0..Step.all.size)]
   repeats = ["Oil", "Name of Ada", "Name of Cy"].map(it => ":not([aria-label$='{it}'])").join("")
-  expect open_at(step).count(css("input:not([type=file]):not([type=checkbox]){repeats}, textarea"))
+  expect open_screen(step)
+      .count(css("input:not([type=file]):not([type=checkbox]){repeats}, textarea"))
     == boxes.count(it => it.step == step)
 }
 
@@ -66,7 +67,7 @@ test "what's typed in a box is saved as Enter would save it, however the box is 
   set_time_limit(120s)
   box = boxes[each(0..boxes.size)]
   text = box.text else return
-  tab = open_at(box.step)
+  tab = open_screen(box.step)
   before = stored_text(tab)
   enter(tab, box.label, text)
   entered = stored_text(tab)
@@ -81,7 +82,7 @@ test "what's typed in a box is saved as Enter would save it, however the box is 
 test "a box that goes with text that wasn't saved is named in a notice, however it's left" {
   set_time_limit(120s)
   box = boxes[each(0..boxes.size)]
-  tab = open_at(box.step)
+  tab = open_screen(box.step)
   before = stored_text(tab)
   tab.type(box.label, box.mistake)
   next = leave(tab, each(:another_screen, :back, :reload, :close))
@@ -93,14 +94,14 @@ test "a box that another tab takes away in the middle of an entry is named in a 
   set_time_limit(120s)
   box = boxes[each(0..boxes.size)]
   if box.label is "Club name" | "New household" { return }
-  tab = open_at(box.step)
+  tab = open_screen(box.step)
   tab.type(box.label, box.text else box.mistake)
   store_text(tab, json.encode(empty_club))
   expect is_named(box, tab) and stored_text(tab) == json.encode(empty_club)
 }
 
 test "a notice stays through a reload, until it's dismissed" {
-  tab = open_at(boxes[0].step)
+  tab = open_screen(boxes[0].step)
   tab.type(boxes[0].label, boxes[0].mistake)
   tab.back()
   tab.reload()

@@ -99,3 +99,23 @@ test "the club that's on the screen outlasts discarding the text that was stored
   tab.reload()
   expect offered(tab).is_empty() and read(tab, "h3") == ["Rice", "Oil"]
 }
+
+test "damaged storage is reported" {
+  ids_repeat = json.encode(small_club()).replace(`"id":2`, `"id":1`)
+  tab = open_stored(each<Text>("garbage", ids_repeat))
+  expect read(tab, ".waiting")[0].contains("can't be read")
+}
+
+test "a club that can't be read is offered as a file until it's discarded" {
+  tab = open_with("broken")
+  expect read(tab, "h1") == ["Maple Street Buying Club"]
+  tab.click("Save it as a file")
+  enter(tab, "Club name", "Elm Street")
+  tab.reload()
+  tab.click("Save it as a file")
+  expect tab.downloads().map(it => it.body.utf8_lossy()) == ["broken", "broken"]
+  tab.click("Discard it")
+  tab.click("Discard")
+  tab.reload()
+  expect not tab.is_visible("Save it as a file") and read(tab, "h1") == ["Elm Street"]
+}

@@ -1,7 +1,7 @@
 import json
 import test_tabs { css, open_tab }
 import ./driver {
-  choose_file, enter, open_copy_on_a_phone, open_small_club, open_stored, read, start_next_order,
+  choose_file, enter, open_copy_on_a_phone, open_small_club, read, start_next_order,
 }
 import ./rules/helpers { jan_5, rice, small_club }
 
@@ -77,26 +77,6 @@ test "a file that isn't a club is turned away" {
   tab.click("Club")
   choose_file(tab, `{}`.bytes)
   expect tab.is_visible("That file isn't a club that this page saved.") and tab.is_disabled("Undo")
-}
-
-test "damaged storage is reported" {
-  ids_repeat = json.encode(small_club()).replace(`"id":2`, `"id":1`)
-  tab = open_stored(each<Text>("garbage", ids_repeat))
-  expect read(tab, ".waiting")[0].contains("can't be read")
-}
-
-test "a club that can't be read is offered as a file until it's discarded" {
-  tab = open_stored("broken", address: "/?step=setup")
-  expect read(tab, "h1") == ["Maple Street Buying Club"]
-  tab.click("Save it as a file")
-  enter(tab, "Club name", "Elm Street")
-  tab.reload()
-  tab.click("Save it as a file")
-  expect tab.downloads().map(it => it.body.utf8_lossy()) == ["broken", "broken"]
-  tab.click("Discard it")
-  tab.click("Discard")
-  tab.reload()
-  expect not tab.is_visible("Save it as a file") and read(tab, "h1") == ["Elm Street"]
 }
 
 test "the next order starts with no asks, at the last invoice's prices" {

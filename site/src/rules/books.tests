@@ -4,20 +4,15 @@ import ./billing { BilledLine }
 import ./changes { Change, Refusal, apply }
 import ./club { Listing }
 import ./helpers {
-  ada, jan_5, oil, oil_listing, only_oil, rice, small_club, ten_year_club, two_bills_club,
+  ada, jan_5, oil_listing, only_oil, rice, short_delivery, small_club, ten_year_club,
+  two_bills_club,
 }
 import ./saving { read_club }
 
-const bad_day: List<Change> = [
-  :place_order(jan_5),
-  :set_arrived(oil, 5),
-  :reprice(oil, 60.00),
-  :set_freight(15.00),
-  :start_next_order,
-]
+const finished_short: List<Change> = short_delivery + [:start_next_order]
 
 test "starting the next order keeps this one's bills, surplus and invoice" {
-  [order] = small_club(then: bad_day).books.orders else panic("one order is finished")
+  [order] = small_club(then: finished_short).books.orders else panic("one order is finished")
   expect order.households.map(it => "{it.name} {it.bill.total}")
     == ["Ada 63.00", "Ben 9.00", "Cy 6.00"]
   expect (order.date, order.surplus.total, order.invoice()) == (some(jan_5), 12.00, 90.00)
@@ -26,12 +21,13 @@ test "starting the next order keeps this one's bills, surplus and invoice" {
 
 test "a finished order outlasts changes to its names and products" {
   later: List<Change> = [:rename_club("Elm"), :rename_household(ada, "Al"), :remove_product(rice)]
-  expect small_club(then: bad_day + later).books == small_club(then: bad_day).books
+  expect small_club(then: finished_short + later).books == small_club(then: finished_short).books
 }
 
 test "a product that nobody wanted takes no room in a finished order" {
   unwanted = Change.add_product(Listing { ..oil_listing, name: "Salt" })
-  expect small_club(then: [unwanted] + bad_day).books == small_club(then: bad_day).books
+  expect small_club(then: [unwanted] + finished_short).books
+    == small_club(then: finished_short).books
 }
 
 test "the currency is fixed by a finished order, and not by a placed one" {
@@ -41,8 +37,8 @@ test "the currency is fixed by a finished order, and not by a placed one" {
 }
 
 test "a file whose finished order doesn't add up is refused" {
-  saved = json.encode(small_club(then: bad_day))
-  expect read_club(saved) == small_club(then: bad_day)
+  saved = json.encode(small_club(then: finished_short))
+  expect read_club(saved) == small_club(then: finished_short)
   (good, bad) = each(
     (`"total":63.00`, `"total":63.01`),
     (`"total":63.00`, `"total":92233720368547758.07`),

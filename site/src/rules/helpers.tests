@@ -94,6 +94,14 @@ pub fn small_club(then: [Change] = []) -> Club {
   club_after(setup + then)
 }
 
+// For `small_club`. A bottle of oil is missing, and the oil and the freight both cost more.
+pub const short_delivery: List<Change> = [
+  :place_order(jan_5),
+  :set_arrived(oil, 5),
+  :reprice(oil, 60.00),
+  :set_freight(15.00),
+]
+
 // A club that only buys oil, at 10.00 a bottle and 8.00 of freight. Its order is placed if it's
 // told how many bottles `arrived`.
 pub fn oil_club(list: [(Name, Ask)], case_size: CaseSize, arrived: Units? = none) -> Club {
@@ -152,7 +160,12 @@ pub fn pays(household: Int, amount: EntryAmount) -> Change {
 
 // Every household wants `want` kg of every product, at $1.25 a kilogram, in each of 120 monthly
 // orders, and pays each bill. The orders are all alike, so only the first is worked out.
+// What they want between them has to come to whole cases of 12.
 pub fn ten_year_club(household_count: Int, product_count: Int, want: Amount) -> Club {
+  if household_count * want % 12 != 0 {
+    panic("households times what each wants has to fill cases of 12, or some have no bill to pay")
+  }
+
   var steps: List<Change> = [:set_freight(60.00)]
   for h in 1..=household_count { steps.push(:add_household("Household {h}")) }
   for p in 1..=product_count {

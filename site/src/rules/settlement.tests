@@ -2,8 +2,8 @@ import ./ask { Ask, no_ask }
 import ./changes { Change, Refusal, apply }
 import ./club { Name }
 import ./helpers {
-  Sketch, Sketches, Small, between, cy, exactly, jan_5, oil, oil_club, rice, small_club,
-  winning_group,
+  Sketch, Sketches, Small, between, cy, exactly, jan_5, oil, oil_club, rice, short_delivery,
+  small_club, winning_group,
 }
 import ./money { Price }
 import ./rounding { RoundingStep }
@@ -21,8 +21,7 @@ test "freight is shared by the value of the goods" {
 }
 
 test "a short, repriced delivery is shared again, and its surplus bears freight too" {
-  settled =
-    after([:place_order(jan_5), :set_arrived(oil, 5), :reprice(oil, 60.00), :set_freight(15.00)])
+  settled = after(short_delivery)
   expect settled.lines[1].units == [4, 0, 0, 1]
   expect totals(settled) == "63.00 9.00 6.00 12.00"
   expect (settled.billed(), settled.surplus().total, settled.invoice.total) == (78.00, 12.00, 90.00)

@@ -1,8 +1,8 @@
-// The owner's cases for rounding, each followed from one screen to the next.
+// Rounded totals, followed from the choice of a step to every screen that shows them.
 import test_tabs { BrowserTab, open_tab }
 import ./driver {
-  accounts, click_all, enter, open_club, open_copy_on_a_phone, open_stored, read, reopen_order,
-  settle_button, slip, start_next_order,
+  accounts, click_all, enter, open_club, open_copy_on_a_phone, read, reopen_order, settle_button,
+  slip, start_next_order,
 }
 import ./rules/helpers { ada, exactly, jan_5, odd_cents_club, only_oil, two_bills_club }
 
@@ -19,7 +19,7 @@ fn chosen(tab: BrowserTab) -> Text {
 }
 
 // Unrounded, Ada's bill is $24.67 and Ben's is $12.33.
-fn open_at(step: Str) -> BrowserTab {
+fn open_rounded_to(step: Str) -> BrowserTab {
   tab = open_club(odd_cents_club())
   choose(tab, step)
   tab.click("Bills")
@@ -37,7 +37,7 @@ fn sorting_sheet(tab: BrowserTab) -> List<Text> {
 }
 
 test "a rounded bill shows the difference above its total, in print and in a copy too" {
-  tab = open_at("0.05")
+  tab = open_rounded_to("0.05")
   tab.click("Copy the bill for Ada")
   expect tab.copied() == """
     Our buying club: Ada
@@ -75,7 +75,7 @@ test "a rounded bill shows the difference above its total, in print and in a cop
 
 test "each step applies at once and leaves the sorting sheet alone, and Undo covers it" {
   set_time_limit(120s)
-  tab = open_at("0.01")
+  tab = open_rounded_to("0.01")
   sheet: List<Text> = ["Ada 2 bottles", "Ben 1 bottle"]
   for (step, expected) in [
     ("0.10", "$24.70 $12.30"),
@@ -95,7 +95,7 @@ test "each step applies at once and leaves the sorting sheet alone, and Undo cov
 
 test "one press records the rounded total, and a new price is rounded afresh" {
   set_time_limit(120s)
-  tab = open_at("1.00")
+  tab = open_rounded_to("1.00")
   click_all(tab, ["Accounts", settle_button("Ada"), "Delivery"])
   enter(tab, "Price of a case: Oil", "33")
   tab.click("Bills")
@@ -106,7 +106,7 @@ test "one press records the rounded total, and a new price is rounded afresh" {
 
 test "an entry isn't rounded, and the statement has the rounded bill" {
   set_time_limit(120s)
-  tab = open_at("1.00")
+  tab = open_rounded_to("1.00")
   click_all(tab, ["Accounts", "Statement for Ada"])
   tab.type("Date", "2027-01-06")
   enter(tab, "Amount", "20.10")
@@ -117,7 +117,7 @@ test "an entry isn't rounded, and the statement has the rounded bill" {
 }
 
 test "a total that doesn't move has no Rounding line" {
-  tab = open_at("1.00")
+  tab = open_rounded_to("1.00")
   tab.click("Delivery")
   enter(tab, "Arrived: Oil", "1")
   expect totals(tab) == ["$17.00", "$0.00"] and not tab.is_visible("Rounding")
@@ -125,7 +125,7 @@ test "a total that doesn't move has no Rounding line" {
 
 test "estimates are rounded, and count for nothing" {
   set_time_limit(120s)
-  tab = open_at("0.50")
+  tab = open_rounded_to("0.50")
   reopen_order(tab)
   tab.click("Bills")
   expect slip(tab, "Ada")[2..] == ["Rounding -$0.17", "Estimated total $24.50"]
@@ -137,7 +137,7 @@ test "estimates are rounded, and count for nothing" {
 
 test "the step stays for the next order, and a finished one keeps its rounding, in a copy too" {
   set_time_limit(120s)
-  tab = open_at("1.00")
+  tab = open_rounded_to("1.00")
   start_next_order(tab)
   expect chosen(tab) == "whole"
   choose(tab, "0.05")
@@ -154,7 +154,7 @@ test "the step stays for the next order, and a finished one keeps its rounding, 
 
 test "what's left over from rounding is on the club's own bill, and is named in each sum" {
   set_time_limit(120s)
-  tab = open_at("1.00")
+  tab = open_rounded_to("1.00")
   expect read(tab, ".balance dt")[1] == "Surplus" and read(tab, "h3") == ["Ada", "Ben"]
   tab.click("Accounts")
   expect read(tab, ".parts dt")[2] == "Plus all the surplus"
@@ -183,18 +183,9 @@ test "what's owed from before isn't rounded" {
     == ["Rounding -$0.20", "Total $36.00", "Owed from before $24.67", "To pay $60.67"]
 }
 
-// The page wrote this before it rounded bills.
-const older_club = `{"name":"Our buying club","currency":"usd","households":[{"id":1,"name":"Ada","color":0,"asks":[[3,{"least":1,"want":2,"most":2}]]},{"id":2,"name":"Ben","color":1,"asks":[[3,{"least":1,"want":2,"most":2}]]}],"products":[{"id":3,"listing":{"name":"Oil","unit":"bottle","case_size":3,"case_price":30.00},"allowed_surplus":0}],"quoted_freight":6.00,"order":{"deliveries":[[3,{"cases":1,"promised":[[1,2],[2,1]],"left_out":[],"arrived":3,"case_price":30.00,"packed":[]}]],"freight":7.00,"date":"2027-01-05"},"is_example":false,"next_id":4,"books":{"orders":[],"entries":[],"former":[]}}`
-
-test "an older club opens at 0.01, with its balances as they were" {
-  tab = open_stored(older_club)
-  expect chosen(tab) == "one_cent"
-  expect accounts(tab)[..2] == ["Ada: $24.67 owing", "Ben: $12.33 owing"]
-}
-
 test "another tab follows the step, and keeps it when it settles a household" {
   set_time_limit(120s)
-  first = open_at("0.01")
+  first = open_rounded_to("0.01")
   second = open_tab("/?step=accounts")
   choose(first, "1.00")
   second.click(settle_button("Ada"))
