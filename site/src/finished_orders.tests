@@ -1,7 +1,7 @@
 import test_tabs { BrowserTab, css }
 import ./driver {
-  accounts, click_all, enter, open_club, open_copy_on_a_phone, open_small_club, read, slip,
-  start_next_order,
+  accounts, click_all, enter, open_club, open_copy_on_a_phone, open_small_club, open_statement,
+  read, reopen_order, slip, start_next_order, table_rows,
 }
 import ./rules/changes { Change }
 import ./rules/club { Units }
@@ -137,4 +137,42 @@ test "a finished order keeps the names and prices of its time, in a saved copy t
     either.click("Club")
     expect either.is_disabled("Currency")
   }
+}
+
+test "a short case that comes to half a cent costs the same before and after it's finished" {
+  set_time_limit(120s)
+  tab = open_club(odd_cents_club())
+  reopen_order(tab)
+  click_all(tab, ["Club", "Edit Oil"])
+  tab.type("How many bottles in a case", "4")
+  enter(tab, "Price of a case", "40.02")
+  click_all(tab, ["Order", "Mark as placed", "Delivery"])
+  enter(tab, "Arrived: Oil", "3")
+  expect read(tab, "dd") == ["$30.02", "", "$37.02", ""]
+  bills: List<Text> = ["$20.01", "$4.67", "$24.68", "$10.01", "$2.33", "$12.34"]
+  tab.click("Bills")
+  expect read(tab, ".receipt dd") == bills
+  start_next_order(tab)
+  click_all(tab, ["Accounts", "Order 1"])
+  expect read(tab, ".receipt dd") == bills
+  expect read(tab, ".invoice dd") == ["$30.02", "$7.00", "$37.02"]
+}
+
+test "an order of which nothing came is kept with just its freight, and a bill of nothing" {
+  set_time_limit(120s)
+  tab = open_club(odd_cents_club())
+  tab.click("Delivery")
+  enter(tab, "Arrived: Oil", "0")
+  tab.click("Cases")
+  expect read(tab, ".summary")
+    == ["4 bottles wanted, 4 of them by households that get none. That leaves 0."]
+  start_next_order(tab)
+  tab.click("Accounts")
+  expect read(tab, ".finished tbody tr > *") == ["Order 1", "Jan 5, 2027", "$7.00", "$7.00"]
+  tab.click("Order 1")
+  expect read(tab, ".invoice dt") == ["Freight and fees", "Total"]
+  expect slip(tab, "Ada")
+    == ["Oil, none Wanted 2 bottles. $0.00", "Share of freight $0.00", "Total $0.00"]
+  open_statement(tab, "Ada")
+  expect table_rows(tab) == ["Bill for order 1 | Jan 5, 2027 | $0.00 | Settled | "]
 }

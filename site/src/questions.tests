@@ -2,7 +2,7 @@
 import json
 import test_tabs { BrowserTab, css, open_tab }
 import ./driver {
-  accounts, click_all, enter, notices, open_club, read, reopen_order, settle_button,
+  accounts, click_all, enter, notices, open_club, read, record_entry, reopen_order, settle_button,
   start_next_order, store_text, stored_text,
 }
 import ./rules/changes { Change, apply }
@@ -121,4 +121,51 @@ test "Remove goes through after another tab's change, unless it would remove som
   if not is_somebody_else { apply(edit theirs, :remove_household(ben)) }
   expect stored_text(tab) == json.encode(theirs)
   expect says_why_nothing_was_done(tab) == is_somebody_else
+}
+
+fn settle_ben_in_a_second_tab() -> BrowserTab {
+  second = open_tab("/?step=accounts")
+  second.click(settle_button("Ben"))
+  second
+}
+
+const only_ben_settled: List<Text> = ["Ada: $24.67 owing", "Ben: Settled"]
+
+test "Replace goes through after another tab's change, and Undo brings that change back too" {
+  set_time_limit(120s)
+  first = open_club(odd_cents_club())
+  click_all(first, ["Club", "Start over", "With an empty club"])
+  second = settle_ben_in_a_second_tab()
+  first.click("Replace")
+  for tab in [first, second] {
+    expect accounts(tab) == ["The club is $0.00 out of pocket"] and notices(tab).is_empty()
+  }
+
+  first.click("Undo")
+  for tab in [first, second] { expect accounts(tab)[..2] == only_ben_settled }
+}
+
+test "Void goes through after another tab's change, and keeps it" {
+  set_time_limit(120s)
+  first = open_club(odd_cents_club())
+  record_entry(first, "Ada", "Payment", "5")
+  first.click(css("[aria-label^='Void the payment']"))
+  second = settle_ben_in_a_second_tab()
+  first.click(css("dialog button", text: "Void"))
+  expect read(first, "del").has("-$5.00") and notices(first).is_empty()
+  first.click("All accounts")
+  for tab in [first, second] { expect accounts(tab)[..2] == only_ben_settled }
+}
+
+test "Remove is refused if another tab has taken the household's payment meanwhile" {
+  tab = open_club(odd_cents_club())
+  click_all(tab, ["Club", "Remove Ben"])
+  _ = settle_ben_in_a_second_tab()
+  tab.click("Remove")
+  expect notices(tab).map(
+    it => it.starts_with(
+      "That household can't be removed, since it would be left owing or in credit."
+    )
+  ) == [true]
+  expect accounts(tab)[..2] == only_ben_settled
 }

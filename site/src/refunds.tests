@@ -103,3 +103,16 @@ test "a household with a write-off gets back what it paid and no more, and other
   click_all(tab, ["Accounts", settle_button("Ben")])
   expect accounts(tab)[1] == "Ben: Settled" and read(tab, ".cash dd")[1] == "$9.00"
 }
+
+test "a voided refund keeps its amount in the statement, and counts for nothing" {
+  set_time_limit(120s)
+  tab = open_club(odd_cents_club())
+  record_entry(tab, "Ada", "Payment", "30")
+  record_entry(tab, "Ada", "Refund", "5.33")
+  void_entry(tab, "Ada", "refund")
+  expect table_rows(tab)[2..] == ["Refund (voided) | Mar 1, 2027 | $5.33 | $5.33 in credit | "]
+  tab.click("Copy the statement")
+  expect (tab.copied() else "").contains("Refund · $5.33 (voided) · $5.33 in credit")
+  expect overview(tab)[2] == "The club is $7.00 out of pocket"
+  expect read(tab, ".cash dd") == ["$37.00", "$0.00", "$30.00"]
+}

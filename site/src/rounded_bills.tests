@@ -169,6 +169,25 @@ test "what's left over from rounding is on the club's own bill, and is named in 
   expect read(tab, ".parts dd") == ["$37.00", "$0.00", "$0.90", "$0.00"]
 }
 
+test "the surplus's bill has its goods, its freight and what's left over from rounding" {
+  set_time_limit(120s)
+  tab = open_rounded_to("1.00")
+  tab.click("Delivery")
+  enter(tab, "Arrived: Oil", "5")
+  expect totals(tab) == ["$22.00", "$23.00", "$12.00"]
+  expect read(tab, ".balance dt")[1] == "Surplus and rounding"
+  expect read(tab, ".balance dd") == ["$45.00", "$12.00", "$57.00"]
+  tab.click("Copy the bill for Surplus")
+  expect tab.copied() == """
+    Our buying club: Surplus
+    Order of Jan 5, 2027
+    Oil, 1 bottle at $10.00 per bottle: $10.00
+    Share of freight: $1.40
+    Rounding: $0.60
+    Total: $12.00
+    """
+}
+
 test "what's owed from before isn't rounded" {
   tab = open_club(two_bills_club(then: [
     :set_freight(7.00),

@@ -108,6 +108,17 @@ test "the example has nothing to lose until it's changed" {
   expect not is_warning(tab) and not asks_at_reload(tab)
 }
 
+test "Undo with no room is warned of, until Redo brings back what's stored" {
+  tab = open_club(odd_cents_club())
+  click_all(tab, ["Accounts", settle_button("Ada")])
+  tab.set_storage_full(true)
+  tab.click("Undo")
+  expect accounts(tab)[0] == "Ada: $24.67 owing" and is_warning(tab)
+  tab.click("Redo")
+  expect accounts(tab)[0] == "Ada: Settled" and not is_warning(tab)
+  expect not asks_at_reload(tab) and accounts(tab)[0] == "Ada: Settled"
+}
+
 test "a payment that another tab records again is stored, and so is the next" {
   first = settle_ada_with_no_room()
   first.set_storage_full(false)

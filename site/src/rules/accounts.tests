@@ -75,6 +75,18 @@ test "a balance that's more than an entry can be is settled in parts" {
   expect standing(ours).balances == [24.00, 0]
 }
 
+test "a credit that can't be refunded is refused for that, though it's too large for one entry too" {
+  var ours = two_bills_club(then: [
+    :set_arrived(only_oil, 4),
+    :reprice(only_oil, 1_000_000),
+    :set_freight(1_000_000),
+    :record(entry(ada, :write_off, 1_000_000)),
+    :record(entry(ada, :write_off, 1.00)),
+    :reopen_order,
+  ])
+  expect apply(edit ours, :settle_up(ada, -1_000_001, jan_5)) fails Refusal.over_paid
+}
+
 test "only the entry that was seen is voided, though another is just like it" {
   var ours = two_bills_club(then: [pays(ben, 5.00), pays(ben, 5.00), pays(ben, 1.00)])
   seen = entry(ben, :payment, 5.00)
