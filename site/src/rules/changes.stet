@@ -523,25 +523,27 @@ fn start_next_order(edit to: Club) {
   if to.households.pop() is some(last) { to.households.insert(0, last) }
 }
 
-fn record(edit to: Club, entry: AccountEntry) {
+// Every entry is recorded here. A balance is slow to work out, so a payment does without it, and a
+// caller that has it already passes it in.
+fn record(edit to: Club, entry: AccountEntry, known_balance: Money? = none) {
   id = entry.household
   _ = household_at(to, id)
-  match entry.kind {
-    :payment => {}
-    :refund => {
-      if entry.amount > -books_now(to).balance_of(id) { fail Refusal.over_credit }
-      check_paid(to.books, id, entry.amount)
-    }
-    :write_off => if entry.amount > books_now(to).balance_of(id) { fail Refusal.over_debt }
+  if entry.kind != :payment {
+    balance = known_balance else books_now(to).balance_of(id)
+    if limit_passed(to.books, id, entry.kind, entry.amount, balance) is some(limit) { fail limit }
   }
 
   to.books.entries.push(entry)
 }
 
-// A credit can come from a write-off, which isn't money that the club has to give back.
-fn check_paid(kept: Books, id: Int, refund: Money) {
-  if refund > kept.total_entered(id, :payment) - kept.total_entered(id, :refund) {
-    fail Refusal.over_paid
+fn limit_passed(kept: Books, id: Int, kind: EntryKind, amount: Money, balance: Money) -> Refusal? {
+  match kind {
+    :refund if amount > -balance => :over_credit
+    // A credit can come from a write-off, which isn't money that the club has to give back.
+    :refund if amount > kept.total_entered(id, :payment) - kept.total_entered(id, :refund) =>
+      :over_paid
+    :write_off if amount > balance => :over_debt
+    else => none
   }
 }
 
@@ -550,10 +552,13 @@ fn settle_up(edit to: Club, id: Int, seen_balance: Money, date: Date) {
   _ = household_at(to, id)
   balance = books_now(to).balance_of(id)
   if balance != seen_balance or balance == 0 { fail Refusal.account_changed }
-  if balance < 0 { check_paid(to.books, id, -balance) }
-  amount = EntryAmount.of(balance.abs()) else fail Refusal.too_large
   kind = if balance > 0 { EntryKind.payment } else { :refund }
-  to.books.entries.push(AccountEntry { household: id, kind, amount, date })
+  amount = EntryAmount.of(balance.abs()) else {
+    // Recording it in parts is only good advice if the whole of it is within the limits.
+    fail limit_passed(to.books, id, kind, balance.abs(), balance) else Refusal.too_large
+  }
+
+  record(edit to, AccountEntry { household: id, kind, amount, date }, known_balance: balance)
 }
 
 // Another tab's Undo can put a different entry in the same position.
