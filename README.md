@@ -342,7 +342,7 @@ These are **only tested**:
 
 site/src/rules has the rules and their claims, with no views. Beside it, state.stet holds the club,
 and each `_screen` file is a tab, or the statement under Accounts. boxes.stet has the boxes that save
-by themselves, and any other box needs the guard in unsaved.stet. unstored.stet warns of a club that
+by themselves, and any other box needs the guard in lost_typing.stet. storage_warning.stet warns of a club that
 isn't stored, and a question about the whole order goes through questions.stet. saved/ records the
 layout of what's stored.
 

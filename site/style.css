@@ -13,7 +13,7 @@
   --loss: light-dark(#a8231a, #ff9c92);
   --note: light-dark(#efe6d2, #2a261e);
   --note-waiting: light-dark(#fde6bd, #3d2a10);
-  --note-settled: light-dark(#dcedd9, #1b3324);
+  --note-all-clear: light-dark(#dcedd9, #1b3324);
   --on-household: #1f1a12;
 }
 
@@ -62,7 +62,7 @@ aside.card > button { width: 100%; }
 }
 .notice p { flex: 1 1 14rem; overflow-wrap: anywhere; }
 .notice.waiting { background: var(--note-waiting); }
-.notice.settled { background: var(--note-settled); }
+.notice.all-clear { background: var(--note-all-clear); }
 .toast { overflow-wrap: anywhere; }
 
 /* A table's column of typed text breaks even a long word, so the figures beside it stay in sight. */

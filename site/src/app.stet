@@ -6,17 +6,17 @@ import widgets/toasts
 import widgets/tooltips
 import ./accounts_screen { AccountsScreen }
 import ./bills_screen { BillsScreen }
+import ./cases_screen { CasesScreen }
+import ./club_screen { ClubScreen }
 import ./delivery_screen { DeliveryScreen }
-import ./fill_screen { FillScreen }
+import ./lost_typing
 import ./masthead { Masthead }
 import ./order_screen { OrderScreen }
-import ./setup_screen { SetupScreen }
 import ./sorting_screen { SortingScreen }
 import ./state
 import ./steps
+import ./storage_warning { StorageWarning }
 import ./unreadable { UnreadableClubs }
-import ./unsaved
-import ./unstored { UnstoredWarning }
 
 type Shortcut = undo | redo
 
@@ -38,24 +38,24 @@ fn hear(key: KeyEvent) {
 view Page() {
   <div on.keydown={hear(event)}>
     <Masthead/>
-    <UnstoredWarning/>
+    <StorageWarning/>
     <main class="bounds">
       <tabs.Panel id="steps" class="screen">
         <UnreadableClubs/>
         match steps.current.step {
-          :fill => <FillScreen/>
+          :fill => <CasesScreen/>
           :order => <OrderScreen/>
           :delivery => <DeliveryScreen/>
           :bills => <BillsScreen/>
           :sorting => <SortingScreen/>
           :accounts => <AccountsScreen/>
-          :setup => <SetupScreen/>
+          :setup => <ClubScreen/>
         }
       </tabs.Panel>
     </main>
     <dialog.ConfirmDialog/>
     <toasts.ToastList/>
-    <unsaved.Notices/>
+    <lost_typing.Notices/>
     <tooltips.Tooltips/>
   </div>
 }

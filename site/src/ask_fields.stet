@@ -1,16 +1,16 @@
 // The boxes in which one household says how much of one product it would take.
 import icons { Icon }
+import ./lost_typing
 import ./rules/ask { no_ask }
 import ./rules/club { Household }
-import ./rules/entry { Entry, entry_for }
 import ./rules/lines { Line }
+import ./rules/typed_ask { TypedAsk, as_typed }
 import ./state
-import ./unsaved
 import ./words { price, quantity }
 
 pub view AskFields(household: Household, position: Size, line: Line) {
   live saved = household.ask_for(line.product.id)
-  var typed = entry_for(@saved)
+  var typed = as_typed(@saved)
 
   // The ask that the boxes had before anything was typed in them.
   var followed = @saved
@@ -21,15 +21,15 @@ pub view AskFields(household: Household, position: Size, line: Line) {
   }
 
   // The line that says "Not saved" goes with the boxes, so a notice takes its place.
-  live guard = unsaved.guard(@box, () => @notice)
+  live guard = lost_typing.guard(@box, () => @notice)
 
   // The boxes follow an ask that's changed elsewhere, as by Undo.
   task follow_saved {
     restart on @saved
 
     if not @typed.says(@saved) {
-      if @notice is some(text) { unsaved.report(@box, text) }
-      @typed = entry_for(@saved)
+      if @notice is some(text) { lost_typing.report(@box, text) }
+      @typed = as_typed(@saved)
     }
 
     @followed = @saved
@@ -41,7 +41,7 @@ pub view AskFields(household: Household, position: Size, line: Line) {
   }
 
   fn clear() {
-    @typed = Entry {}
+    @typed = TypedAsk {}
     save()
   }
 
@@ -68,7 +68,7 @@ pub view AskFields(household: Household, position: Size, line: Line) {
       class="ghost icon"
       aria-label="Clear {name}"
       data-tip="Take none"
-      disabled={@typed == Entry {}}
+      disabled={@typed == TypedAsk {}}
       on.click={clear()}
     >
       <Icon name={icons.x}/>

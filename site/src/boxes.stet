@@ -1,12 +1,12 @@
 // Boxes that save at Enter or when they're left, and otherwise say why they didn't.
 import browser
 import time { Date }
+import ./lost_typing
 import ./rules/changes { Change }
 import ./rules/club { Name, Units, max_name_length }
 import ./rules/money { Price }
 import ./rules/numbers { date_advice, price_advice, read_count, read_date, read_price }
 import ./state
-import ./unsaved
 
 pub view CountBox(label: Text, count: Units, change: fn(Units) -> Change) {
   <SavingBox
@@ -78,10 +78,10 @@ view SavingBox(
 ) {
   var typed: Text? = none
   var is_refused = false
-  live guard = unsaved.guard(label, () => @typed.map(text => notice_for(text)))
+  live guard = lost_typing.guard(label, () => @typed.map(text => notice_for(text)))
 
   fn notice_for(text: Str) -> Text {
-    notice = unsaved.notice_of(label, text)
+    notice = lost_typing.notice_of(label, text)
     if read(text) is none { "{notice} {advice}" } else { notice }
   }
 
@@ -92,12 +92,12 @@ view SavingBox(
       return refuse("{notice_for(text)} {refusal.message}")
     }
 
-    if @is_refused { unsaved.dismiss(label) }
+    if @is_refused { lost_typing.dismiss(label) }
     show_saved()
   }
 
   fn refuse(notice: Str) {
-    unsaved.report(label, notice)
+    lost_typing.report(label, notice)
     if keeps_mistakes { @is_refused = true } else { show_saved() }
   }
 

@@ -4,13 +4,13 @@ import icons { Icon }
 import router
 import extra/data_table { column }
 import widgets/dialog
+import ./lost_typing
 import ./parts { one_page }
 import ./rules/cases { CaseSize }
 import ./rules/changes { Change }
 import ./rules/club { Listing, Name, Product, Unit, max_name_length }
 import ./rules/numbers { price_advice, read_count, read_price }
 import ./state
-import ./unsaved
 import ./words { price, quantity, unit_price }
 
 data CatalogRow { product: Product }
@@ -112,7 +112,7 @@ view ProductForm(product: Product?, on.close) {
   fn abandon() {
     if @typed != @untouched {
       name = product.map(it => "Your edit of {it.listing.name}") else "The new product"
-      unsaved.report(name, "{name} wasn't saved.")
+      lost_typing.report(name, "{name} wasn't saved.")
     }
 
     on.close()

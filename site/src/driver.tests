@@ -3,8 +3,8 @@ import json
 import test_tabs { BrowserTab, css, open_tab }
 import ./rules/changes { Change }
 import ./rules/club { Club }
+import ./rules/club_reader { read_club }
 import ./rules/helpers { small_club }
-import ./rules/saving { read_club }
 
 // Opens the page in a browser that has this text stored as its club.
 pub fn open_stored(text: Str, address: Str = "/") -> BrowserTab {
@@ -111,8 +111,8 @@ pub fn settle_button(name: Str) -> Text { css("[aria-label^='Settle {name}:']") 
 
 // Each line of a bill that's showing, with its amount.
 pub fn slip(tab: BrowserTab, name: Str) -> List<Text> {
-  labels = read(tab, ".receipt[aria-label='{name}'] dt")
-  amounts = read(tab, ".receipt[aria-label='{name}'] dd")
+  labels = read(tab, ".slip[aria-label='{name}'] dt")
+  amounts = read(tab, ".slip[aria-label='{name}'] dd")
   List.filled_by(labels.size, i => "{labels[i]} {amounts[i]}")
 }
 

@@ -1,10 +1,10 @@
 // The form that records a payment, a refund or a write-off.
 import ./calendar { today }
+import ./lost_typing
 import ./rules/books { AccountEntry, EntryKind }
 import ./rules/club { Household }
 import ./rules/numbers { date_advice, price_advice, read_date, read_entry_amount }
 import ./state
-import ./unsaved
 
 // An entry can't be edited, so leaving a box doesn't record one. It takes Enter or the button.
 pub view EntryForm(household: Household) {
@@ -16,12 +16,12 @@ pub view EntryForm(household: Household) {
   var date: Text? = none
   var problem: Text? = none
   live box = "The entry for {household.name}"
-  live guard = unsaved.guard(@box, () => unsaved_notice())
+  live guard = lost_typing.guard(@box, () => unsaved_notice())
 
   fn unsaved_notice() -> Text? {
     typed = [@amount, @date else "", @note].filter(it => not it.is_blank()).join(", ")
     if typed.is_empty() and @date is none { return none }
-    "{unsaved.notice_of(@box, typed)} {@problem else "Record it under Accounts."}"
+    "{lost_typing.notice_of(@box, typed)} {@problem else "Record it under Accounts."}"
   }
 
   fn submit() {

@@ -22,7 +22,7 @@ test "a finished order shows and copies its bills just as Bills did" {
     :set_paper_total(some(92.00)),
   ])
   click_all(tab, ["Bills", "Copy the bill for Ada"])
-  (shown, copied) = (read(tab, ".balance, .receipt"), tab.copied())
+  (shown, copied) = (read(tab, ".balance, .slip"), tab.copied())
   start_next_order(tab)
   tab.click("Club")
   enter(tab, "Club name", "Elm Street")
@@ -31,7 +31,7 @@ test "a finished order shows and copies its bills just as Bills did" {
     == ["Order 1", "Jan 5, 2027", "$12.35", "$91.66"]
   click_all(tab, ["Order 1", "Copy the bill for Ada"])
   tab.reload()
-  expect shown.size == 5 and read(tab, ".balance, .receipt") == shown and tab.copied() == copied
+  expect shown.size == 5 and read(tab, ".balance, .slip") == shown and tab.copied() == copied
   expect read(tab, ".invoice dt")[1] == "Oil, 5 bottles at $61.99 for a case of 6"
   expect read(tab, ".invoice dd") == ["$25.00", "$51.66", "$15.00", "$91.66", "$92.00"]
 }
@@ -151,10 +151,10 @@ test "a short case that comes to half a cent costs the same before and after it'
   expect read(tab, "dd") == ["$30.02", "", "$37.02", ""]
   bills: List<Text> = ["$20.01", "$4.67", "$24.68", "$10.01", "$2.33", "$12.34"]
   tab.click("Bills")
-  expect read(tab, ".receipt dd") == bills
+  expect read(tab, ".slip dd") == bills
   start_next_order(tab)
   click_all(tab, ["Accounts", "Order 1"])
-  expect read(tab, ".receipt dd") == bills
+  expect read(tab, ".slip dd") == bills
   expect read(tab, ".invoice dd") == ["$30.02", "$7.00", "$37.02"]
 }
 

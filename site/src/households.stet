@@ -4,10 +4,10 @@ import extra/sortable { Sortable }
 import widgets/dialog
 import widgets/toasts
 import ./boxes { NameBox }
+import ./lost_typing
 import ./questions { say_outdated }
 import ./rules/club { Household, Name, max_name_length }
 import ./state
-import ./unsaved
 import ./words { balance_in_words }
 
 pub view Households() {
@@ -91,9 +91,9 @@ var new_name = ""
 
 view NewHousehold() {
   var problem: Text? = none
-  live notice = "{unsaved.notice_of("New household", @new_name)} Add it under Club."
+  live notice = "{lost_typing.notice_of("New household", @new_name)} Add it under Club."
   live guard =
-    unsaved.guard("New household", () => if @new_name.is_blank() { none } else { @notice })
+    lost_typing.guard("New household", () => if @new_name.is_blank() { none } else { @notice })
 
   fn submit() {
     name = Name.of(@new_name.trim()) else {

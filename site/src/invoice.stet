@@ -38,7 +38,7 @@ pub view Invoice(order: Order) {
     <DiscrepancyWarning/>
     if @discrepancy is some(extra) {
       if extra == 0 {
-        <div class="notice settled"><p role="status">"That matches to the cent."</p></div>
+        <div class="notice all-clear"><p role="status">"That matches to the cent."</p></div>
       } else if Price.of(order.freight + extra) is some(freight) {
         <button on.click={state.make(:set_freight(freight))}>
           "Make freight and fees {price(freight)}"

@@ -42,7 +42,7 @@ test "ten years of monthly orders are all there after a reload, and the club car
   click_all(tab, ["Number", "Order 1"])
   tab.set_printing(true)
   expect read(tab, "h2") == ["Order of Jan 5, 2017"] and tab.is_visible("$55.00")
-  expect read(tab, ".receipt .total dd") == List.filled<Text>(12, "$55.00")
+  expect read(tab, ".slip .total dd") == List.filled<Text>(12, "$55.00")
   tab.set_printing(false)
 
   click_all(tab, ["Club", "Add product"])

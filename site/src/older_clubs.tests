@@ -1,6 +1,6 @@
 // Clubs just as earlier versions of the page stored them, which still have to open.
-import test_tabs
-import ./driver { accounts, click_all, open_stored, read, settle_button, start_next_order }
+import test_tabs { open_tab }
+import ./driver { accounts, click_all, notices, open_stored, read, settle_button, start_next_order }
 
 with test_tabs
 
@@ -29,4 +29,11 @@ test "an older club opens at 0.01, with its balances as they were" {
   tab.click("Club")
   expect tab.value("Round bills to") == "one_cent"
   expect accounts(tab)[..2] == ["Ada: $24.67 owing", "Ben: $12.33 owing"]
+}
+
+test "a notice of lost typing that an earlier version left is still shown" {
+  tab = open_tab("/")
+  tab.store(:local, "unsaved", `{"by_box":{"Club name":"Club name wasn't saved as a blank."}}`)
+  tab.reload()
+  expect notices(tab) == ["Club name wasn't saved as a blank."]
 }

@@ -41,7 +41,7 @@ pub view OrderScreen() {
     <CopyButton text={order_text()} disabled={@rows.is_empty()}>"Copy the order"</CopyButton>
   </ScreenHeader>
   if state.is_placed {
-    <div class="notice settled">
+    <div class="notice all-clear">
       <Icon name={icons.lock}/><p role="status">"This order has been placed."</p>
     </div>
   } else {

@@ -28,7 +28,7 @@ fn open_rounded_to(step: Str) -> BrowserTab {
 
 fn totals(tab: BrowserTab) -> List<Text> {
   tab.click("Bills")
-  read(tab, ".receipt .total dd")
+  read(tab, ".slip .total dd")
 }
 
 fn sorting_sheet(tab: BrowserTab) -> List<Text> {

@@ -4,7 +4,7 @@
 .balance :global(dd), .balance > :global(div)::before { margin: 0; font: 700 clamp(1.1rem, 4vw, 2rem) / 1.3 var(--font-heading); overflow-wrap: anywhere; }
 .balance > :global([data-sign])::before { content: attr(data-sign); position: absolute; top: 0; left: -0.5rem; translate: -50%; color: var(--muted-foreground); }
 
-.receipt { display: flex; flex-direction: column; gap: 0.7rem; padding: 1.1rem; font-size: 0.92rem; }
+.slip { display: flex; flex-direction: column; gap: 0.7rem; padding: 1.1rem; font-size: 0.92rem; }
 header { display: flex; align-items: center; justify-content: space-between; margin: 0; }
 small { display: block; font-size: 0.78rem; }
 .bottom { margin-top: auto; padding-top: 0.6rem; border-top: 1px dashed var(--carton-edge); }

@@ -30,7 +30,7 @@ pub view Slips(order: BilledOrder, is_estimate: Bool = false, accounts: List<Acc
 
   <div class="slips">
     for h, payer in order.households key payer.id {
-      <Receipt
+      <Slip
         order={order}
         costs={@costs}
         position={h}
@@ -38,17 +38,12 @@ pub view Slips(order: BilledOrder, is_estimate: Bool = false, accounts: List<Acc
         account={accounts.get(h)}
       />
     }
-    <Receipt
-      order={order}
-      costs={@costs}
-      position={order.households.size}
-      is_estimate={is_estimate}
-    />
+    <Slip order={order} costs={@costs} position={order.households.size} is_estimate={is_estimate}/>
   </div>
 }
 
 // The `position` after the last household's is the surplus's.
-view Receipt(
+view Slip(
   order: BilledOrder,
   costs: List<List<Money>>,
   position: Size,
@@ -66,7 +61,7 @@ view Receipt(
   dated: Text? = if is_estimate { none } else { order_title(order.date) }
   sums = sums_of(bill, due, is_estimate, account?.has_write_off else false)
 
-  <article class="card receipt" aria-label={name}>
+  <article class="card slip" aria-label={name}>
     <header>
       <h3>
         if payer is some(known) { <HouseholdName household={known.household()}/> } else { {name} }

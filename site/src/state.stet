@@ -7,7 +7,7 @@ import ./rules/accounts { counted_books, standing_of }
 import ./rules/billing { bill_order }
 import ./rules/changes { Change, Refusal, apply }
 import ./rules/club { Club }
-import ./rules/saving { read_club }
+import ./rules/club_reader { read_club }
 import ./rules/settlement { settle_club }
 
 var history = History<Club>.new(max_steps: 200)

@@ -2,6 +2,7 @@
 import browser
 import router
 
+// Their names are in the page's addresses, so Cases is still `fill`, and Club is still `setup`.
 pub table Step | label: Str {
   fill         | "Cases"
   order        | "Order"

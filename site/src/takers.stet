@@ -26,7 +26,7 @@ pub view TakerNotice() {
       </CopyButton>
     </div>
   } else if state.settled.lines.any(line => line.delivery.arrived > 0) {
-    <div class="notice settled">
+    <div class="notice all-clear">
       <Icon name={icons.package_check}/>
       <p role="status">"Every unit has a taker."</p>
     </div>

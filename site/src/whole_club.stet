@@ -9,7 +9,7 @@ import widgets/toasts
 import ./example { example_club }
 import ./questions { ask_and_make }
 import ./rules/club { Club, empty_club }
-import ./rules/saving { read_club }
+import ./rules/club_reader { read_club }
 import ./state
 import ./steps { Step }
 

@@ -1,7 +1,7 @@
 import json
 import ./changes { Change, Refusal, apply }
+import ./club_reader { read_club }
 import ./helpers { ada, ben, entry, exactly, jan_5, only_oil, pays, two_bills_club }
-import ./saving { read_club }
 
 fn standing(ours: Club) -> Standing { standing_of(ours, books_now(ours)) }
 

@@ -3,11 +3,11 @@ import ./accounts { books_now, standing_of }
 import ./billing { BilledLine }
 import ./changes { Change, Refusal, apply }
 import ./club { Listing }
+import ./club_reader { read_club }
 import ./helpers {
   ada, jan_5, oil_listing, only_oil, rice, short_delivery, small_club, ten_year_club,
   two_bills_club,
 }
-import ./saving { read_club }
 
 const finished_short: List<Change> = short_delivery + [:start_next_order]
 

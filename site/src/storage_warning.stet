@@ -5,7 +5,7 @@ import ./state
 import ./steps
 import ./whole_club { SaveCopyButton }
 
-pub view UnstoredWarning() {
+pub view StorageWarning() {
   <div class="warning-bar no-print" on.mount={ask_before_the_page_goes()}>
     if not state.is_stored {
       <div class="bounds notice unstored">

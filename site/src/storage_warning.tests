@@ -7,8 +7,8 @@ import ./driver {
 }
 import ./rules/accounts as ledger { books_now }
 import ./rules/changes { apply }
+import ./rules/club_reader { read_club }
 import ./rules/helpers { ada, ben, odd_cents_club }
-import ./rules/saving { read_club }
 import ./steps { Step }
 
 with test_tabs

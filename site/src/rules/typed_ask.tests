@@ -1,6 +1,6 @@
 import ./helpers { between, exactly }
 
-fn read(want: Str, least: Str, most: Str) -> Ask { Entry { want, least, most }.to_ask() }
+fn read(want: Str, least: Str, most: Str) -> Ask { TypedAsk { want, least, most }.to_ask() }
 
 test "a blank limit is what's wanted" {
   expect read(" 4 ", "", "") == exactly(4)
@@ -23,5 +23,5 @@ test "each mistake is named" {
 test "an ask that was entered reads back from its boxes" (a: Amount, b: Amount, c: Amount) {
   amounts = [a, b, c].sorted()
   asked = read("{amounts[1]}", "{amounts[0]}", "{amounts[2]}")
-  expect entry_for(asked).says(asked)
+  expect as_typed(asked).says(asked)
 }

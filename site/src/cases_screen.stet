@@ -8,7 +8,7 @@ import ./takers { TakerNotice }
 import ./whole_club { ExampleNotice, NextOrderButton }
 import ./words { price }
 
-pub view FillScreen() {
+pub view CasesScreen() {
   <ScreenHeader
     title="Who's ordering?"
     about="Pick a household, and say how much it wants and the least and most it would take. Shares are stretched or trimmed within those limits to make whole cases."

@@ -9,6 +9,7 @@ import ./rules/club { max_name_length }
 data Losses { by_box: Map<Text, Text> = Map() }
 Losses is Json
 
+// Browsers already have notices under this key, so it stays as it is.
 live notices = storage.slot("unsaved", Losses {}, shows_notice: false)
 
 pub fn report(box: Str, notice: Str) { @notices.change(it => it.by_box[box] = notice) }

@@ -9,7 +9,7 @@ import ./rules/rounding { RoundingStep }
 import ./state
 import ./whole_club { ClubButtons }
 
-pub view SetupScreen() {
+pub view ClubScreen() {
   is_currency_fixed = not state.club.books.is_empty()
 
   <ScreenHeader

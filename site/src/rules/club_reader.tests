@@ -1,9 +1,9 @@
 import ../example { example_club }
 import ./ask { Ask }
 import ./changes { Change, apply }
-import ./entry { Entry }
 import ./helpers { between, exactly, jan_5, oil_club, small_club, undated }
 import ./settlement { settle_club }
+import ./typed_ask { TypedAsk }
 
 test "any club that the page can make reads back, and can be settled" (steps: List<Change>) {
   var ours = small_club()
@@ -80,8 +80,8 @@ test "the top household doesn't go without because a file gives it a least of 0"
 
 test "an ask in a file means what it would if it were typed" {
   (least, want, most) = (each(0..4), each(0..4), each(0..4))
-  entry = Entry { least: "{least}", want: "{want}", most: "{most}" }
-  typed: Ask? = some(entry.to_ask()) catch _ { none }
+  boxes = TypedAsk { least: "{least}", want: "{want}", most: "{most}" }
+  typed: Ask? = some(boxes.to_ask()) catch _ { none }
   opened = read_club(edited_file(least, want, most))
   expect opened.map(it => it.households[0].asks.values()[0]) == typed
 }

@@ -1,7 +1,7 @@
 // Reads the three boxes in which a household says what it would take.
 import ./ask { Amount, Ask, StatedAsk, no_ask }
 
-pub data Entry { want: Text = "", least: Text = "", most: Text = "" }
+pub data TypedAsk { want: Text = "", least: Text = "", most: Text = "" }
 
 pub table Problem | message: Str {
   not_an_amount   | "Use whole numbers from 0 to 999."
@@ -10,14 +10,14 @@ pub table Problem | message: Str {
   most_too_low    | "The most can't be less than you want."
 }
 
-pub fn entry_for(asked: Ask) -> Entry {
-  if asked == no_ask { return Entry {} }
-  if asked.least == asked.most { return Entry { want: "{asked.want}" } }
-  Entry { want: "{asked.want}", least: "{asked.least}", most: "{asked.most}" }
+pub fn as_typed(asked: Ask) -> TypedAsk {
+  if asked == no_ask { return TypedAsk {} }
+  if asked.least == asked.most { return TypedAsk { want: "{asked.want}" } }
+  TypedAsk { want: "{asked.want}", least: "{asked.least}", most: "{asked.most}" }
 }
 
 // A limit that's left blank is the amount that's wanted, so nobody is moved without saying so.
-pub fn Entry.to_ask(self) -> Ask {
+pub fn TypedAsk.to_ask(self) -> Ask {
   // The range that's saved is the one that was typed.
   claim if succeeds and not @want.is_blank() {
     @want.trim().to_int() == Int(result.want)
@@ -49,12 +49,12 @@ pub fn Entry.to_ask(self) -> Ask {
   StatedAsk { least, want, most }.to_ask()
 }
 
-pub fn Entry.problem(self) -> Problem? {
+pub fn TypedAsk.problem(self) -> Problem? {
   _ = @to_ask() catch problem { return problem }
   none
 }
 
-pub fn Entry.says(self, asked: Ask) -> Bool {
+pub fn TypedAsk.says(self, asked: Ask) -> Bool {
   (@to_ask() == asked) catch _ { false }
 }
 
