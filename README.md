@@ -131,7 +131,7 @@ The rest are settled too.
 ## The rules, and what's proved
 
 The proofs cover how the figures are worked out, and not how the page shows or stores them. The shares
-and bills come from `settle_club`, in site/src/rules/settlement.stet. SPEC.md's three rules are
+and bills come from `allocate_club`, in site/src/rules/allocation.stet. SPEC.md's three rules are
 **proved** of it, before the order is placed and after.
 
 - Every household gets either nothing or an amount within its stated range.
@@ -234,7 +234,7 @@ finished order.
 
 ### Where the proofs stop
 
-- They're about calculations that finish without an error. It's proved that `settle_club` never runs
+- They're about calculations that finish without an error. It's proved that `allocate_club` never runs
   forever, and that writing the order and sharing out a product never fail while memory and stack last.
   That adding up the bills and the accounts never overflows is only tested, at large amounts.
 - Many of them suppose that the club is consistent, as Changes describes. Every change is proved to keep

@@ -1,10 +1,10 @@
 import test_tabs { css, open_tab, wait }
 import ./driver { enter, notices, open_club, open_small_club, pictured, read, stored_club }
+import ./rules/allocation { allocate_club }
 import ./rules/ask { Ask }
 import ./rules/changes { apply }
 import ./rules/club { Name }
 import ./rules/helpers { between, exactly, jan_5, oil, oil_club, rice }
-import ./rules/settlement { settle_club }
 
 with test_tabs
 
@@ -136,12 +136,12 @@ test "whoever would gain by asking for the same again can do that, and gets what
   (household, oil_id) = (ours.households[h], ours.products[0].id)
   var asked_again = copy ours
   apply(edit asked_again, :set_ask(household.id, oil_id, household.ask_for(oil_id)))
-  units = settle_club(asked_again).lines[0].units[h]
+  units = allocate_club(asked_again).lines[0].units[h]
 
   tab = open_club(ours)
   tab.click(household.name)
   if h > 0 { expect not tab.is_visible("Ask again for Oil") }
-  if units == settle_club(ours).lines[0].units[h] { return }
+  if units == allocate_club(ours).lines[0].units[h] { return }
   tab.click("Ask again for Oil")
   expect read(tab, ".result strong") == ["{units} bottles"]
   expect not tab.is_visible("Ask again for Oil")

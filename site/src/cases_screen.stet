@@ -32,7 +32,7 @@ pub view CasesScreen() {
   }
   <TakerNotice/>
   <div class="cards">
-    for line in state.settled.lines key line.product.id { <ProductCard line={line}/> }
+    for line in state.allocation.lines key line.product.id { <ProductCard line={line}/> }
   </div>
   if not state.club.products.is_empty() {
     <p class="legend muted">
@@ -62,7 +62,7 @@ view RunningTotal(position: Size) {
 
   <div class="running-total">
     <HouseholdName household={household}/>
-    <p><strong>{price(state.settled.bills[position].total)}</strong>" with freight"</p>
+    <p><strong>{price(state.allocation.bills[position].total)}</strong>" with freight"</p>
     <button class="small" on.click={state.choose(none)}>"Done"</button>
   </div>
 }

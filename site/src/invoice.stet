@@ -8,7 +8,7 @@ import ./words { price }
 
 // How much more the paper says than the page does.
 live discrepancy: Money? =
-  state.club.order?.paper_total.map(total => total - state.settled.invoice.total)
+  state.club.order?.paper_total.map(total => total - state.allocation.invoice.total)
 
 pub view Invoice(order: Order) {
   <aside class="card stack">
@@ -24,7 +24,7 @@ pub view Invoice(order: Order) {
       <Figure label="Freight and fees">
         <PriceBox label="Freight and fees" price={order.freight} change={it => :set_freight(it)}/>
       </Figure>
-      <Figure class="total" label="Total">{price(state.settled.invoice.total)}</Figure>
+      <Figure class="total" label="Total">{price(state.allocation.invoice.total)}</Figure>
       <Figure label="Total on the paper invoice">
         <PriceBox
           label="Total on the paper invoice"

@@ -1,8 +1,8 @@
 // Each household's bill, and the sum that shows that they all come to the invoice.
 import ./parts { CopyButton, Figure, HouseholdName }
+import ./rules/allocation { Bill }
 import ./rules/billing { BilledLine, BilledOrder }
 import ./rules/money { Money }
-import ./rules/settlement { Bill }
 import ./words { order_title, price, quantity, share, surplus_label, unit_price }
 
 // `rate` is the price per unit, unless there's nothing to bill.

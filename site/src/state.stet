@@ -4,11 +4,11 @@ import extra/undo { History }
 import widgets/toasts
 import ./example { example_club }
 import ./rules/accounts { counted_books, standing_of }
+import ./rules/allocation { allocate_club }
 import ./rules/billing { bill_order }
 import ./rules/changes { Change, Refusal, apply }
 import ./rules/club { Club }
 import ./rules/club_reader { read_club }
-import ./rules/settlement { settle_club }
 
 var history = History<Club>.new(max_steps: 200)
 
@@ -33,15 +33,15 @@ pub var outside_changes = 0
 var chosen_id: Int? = none
 
 pub live club = @store.value
-pub live settled = settle_club(@club)
-pub live billed = bill_order(@club, @settled)
+pub live allocation = allocate_club(@club)
+pub live billed = bill_order(@club, @allocation)
 pub live counted = counted_books(@club, @billed)
 pub live standing = standing_of(@club, @counted)
-pub live ordered_lines = @settled.lines.filter(line => line.delivery.cases > 0)
+pub live ordered_lines = @allocation.lines.filter(line => line.delivery.cases > 0)
 
 // A file can say that something arrived that wasn't ordered. It's billed, so it has to be shown.
 pub live delivered_lines =
-  @settled.lines.filter(line => line.delivery.cases > 0 or line.delivery.arrived > 0)
+  @allocation.lines.filter(line => line.delivery.cases > 0 or line.delivery.arrived > 0)
 
 pub live is_placed = @club.order is not none
 pub live chosen = @club.households.find_where(it => it.id == @chosen_id)

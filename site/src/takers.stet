@@ -7,7 +7,7 @@ import ./rules/status { after_taking, status_of }
 import ./state
 import ./words { list_names, price, quantity }
 
-live waiting: List<Text> = state.settled.lines.filter_map(line => {
+live waiting: List<Text> = state.allocation.lines.filter_map(line => {
   listing = line.product.listing
   units = status_of(state.club, line).untaken()
   if units > 0 { some("{listing.name} ({quantity(units, listing.unit)})") } else { none }
@@ -25,7 +25,7 @@ pub view TakerNotice() {
         "Copy for the group chat"
       </CopyButton>
     </div>
-  } else if state.settled.lines.any(line => line.delivery.arrived > 0) {
+  } else if state.allocation.lines.any(line => line.delivery.arrived > 0) {
     <div class="notice all-clear">
       <Icon name={icons.package_check}/>
       <p role="status">"Every unit has a taker."</p>

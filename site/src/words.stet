@@ -1,9 +1,9 @@
 // How amounts and names are written.
 import locale
 import time { Date }
+import ./rules/allocation { Bill }
 import ./rules/club { Listing, Unit }
 import ./rules/money { Money }
-import ./rules/settlement { Bill }
 import ./state
 
 pub fn price(amount: Money) -> Text { locale.money(amount, state.club.currency.code) }

@@ -1,9 +1,9 @@
 // Where the households and the club stand, once the placed order is counted with the finished ones.
-import ./billing { BilledOrder, adds_up, bill_order, cents_billed, invoice_cents, is_settlement }
+import ./allocation { allocate_club }
+import ./billing { BilledOrder, adds_up, bill_order, cents_billed, invoice_cents, is_allocation }
 import ./books { Books, EntryKind, are_in_order, balance_cents, cents_added, cents_as }
 import ./club { Club, Household, is_well_formed }
 import ./money { Money }
-import ./settlement { settle_club }
 
 // `billed` has the bills of the order that's under way. They don't count while they're estimates.
 pub fn counted_books(ours: Club, billed: BilledOrder) -> Books {
@@ -18,14 +18,14 @@ pub fn books_now(ours: Club) -> Books {
   claim if ours.order is none {
     identical(result.orders, ours.books.orders)
   } else {
-    identical(result.orders, ours.books.orders + [Frozen.of(bill_order(ours, settle_club(ours)))])
+    identical(result.orders, ours.books.orders + [Frozen.of(bill_order(ours, allocate_club(ours)))])
   }
 
   claim if is_well_formed(ours) { are_in_order(result, ours.households) }
 
-  settled = settle_club(ours)
-  prove is_settlement(settled, ours)
-  counted_books(ours, bill_order(ours, settled))
+  allocation = allocate_club(ours)
+  prove is_allocation(allocation, ours)
+  counted_books(ours, bill_order(ours, allocation))
 }
 
 pub data Standing {

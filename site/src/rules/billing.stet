@@ -1,12 +1,12 @@
 // An order's bills, with all that it takes to print them. This names no product or ask of the
 // club's, so it stays as it is whatever becomes of those.
 import time { Date }
+import ./allocation { Bill, Allocation, unrounded_cents }
 import ./ask { Amount }
 import ./club { Club, Color, Delivery, Household, Listing, Name, Product, Units }
 import ./lines { Line, cost_of, invoiced_cents, share_line }
 import ./money { Money, Price, split }
 import ./rounding { RoundingStep }
-import ./settlement { Bill, Settlement, unrounded_cents }
 
 // `wanted` has an entry for each household. `units` has those, and then one for the surplus.
 pub data BilledLine {
@@ -119,44 +119,47 @@ fn is_damaged_bill(bill: Bill) -> Bool {
     or unexplained.abs() >= RoundingStep.whole.size.units
 }
 
-// What `bill_order` relies on, which `settle_club` sees to.
-pub spec fn is_settlement(settled: Settlement, ours: Club) -> Bool {
-  settled.bills.size == ours.households.size + 1
-    and (every bill in settled.bills { is_possible(bill) })
-    and (every line in settled.lines { line.units.size == ours.households.size + 1 })
-    and settled.bills.sum(it => it.total.units) == settled.invoice.total.units
-    and settled.invoice.total.units
-      == settled.invoice.freight.units
-        + settled.lines.sum(it => invoiced_cents(it.delivery, it.product.listing.case_size))
+// What `bill_order` relies on, which `allocate_club` sees to.
+pub spec fn is_allocation(allocation: Allocation, ours: Club) -> Bool {
+  allocation.bills.size == ours.households.size + 1
+    and (every bill in allocation.bills { is_possible(bill) })
+    and (every line in allocation.lines { line.units.size == ours.households.size + 1 })
+    and allocation.bills.sum(it => it.total.units) == allocation.invoice.total.units
+    and allocation.invoice.total.units
+      == allocation.invoice.freight.units
+        + allocation.lines.sum(it => invoiced_cents(it.delivery, it.product.listing.case_size))
 }
 
-// `settled` is what `settle_club` gives for the club.
-pub fn bill_order(ours: Club, settled: Settlement) -> BilledOrder {
-  // It has the club's names and the settlement's figures.
+// `allocation` is what `allocate_club` gives for the club.
+pub fn bill_order(ours: Club, allocation: Allocation) -> BilledOrder {
+  // It has the club's names and the allocation's figures.
   claim result.club_name == ours.name and result.date == ours.order?.date
   claim result.households.size == ours.households.size and every h, payer in result.households {
     (payer.id, payer.name) == (ours.households[h].id, ours.households[h].name)
-      and payer.bill == settled.bills[h]
+      and payer.bill == allocation.bills[h]
   }
 
-  claim result.surplus == settled.surplus()
-  claim if is_settlement(settled, ours) { invoice_cents(result) == settled.invoice.total.units }
-  claim if is_settlement(settled, ours) and ours.households.all_distinct(it => it.id) {
+  claim result.surplus == allocation.surplus()
+  claim if is_allocation(allocation, ours) {
+    invoice_cents(result) == allocation.invoice.total.units
+  }
+
+  claim if is_allocation(allocation, ours) and ours.households.all_distinct(it => it.id) {
     adds_up(result)
   }
 
   households = List.filled_by(ours.households.size, h => {
     payer = ours.households[h]
-    HouseholdBill { id: payer.id, name: payer.name, color: payer.color, bill: settled.bills[h] }
+    HouseholdBill { id: payer.id, name: payer.name, color: payer.color, bill: allocation.bills[h] }
   })
 
   BilledOrder {
     club_name: ours.name,
     date: ours.order?.date,
-    lines: bill_lines(ours, settled.lines),
+    lines: bill_lines(ours, allocation.lines),
     households,
-    surplus: settled.surplus(),
-    freight: settled.invoice.freight,
+    surplus: allocation.surplus(),
+    freight: allocation.invoice.freight,
     paper_total: ours.order?.paper_total,
   }
 }

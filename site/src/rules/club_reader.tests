@@ -1,11 +1,11 @@
 import ../example { example_club }
+import ./allocation { allocate_club }
 import ./ask { Ask }
 import ./changes { Change, apply }
 import ./helpers { between, exactly, jan_5, oil_club, small_club, undated }
-import ./settlement { settle_club }
 import ./typed_ask { TypedAsk }
 
-test "any club that the page can make reads back, and can be settled" (steps: List<Change>) {
+test "any club that the page can make reads back, and can be allocated" (steps: List<Change>) {
   var ours = small_club()
   for step in steps {
     // The page only gets a club from `read_club`.
@@ -19,8 +19,8 @@ test "any club that the page can make reads back, and can be settled" (steps: Li
 
     apply(edit ours, change) catch _ { continue }
     expect read_club(json.encode(ours)) == ours
-    settled = settle_club(ours)
-    expect settled.billed() + settled.surplus().total == settled.invoice.total
+    allocation = allocate_club(ours)
+    expect allocation.billed() + allocation.surplus().total == allocation.invoice.total
   }
 }
 
@@ -75,7 +75,7 @@ fn edited_file(least: Int, want: Int, most: Int) -> Text {
 test "the top household doesn't go without because a file gives it a least of 0" {
   opened = read_club(edited_file(0, 2, 2)) else panic("refused")
   expect opened.households[0].asks.values() == [between(1, 2, 2)]
-  expect settle_club(opened).lines[0].units == [2, 0, 0]
+  expect allocate_club(opened).lines[0].units == [2, 0, 0]
 }
 
 test "an ask in a file means what it would if it were typed" {

@@ -1,10 +1,10 @@
 import ./accounts { books_now, standing_of }
+import ./allocation { allocate_club }
 import ./books { AccountEntry, EntryKind }
 import ./changes { Change, apply }
 import ./club { Club }
 import ./helpers { Small, between, jan_5, only_oil, two_bills_club }
 import ./rounding { RoundingStep }
-import ./settlement { settle_club }
 
 // Ada and Ben, and then the first newcomer.
 const ids = [1, 2, 4]
@@ -30,7 +30,7 @@ fn on(day: Int) -> Date { jan_5.plus_days(day) else panic("that's a date") }
 
 fn placed_bills(ours: Club) -> List<Mark> {
   date = ours.order?.date else return []
-  bills = settle_club(ours).bills
+  bills = allocate_club(ours).bills
   List.filled_by(ours.households.size, h => Mark {
     id: ours.households[h].id,
     day: date.day - jan_5.day,

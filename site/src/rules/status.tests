@@ -1,8 +1,8 @@
+import ./allocation { allocate_club }
 import ./ask { Ask }
 import ./changes { Change, apply }
 import ./club { Name }
 import ./helpers { Sketch, Sketches, Small, between, exactly, jan_5, oil, oil_club, small_club }
-import ./settlement { settle_club }
 
 test "once anyone takes what's untaken, nothing is" (
   sketches: [Sketch; 3],
@@ -17,13 +17,13 @@ test "once anyone takes what's untaken, nothing is" (
 
   for h in 0..3 {
     var ours = small_club(then: steps)
-    before = settle_club(ours).lines[1]
+    before = allocate_club(ours).lines[1]
     status = status_of(ours, before)
     if status.untaken() == 0 { return }
     asked =
       after_taking(ours.households[h].ask_for(oil), before.units[h], status) else panic("too large")
     apply(edit ours, :set_ask(h + 1, oil, asked))
-    after = settle_club(ours).lines[1]
+    after = allocate_club(ours).lines[1]
     expect status_of(ours, after).untaken() == 0
 
     // This is the amount that the menu of takers promises.
@@ -39,7 +39,7 @@ test "whoever takes a delivery's surplus gets all of it, and nobody else's share
   var list = List<(Name, Ask)>()
   for h, sketch in sketches { list.push(("No. {h}", sketch.to_ask())) }
   placed = oil_club(list, 2 * case_size + 1, arrived: 3 * arrived + 1)
-  before = settle_club(placed).lines[0]
+  before = allocate_club(placed).lines[0]
   status = status_of(placed, before)
   if status is not :has_surplus(_) { return }
 
@@ -49,7 +49,7 @@ test "whoever takes a delivery's surplus gets all of it, and nobody else's share
     apply(edit ours, :set_ask(household.id, before.product.id, asked))
     var expected = copy before.units
     (expected[h], expected[list.size]) = (before.units[h] + before.surplus(), 0)
-    expect settle_club(ours).lines[0].units == expected
+    expect allocate_club(ours).lines[0].units == expected
   }
 }
 

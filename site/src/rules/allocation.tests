@@ -8,23 +8,24 @@ import ./helpers {
 import ./money { Price }
 import ./rounding { RoundingStep }
 
-fn after(steps: [Change]) -> Settlement { settle_club(small_club(then: steps)) }
+fn after(steps: [Change]) -> Allocation { allocate_club(small_club(then: steps)) }
 
-fn totals(settled: Settlement) -> Text { settled.bills.map(it => "{it.total}").join(" ") }
+fn totals(allocation: Allocation) -> Text { allocation.bills.map(it => "{it.total}").join(" ") }
 
 test "freight is shared by the value of the goods" {
   // The goods come to 45.83, 24.17 and 5.00.
-  settled = after([])
-  expect settled.bills.map(it => "{it.freight}") == ["6.11", "3.22", "0.67", "0.00"]
-  expect totals(settled) == "51.94 27.39 5.67 0.00" and settled.invoice.total == 85.00
-  expect after([:place_order(jan_5)]) == settled
+  allocation = after([])
+  expect allocation.bills.map(it => "{it.freight}") == ["6.11", "3.22", "0.67", "0.00"]
+  expect totals(allocation) == "51.94 27.39 5.67 0.00" and allocation.invoice.total == 85.00
+  expect after([:place_order(jan_5)]) == allocation
 }
 
 test "a short, repriced delivery is shared again, and its surplus bears freight too" {
-  settled = after(short_delivery)
-  expect settled.lines[1].units == [4, 0, 0, 1]
-  expect totals(settled) == "63.00 9.00 6.00 12.00"
-  expect (settled.billed(), settled.surplus().total, settled.invoice.total) == (78.00, 12.00, 90.00)
+  allocation = after(short_delivery)
+  expect allocation.lines[1].units == [4, 0, 0, 1]
+  expect totals(allocation) == "63.00 9.00 6.00 12.00"
+  expect (allocation.billed(), allocation.surplus().total, allocation.invoice.total)
+    == (78.00, 12.00, 90.00)
 }
 
 test "a household that was left out of the order gets none unless it asks again" {
@@ -41,13 +42,13 @@ test "once the order is placed, a new ask doesn't change the cases" {
 }
 
 test "if nothing arrives, no household pays the freight" {
-  settled = after([:place_order(jan_5), :set_arrived(oil, 0), :set_arrived(rice, 0)])
-  expect totals(settled) == "0.00 0.00 0.00 10.00"
+  allocation = after([:place_order(jan_5), :set_arrived(oil, 0), :set_arrived(rice, 0)])
+  expect totals(allocation) == "0.00 0.00 0.00 10.00"
 }
 
 test "there's no freight while there's nothing to order" {
   expect after([:remove_product(rice), :remove_product(oil)]).invoice.total == 0
-  expect totals(settle_club(Club { ..club.empty_club, rounding_step: each(:one_cent, :whole) }))
+  expect totals(allocate_club(Club { ..club.empty_club, rounding_step: each(:one_cent, :whole) }))
     == "0.00"
 }
 
@@ -97,14 +98,14 @@ test "rounding moves nothing but the totals, which still come to the invoice" (
 }
 
 test "the largest amounts don't overflow" {
-  settled = after([
+  allocation = after([
     :place_order(jan_5),
     :set_arrived(rice, 99_999),
     :reprice(rice, 1_000_000),
     :set_freight(1_000_000),
     :set_rounding_step(each(:one_cent, :whole)),
   ])
-  expect settled.invoice.total == 10_000_900_050.00
+  expect allocation.invoice.total == 10_000_900_050.00
 }
 
 test "an order that arrives in full is shared as promised" (
@@ -128,31 +129,31 @@ test "asking again for the same amounts takes nothing from anyone's promise" (
   var list = List<(Name, Ask)>()
   for h, sketch in sketches { list.push(("No. {h}", sketch.to_ask())) }
   var ours = oil_club(list, 2 * case_size + 1)
-  promised = settle_club(ours).lines[0].units
+  promised = allocate_club(ours).lines[0].units
   apply(edit ours, :place_order(jan_5))
   oil_id = ours.products[0].id
   for household in reverse copy ours.households {
     apply(edit ours, :set_ask(household.id, oil_id, household.ask_for(oil_id)))
-    expect settle_club(ours).lines[0].units == promised
+    expect allocate_club(ours).lines[0].units == promised
   }
 }
 
 test "a household is only moved up, and spared in place of another, by reopening the order" {
   var ours = oil_club([("Ada", between(1, 2, 2)), ("Ben", between(1, 2, 2))], 3, arrived: 3)
-  expect settle_club(ours).lines[0].units == [2, 1, 0]
+  expect allocate_club(ours).lines[0].units == [2, 1, 0]
   move = Change.move_household(ours.households[0].id, none)
   expect apply(edit ours, move) fails Refusal.placed
   for change in [:reopen_order, move, :place_order(jan_5)] { apply(edit ours, change) }
 
   expect ours.households.map(it => it.name) == ["Ben", "Ada"]
-  expect settle_club(ours).lines[0].units == [2, 1, 0]
+  expect allocate_club(ours).lines[0].units == [2, 1, 0]
 }
 
 // The bottles and the bills of a club that orders one case of oil. Each ends with the surplus's.
 fn oil_outcome(ours: Club) -> Text {
-  settled = settle_club(ours)
-  expect settled.lines[0].delivery.cases == 1
-  "{settled.lines[0].units.map(it => "{it}").join(" ")} for {totals(settled)}"
+  allocation = allocate_club(ours)
+  expect allocation.lines[0].delivery.cases == 1
+  "{allocation.lines[0].units.map(it => "{it}").join(" ")} for {totals(allocation)}"
 }
 
 test "of two sharings that are as good, the one that serves the top household wins" {
@@ -201,7 +202,7 @@ test "the estimate and a short delivery both serve the group that should win" (
   var list = List<(Name, Ask)>()
   for h, asked in asks { list.push(("No. {h}", asked)) }
   for case_size in [1, 5, 12] {
-    estimate = settle_club(oil_club(list, case_size)).lines[0]
+    estimate = allocate_club(oil_club(list, case_size)).lines[0]
     expect served_by(estimate, asks) == winning_group(asks, estimate.ordered())
 
     // Those who wanted some and were promised none aren't in the order.
@@ -212,7 +213,7 @@ test "the estimate and a short delivery both serve the group that should win" (
     })
 
     arrived = max(estimate.ordered() - missing, 0)
-    delivered = settle_club(oil_club(list, case_size, arrived: arrived)).lines[0]
+    delivered = allocate_club(oil_club(list, case_size, arrived: arrived)).lines[0]
     expect served_by(delivered, asks) == winning_group(in_order, arrived)
   }
 }

@@ -1,4 +1,5 @@
-// Turns a club's order into everyone's shares and bills. The page draws its figures from here.
+// Allocates an order's goods and their cost among the households and the surplus. The cards and the
+// sorting sheet are drawn from this. The slips are drawn from what billing.stet makes of it.
 import ./club { Club, Delivery, Order, is_well_formed }
 import ./lines {
   Line, breaks_ties_by_list, fitting_promises_are_kept, invoiced_cents, is_as_promised,
@@ -22,25 +23,25 @@ pub spec fn unrounded_cents(bill: Bill) -> Int { bill.goods.units + bill.freight
 
 // `lines` has an entry for each product. `bills` has one for each household, and then one for the
 // surplus, so a bill's items are at its own position in each line.
-pub data Settlement { lines: List<Line>, bills: List<Bill>, invoice: Bill }
+pub data Allocation { lines: List<Line>, bills: List<Bill>, invoice: Bill }
 
-pub fn Settlement.surplus(self) -> Bill { @bills[@bills.size - 1] }
+pub fn Allocation.surplus(self) -> Bill { @bills[@bills.size - 1] }
 
-pub fn Settlement.billed(self) -> Money {
+pub fn Allocation.billed(self) -> Money {
   claim result.units == @bills.sum(it => it.total.units) - @surplus().total.units
 
   @bills[..@bills.size - 1].sum(it => it.total)
 }
 
 // Until the order is placed, this is an estimate, which supposes that it all arrives as quoted.
-pub fn settle_club(ours: Club) -> Settlement {
+pub fn allocate_club(ours: Club) -> Allocation {
   claim terminates
 
-  // All that's claimed of `settle` holds of this too.
+  // All that's claimed of `allocate` holds of this too.
   claim if ours.order is some(placed) {
-    identical(result, settle(ours, placed))
+    identical(result, allocate(ours, placed))
   } else {
-    identical(result, settle(ours, ours.write_order()))
+    identical(result, allocate(ours, ours.write_order()))
   }
 
   // The estimate shows just what placing the order would promise.
@@ -52,10 +53,10 @@ pub fn settle_club(ours: Club) -> Settlement {
     }
   }
 
-  settle(ours, ours.order else ours.write_order())
+  allocate(ours, ours.order else ours.write_order())
 }
 
-pub fn settle(ours: Club, order: Order) -> Settlement {
+pub fn allocate(ours: Club, order: Order) -> Allocation {
   claim result.lines.size == ours.products.size and result.bills.size == ours.households.size + 1
   claim every p, product in ours.products {
     identical(result.lines[p].product, product)
@@ -125,7 +126,7 @@ pub fn settle(ours: Club, order: Order) -> Settlement {
   exact = List.filled_by(goods.size, i => bill_of(goods[i], freight[i]))
   bills = round_bills(exact, ours.rounding_step)
   prove identical(bills.map(it => it.goods.units), goods.map(it => it.units))
-  Settlement { invoice: bill_of(shared.sum(it => it.cost), order.freight), lines: shared, bills }
+  Allocation { invoice: bill_of(shared.sum(it => it.cost), order.freight), lines: shared, bills }
 }
 
 fn bill_of(goods: Money, freight: Money) -> Bill { Bill { goods, freight, total: goods + freight } }
@@ -183,10 +184,10 @@ fn add_up(shared: [Line], payers: Size) -> List<Money> {
 // The step moves nothing but the bills' totals, whether or not the order is placed.
 pub proof fn step_only_moves_totals(ours: Club, rounding_step: RoundingStep) {
   require is_well_formed(ours)
-  require settle_club(ours) returns _ and settle_club(Club { ..ours, rounding_step }) returns _
+  require allocate_club(ours) returns _ and allocate_club(Club { ..ours, rounding_step }) returns _
 
-  spec was = settle_club(ours)
-  spec now = settle_club(Club { ..ours, rounding_step })
+  spec was = allocate_club(ours)
+  spec now = allocate_club(Club { ..ours, rounding_step })
 
   claim identical(now.lines, was.lines) and now.invoice == was.invoice
   claim now.bills.size == was.bills.size and every i, bill in now.bills {
@@ -199,8 +200,8 @@ pub proof fn step_only_moves_totals(ours: Club, rounding_step: RoundingStep) {
     identical(Club { ..ours, rounding_step }.write_order(), order)
   }
 
-  prove identical(was, settle(ours, order))
-  prove identical(now, settle(Club { ..ours, rounding_step }, order))
+  prove identical(was, allocate(ours, order))
+  prove identical(now, allocate(Club { ..ours, rounding_step }, order))
   prove identical(now.lines, was.lines)
   prove identical(now.bills.map(it => it.goods.units), was.bills.map(it => it.goods.units))
 }
@@ -209,7 +210,7 @@ pub proof fn step_only_moves_totals(ours: Club, rounding_step: RoundingStep) {
 // placed, everyone gets what they were promised, whatever has happened to prices or other products.
 pub proof fn full_delivery_is_as_promised(then: Club, now: Club, order: Order, p: Int) {
   require is_well_formed(then) and then.write_order() returns _ and 0 <= p < then.products.size
-  require identical(now.products, then.products) and settle(now, order) returns _
+  require identical(now.products, then.products) and allocate(now, order) returns _
 
   spec id = then.products[p].id
   spec sent = then.write_order().delivery_of(id)
@@ -221,7 +222,7 @@ pub proof fn full_delivery_is_as_promised(then: Club, now: Club, order: Order, p
       and household.ask_for(id) == then.households[h].ask_for(id)
   }
 
-  claim is_as_promised(settle(now, order).lines[p], now.households)
+  claim is_as_promised(allocate(now, order).lines[p], now.households)
 
   // The promises fitted the asks when they were made, and neither has changed.
   prove identical(asks_of(now.households, id), asks_of(then.households, id))
