@@ -62,7 +62,7 @@ view RunningTotal(position: Size) {
 
   <div class="running-total">
     <HouseholdName household={household}/>
-    <p><strong>{price(state.allocation.bills[position].total)}</strong>" with freight"</p>
+    <p><strong>{price(state.allocation.households[position].total)}</strong>" with freight"</p>
     <button class="small" on.click={state.choose(none)}>"Done"</button>
   </div>
 }

@@ -1,7 +1,7 @@
 // Where what really came is entered, along with the invoice's prices.
 import ./boxes { CountBox, PriceBox }
 import ./crates { Crates }
-import ./invoice { Invoice }
+import ./invoice { InvoiceCard }
 import ./order_screen { NotPlacedYet }
 import ./parts { HouseholdName, ScreenHeader }
 import ./product_card { StatusBadge }
@@ -20,7 +20,7 @@ pub view DeliveryScreen() {
       <div class="cards">
         for line in state.delivered_lines key line.product.id { <DeliveryCard line={line}/> }
       </div>
-      <Invoice order={order}/>
+      <InvoiceCard order={order}/>
     </div>
   } else {
     <NotPlacedYet/>

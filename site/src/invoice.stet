@@ -10,7 +10,7 @@ import ./words { price }
 live discrepancy: Money? =
   state.club.order?.paper_total.map(total => total - state.allocation.invoice.total)
 
-pub view Invoice(order: Order) {
+pub view InvoiceCard(order: Order) {
   <aside class="card stack">
     <h3>"The invoice"</h3>
     <label>

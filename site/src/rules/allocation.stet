@@ -21,16 +21,15 @@ pub fn Bill.rounding(self) -> Money {
 
 pub spec fn unrounded_cents(bill: Bill) -> Int { bill.goods.units + bill.freight.units }
 
-// `lines` has an entry for each product. `bills` has one for each household, and then one for the
-// surplus, so a bill's items are at its own position in each line.
-pub data Allocation { lines: List<Line>, bills: List<Bill>, invoice: Bill }
+// What the wholesaler charges.
+pub data Invoice { goods: Money, freight: Money, total: Money }
 
-pub fn Allocation.surplus(self) -> Bill { @bills[@bills.size - 1] }
+// `lines` has one for each product, and `households` has a bill for each household.
+pub data Allocation { lines: List<Line>, households: List<Bill>, surplus: Bill, invoice: Invoice }
 
-pub fn Allocation.billed(self) -> Money {
-  claim result.units == @bills.sum(it => it.total.units) - @surplus().total.units
-
-  @bills[..@bills.size - 1].sum(it => it.total)
+// The bills in the order of each line's `units` and `costs`.
+pub spec fn all_bills(allocation: Allocation) -> [Bill] {
+  allocation.households + [allocation.surplus]
 }
 
 // Until the order is placed, this is an estimate, which supposes that it all arrives as quoted.
@@ -57,7 +56,7 @@ pub fn allocate_club(ours: Club) -> Allocation {
 }
 
 pub fn allocate(ours: Club, order: Order) -> Allocation {
-  claim result.lines.size == ours.products.size and result.bills.size == ours.households.size + 1
+  claim result.lines.size == ours.products.size and result.households.size == ours.households.size
   claim every p, product in ours.products {
     identical(result.lines[p].product, product)
       and identical(result.lines[p].delivery, order.delivery_of(product.id))
@@ -83,69 +82,79 @@ pub fn allocate(ours: Club, order: Order) -> Allocation {
   }
 
   // The households' bills and the surplus come to the wholesaler's invoice, with its freight.
-  claim result.bills.sum(it => it.total.units) == result.invoice.total.units
-  claim if result.billed() returns billed {
-    billed.units + result.surplus().total.units == result.invoice.total.units
-  }
+  claim result.households.sum(it => it.total.units) + result.surplus.total.units
+    == result.invoice.total.units
 
   claim result.invoice.total.units
     == order.freight.units
       + result.lines.sum(it => invoiced_cents(it.delivery, it.product.listing.case_size))
 
   // A bill is its own items and its freight, and then its rounding, of which there's none at 0.01.
-  claim every i, bill in result.bills { bill.goods.units == cents_for(result.lines, i) }
-  claim are_rounded(result.bills, ours.rounding_step)
+  // The surplus's isn't rounded, and rises by less than one step.
+  claim every i, bill in all_bills(result) { bill.goods.units == cents_for(result.lines, i) }
+  claim are_rounded(result.households, ours.rounding_step)
+  claim 0
+    <= result.surplus.total.units - unrounded_cents(result.surplus)
+    < ours.rounding_step.size.units
   claim if ours.rounding_step == :one_cent {
-    every bill in result.bills { bill.total.units == bill.goods.units + bill.freight.units }
+    every bill in all_bills(result) { bill.total.units == bill.goods.units + bill.freight.units }
   }
 
   // No bill is a credit, and a household that gets nothing pays nothing.
-  claim every bill in result.bills { bill.goods >= 0 and bill.freight >= 0 and bill.total >= 0 }
+  claim every bill in all_bills(result) {
+    bill.goods >= 0 and bill.freight >= 0 and bill.total >= 0
+  }
+
   claim every h in 0..ours.households.size {
-    if every line in result.lines { line.units[h] == 0 } { result.bills[h].total == 0 }
+    if every line in result.lines { line.units[h] == 0 } { result.households[h].total == 0 }
   }
 
   // Freight follows the value of the goods, to within a cent.
-  claim result.invoice.goods.units == result.bills.sum(it => it.goods.units)
+  claim result.invoice.goods.units == all_bills(result).sum(it => it.goods.units)
   claim if result.invoice.goods > 0 {
-    every bill in result.bills {
+    every bill in all_bills(result) {
       is_in_proportion(bill.freight, order.freight, bill.goods.units, result.invoice.goods.units)
     }
   }
 
-  claim if result.invoice.goods == 0 { result.surplus().freight == order.freight }
+  claim if result.invoice.goods == 0 { result.surplus.freight == order.freight }
 
   // Nothing else decides who gets the freight's odd cents.
-  claim if split(order.freight, result.bills.map(it => it.goods.units)) returns shares {
-    every i, bill in result.bills { bill.freight == shares[i] }
+  claim if split(order.freight, all_bills(result).map(it => it.goods.units)) returns shares {
+    every i, bill in all_bills(result) { bill.freight == shares[i] }
   }
 
   shared = ours.products.map(it => share_line(ours.households, it, order.delivery_of(it.id)))
-  goods = add_up(shared, ours.households.size + 1)
+  count = ours.households.size
+  goods = add_up(shared, count + 1)
   freight = split(order.freight, goods.map(it => it.units))
   exact = List.filled_by(goods.size, i => bill_of(goods[i], freight[i]))
-  bills = round_bills(exact, ours.rounding_step)
+  households = round_bills(exact[..count], ours.rounding_step)
+
+  // The club pays what's left over from rounding, so that the sum stays the same.
+  left_over = exact[..count].sum(it => it.total) - households.sum(it => it.total)
+  surplus = Bill { ..exact[count], total: exact[count].total + left_over }
+  cost = shared.sum(it => it.cost)
+  invoice = Invoice { goods: cost, freight: order.freight, total: cost + order.freight }
+  spec bills = households + [surplus]
+  prove cents_in(goods) == cost.units
+  prove exact.sum(it => it.total.units) == cents_in(goods) + cents_in(freight)
+  prove exact.sum(it => it.total.units)
+    == exact[..count].sum(it => it.total.units) + exact[count].total.units
+  prove every i, bill in bills { bill.goods == goods[i] and bill.freight == freight[i] }
   prove identical(bills.map(it => it.goods.units), goods.map(it => it.units))
-  Allocation { invoice: bill_of(shared.sum(it => it.cost), order.freight), lines: shared, bills }
+  Allocation { lines: shared, households, surplus, invoice }
 }
 
 fn bill_of(goods: Money, freight: Money) -> Bill { Bill { goods, freight, total: goods + freight } }
 
-// Each household's total is rounded. The club's isn't, and rises by less than one step.
 spec fn are_rounded(bills: [Bill], step: RoundingStep) -> Bool {
-  (households, surplus) = (bills[..bills.size - 1], bills[bills.size - 1])
-  (every bill in households { is_rounded(bill.total.units, unrounded_cents(bill), step) })
-    and is_fairly_rounded(
-      households.map(it => it.total.units),
-      households.map(unrounded_cents),
-      step,
-    )
-    and 0 <= surplus.total.units - unrounded_cents(surplus) < step.size.units
+  (every bill in bills { is_rounded(bill.total.units, unrounded_cents(bill), step) })
+    and is_fairly_rounded(bills.map(it => it.total.units), bills.map(unrounded_cents), step)
 }
 
-// The last bill is the surplus's, which takes what's left over, so that the sum stays the same.
 fn round_bills(exact: [Bill], step: RoundingStep) -> List<Bill> {
-  proved require exact.size > 0 and every bill in exact {
+  proved require every bill in exact {
     bill.total >= 0 and bill.total.units == unrounded_cents(bill)
   }
 
@@ -153,13 +162,10 @@ fn round_bills(exact: [Bill], step: RoundingStep) -> List<Bill> {
     bill.goods == exact[i].goods and bill.freight == exact[i].freight and bill.total >= 0
   }
 
-  claim result.sum(it => it.total.units) == exact.sum(it => it.total.units)
+  claim 0 <= exact.sum(it => it.total.units) - result.sum(it => it.total.units) < step.size.units
   claim are_rounded(result, step)
 
-  last = exact.size - 1
-  unrounded = exact[..last].map(it => it.total)
-  rounded = round_totals(unrounded, step)
-  totals = rounded + [exact[last].total + unrounded.sum() - rounded.sum()]
+  totals = round_totals(exact.map(it => it.total), step)
   List.filled_by(exact.size, i => Bill { ..exact[i], total: totals[i] })
 }
 
@@ -190,8 +196,8 @@ pub proof fn step_only_moves_totals(ours: Club, rounding_step: RoundingStep) {
   spec now = allocate_club(Club { ..ours, rounding_step })
 
   claim identical(now.lines, was.lines) and now.invoice == was.invoice
-  claim now.bills.size == was.bills.size and every i, bill in now.bills {
-    (bill.goods, bill.freight) == (was.bills[i].goods, was.bills[i].freight)
+  claim all_bills(now).size == all_bills(was).size and every i, bill in all_bills(now) {
+    (bill.goods, bill.freight) == (all_bills(was)[i].goods, all_bills(was)[i].freight)
   }
 
   spec order = ours.order else ours.write_order()
@@ -203,7 +209,10 @@ pub proof fn step_only_moves_totals(ours: Club, rounding_step: RoundingStep) {
   prove identical(was, allocate(ours, order))
   prove identical(now, allocate(Club { ..ours, rounding_step }, order))
   prove identical(now.lines, was.lines)
-  prove identical(now.bills.map(it => it.goods.units), was.bills.map(it => it.goods.units))
+  prove identical(
+    all_bills(now).map(it => it.goods.units),
+    all_bills(was).map(it => it.goods.units),
+  )
 }
 
 // If a product arrives in full, and its asks and the list are as they were when the order was

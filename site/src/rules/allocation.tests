@@ -10,12 +10,14 @@ import ./rounding { RoundingStep }
 
 fn after(steps: [Change]) -> Allocation { allocate_club(small_club(then: steps)) }
 
-fn totals(allocation: Allocation) -> Text { allocation.bills.map(it => "{it.total}").join(" ") }
+fn bills(allocation: Allocation) -> List<Bill> { allocation.households + [allocation.surplus] }
+
+fn totals(allocation: Allocation) -> Text { bills(allocation).map(it => "{it.total}").join(" ") }
 
 test "freight is shared by the value of the goods" {
   // The goods come to 45.83, 24.17 and 5.00.
   allocation = after([])
-  expect allocation.bills.map(it => "{it.freight}") == ["6.11", "3.22", "0.67", "0.00"]
+  expect bills(allocation).map(it => "{it.freight}") == ["6.11", "3.22", "0.67", "0.00"]
   expect totals(allocation) == "51.94 27.39 5.67 0.00" and allocation.invoice.total == 85.00
   expect after([:place_order(jan_5)]) == allocation
 }
@@ -24,8 +26,8 @@ test "a short, repriced delivery is shared again, and its surplus bears freight 
   allocation = after(short_delivery)
   expect allocation.lines[1].units == [4, 0, 0, 1]
   expect totals(allocation) == "63.00 9.00 6.00 12.00"
-  expect (allocation.billed(), allocation.surplus().total, allocation.invoice.total)
-    == (78.00, 12.00, 90.00)
+  billed = allocation.households.sum(it => it.total)
+  expect (billed, allocation.surplus.total, allocation.invoice.total) == (78.00, 12.00, 90.00)
 }
 
 test "a household that was left out of the order gets none unless it asks again" {
@@ -89,9 +91,9 @@ test "rounding moves nothing but the totals, which still come to the invoice" (
 
   (exact, rounded) = (after(steps), after(steps + [:set_rounding_step(step)]))
   expect (rounded.lines, rounded.invoice) == (exact.lines, exact.invoice)
-  expect rounded.bills.sum(it => it.total) == exact.invoice.total
-  for i, bill in rounded.bills {
-    expect Bill { ..bill, total: bill.total - bill.rounding() } == exact.bills[i]
+  expect bills(rounded).sum(it => it.total) == exact.invoice.total
+  for i, bill in bills(rounded) {
+    expect Bill { ..bill, total: bill.total - bill.rounding() } == bills(exact)[i]
     expect bill.rounding().abs() < step.size and bill.total >= 0
     expect if i < 3 { bill.total.units % step.size.units == 0 } else { bill.rounding() >= 0 }
   }

@@ -1,7 +1,7 @@
 // An order's bills, with all that it takes to print them. This names no product or ask of the
 // club's, so it stays as it is whatever becomes of those.
 import time { Date }
-import ./allocation { Bill, Allocation, unrounded_cents }
+import ./allocation { Allocation, Bill, allocate_club, unrounded_cents }
 import ./ask { Amount }
 import ./club { Club, Color, Delivery, Household, Listing, Name, Product, Units }
 import ./lines { Line, cost_of, invoiced_cents, share_line }
@@ -76,7 +76,12 @@ pub fn HouseholdBill.household(self) -> Household {
   Household { id: @id, name: @name, color: @color }
 }
 
-pub fn BilledOrder.billed(self) -> Money { @households.sum(it => it.bill.total) }
+// What the households' bills come to.
+pub fn BilledOrder.billed(self) -> Money {
+  claim result.units == @households.sum(it => it.bill.total.units)
+
+  @households.sum(it => it.bill.total)
+}
 
 pub fn BilledOrder.billed_to(self, id: Int) -> Money {
   claim result.units == cents_billed(self, id)
@@ -121,10 +126,12 @@ fn is_damaged_bill(bill: Bill) -> Bool {
 
 // What `bill_order` relies on, which `allocate_club` sees to.
 pub spec fn is_allocation(allocation: Allocation, ours: Club) -> Bool {
-  allocation.bills.size == ours.households.size + 1
-    and (every bill in allocation.bills { is_possible(bill) })
+  allocation.households.size == ours.households.size
+    and (every bill in allocation.households { is_possible(bill) })
+    and is_possible(allocation.surplus)
     and (every line in allocation.lines { line.units.size == ours.households.size + 1 })
-    and allocation.bills.sum(it => it.total.units) == allocation.invoice.total.units
+    and allocation.households.sum(it => it.total.units) + allocation.surplus.total.units
+      == allocation.invoice.total.units
     and allocation.invoice.total.units
       == allocation.invoice.freight.units
         + allocation.lines.sum(it => invoiced_cents(it.delivery, it.product.listing.case_size))
@@ -136,10 +143,10 @@ pub fn bill_order(ours: Club, allocation: Allocation) -> BilledOrder {
   claim result.club_name == ours.name and result.date == ours.order?.date
   claim result.households.size == ours.households.size and every h, payer in result.households {
     (payer.id, payer.name) == (ours.households[h].id, ours.households[h].name)
-      and payer.bill == allocation.bills[h]
+      and payer.bill == allocation.households[h]
   }
 
-  claim result.surplus == allocation.surplus()
+  claim result.surplus == allocation.surplus
   claim if is_allocation(allocation, ours) {
     invoice_cents(result) == allocation.invoice.total.units
   }
@@ -150,7 +157,12 @@ pub fn bill_order(ours: Club, allocation: Allocation) -> BilledOrder {
 
   households = List.filled_by(ours.households.size, h => {
     payer = ours.households[h]
-    HouseholdBill { id: payer.id, name: payer.name, color: payer.color, bill: allocation.bills[h] }
+    HouseholdBill {
+      id: payer.id,
+      name: payer.name,
+      color: payer.color,
+      bill: allocation.households[h],
+    }
   })
 
   BilledOrder {
@@ -158,10 +170,23 @@ pub fn bill_order(ours: Club, allocation: Allocation) -> BilledOrder {
     date: ours.order?.date,
     lines: bill_lines(ours, allocation.lines),
     households,
-    surplus: allocation.surplus(),
+    surplus: allocation.surplus,
     freight: allocation.invoice.freight,
     paper_total: ours.order?.paper_total,
   }
+}
+
+// The three figures at the top of Bills add up, whether or not the order is placed.
+pub proof fn bills_come_to_the_invoice(ours: Club) {
+  require bill_order(ours, allocate_club(ours)) returns _
+
+  spec order = bill_order(ours, allocate_club(ours))
+
+  require order.billed() returns _ and order.invoice() returns _
+
+  claim order.billed().units + order.surplus.total.units == order.invoice().units
+
+  prove is_allocation(allocate_club(ours), ours)
 }
 
 // A product that nobody wanted and that didn't come is left out, since it costs nothing.

@@ -1,6 +1,7 @@
 import ../example { example_club }
 import ./allocation { allocate_club }
 import ./ask { Ask }
+import ./billing { bill_order }
 import ./changes { Change, apply }
 import ./helpers { between, exactly, jan_5, oil_club, small_club, undated }
 import ./typed_ask { TypedAsk }
@@ -20,7 +21,8 @@ test "any club that the page can make reads back, and can be allocated" (steps: 
     apply(edit ours, change) catch _ { continue }
     expect read_club(json.encode(ours)) == ours
     allocation = allocate_club(ours)
-    expect allocation.billed() + allocation.surplus().total == allocation.invoice.total
+    billed = bill_order(ours, allocation)
+    expect billed.billed() + billed.surplus.total == allocation.invoice.total
   }
 }
 

@@ -30,7 +30,7 @@ fn on(day: Int) -> Date { jan_5.plus_days(day) else panic("that's a date") }
 
 fn placed_bills(ours: Club) -> List<Mark> {
   date = ours.order?.date else return []
-  bills = allocate_club(ours).bills
+  bills = allocate_club(ours).households
   List.filled_by(ours.households.size, h => Mark {
     id: ours.households[h].id,
     day: date.day - jan_5.day,
