@@ -1,7 +1,8 @@
 // Each household's bill, and the sum that shows that they all come to the invoice.
 import ./parts { CopyButton, Figure, HouseholdName }
 import ./rules/allocation { Bill }
-import ./rules/billing { BilledLine, BilledOrder }
+import ./rules/billing { BilledItem, BilledLine, BilledOrder }
+import ./rules/club { Household }
 import ./rules/money { Money }
 import ./words { order_title, price, quantity, share, surplus_label, unit_price }
 
@@ -26,33 +27,39 @@ pub view InvoiceSum(order: BilledOrder) {
 
 // Only a placed order has the households' `accounts`.
 pub view Slips(order: BilledOrder, is_estimate: Bool = false, accounts: List<Account> = []) {
-  live costs = order.lines.map(it => it.costs())
+  live items = order.items()
 
   <div class="slips">
     for h, payer in order.households key payer.id {
       <Slip
         order={order}
-        costs={@costs}
-        position={h}
+        payer={payer.household()}
+        bill={payer.bill}
+        billed_items={@items.households[h]}
         is_estimate={is_estimate}
         account={accounts.get(h)}
       />
     }
-    <Slip order={order} costs={@costs} position={order.households.size} is_estimate={is_estimate}/>
+    <Slip
+      order={order}
+      payer={none}
+      bill={order.surplus}
+      billed_items={@items.surplus}
+      is_estimate={is_estimate}
+    />
   </div>
 }
 
-// The `position` after the last household's is the surplus's.
+// The surplus's slip has no `payer`.
 view Slip(
   order: BilledOrder,
-  costs: List<List<Money>>,
-  position: Size,
+  payer: Household?,
+  bill: Bill,
+  billed_items: List<BilledItem>,
   is_estimate: Bool,
   account: Account? = none,
 ) {
-  payer = order.households.get(position)
-  bill = payer?.bill else order.surplus
-  items = items_at(order, costs, position)
+  items = billed_items.map(it => describe(it, order.lines[it.line]))
   due = account?.balance else bill.total
 
   if items.is_empty() and bill.total == 0 and due == 0 { return }
@@ -64,7 +71,7 @@ view Slip(
   <article class="card slip" aria-label={name}>
     <header>
       <h3>
-        if payer is some(known) { <HouseholdName household={known.household()}/> } else { {name} }
+        if payer is some(known) { <HouseholdName household={known}/> } else { {name} }
       </h3>
       <CopyButton
         class="ghost icon small no-print"
@@ -94,22 +101,14 @@ view Slip(
   </article>
 }
 
-// A product that was wanted is listed even if none came, so that nobody wonders where it went.
-fn items_at(order: BilledOrder, costs: [List<Money>], position: Size) -> List<Item> {
-  var items = List<Item>()
-  for id, line in order.lines {
-    (units, want) = (line.units[position], line.wanted.get(position) else 0)
-    if units == 0 and want == 0 { continue }
-    items.push(Item {
-      id,
-      label: "{line.listing.name}, {share(units, line.listing.unit)}",
-      rate: if units == 0 { none } else { unit_price(line.listing, line.case_price) },
-      note: note_on(line, units, want),
-      cost: costs[id][position],
-    })
+fn describe(item: BilledItem, line: BilledLine) -> Item {
+  Item {
+    id: item.line,
+    label: "{line.listing.name}, {share(item.units, line.listing.unit)}",
+    rate: if item.units == 0 { none } else { unit_price(line.listing, line.case_price) },
+    note: note_on(line, item.units, item.wanted),
+    cost: item.cost,
   }
-
-  items
 }
 
 fn note_on(line: BilledLine, units: Int, want: Int) -> Text {

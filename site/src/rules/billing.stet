@@ -29,6 +29,12 @@ pub data BilledOrder {
   paper_total: Price?,
 }
 
+// One bill's part of the order's line at that position.
+pub data BilledItem { line: Size, wanted: Amount, units: Units, cost: Money }
+
+// What's on each household's bill, and on the surplus's.
+pub data BilledItems { households: List<List<BilledItem>>, surplus: List<BilledItem> }
+
 // The wholesaler charges for the units that arrived, to the nearest cent, and half a cent goes up.
 spec fn charged_cents(line: BilledLine) -> Int {
   (2 * line.case_price.units * line.arrived + line.listing.case_size) / (2 * line.listing.case_size)
@@ -71,6 +77,24 @@ pub fn BilledLine.cost(self) -> Money {
 
 // What each of the `units` cost. Keeping these would double the room that an order takes.
 pub fn BilledLine.costs(self) -> List<Money> { split(@cost(), @units.map(it => Int(it))) }
+
+// A product that was wanted is listed even if none came, so that nobody wonders where it went.
+pub fn BilledOrder.items(self) -> BilledItems {
+  var households = List.filled(@households.size, List<BilledItem>()), surplus = List<BilledItem>()
+  for position, line in @lines {
+    costs = line.costs()
+    for h, wanted in line.wanted {
+      item = BilledItem { line: position, wanted, units: line.units[h], cost: costs[h] }
+      if item.units > 0 or wanted > 0 { households[h].push(item) }
+    }
+
+    last = line.units.size - 1
+    item = BilledItem { line: position, wanted: 0, units: line.units[last], cost: costs[last] }
+    if item.units > 0 { surplus.push(item) }
+  }
+
+  BilledItems { households, surplus }
+}
 
 pub fn HouseholdBill.household(self) -> Household {
   Household { id: @id, name: @name, color: @color }
