@@ -51,7 +51,7 @@ view Overview() {
 view ClubStanding() {
   standing = state.standing
   out = standing.out_of_pocket()
-  surplus = surplus_label(state.counted.orders.map(it => it.surplus)).lower_ascii()
+  surplus = surplus_label(state.counted.orders().map(it => it.surplus)).lower_ascii()
 
   <section class="card standing" aria-label="The club">
     <div>

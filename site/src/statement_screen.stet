@@ -8,13 +8,13 @@ import ./parts { BackToAccounts, CopyButton, PrintButton, ScreenHeader, one_page
 import ./rules/books { AccountEntry }
 import ./rules/club { Household }
 import ./rules/money { Money }
-import ./rules/statement { StatementLine, statement_of }
+import ./rules/statement { Posting, Source, StatementLine, statement_of }
 import ./state
 import ./words { balance_in_words, date_in_words, price }
 
 // A voided entry's `amount` is what it would have counted for.
 data StatementRow {
-  position: Size,
+  source: Source,
   entry: AccountEntry? = none,
   date: Text,
   label: Text,
@@ -37,13 +37,7 @@ pub view StatementScreen(household: Household, is_removed: Bool) {
   var query = one_page
   live rows = statement_of(state.counted, household.id).map(row_for)
   live balance = state.counted.balance_of(household.id)
-  live table = data_table.table(
-    @rows,
-    row => "{row.entry is none} {row.position}",
-    columns,
-    @query,
-    on.query: @query = value,
-  )
+  live table = data_table.table(@rows, row => row.id(), columns, @query, on.query: @query = value)
 
   <ScreenHeader
     title="Statement for {household.name}"
@@ -76,8 +70,11 @@ pub view StatementScreen(household: Household, is_removed: Bool) {
           "date" => <Struck row={row}>{row.date}</Struck>
           "amount" => <Struck row={row}>{price(row.amount)}</Struck>
           "balance" => "{balance_in_words(row.balance)}"
-          "actions" => if not is_removed and row.entry is some(entry) and not entry.is_void {
-            <VoidButton position={row.position} entry={entry}/>
+          "actions" => if not is_removed
+              and row.source is :entry(position)
+              and row.entry is some(entry)
+              and not entry.is_void {
+            <VoidButton position={position} entry={entry}/>
           }
           else => {
             <Struck row={row}>{row.label}</Struck>
@@ -117,26 +114,30 @@ view Struck(row: StatementRow, children: view()) {
 
 fn StatementRow.is_void(self) -> Bool { @entry?.is_void else false }
 
+fn StatementRow.id(self) -> Text {
+  match @source {
+    :finished_order(position) => "order {position}"
+    :placed_order => "placed"
+    :entry(position) => "entry {position}"
+  }
+}
+
 fn row_for(line: StatementLine) -> StatementRow {
-  position = line.posting.position
-  is_finished = position < state.club.books.orders.size
-  bill = StatementRow {
-    position,
-    date: date_in_words(line.posting.date),
-    label: if is_finished { "Bill for order {position + 1}" } else { "Bill for the placed order" },
-    amount: line.posting.amount,
-    balance: line.balance,
+  Posting { date, source, amount } = line.posting
+  row = StatementRow { source, date: date_in_words(date), label: "", amount, balance: line.balance }
+  match source {
+    :finished_order(position) => StatementRow { ..row, label: "Bill for order {position + 1}" }
+    :placed_order => StatementRow { ..row, label: "Bill for the placed order" }
+    :entry(position) => {
+      entry = state.club.books.entries[position]
+      unvoided = AccountEntry { ..entry, is_void: false }
+      StatementRow { ..row, entry, label: label_of(entry), amount: unvoided.effect() }
+    }
   }
+}
 
-  if not line.posting.is_entry { return bill }
-  entry = state.counted.entries[position]
-  label: Text = if entry.note.is_empty() {
-    entry.kind.label
-  } else {
-    "{entry.kind.label}: {entry.note}"
-  }
-
-  StatementRow { ..bill, entry, label, amount: AccountEntry { ..entry, is_void: false }.effect() }
+fn label_of(entry: AccountEntry) -> Text {
+  if entry.note.is_empty() { entry.kind.label } else { "{entry.kind.label}: {entry.note}" }
 }
 
 fn as_message(name: Str, rows: [StatementRow], balance: Money) -> Text {

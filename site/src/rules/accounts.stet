@@ -1,27 +1,63 @@
 // Where the households and the club stand, once the placed order is counted with the finished ones.
 import ./allocation { allocate_club }
 import ./billing { BilledOrder, adds_up, bill_order, cents_billed, invoice_cents, is_allocation }
-import ./books { Books, EntryKind, are_in_order, balance_cents, cents_added, cents_as }
+import ./books { Books, are_in_order, balance_cents, cents_added, cents_as }
 import ./club { Club, Household, is_well_formed }
 import ./money { Money }
 
+// All that counts toward a balance. The `placed` order's bills can still change, so they aren't
+// kept.
+pub data CountedBooks { kept: Books, placed: Frozen<BilledOrder>? }
+
+// The finished orders, and then the placed one.
+pub fn CountedBooks.orders(self) -> List<Frozen<BilledOrder>> {
+  claim if @placed is some(order) {
+    identical(result, @kept.orders + [order])
+  } else {
+    identical(result, @kept.orders)
+  }
+
+  if @placed is some(order) { @kept.orders + [order] } else { @kept.orders }
+}
+
+// What the club keeps if it finishes the placed order as it stands.
+pub fn CountedBooks.finished(self) -> Books {
+  claim identical(result.orders, @orders())
+  claim identical(result.entries, @kept.entries) and identical(result.former, @kept.former)
+
+  Books { ..@kept, orders: @orders() }
+}
+
+pub fn CountedBooks.balance_of(self, id: Int) -> Money {
+  claim result.units == counted_cents(self, id)
+
+  @kept.balance_of(id) + (@placed?.billed_to(id) else 0)
+}
+
+// A household's balance in the books, and its bill for the placed order.
+pub spec fn counted_cents(counted: CountedBooks, id: Int) -> Int {
+  balance_cents(counted.kept, id)
+    + if counted.placed is some(order) { cents_billed(order.value, id) } else { 0 }
+}
+
 // `billed` has the bills of the order that's under way. They don't count while they're estimates.
-pub fn counted_books(ours: Club, billed: BilledOrder) -> Books {
-  if ours.order is none { return ours.books }
-  Books { ..ours.books, orders: ours.books.orders + [Frozen.of(billed)] }
+pub fn counted_books(ours: Club, billed: BilledOrder) -> CountedBooks {
+  CountedBooks {
+    kept: ours.books,
+    placed: if ours.order is none { none } else { Frozen.of(billed) },
+  }
 }
 
 // The page takes these three steps one at a time, so that its screens can share them.
-pub fn books_now(ours: Club) -> Books {
-  claim identical(result.entries, ours.books.entries)
-    and identical(result.former, ours.books.former)
+pub fn books_now(ours: Club) -> CountedBooks {
+  claim identical(result.kept, ours.books)
   claim if ours.order is none {
-    identical(result.orders, ours.books.orders)
+    result.placed is none
   } else {
-    identical(result.orders, ours.books.orders + [Frozen.of(bill_order(ours, allocate_club(ours)))])
+    identical(result.placed, some(Frozen.of(bill_order(ours, allocate_club(ours)))))
   }
 
-  claim if is_well_formed(ours) { are_in_order(result, ours.households) }
+  claim if is_well_formed(ours) { are_in_order(result.finished(), ours.households) }
 
   allocation = allocate_club(ours)
   prove is_allocation(allocation, ours)
@@ -45,31 +81,27 @@ pub fn Standing.owed(self) -> Money { @balances.sum(it => max(it, 0)) }
 
 pub fn Standing.in_credit(self) -> Money { @balances.sum(it => max(-it, 0)) }
 
-pub fn standing_of(ours: Club, counted: Books) -> Standing {
+pub fn standing_of(ours: Club, counted: CountedBooks) -> Standing {
   claim result.balances.size == ours.households.size and every h, balance in result.balances {
-    balance.units == balance_cents(counted, ours.households[h].id)
+    balance.units == counted_cents(counted, ours.households[h].id)
   }
 
-  claim result.invoices.units == counted.orders.sum(it => invoice_cents(it.value))
-  claim result.surplus.units == counted.orders.sum(it => it.surplus.total.units)
-  claim result.payments.units == counted.entries.sum(it => cents_as(:payment, it))
-  claim result.refunds.units == counted.entries.sum(it => cents_as(:refund, it))
-  claim result.written_off.units == counted.entries.sum(it => cents_as(:write_off, it))
+  claim result.invoices.units == counted.orders().sum(it => invoice_cents(it.value))
+  claim result.surplus.units == counted.orders().sum(it => it.surplus.total.units)
+  claim result.payments.units == counted.kept.entries.sum(it => cents_as(:payment, it))
+  claim result.refunds.units == counted.kept.entries.sum(it => cents_as(:refund, it))
+  claim result.written_off.units == counted.kept.entries.sum(it => cents_as(:write_off, it))
 
+  orders = counted.orders()
+  entries = counted.kept.entries
   Standing {
     balances: ours.households.map(it => counted.balance_of(it.id)),
-    invoices: counted.orders.sum(it => it.invoice()),
-    surplus: counted.orders.sum(it => it.surplus.total),
-    payments: total_of(counted, :payment),
-    refunds: total_of(counted, :refund),
-    written_off: total_of(counted, :write_off),
+    invoices: orders.sum(it => it.invoice()),
+    surplus: orders.sum(it => it.surplus.total),
+    payments: entries.sum(it => it.amount_as(:payment)),
+    refunds: entries.sum(it => it.amount_as(:refund)),
+    written_off: entries.sum(it => it.amount_as(:write_off)),
   }
-}
-
-fn total_of(counted: Books, kind: EntryKind) -> Money {
-  claim result.units == counted.entries.sum(it => cents_as(kind, it))
-
-  counted.entries.sum(it => if it.kind == kind and not it.is_void { it.amount } else { 0 })
 }
 
 // What's owed, less what's in credit, plus the surplus and the write-offs, is what the club is out
@@ -77,8 +109,7 @@ fn total_of(counted: Books, kind: EntryKind) -> Money {
 pub proof fn accounts_add_up(ours: Club) {
   require is_well_formed(ours) and standing_of(ours, books_now(ours)) returns _
 
-  spec counted = books_now(ours)
-  spec standing = standing_of(ours, counted)
+  spec standing = standing_of(ours, books_now(ours))
 
   require standing.owed() returns _
     and standing.in_credit() returns _
@@ -89,6 +120,11 @@ pub proof fn accounts_add_up(ours: Club) {
       + standing.surplus.units
       + standing.written_off.units
     == standing.out_of_pocket().units
+
+  counted = books_now(ours).finished()
+  prove every id: Int {
+    counted_cents(books_now(ours), id) == balance_cents(counted, id)
+  }
 
   everyone = ours.households + counted.former
   balances_add_up(counted, everyone)

@@ -23,7 +23,7 @@ pub data AccountEntry {
 
 // Each list has its oldest first.
 pub data Books {
-  // A club keeps just its finished orders here, and Undo's copies of it share them.
+  // These are the finished orders. Undo's copies of the club share them.
   orders: List<Frozen<BilledOrder>> = [],
   entries: List<AccountEntry> = [],
   // The households that have been removed, whose statements can still be read.
@@ -65,6 +65,12 @@ pub spec fn are_in_order(kept: Books, members: [Household]) -> Bool {
     and every household in kept.former { balance_cents(kept, household.id) == 0 }
 }
 
+pub fn AccountEntry.amount_as(self, kind: EntryKind) -> Money {
+  claim result.units == cents_as(kind, self)
+
+  if @kind == kind and not @is_void { @amount } else { 0 }
+}
+
 // What the entry adds to its household's balance.
 pub fn AccountEntry.effect(self) -> Money {
   claim result.units == cents_added(self)
@@ -85,11 +91,7 @@ pub fn Books.balance_of(self, id: Int) -> Money {
 pub fn Books.total_entered(self, id: Int, kind: EntryKind) -> Money {
   claim result.units == cents_entered(self, id, kind)
 
-  @entries.sum(it => if it.household == id and it.kind == kind and not it.is_void {
-    it.amount
-  } else {
-    0
-  })
+  @entries.sum(it => if it.household == id { it.amount_as(kind) } else { 0 })
 }
 
 // `members` are the households that are still in the club.

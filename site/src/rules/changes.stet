@@ -3,7 +3,7 @@
 // club `before` and `after` a change, and `is_made` is false if the change was refused.
 import time { Date }
 import unicode
-import ./accounts { books_now }
+import ./accounts { books_now, counted_cents }
 import ./ask { Amount, Ask, no_ask }
 import ./books {
   AccountEntry, Books, EntryAmount, EntryKind, balance_cents, cents_added, cents_entered,

@@ -30,7 +30,7 @@ spec fn keeps_entry_rules(before: Club, after: Club, change: Change, is_made: Bo
       and (entry.household, entry.date) == (id, date)
       and entry.kind != :write_off
       and cents_added(entry) == -seen_balance.units
-      and seen_balance.units == balance_cents(books_now(before), id)
+      and seen_balance.units == counted_cents(books_now(before), id)
   }
 
   voids_what_was_seen = if change is :void_entry(position, seen) {
@@ -68,9 +68,9 @@ spec fn is_within_limits(ours: Club, entry: AccountEntry) -> Bool {
   (id, cents) = (entry.household, entry.amount.units)
   match entry.kind {
     :payment => true
-    :refund => cents <= -balance_cents(books_now(ours), id)
+    :refund => cents <= -counted_cents(books_now(ours), id)
       and cents <= cents_entered(ours.books, id, :payment) - cents_entered(ours.books, id, :refund)
-    :write_off => cents <= balance_cents(books_now(ours), id)
+    :write_off => cents <= counted_cents(books_now(ours), id)
   }
 }
 

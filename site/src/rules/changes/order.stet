@@ -36,7 +36,7 @@ spec fn keeps_order_rules(before: Club, after: Club, change: Change, is_made: Bo
   // Only starting the next order finishes one, and that's with the bills that were counting.
   is_finished_as_billed = if is_made {
     if change is :start_next_order {
-      identical(after.books, books_now(before))
+      identical(after.books, books_now(before).finished())
     } else {
       identical(after.books.orders, before.books.orders)
     }
@@ -116,7 +116,7 @@ fn set_packed(edit to: Club, household_id: Int, product_id: Int, units: Int) {
 // household has been losing the ties, so it goes first next time.
 fn start_next_order(edit to: Club) {
   order = to.order else fail Refusal.not_placed
-  to.books = books_now(to)
+  to.books = books_now(to).finished()
   to.order = none
   for edit product in to.products {
     product.allowed_surplus = 0
