@@ -1,8 +1,10 @@
 // One product, with its cases and how they're coming along.
 import ./ask_fields { AskFields }
 import ./crates { Crates }
+import ./rules/club { Unit }
 import ./rules/lines { Line }
 import ./rules/status { going_without, status_of }
+import ./rules/tally { Tally, tally_of }
 import ./shares_dialog { SharesDialog }
 import ./state
 import ./takers { TakerMenu }
@@ -28,7 +30,7 @@ pub view ProductCard(line: Line) {
       <TakerMenu line={line}/>
     </div>
     <footer>
-      <p class="summary">{summary(line)}</p>
+      <p class="summary">{summary(tally_of(state.club, line), @listing.unit)}</p>
       <button class="link" aria-label="Shares of {@listing.name}" on.click={@shows_shares = true}>
         "Shares"
       </button>
@@ -58,46 +60,28 @@ pub view StatusBadge(line: Line) {
   }
 }
 
-fn summary(line: Line) -> Text {
-  unit = line.product.listing.unit
-  asks = state.club.asks_for(line.product.id)
-  var moved = 0
-  for h, asked in asks {
-    if line.units[h] > 0 { moved += line.units[h] - asked.want }
-  }
+fn summary(tally: Tally, unit: Unit) -> Text {
+  wanted = "{quantity(tally.wanted, unit)} wanted"
+  who = if tally.households_without == 1 { "a household that gets" } else { "households that get" }
+  unmet = "{tally.unmet.with_commas()} of them by {who} none"
+  moved =
+    "{if tally.moved > 0 { "stretched" } else { "trimmed" }} by {tally.moved.abs().with_commas()}"
+  shared = tally.shared.with_commas()
+  surplus = tally.surplus.with_commas()
+  arrived = tally.arrived.with_commas()
+  plus_surplus = "With {surplus} surplus, that's {arrived}."
 
-  wanted = "{quantity(asks.sum(it => it.want), unit)} wanted"
-  unmet = going_without(state.club, line).map(it => Int(it.ask_for(line.product.id).want))
-  if not unmet.is_empty() {
-    who = if unmet.size == 1 { "a household that gets" } else { "households that get" }
-    return "{wanted}, {unmet.sum().with_commas()} of them by {who} none. {the_rest(line, moved)}"
+  // Each row has the whole line, by whether anything is unmet, moved or surplus.
+  match (tally.unmet > 0, tally.moved != 0, tally.surplus > 0) {
+    (false, false, false) => "{wanted}, {arrived} to share."
+    (false, true, false) => "{wanted}, {arrived} to share. {capitalized(moved)}."
+    (false, false, true) => "{wanted}, with {surplus} of surplus, to make {arrived}."
+    (false, true, true) => "{wanted}, {moved}, with {surplus} of surplus, to make {arrived}."
+    (true, false, false) => "{wanted}, {unmet}. That leaves {shared}."
+    (true, true, false) => "{wanted}, {unmet}. The rest are {moved} to make {shared}."
+    (true, false, true) => "{wanted}, {unmet}. That leaves {shared}. {plus_surplus}"
+    (true, true, true) => "{wanted}, {unmet}. The rest are {moved} to make {shared}. {plus_surplus}"
   }
-
-  arrived = line.delivery.arrived.with_commas()
-  if line.surplus() > 0 {
-    change = if moved == 0 { "" } else { " {moved_by(moved)}," }
-    return "{wanted},{change} with {line.surplus().with_commas()} of surplus, to make {arrived}."
-  }
-
-  counts = "{wanted}, {arrived} to share."
-  if moved == 0 { return counts }
-  "{counts} {if moved > 0 { "Stretched" } else { "Trimmed" }} by {moved.abs().with_commas()}."
 }
 
-// Goes from what's wanted by those who are served to what there is to share.
-fn the_rest(line: Line, moved: Int) -> Text {
-  (arrived, surplus) = (line.delivery.arrived, line.surplus())
-  shared = (arrived - surplus).with_commas()
-  rest = if moved == 0 {
-    "That leaves {shared}."
-  } else {
-    "The rest are {moved_by(moved)} to make {shared}."
-  }
-
-  if surplus == 0 { return rest }
-  "{rest} With {surplus.with_commas()} surplus, that's {arrived.with_commas()}."
-}
-
-fn moved_by(moved: Int) -> Text {
-  "{if moved > 0 { "stretched" } else { "trimmed" }} by {moved.abs().with_commas()}"
-}
+fn capitalized(words: Str) -> Text { words[..1].upper_ascii() + words[1..] }

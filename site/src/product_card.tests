@@ -40,6 +40,18 @@ test "a card's line counts the surplus where nobody goes without" {
   expect read(tab, ".summary") == [line]
 }
 
+test "a card's line has each of its parts when all of them apply" {
+  tab = open_club(oil_club([("Ada", between(1, 2, 3)), ("Ben", exactly(9))], 4, arrived: 5))
+  expect read(tab, ".summary") == [
+    "11 bottles wanted, 9 of them by a household that gets none. The rest are stretched by 1 to make 3. With 2 surplus, that's 5.",
+  ]
+}
+
+test "a card's line is brief when everyone gets just what they want" {
+  tab = open_club(oil_club([("Ada", exactly(999)), ("Ben", exactly(1))], 10))
+  expect read(tab, ".summary") == ["1,000 bottles wanted, 1,000 to share."]
+}
+
 // The number that follows some words in a line, or 0 if the line doesn't have them.
 fn number_after(line: Str, words: Str) -> Int {
   rest = line.cut_text(words).1 else return 0
