@@ -9,11 +9,11 @@ import ./bills_screen { BillsScreen }
 import ./cases_screen { CasesScreen }
 import ./club_screen { ClubScreen }
 import ./delivery_screen { DeliveryScreen }
+import ./editing
 import ./lost_typing
 import ./masthead { Masthead }
 import ./order_screen { OrderScreen }
 import ./sorting_screen { SortingScreen }
-import ./state
 import ./steps
 import ./storage_warning { StorageWarning }
 import ./unreadable { UnreadableClubs }
@@ -30,8 +30,8 @@ var listener = shortcuts.Listener()
 fn hear(key: KeyEvent) {
   shortcut = @listener.press(key, commands) else return
   match shortcut {
-    :undo => state.undo_change()
-    :redo => state.redo_change()
+    :undo => editing.undo_change()
+    :redo => editing.redo_change()
   }
 }
 

@@ -1,5 +1,6 @@
 // The boxes in which one household says how much of one product it would take.
 import icons { Icon }
+import ./editing
 import ./lost_typing
 import ./rules/ask { no_ask }
 import ./rules/club { Household }
@@ -37,7 +38,7 @@ pub view AskFields(household: Household, position: Size, line: Line) {
 
   fn save() {
     asked = @typed.to_ask() catch _ { return }
-    state.make(:set_ask(household.id, line.product.id, asked))
+    editing.make(:set_ask(household.id, line.product.id, asked))
   }
 
   fn clear() {

@@ -1,8 +1,8 @@
 // A household's balance, and the button that settles it.
 import ./calendar { today }
+import ./editing
 import ./rules/club { Household }
 import ./rules/money { Money }
-import ./state
 import ./words { balance_in_words, price }
 
 pub view BalanceBadge(balance: Money) {
@@ -14,7 +14,7 @@ pub view BalanceBadge(balance: Money) {
 pub view SettleButton(household: Household, balance: Money) {
   // A double click's second half may land on another household's button, if the rows have moved.
   fn settle(click: PointerEvent) {
-    if click.click_count <= 1 { state.make(:settle_up(household.id, balance, today())) }
+    if click.click_count <= 1 { editing.make(:settle_up(household.id, balance, today())) }
   }
 
   what = if balance > 0 { "payment" } else { "refund" }

@@ -1,6 +1,7 @@
 // Boxes that save at Enter or when they're left, and otherwise say why they didn't.
 import browser
 import time { Date }
+import ./editing
 import ./lost_typing
 import ./rules/changes { Change }
 import ./rules/club { Name, Units, max_name_length }
@@ -88,7 +89,7 @@ view SavingBox(
   fn save() {
     text = @typed else return
     change = read(text) else return refuse(notice_for(text))
-    if state.attempt(change) is some(refusal) {
+    if editing.attempt(change) is some(refusal) {
       return refuse("{notice_for(text)} {refusal.message}")
     }
 

@@ -1,5 +1,6 @@
 // The first step, where the households say what they'd take and watch the cases fill.
 import icons { Icon }
+import ./chosen_household
 import ./parts { Blank, HouseholdName, ScreenHeader }
 import ./product_card { ProductCard }
 import ./state
@@ -39,7 +40,7 @@ pub view CasesScreen() {
       "Each tile is one unit, in the color of the household that gets it. A dashed case isn't being ordered yet, because even with everyone at their most, it has places that nobody will take. Striped tiles are surplus."
     </p>
   }
-  if state.chosen is some(position) { <RunningTotal position={position}/> }
+  if chosen_household.position is some(position) { <RunningTotal position={position}/> }
 }
 
 view HouseholdPicker() {
@@ -47,8 +48,10 @@ view HouseholdPicker() {
     for h, household in state.club.households key household.id {
       <button
         class="color-{household.color}"
-        aria-pressed={state.chosen == h}
-        on.click={state.choose(if state.chosen == h { none } else { household.id })}
+        aria-pressed={chosen_household.position == h}
+        on.click={chosen_household.choose(
+          if chosen_household.position == h { none } else { household.id }
+        )}
       >
         <HouseholdName household={household}/>
       </button>
@@ -63,6 +66,6 @@ view RunningTotal(position: Size) {
   <div class="running-total">
     <HouseholdName household={household}/>
     <p><strong>{price(state.allocation.households[position].total)}</strong>" with freight"</p>
-    <button class="small" on.click={state.choose(none)}>"Done"</button>
+    <button class="small" on.click={chosen_household.choose(none)}>"Done"</button>
   </div>
 }

@@ -4,6 +4,7 @@ import icons { Icon }
 import router
 import extra/data_table { column }
 import widgets/dialog
+import ./editing
 import ./lost_typing
 import ./parts { one_page }
 import ./rules/cases { CaseSize }
@@ -88,7 +89,7 @@ view ProductForm(product: Product?, on.close) {
   }
 
   fn finish(change: Change) {
-    @problem = state.attempt(change).map(it => "{it.message}")
+    @problem = editing.attempt(change).map(it => "{it.message}")
     if @problem is none { on.close() }
   }
 

@@ -1,6 +1,7 @@
 // Who's in the club, and what it buys.
 import ./boxes { NameBox }
 import ./catalog { Catalog }
+import ./editing
 import ./households { Households }
 import ./parts { ScreenHeader }
 import ./rules/changes { Refusal }
@@ -30,7 +31,7 @@ pub view ClubScreen() {
           <select
             disabled={is_currency_fixed}
             value={state.club.currency}
-            on.change={state.make(:set_currency(value))}
+            on.change={editing.make(:set_currency(value))}
           >
             for currency in Currency.all { <option value={currency.name}>{currency.code}</option> }
           </select>
@@ -40,7 +41,7 @@ pub view ClubScreen() {
           "Round bills to"
           <select
             value={state.club.rounding_step}
-            on.change={state.make(:set_rounding_step(value))}
+            on.change={editing.make(:set_rounding_step(value))}
           >
             for step in RoundingStep.all { <option value={step.name}>"{step.size}"</option> }
           </select>

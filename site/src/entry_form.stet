@@ -1,5 +1,6 @@
 // The form that records a payment, a refund or a write-off.
 import ./calendar { today }
+import ./editing
 import ./lost_typing
 import ./rules/books { AccountEntry, EntryKind }
 import ./rules/club { Household }
@@ -41,7 +42,7 @@ pub view EntryForm(household: Household) {
       note: @note.trim(),
     }
 
-    state.attempt(:record(entry)).map(it => "{it.message}")
+    editing.attempt(:record(entry)).map(it => "{it.message}")
   }
 
   <form

@@ -4,6 +4,8 @@ import extra/sortable { Sortable }
 import widgets/dialog
 import widgets/toasts
 import ./boxes { NameBox }
+import ./club_storage
+import ./editing
 import ./lost_typing
 import ./questions { say_outdated }
 import ./rules/club { Household, Name, max_name_length }
@@ -30,7 +32,7 @@ pub view Households() {
         name={it => it.name}
         label="Households"
         by_handle_only={true}
-        on.move={state.make(:move_household(value.id, value.before))}
+        on.move={editing.make(:move_household(value.id, value.before))}
       >
         view row(household) { <HouseholdRow household={household}/> }
       </Sortable>
@@ -77,12 +79,12 @@ fn remove(household: Household) {
     is_destructive: true,
   ) {
     // Another tab's Undo, or a copy that it opens, can give the id to somebody else.
-    state.catch_up()
+    club_storage.catch_up()
     if state.club.households.any(it => it.id == household.id and it.name != household.name) {
       return say_outdated()
     }
 
-    state.make(:remove_household(household.id))
+    editing.make(:remove_household(household.id))
   }
 }
 
@@ -101,7 +103,7 @@ view NewHousehold() {
       return
     }
 
-    @problem = state.attempt(:add_household(name)).map(it => "{it.message}")
+    @problem = editing.attempt(:add_household(name)).map(it => "{it.message}")
     if @problem is none { @new_name = "" }
   }
 

@@ -1,5 +1,6 @@
 // The wholesaler's invoice as the page has it, and a check of that against the one on paper.
 import ./boxes { DateBox, PriceBox }
+import ./editing
 import ./parts { Figure }
 import ./rules/club { Order }
 import ./rules/money { Money, Price }
@@ -40,7 +41,7 @@ pub view InvoiceCard(order: Order) {
       if extra == 0 {
         <div class="notice all-clear"><p role="status">"That matches to the cent."</p></div>
       } else if Price.of(order.freight + extra) is some(freight) {
-        <button on.click={state.make(:set_freight(freight))}>
+        <button on.click={editing.make(:set_freight(freight))}>
           "Make freight and fees {price(freight)}"
         </button>
       }

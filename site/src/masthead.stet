@@ -1,6 +1,7 @@
 // The bar at the top of the page.
 import icons { Icon }
 import widgets/tabs
+import ./editing
 import ./state
 import ./steps { Step }
 
@@ -16,8 +17,8 @@ pub view Masthead() {
           class="tool icon"
           aria-label="Undo"
           data-tip="Undo"
-          disabled={not state.can_undo}
-          on.click={state.undo_change()}
+          disabled={not editing.can_undo}
+          on.click={editing.undo_change()}
         >
           <Icon name={icons.undo_2}/>
         </button>
@@ -25,8 +26,8 @@ pub view Masthead() {
           class="tool icon"
           aria-label="Redo"
           data-tip="Redo"
-          disabled={not state.can_redo}
-          on.click={state.redo_change()}
+          disabled={not editing.can_redo}
+          on.click={editing.redo_change()}
         >
           <Icon name={icons.redo_2}/>
         </button>

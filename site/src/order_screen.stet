@@ -4,6 +4,7 @@ import icons { Icon }
 import extra/data_table { column }
 import ./boxes { PriceBox }
 import ./calendar { today }
+import ./editing
 import ./parts { Blank, CopyButton, Figure, ScreenHeader, one_page }
 import ./questions { ask_and_make }
 import ./rules/club { Listing }
@@ -98,7 +99,11 @@ pub view NotPlacedYet() {
 }
 
 view PlaceButton() {
-  <button class="primary" disabled={@rows.is_empty()} on.click={state.make(:place_order(today()))}>
+  <button
+    class="primary"
+    disabled={@rows.is_empty()}
+    on.click={editing.make(:place_order(today()))}
+  >
     "Mark as placed"
   </button>
 }

@@ -1,5 +1,6 @@
 // One product, with its cases and how they're coming along.
 import ./ask_fields { AskFields }
+import ./chosen_household
 import ./crates { Crates }
 import ./rules/club { Unit }
 import ./rules/lines { Line }
@@ -24,7 +25,7 @@ pub view ProductCard(line: Line) {
         {unit_price(@listing, line.delivery.case_price)}
       </p>
     </header>
-    <Crates line={line} spotlight={state.chosen}/>
+    <Crates line={line} spotlight={chosen_household.position}/>
     <div class="outcome">
       if not @without.is_empty() { <p class="without">"None for {list_names(@without)}."</p> }
       <TakerMenu line={line}/>
@@ -38,7 +39,7 @@ pub view ProductCard(line: Line) {
     if @shows_shares {
       <SharesDialog line={line} on.close={@shows_shares = false}/>
     }
-    if state.chosen is some(h) and state.club.households.get(h) is some(household) {
+    if chosen_household.position is some(h) and state.club.households.get(h) is some(household) {
       <AskFields key={household.id} household={household} position={h} line={line}/>
     }
   </article>

@@ -1,8 +1,9 @@
 // A question can stay open while another tab carries on, so its answer may come too late.
 import widgets/dialog
 import widgets/toasts
+import ./club_storage
+import ./editing
 import ./rules/changes { Change }
-import ./state
 
 // Makes the change if it's confirmed, and no other tab has changed the club since it was asked
 // about.
@@ -13,13 +14,13 @@ pub fn ask_and_make(
   accept: Str,
   is_destructive: Bool = false,
 ) {
-  seen = copy state.outside_changes
+  seen = copy club_storage.outside_changes
   if not await dialog.confirm(title, detail, accept: accept, is_destructive: is_destructive) {
     return
   }
 
-  state.catch_up()
-  if state.outside_changes == seen { state.make(change) } else { say_outdated() }
+  club_storage.catch_up()
+  if club_storage.outside_changes == seen { editing.make(change) } else { say_outdated() }
 }
 
 pub fn say_outdated() {

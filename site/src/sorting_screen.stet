@@ -1,4 +1,5 @@
 // A checklist for each product, for dividing up its cases.
+import ./editing
 import ./order_screen { NotPlacedYet }
 import ./parts { HouseholdName, PrintButton, ScreenHeader }
 import ./rules/lines { Line }
@@ -42,7 +43,7 @@ view Checklist(line: Line) {
             <input
               type="checkbox"
               checked={packed == units}
-              on.change={state.make(
+              on.change={editing.make(
                 :set_packed(household.id, line.product.id, if checked { units } else { 0 })
               )}
             />

@@ -3,6 +3,7 @@ import fields
 import extra/data_table { column }
 import widgets/dialog
 import ./balances { BalanceBadge, SettleButton }
+import ./editing
 import ./entry_form { EntryForm }
 import ./parts { BackToAccounts, CopyButton, PrintButton, ScreenHeader, one_page }
 import ./rules/books { AccountEntry }
@@ -100,7 +101,7 @@ fn ask_to_void(position: Size, entry: AccountEntry) {
   title = "Void {describe(entry)}?"
   detail = "It stays in the statement, struck through, and counts for nothing."
   if await dialog.confirm(title, detail, accept: "Void", is_destructive: true) {
-    state.make(:void_entry(position, entry))
+    editing.make(:void_entry(position, entry))
   }
 }
 

@@ -1,13 +1,13 @@
 // Warns for as long as the club that's shown isn't the one that's stored.
 import browser
 import icons { Icon }
-import ./state
+import ./club_storage
 import ./steps
 import ./whole_club { SaveCopyButton }
 
 pub view StorageWarning() {
   <div class="warning-bar no-print" on.mount={ask_before_the_page_goes()}>
-    if not state.is_stored {
+    if not club_storage.is_stored {
       <div class="bounds notice unstored">
         <Icon name={icons.triangle_alert}/>
         <p role="alert">
@@ -24,5 +24,5 @@ pub view StorageWarning() {
 fn ask_before_the_page_goes() {
   // A box saves as it's left, and that may be the first save to fail.
   window.on_beforeunload(_ => steps.leave_box())
-  window.on_beforeunload(leaving => if not state.is_stored { leaving.prevent_default() })
+  window.on_beforeunload(leaving => if not club_storage.is_stored { leaving.prevent_default() })
 }

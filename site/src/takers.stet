@@ -1,6 +1,7 @@
 // Shows which products need one more taker, and lets someone step in.
 import icons { Icon }
 import widgets/menus
+import ./editing
 import ./parts { CopyButton, HouseholdName }
 import ./rules/lines { Line }
 import ./rules/status { after_taking, status_of }
@@ -45,18 +46,18 @@ pub view TakerMenu(line: Line) {
       }
       if status is :needs_taker(_) {
         cost = (listing.case_price * units).div(listing.case_size, :half_up)
-        <menus.MenuItem on.click={state.make(:allow_surplus(line.product.id, units))}>
+        <menus.MenuItem on.click={editing.make(:allow_surplus(line.product.id, units))}>
           "The club, as {price(cost)} of surplus"
         </menus.MenuItem>
       } else if not state.is_placed {
-        <menus.MenuItem on.click={state.make(:allow_surplus(line.product.id, 0))}>
+        <menus.MenuItem on.click={editing.make(:allow_surplus(line.product.id, 0))}>
           "Nobody, so order without surplus"
         </menus.MenuItem>
       }
       for h, household in state.club.households key household.id {
         asked =
           after_taking(household.ask_for(line.product.id), line.units[h], status) else continue
-        <menus.MenuItem on.click={state.make(:set_ask(household.id, line.product.id, asked))}>
+        <menus.MenuItem on.click={editing.make(:set_ask(household.id, line.product.id, asked))}>
           <HouseholdName household={household}/>
           if asked.most > units { <small class="muted end">" {asked.most} in all"</small> }
         </menus.MenuItem>

@@ -6,6 +6,8 @@ import uploads
 import widgets/dialog
 import widgets/menus
 import widgets/toasts
+import ./chosen_household
+import ./editing
 import ./example { example_club }
 import ./questions { ask_and_make }
 import ./rules/club { Club, empty_club }
@@ -96,7 +98,7 @@ action switch_to(next: Club, description: Text, step: Step) {
     }
   }
 
-  state.make(:replace_club(next))
-  state.choose(none)
+  editing.make(:replace_club(next))
+  chosen_household.choose(none)
   steps.go_to(step)
 }
