@@ -1,9 +1,7 @@
-import json
 import test_tabs { BrowserTab, css, open_tab, wait }
 import time
 import ./driver {
-  click_all, enter, notices, open_club, read, settle_button, store_text, stored_club, stored_text,
-  table_rows,
+  click_all, enter, notices, open_club, read, settle_button, stored_club, stored_text, table_rows,
 }
 import ./rules/changes { Change }
 import ./rules/helpers { ben, pays, two_bills_club }
@@ -104,13 +102,4 @@ test "voiding asks first, and can be undone" {
 
   tab.click("Undo")
   expect read(tab, ".statement .badge") == ["$7.00 owing"] and read(tab, "del").is_empty()
-}
-
-test "an entry that another tab puts in the place of the one in question isn't voided" {
-  tab = open_bens_account(then: [pays(ben, 5.00)])
-  tab.click("Void the payment of $5.00 on Jan 5, 2027")
-  theirs = json.encode(two_bills_club(then: [pays(ben, 6.00)]))
-  store_text(tab, theirs)
-  tab.click(css("dialog button", text: "Void"))
-  expect stored_text(tab) == theirs
 }

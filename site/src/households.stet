@@ -1,13 +1,11 @@
 // The list of households, to add to, rename, reorder or remove from.
 import icons { Icon }
 import extra/sortable { Sortable }
-import widgets/dialog
 import widgets/toasts
 import ./boxes { NameBox }
-import ./club_storage
 import ./editing
 import ./lost_typing
-import ./questions { say_outdated }
+import ./questions
 import ./rules/club { Household, Name, max_name_length }
 import ./state
 import ./words { balance_in_words }
@@ -72,18 +70,7 @@ fn remove(household: Household) {
   }
 
   detail = "Its asks go too, and everyone else's shares and bills are worked out again. Its statement and finished bills stay, but its entries can't be voided or added to."
-  if await dialog.confirm(
-    "Remove {household.name}?",
-    detail,
-    accept: "Remove",
-    is_destructive: true,
-  ) {
-    // Another tab's Undo, or a copy that it opens, can give the id to somebody else.
-    club_storage.catch_up()
-    if state.club.households.any(it => it.id == household.id and it.name != household.name) {
-      return say_outdated()
-    }
-
+  if await questions.confirm(:household(household), "Remove {household.name}?", detail, "Remove") {
     editing.make(:remove_household(household.id))
   }
 }

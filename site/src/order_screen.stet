@@ -6,7 +6,7 @@ import ./boxes { PriceBox }
 import ./calendar { today }
 import ./editing
 import ./parts { Blank, CopyButton, Figure, ScreenHeader, one_page }
-import ./questions { ask_and_make }
+import ./questions
 import ./rules/club { Listing }
 import ./rules/money { Money }
 import ./state
@@ -110,7 +110,10 @@ view PlaceButton() {
 
 fn reopen() {
   detail = "The cases are worked out again, and anything entered about the delivery is cleared. Its bills come off the accounts, and any payments stay."
-  await ask_and_make(:reopen_order, "Reopen the order?", detail, "Reopen")
+  title = "Reopen the order?"
+  if await questions.confirm(:the_order, title, detail, "Reopen", is_destructive: false) {
+    editing.make(:reopen_order)
+  }
 }
 
 fn order_text() -> Text {

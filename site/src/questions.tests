@@ -2,11 +2,11 @@
 import json
 import test_tabs { BrowserTab, css, open_tab }
 import ./driver {
-  accounts, click_all, enter, notices, open_club, read, record_entry, reopen_order, settle_button,
-  start_next_order, store_text, stored_text,
+  accounts, click_all, enter, notices, open_club, open_statement, read, record_entry, reopen_order,
+  settle_button, start_next_order, store_text, stored_text,
 }
 import ./rules/changes { Change, apply }
-import ./rules/helpers { ada, ben, exactly, jan_5, odd_cents_club, only_oil, pays }
+import ./rules/helpers { ada, ben, exactly, jan_5, odd_cents_club, only_oil, pays, two_bills_club }
 
 with test_tabs
 
@@ -168,4 +168,14 @@ test "Remove is refused if another tab has taken the household's payment meanwhi
     )
   ) == [true]
   expect accounts(tab)[..2] == only_ben_settled
+}
+
+test "an entry that another tab puts in the place of the one in question isn't voided" {
+  tab = open_club(two_bills_club(then: [pays(ben, 5.00)]))
+  open_statement(tab, "Ben")
+  tab.click("Void the payment of $5.00 on Jan 5, 2027")
+  theirs = json.encode(two_bills_club(then: [pays(ben, 6.00)]))
+  store_text(tab, theirs)
+  tab.click(css("dialog button", text: "Void"))
+  expect stored_text(tab) == theirs
 }

@@ -1,11 +1,11 @@
 // One household's account, to print or copy.
 import fields
 import extra/data_table { column }
-import widgets/dialog
 import ./balances { BalanceBadge, SettleButton }
 import ./editing
 import ./entry_form { EntryForm }
 import ./parts { BackToAccounts, CopyButton, PrintButton, ScreenHeader, one_page }
+import ./questions
 import ./rules/books { AccountEntry }
 import ./rules/club { Household }
 import ./rules/money { Money }
@@ -100,7 +100,7 @@ view VoidButton(position: Size, entry: AccountEntry) {
 fn ask_to_void(position: Size, entry: AccountEntry) {
   title = "Void {describe(entry)}?"
   detail = "It stays in the statement, struck through, and counts for nothing."
-  if await dialog.confirm(title, detail, accept: "Void", is_destructive: true) {
+  if await questions.confirm(:entry, title, detail, "Void") {
     editing.make(:void_entry(position, entry))
   }
 }

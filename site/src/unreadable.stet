@@ -1,15 +1,15 @@
 // Offers whatever was stored as the club and couldn't be read, until it's discarded.
 import browser
 import icons { Icon }
-import widgets/dialog
 import ./club_storage
+import ./questions
 
 action discard(text: Text) {
   skip if running
 
   detail = "Unless you've saved it as a file, this may be its only copy. It can't be undone."
   title = "Discard the club that can't be read?"
-  if await dialog.confirm(title, detail, accept: "Discard", is_destructive: true) {
+  if await questions.confirm(:unreadable_text, title, detail, "Discard") {
     club_storage.discard_unreadable(text)
   }
 }

@@ -3,13 +3,12 @@ import browser
 import icons { Icon }
 import json
 import uploads
-import widgets/dialog
 import widgets/menus
 import widgets/toasts
 import ./chosen_household
 import ./editing
 import ./example { example_club }
-import ./questions { ask_and_make }
+import ./questions
 import ./rules/club { Club, empty_club }
 import ./rules/club_reader { read_club }
 import ./state
@@ -64,13 +63,9 @@ action start_next_order() {
     detail.add(" The order has no date, so give it one on Delivery first.")
   }
 
-  await ask_and_make(
-    :start_next_order,
-    "Start the next order?",
-    detail,
-    "Start",
-    is_destructive: true,
-  )
+  if await questions.confirm(:the_order, "Start the next order?", detail, "Start") {
+    editing.make(:start_next_order)
+  }
 }
 
 action open_file(file: File) {
@@ -88,14 +83,7 @@ action switch_to(next: Club, description: Text, step: Step) {
   // There's nothing to lose in an example that hasn't been touched.
   if state.club != example_club() {
     detail = "Everything that's here now gives way to {description}. This club's accounts go too, with every entry and finished order."
-    if not await dialog.confirm(
-      "Replace this club?",
-      detail,
-      accept: "Replace",
-      is_destructive: true,
-    ) {
-      return
-    }
+    if not await questions.confirm(:whole_club, "Replace this club?", detail, "Replace") { return }
   }
 
   editing.make(:replace_club(next))
