@@ -1,5 +1,5 @@
-import test_tabs { BrowserTab, css }
-import ./driver { open_club, open_small_club, pictured, read }
+import test_tabs { BrowserTab, css, open_tab }
+import ./driver { click_all, enter, open_club, open_small_club, pictured, read }
 import ./rules/ask { Ask }
 import ./rules/books { AccountEntry }
 import ./rules/changes { Change }
@@ -12,6 +12,34 @@ import ./rules/rounding { RoundingStep }
 import ./steps { Step }
 
 with test_tabs
+
+test "the first order in README.md runs as shown" {
+  set_time_limit(120s)
+  tab = open_tab("/")
+  tab.click("Start your own")
+  for name in ["Ada", "Ben"] { enter(tab, "New household", name) }
+  tab.click("Add product")
+  tab.type("Name", "Oil")
+  tab.type("Shared out by the", "bottle")
+  tab.type("How many bottles in a case", "6")
+  tab.type("Price of a case", "60")
+  click_all(tab, ["Save", "Cases", "Ada"])
+  for (box, amount) in [("Wants", "4"), ("At least", "3"), ("At most", "5")] {
+    enter(tab, "{box}: Oil", amount)
+  }
+
+  tab.click("Ben")
+  for (box, amount) in [("Wants", "3"), ("At least", "2")] { enter(tab, "{box}: Oil", amount) }
+  expect read(tab, ".summary") == ["7 bottles wanted, 6 to share. Trimmed by 1."]
+  tab.click("Order")
+  enter(tab, "Quoted freight", "5")
+  click_all(tab, ["Mark as placed", "Delivery"])
+  enter(tab, "Arrived: Oil", "5")
+  expect read(tab, ".changes li") == ["Ben 3 → 2 bottles"]
+  tab.click("Bills")
+  expect read(tab, ".slip dd") == ["$30.00", "$3.00", "$33.00", "$20.00", "$2.00", "$22.00"]
+  expect read(tab, ".balance dd") == ["$55.00", "$0.00", "$55.00"]
+}
 
 test "a household that's moved up wins the ties, and the keys undo and redo that" {
   tab = open_small_club(then: [:set_ask(cy, oil, exactly(4))])

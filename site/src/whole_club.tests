@@ -20,6 +20,13 @@ test "a visitor leaves the example for an empty club, and each screen says what'
   expect tab.is_disabled("Mark as placed")
 }
 
+test "renaming the example makes it the visitor's own club" {
+  tab = open_tab("/?step=setup")
+  enter(tab, "Club name", "Elm Street")
+  tab.click("Cases")
+  expect not tab.is_visible("Start your own") and tab.is_visible("Alvarez")
+}
+
 test "starting over asks first, and can be undone" {
   tab = open_small_club()
   tab.click("Club")
