@@ -135,6 +135,8 @@ pub proof fn accounts_add_up(ours: Club) {
     == standing.refunds.units - standing.payments.units - standing.written_off.units
   prove counted.orders.sum(it => invoice_cents(it.value) - it.surplus.total.units)
     == standing.invoices.units - standing.surplus.units
+
+  // The balances that are shown are those of the books, split into debts and credits.
   prove standing.balances.sum(it => it.units)
     == ours.households.sum(it => balance_cents(counted, it.id))
   prove standing.owed().units - standing.in_credit().units == standing.balances.sum(it => it.units)
